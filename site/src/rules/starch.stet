@@ -1,0 +1,89 @@
+// The starch that each piece of the network has stored, in whole grams.
+import ./calendar { Week }
+
+// A piece is all the joints that are still joined to each other.
+pub type PieceId = Size
+
+pub data Store { grams: Size, starved: Week? = none }
+
+pub type Stores {
+  pub readonly pieces: List<Store>,
+  pub readonly earned: Int,
+  pub readonly spent: Int,
+}
+  // Every gram is accounted for, and a piece that has starved holds none.
+  claim @pieces.sum(store => store.grams) == @earned - @spent
+  claim every store in @pieces { store.starved is none or store.grams == 0 }
+
+pub fn Stores.new() -> Stores { Stores { pieces: [], earned: 0, spent: 0 } }
+
+pub fn Stores.total(self) -> Int { @pieces.sum(store => store.grams) }
+
+// Whether every piece in `before` is as it was, apart from this one.
+pub spec fn Stores.differ_only_in(self, piece: PieceId, before: Stores) -> Bool {
+  @pieces.size >= before.pieces.size
+    and every other, store in before.pieces { other == piece or @pieces[other] == store }
+}
+
+// Starts a new piece, with the starch that it brought from the nursery.
+pub fn Stores.open(edit self, grams: Size) -> PieceId {
+  @pieces.push(Store { grams })
+  @earned += grams
+  @pieces.size - 1
+}
+
+// Returns false, and changes nothing, if the piece is dead or can't afford it.
+pub fn Stores.spend(edit self, piece: PieceId, grams: Size) -> Bool {
+  require piece < @pieces.size
+  spec before = (old @pieces)[piece]
+  claim result == (before.starved is none and before.grams >= grams)
+  claim if result { @pieces[piece].grams == before.grams - grams } else { self == old self }
+  claim @differ_only_in(piece, old self)
+
+  if @pieces[piece].starved is not none or @pieces[piece].grams < grams { return false }
+  @pieces[piece].grams -= grams
+  @spent += grams
+  true
+}
+
+// Closes a piece's year. If it can't pay its upkeep, it uses what it has and starves.
+pub fn Stores.settle(edit self, piece: PieceId, income: Size, upkeep: Size, week: Week) {
+  require piece < @pieces.size
+  spec before = (old @pieces)[piece]
+  spec left = before.grams + income - upkeep
+  claim if before.starved is none {
+    @pieces[piece].grams == max(left, 0) and (@pieces[piece].starved is none) == (left >= 0)
+  } else {
+    @pieces[piece] == before
+  }
+
+  claim @differ_only_in(piece, old self)
+
+  if @pieces[piece].starved is not none { return }
+  available = @pieces[piece].grams + income
+  paid = min(available, upkeep)
+  @pieces[piece] = Store {
+    grams: available - paid,
+    starved: if paid < upkeep { week } else { none },
+  }
+
+  @earned += income
+  @spent += paid
+}
+
+// Splits `part` of a piece's `whole` joints off as a new piece, which takes its share of the
+// starch. Any fraction of a gram stays behind.
+pub fn Stores.divide(edit self, piece: PieceId, part: Size, whole: Size) -> PieceId {
+  require piece < @pieces.size and part <= whole and whole > 0
+  spec before = (old @pieces)[piece]
+  claim result == old @pieces.size and @pieces.size == result + 1
+  claim @pieces[piece].grams + @pieces[result].grams == before.grams
+  claim @pieces[result].grams == before.grams * part / whole
+  claim @pieces[piece].starved == before.starved and @pieces[result].starved == before.starved
+  claim @differ_only_in(piece, old self)
+
+  share = @pieces[piece].grams * part / whole
+  @pieces[piece].grams -= share
+  @pieces.push(Store { grams: share, starved: @pieces[piece].starved })
+  @pieces.size - 1
+}
