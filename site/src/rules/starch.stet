@@ -17,7 +17,7 @@ pub type Stores {
 
 pub fn Stores.new() -> Stores { Stores { pieces: [], earned: 0, spent: 0 } }
 
-pub fn Stores.total(self) -> Int { @pieces.sum(store => store.grams) }
+pub spec fn Stores.total(self) -> Int { @pieces.sum(store => store.grams) }
 
 // Whether every piece in `before` is as it was, apart from this one.
 pub spec fn Stores.differ_only_in(self, piece: PieceId, before: Stores) -> Bool {

@@ -3,7 +3,7 @@ test "a division leaves the odd gram behind" {
   piece = stores.open(100)
   expect stores.divide(piece, 2, 3) == 1
   expect stores.pieces.map(store => store.grams) == [34, 66]
-  expect stores.total() == 100
+  claim stores.total() == 100
 }
 
 test "a piece can't spend its neighbor's starch" {

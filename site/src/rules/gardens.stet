@@ -1,0 +1,125 @@
+// The gardens that can be played. Each is fenced on three sides, with a neighbor beyond each fence
+// and a row of houses to the south. A fence doesn't reach underground, but a foundation does.
+import math { tau }
+import ./geometry { Line, Point, farthest }
+
+pub const width = 1300
+pub const depth = 1000
+
+// How much of each neighbor's garden is in sight.
+pub const margin = 230
+
+pub type Neighbor = west | north | east
+
+// Whose ground this is, or none if it's the player's.
+pub fn neighbor_at(point: Point) -> Neighbor? {
+  claim (result is none) == (0 <= point.x <= width and point.y >= 0)
+
+  if point.y < 0 { return :north }
+  if point.x < 0 { return :west }
+  if point.x > width { return :east }
+  none
+}
+
+pub fn is_in_sight(point: Point) -> Bool {
+  -margin < point.x < width + margin and -margin < point.y < depth
+}
+
+// The nearest point that's in the player's own garden.
+pub fn keep_inside(point: Point) -> Point {
+  Point(point.x.clamp(0, width), point.y.clamp(0, depth))
+}
+
+pub const fences: List<Line> = [
+  Line(Point(0, 0), Point(0, depth)),
+  Line(Point(width, 0), Point(width, depth)),
+  Line(Point(-farthest, 0), Point(farthest, 0)),
+]
+
+pub type ObstacleKind = pond | boulder | shed | patio
+
+// Ponds and boulders are ellipses, and the rest are rectangles.
+pub data Obstacle { kind: ObstacleKind, center: Point, half_width: Int, half_depth: Int }
+
+fn place(kind: ObstacleKind, x: Int, y: Int, half_width: Int, half_depth: Int) -> Obstacle {
+  Obstacle { kind, center: Point(x, y), half_width, half_depth }
+}
+
+fn Obstacle.corners(self) -> List<Point> {
+  if @kind is :shed | :patio {
+    return [@point(-1.0, -1.0), @point(1.0, -1.0), @point(1.0, 1.0), @point(-1.0, 1.0)]
+  }
+
+  sides = 20
+  List.filled_by(sides, k => {
+    angle = tau * F64(k) / F64(sides)
+    @point(angle.cos(), angle.sin())
+  })
+}
+
+fn Obstacle.point(self, east: F64, south: F64) -> Point {
+  Point(
+    @center.x + (east * F64(@half_width)).round().to_int_clamped(),
+    @center.y + (south * F64(@half_depth)).round().to_int_clamped(),
+  )
+}
+
+// `barrier` is in centimeters. `head_start` is how many years the bamboo has had to itself.
+pub table Garden | title: Str      | barrier: Size | cuts: Size | canes_wanted: Int | head_start: Int {
+  pond           | "The Lily Pond" | 1400          | 6          | 70                | 2
+  rockery        | "The Rockery"   | 1100          | 6          | 70                | 3
+  twins          | "Two Groves"    | 1400          | 8          | 70                | 2
+  lawn           | "The Open Lawn" | 1200          | 10         | 60                | 3
+}
+
+pub fn Garden.plantings(self) -> List<Point> {
+  match self {
+    :pond => [Point(680, 560)]
+    :rockery => [Point(640, 560)]
+    :twins => [Point(340, 640), Point(980, 400)]
+    :lawn => [Point(720, 700)]
+  }
+}
+
+pub fn Garden.obstacles(self) -> List<Obstacle> {
+  match self {
+    :pond => [
+      place(:pond, 240, 400, 150, 210),
+      place(:patio, 380, 910, 210, 90),
+      place(:shed, 1130, 150, 130, 110),
+      place(:boulder, 620, 130, 75, 55),
+      place(:boulder, 1130, 640, 60, 80),
+    ]
+    :rockery => [
+      place(:patio, 950, 910, 210, 90),
+      place(:boulder, 170, 720, 70, 95),
+      place(:boulder, 190, 340, 85, 75),
+      place(:boulder, 480, 130, 100, 60),
+      place(:boulder, 880, 140, 85, 65),
+      place(:boulder, 1140, 420, 70, 105),
+      place(:boulder, 800, 430, 45, 38),
+      place(:boulder, 470, 700, 40, 48),
+    ]
+    :twins => [
+      place(:pond, 560, 270, 220, 125),
+      place(:patio, 890, 910, 180, 90),
+      place(:shed, 140, 150, 100, 120),
+      place(:boulder, 780, 590, 65, 80),
+    ]
+    :lawn => [
+      place(:patio, 270, 880, 180, 120),
+      place(:pond, 1040, 260, 125, 100),
+    ]
+  }
+}
+
+// All that stops a runner before any barrier is buried.
+pub fn Garden.walls(self) -> List<Line> {
+  var walls: List<Line> = [Line(Point(-farthest, depth), Point(farthest, depth))]
+  for obstacle in @obstacles() {
+    corners = obstacle.corners()
+    for k, corner in corners { walls.push(Line(corner, corners[(k + 1) % corners.size])) }
+  }
+
+  walls
+}

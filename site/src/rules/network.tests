@@ -1,0 +1,71 @@
+// A runner goes east from the origin through joints 1 to 4, and joint 5 branches south from 2.
+fn forked(grams_left: Size) -> Network {
+  var network = Network([])
+  _ = network.plant(Point(0, 0), grams_left + 5 * joint_cost, 0)
+  for id in 0..4 { _ = network.extend(id, Point(20 * id + 20, 0), 1) }
+  _ = network.extend(2, Point(40, 20), 2)
+  network
+}
+
+fn north_to_south(x: Int) -> Line { Line(Point(x, -50), Point(x, 50)) }
+
+fn Network.grams(self) -> List<Int> { @stores.pieces.map(store => Int(store.grams)) }
+
+test "a cut gives the far side, with its branches, its share of the starch" {
+  var network = forked(100)
+  network.cut_along(north_to_south(30), 5)
+  expect network.joints.map(joint => joint.piece) == [0, 0, 1, 1, 1, 1]
+  expect network.grams() == [34, 66]
+
+  network.cut_along(north_to_south(50), 6)
+  expect network.joints.map(joint => joint.piece) == [0, 0, 1, 2, 2, 1]
+  expect network.grams() == [34, 33, 33]
+}
+
+test "a runner can cross an old spade cut, but not a barrier" {
+  var network = forked(100)
+  network.cut_along(north_to_south(90), 5)
+  expect network.extend(4, Point(100, 0), 6) == 6
+
+  network.bury(north_to_south(90), 7)
+  expect network.joints[6].link == :cut(7)
+  expect network.extend(4, Point(100, 5), 8) is none
+  expect network.extend(4, Point(90, 5), 8) is none
+  expect network.extend(4, Point(89, 5), 8) == 7
+}
+
+test "a severed piece can't draw on the rest for a cane" {
+  var network = forked(60)
+  network.cut_along(north_to_south(50), 5)
+  network.sprout(4, 6)
+  network.sprout(5, 6)
+  expect network.canes == [Cane { at: Point(40, 20), joint: 5, sprouted: 6 }]
+  expect network.grams() == [10, 20]
+}
+
+type Near = Int where -6 <= it <= 6
+type Step = grow(u8, Near, Near) | cut(Near, Near, Near, Near) | bury(Near, Near, Near, Near)
+
+fn Network.oldest_connected_to(self, id: JointId) -> JointId {
+  if @joints[id].link is :joined(parent) { @oldest_connected_to(parent) } else { id }
+}
+
+test "pieces are what walking along the stems finds" (steps: List<Step>) {
+  var network = Network([])
+  _ = network.plant(Point(0, 0), 10_007, 0)
+  for step in steps {
+    match step {
+      :grow(pick, x, y) => _ = network.extend(pick % network.joints.size, Point(x, y), 1)
+      :cut(a, b, c, d) => network.cut_along(Line(Point(a, b), Point(c, d)), 1)
+      :bury(a, b, c, d) => network.bury(Line(Point(a, b), Point(c, d)), 1)
+    }
+  }
+
+  expect network.grams().sum() == 10_007 - (network.joints.size - 1) * joint_cost
+  for a, first in network.joints {
+    for b, second in network.joints {
+      is_connected = network.oldest_connected_to(a) == network.oldest_connected_to(b)
+      expect (first.piece == second.piece) == is_connected
+    }
+  }
+}
