@@ -45,8 +45,16 @@ fn place(kind: ObstacleKind, x: Int, y: Int, half_width: Int, half_depth: Int) -
   Obstacle { kind, center: Point(x, y), half_width, half_depth }
 }
 
+pub fn Obstacle.covers(self, point: Point) -> Bool {
+  east = F64(point.x - @center.x) / F64(@half_width)
+  south = F64(point.y - @center.y) / F64(@half_depth)
+  if @is_round() { east * east + south * south < 1.0 } else { max(east.abs(), south.abs()) < 1.0 }
+}
+
+fn Obstacle.is_round(self) -> Bool { @kind is :pond | :boulder }
+
 fn Obstacle.corners(self) -> List<Point> {
-  if @kind is :shed | :patio {
+  if not @is_round() {
     return [@point(-1.0, -1.0), @point(1.0, -1.0), @point(1.0, 1.0), @point(-1.0, 1.0)]
   }
 

@@ -66,7 +66,15 @@ pub fn Grove.cut_along(edit self, line: Line, week: Week) { @network.cut_along(l
 
 pub fn Grove.bury(edit self, barrier: Line, week: Week) { @network.bury(barrier, week) }
 
-pub fn Grove.grow(edit self, year: Int) {
+// The grove at the end of this year.
+pub fn Grove.after(take self, year: Int) -> Grove {
+  @grow(year)
+  self
+}
+
+fn Grove.grow(edit self, year: Int) {
+  claim @network.walls == old @network.walls
+
   start = start_of(year)
   var running = @fund_runners(start)
   for week in running_weeks {

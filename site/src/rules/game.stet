@@ -1,0 +1,137 @@
+// One game: ten springs in which the player may dig, with a year of growth after each.
+import ./calendar { Week, start_of, years_in_game }
+import ./gardens { Garden, keep_inside }
+import ./geometry { Line, Point }
+import ./grove { Grove }
+
+// These are in centimeters.
+pub const shortest_trench = 25
+pub const longest_cut = 150
+pub const hole_radius = 48
+
+pub const holes_allowed = 10
+
+// How many years have passed.
+pub type Year = Int where 0 <= it <= years_in_game
+
+pub type TrenchKind = barrier | cut
+
+// `struck` has the places where it went through a living runner, and `grams_severed` is the starch
+// that went with the cut ends.
+pub data Trench {
+  kind: TrenchKind,
+  line: Line,
+  week: Week,
+  struck: List<Point>,
+  grams_severed: Int,
+}
+
+// A hole uncovers the runners in it, and harms none of them.
+pub data Hole { at: Point, week: Week }
+
+pub type Refusal = game_over | not_your_garden | hard_ground | too_short | none_left
+
+pub type Game {
+  pub readonly garden: Garden,
+  pub readonly seed: u32,
+  pub readonly grove: Grove,
+  pub readonly year: Year = 0,
+  pub readonly trenches: List<Trench> = [],
+  pub readonly holes: List<Hole> = [],
+}
+  // The player never gets more than the garden allows.
+  claim @trenches.sum(barrier_used) <= @garden.barrier
+  claim @trenches.count(trench => trench.kind == :cut) <= @garden.cuts
+  claim @holes.size <= holes_allowed
+  // Each barrier that the player has buried is one of the walls that no runner crosses.
+  claim every trench in @trenches { trench.kind == :cut or @grove.network.walls.has(trench.line) }
+
+fn barrier_used(trench: Trench) -> Int {
+  if trench.kind == :barrier { trench.line.length() } else { 0 }
+}
+
+pub fn Game.new(garden: Garden, seed: u32) -> Game {
+  Game { garden, seed, grove: Grove(garden, seed) }
+}
+
+pub fn Game.is_over(self) -> Bool { @year == years_in_game }
+pub fn Game.now(self) -> Week { start_of(@year) }
+pub fn Game.barrier_left(self) -> Int { @garden.barrier - @trenches.sum(barrier_used) }
+
+pub fn Game.cuts_left(self) -> Int {
+  @garden.cuts - @trenches.count(trench => trench.kind == :cut)
+}
+
+pub fn Game.holes_left(self) -> Int { holes_allowed - @holes.size }
+
+// The longest trench of this kind that the player could dig now.
+pub fn Game.reach_of(self, kind: TrenchKind) -> Int {
+  match kind {
+    :barrier => @barrier_left()
+    :cut => if @cuts_left() > 0 { longest_cut } else { 0 }
+  }
+}
+
+fn Game.check_ground(self, line: Line) {
+  if @is_over() { fail Refusal.game_over }
+  if line != Line(keep_inside(line.from), keep_inside(line.to)) { fail Refusal.not_your_garden }
+  if @garden.obstacles().any(obstacle => obstacle.covers(line.from) and obstacle.covers(line.to)) {
+    fail Refusal.hard_ground
+  }
+}
+
+pub fn Game.dig_trench(edit self, kind: TrenchKind, line: Line) -> ignorable Trench {
+  claim if succeeds { result.kind == kind and result.line == line }
+  claim if succeeds { @trenches == old @trenches + [result] } else { identical(self, old self) }
+  claim @grove.network.stores.total() == old @grove.network.stores.total()
+
+  @check_ground(line)
+  if @reach_of(kind) < max(line.length(), shortest_trench) { fail Refusal.none_left }
+  if line.length() < shortest_trench { fail Refusal.too_short }
+
+  (struck, pieces_before) = (@runners_across(line), @grove.network.stores.pieces.size)
+  match kind {
+    :barrier => @grove.bury(line, @now())
+    :cut => @grove.cut_along(line, @now())
+  }
+
+  grams_severed = @grove.network.stores.pieces[pieces_before..].sum(store => Int(store.grams))
+  trench = Trench { kind, line, week: @now(), struck, grams_severed }
+  @trenches.push(trench)
+  trench
+}
+
+fn Game.runners_across(self, line: Line) -> List<Point> {
+  var places = List<Point>()
+  for id, joint in @grove.network.joints {
+    if joint.crosses(line) and @grove.network.is_alive(id) {
+      places.push(line.nearest_to(joint.stem.middle()))
+    }
+  }
+
+  places
+}
+
+pub fn Game.dig_hole(edit self, at: Point) {
+  // Looking changes nothing underground.
+  claim identical(self, Game { ..old self, holes: @holes })
+
+  @check_ground(Line(at, at))
+  if @holes_left() == 0 { fail Refusal.none_left }
+  @holes.push(Hole { at, week: @now() })
+}
+
+pub fn Game.pass_year(edit self) {
+  // What grows depends on the bamboo and the date alone, and not on what has been uncovered.
+  claim old @is_over() or identical(@grove, (old @grove).after(old @year))
+
+  if @is_over() { return }
+  @grove = @grove.after(@year)
+  @year += 1
+}
+
+pub proof fn no_runner_crosses_a_barrier(game: Game) {
+  claim every trench in game.trenches {
+    trench.kind == :cut or not game.grove.network.joints.any(joint => joint.crosses(trench.line))
+  }
+}

@@ -1,0 +1,50 @@
+fn across(y: Int, from: Int, to: Int) -> Line { Line(Point(from, y), Point(to, y)) }
+
+test "barrier can be used to the last centimeter, and no further" {
+  var game = Game(:pond, 1)
+  game.dig_trench(:barrier, across(20, 0, 1000))
+  left = Garden.pond.barrier - 1000
+  expect game.barrier_left() == left and game.cuts_left() == Garden.pond.cuts
+  expect game.dig_trench(:barrier, across(30, 0, left + 1)) fails Refusal.none_left
+  game.dig_trench(:barrier, across(30, 0, left))
+  expect game.barrier_left() == 0
+}
+
+test "cuts and holes run out" {
+  var game = Game(:pond, 1)
+  expect game.dig_trench(:cut, across(20, 0, 151)) fails Refusal.none_left
+  for _ in 0..Garden.pond.cuts { game.dig_trench(:cut, across(20, 0, 150)) }
+  expect game.dig_trench(:cut, across(20, 0, 50)) fails Refusal.none_left
+  for _ in 0..10 { game.dig_hole(Point(500, 500)) }
+  expect game.dig_hole(Point(500, 500)) fails Refusal.none_left
+}
+
+test "there's no digging next door, in the pond, by a slip of the hand or after ten years" {
+  var game = Game(:pond, 1)
+  expect game.dig_trench(:barrier, across(20, -1, 100)) fails Refusal.not_your_garden
+  expect game.dig_hole(Point(240, 400)) fails Refusal.hard_ground
+  expect game.dig_trench(:cut, across(20, 0, 24)) fails Refusal.too_short
+  for _ in 0..11 { game.pass_year() }
+  expect game.year == 10
+  expect game.dig_hole(Point(500, 500)) fails Refusal.game_over
+}
+
+test "a trench reports the runners that it cut, and the starch that the mother lost" {
+  var game = Game(:pond, 1)
+  before = game.grove.network.stores.pieces[0].grams
+  trench = game.dig_trench(:cut, across(520, 605, 755))
+  expect trench.struck.size == game.grove.network.joints.count(joint => joint.link == :cut(0)) > 1
+  expect trench.struck.all(point => point.y == 520)
+  expect trench.grams_severed == before - game.grove.network.stores.pieces[0].grams > 0
+}
+
+test "digging up runners to look at them makes no difference to them" {
+  var watched = Game(:pond, 1), unwatched = Game(:pond, 1)
+  for year in 0..10 {
+    watched.dig_hole(watched.grove.network.joints[year * 8].at())
+    watched.pass_year()
+    unwatched.pass_year()
+  }
+
+  expect watched.grove.network == unwatched.grove.network
+}
