@@ -74,10 +74,10 @@ fn Obstacle.point(self, east: F64, south: F64) -> Point {
 
 // `barrier` is in centimeters. `head_start` is how many years the bamboo has had to itself.
 pub table Garden | title: Str      | barrier: Size | cuts: Size | canes_wanted: Int | head_start: Int {
-  pond           | "The Lily Pond" | 1400          | 6          | 70                | 2
-  rockery        | "The Rockery"   | 1100          | 6          | 70                | 3
-  twins          | "Two Groves"    | 1400          | 8          | 70                | 2
-  lawn           | "The Open Lawn" | 1200          | 10         | 60                | 3
+  pond           | "The Lily Pond" | 1400          | 6          | 80                | 2
+  rockery        | "The Rockery"   | 1100          | 6          | 90                | 3
+  twins          | "Two Groves"    | 1400          | 8          | 90                | 2
+  lawn           | "The Open Lawn" | 1200          | 10         | 80                | 3
 }
 
 pub fn Garden.plantings(self) -> List<Point> {

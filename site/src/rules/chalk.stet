@@ -1,0 +1,58 @@
+// The player's guesses, which are chalked on the grass. They're kept apart from the Game, so they
+// can't affect it.
+import ./geometry { Line, Point }
+import ./network { Network }
+
+// These are in centimeters.
+const mark_length = 14
+pub const brush_radius = 40
+const near_enough = 18
+
+// This is enough to scribble over the whole garden.
+const most_marks = 4000
+
+// The marks are all about the same length, so counting them measures the drawing.
+pub type Chalk { pub readonly marks: List<Line> }
+
+pub fn Chalk.new() -> Chalk { Chalk { marks: [] } }
+
+// Draws toward `to` in whole marks, and returns the place to go on from.
+pub fn Chalk.draw(edit self, from: Point, to: Point) -> ignorable Point {
+  stroke = Line(from, to)
+  var at = from
+  for distance in mark_length..=stroke.length() by mark_length {
+    next = stroke.point_at(distance, stroke.length())
+    if @marks.size < most_marks { @marks.push(Line(at, next)) }
+    at = next
+  }
+
+  at
+}
+
+pub fn Chalk.brush_off(edit self, sweep: Line) {
+  @marks.retain(mark => not sweep.passes_within(brush_radius, mark.middle()))
+}
+
+// A runner counts whether it's alive or dead.
+pub fn is_over_runner(mark: Line, network: Network) -> Bool {
+  middle = mark.middle()
+  network.joints.any(joint => joint.at().is_within(near_enough, middle))
+}
+
+// `found` is the percentage of the network that was chalked, and `right` is the percentage of the
+// chalk that's over a runner.
+pub data MapScore { found: Int, right: Int }
+
+// Multiplying them means that neither one safe mark nor a scribble over everything does well.
+pub fn MapScore.points(self) -> Int { @found * @right / 100 }
+
+pub fn Chalk.score(self, network: Network) -> MapScore {
+  middles = @marks.map(mark => mark.middle())
+  found = network.joints.count(joint => middles.any(at => joint.at().is_within(near_enough, at)))
+  right = @marks.count(mark => is_over_runner(mark, network))
+  MapScore { found: percent(found, network.joints.size), right: percent(right, @marks.size) }
+}
+
+fn percent(part: Int, whole: Int) -> Int {
+  if whole == 0 { 0 } else { 100 * part / whole }
+}

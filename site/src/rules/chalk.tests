@@ -1,0 +1,31 @@
+// Twenty joints run east from the origin, 20 cm apart.
+fn straight_runner() -> Network {
+  var network = Network([])
+  _ = network.plant(Point(0, 0), 1000, 0)
+  for id in 0..19 { _ = network.extend(id, Point(20 * id + 20, 0), 1) }
+  network
+}
+
+test "a slow hand draws the same line as a quick one" {
+  var slow = Chalk(), quick = Chalk(), at = Point(0, 0)
+  for x in 0..=100 { at = slow.draw(at, Point(x, 0)) }
+  expect quick.draw(Point(0, 0), Point(100, 0)) == at == Point(98, 0)
+  expect slow == quick and quick.marks.size == 7
+}
+
+test "the brush takes off only what it passes over" {
+  var chalk = Chalk()
+  chalk.draw(Point(0, 0), Point(140, 0))
+  chalk.brush_off(Line(Point(70, -300), Point(70, 300)))
+  expect chalk.marks.map(mark => mark.from.x) == [0, 14, 112, 126]
+}
+
+test "a map is marked for what it found and for what it got wrong" {
+  var chalk = Chalk()
+  expect chalk.score(straight_runner()) == MapScore { found: 0, right: 0 }
+  chalk.draw(Point(0, 10), Point(182, 10))
+  expect chalk.score(straight_runner()) == MapScore { found: 50, right: 100 }
+  chalk.draw(Point(0, 30), Point(182, 30))
+  expect chalk.score(straight_runner()) == MapScore { found: 50, right: 50 }
+  expect chalk.score(straight_runner()).points() == 25
+}
