@@ -1,0 +1,37 @@
+// What the page's tests share. Places are in the garden's centimeters.
+import test_tabs { BrowserTab, TestColor, css, open_blank_tab, wait }
+import ./rules/geometry { Point }
+
+// The software GPU is slow, so it only draws when a test is about to look.
+pub fn open_garden(address: Str = "/?garden=pond&seed=1") -> BrowserTab {
+  tab = open_blank_tab()
+  tab.add_gpu()
+  tab.set_frame_rate(5)
+  tab.visit(address)
+  tab.set_gpu_drawing(false)
+  wait(400ms)
+  tab
+}
+
+pub fn look(tab: BrowserTab) {
+  tab.set_gpu_drawing(true)
+  wait(400ms)
+  tab.set_gpu_drawing(false)
+}
+
+// This doesn't use the page's own camera, so that a mistake there would show.
+fn pixel_of(tab: BrowserTab, at: Point) -> (F64, F64) {
+  box = tab.bounding_box(css("canvas"))
+  scale = min(box.width / 1760.0, box.height / 1340.0)
+  (box.width / 2.0 + F64(at.x - 650) * scale, box.height / 2.0 + F64(at.y - 440) * scale)
+}
+
+pub fn color(tab: BrowserTab, at: Point) -> TestColor {
+  (x, y) = pixel_of(tab, at)
+  tab.color_at(css("canvas"), x, y)
+}
+
+pub fn is_green(c: TestColor) -> Bool { c.g > c.r + 10 and c.g > c.b + 25 }
+pub fn is_brown(c: TestColor) -> Bool { 150 > c.r > c.g > c.b }
+pub fn is_red(c: TestColor) -> Bool { c.r > c.g + 50 and c.r > c.b + 50 }
+pub fn is_pale(c: TestColor) -> Bool { c.r > 160 and c.g > 160 and c.b > 140 }
