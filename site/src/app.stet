@@ -2,6 +2,7 @@
 import browser
 import gpu
 import graphics
+import ./play
 import ./scene/scene
 
 var screen: HTMLCanvasElement? = none
@@ -27,13 +28,15 @@ task animate {
   loop {
     now = await Window.next_frame()
     graphics.resize_to_display(canvas)
-    scene.draw(canvas, F32((now - first_frame) / 1000.0))
+    scene.draw(canvas, play.game, F32((now - first_frame) / 1000.0))
   }
 }
 
 view Page() {
-  <main>
-    <canvas role="img" aria-label="Your garden, from above" on.mount={@screen = element}></canvas>
-    if @has_gpu == false { <p>"This page needs WebGPU."</p> }
+  <main class="light">
+    <div class="garden">
+      <canvas role="img" aria-label="Your garden, from above" on.mount={@screen = element}></canvas>
+      if @has_gpu == false { <p class="no-gpu">"This page needs WebGPU."</p> }
+    </div>
   </main>
 }

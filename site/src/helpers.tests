@@ -35,3 +35,6 @@ pub fn is_green(c: TestColor) -> Bool { c.g > c.r + 10 and c.g > c.b + 25 }
 pub fn is_brown(c: TestColor) -> Bool { 150 > c.r > c.g > c.b }
 pub fn is_red(c: TestColor) -> Bool { c.r > c.g + 50 and c.r > c.b + 50 }
 pub fn is_pale(c: TestColor) -> Bool { c.r > 160 and c.g > 160 and c.b > 140 }
+pub fn is_blue(c: TestColor) -> Bool { c.b > c.r + 30 and c.b > c.g }
+pub fn is_gray(c: TestColor) -> Bool { (c.r - c.g).abs() < 14 and (c.g - c.b).abs() < 20 }
+pub fn brightness(c: TestColor) -> Int { (c.r + c.g + c.b) / 3 }

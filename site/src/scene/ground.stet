@@ -3,9 +3,9 @@ import shading { Rgb, Vec2, abs, floor, fract, noise, rgb, sin, smoothstep, srgb
 import ./framing { garden_size }
 import ./weather { Weather }
 
-const spring_grass = srgb(0x7da24a)
-const summer_grass = srgb(0x7f9c42)
-const autumn_grass = srgb(0x9a9848)
+const spring_grass = srgb(0x9bb462)
+const summer_grass = srgb(0xa0b058)
+const autumn_grass = srgb(0xaaa75a)
 const winter_grass = srgb(0x7c8560)
 const tilled_earth = srgb(0x7a5a3e)
 const gravel = srgb(0xd6ceb8)

@@ -5,6 +5,7 @@ import ./framing { garden_size }
 
 // Where the shadow of a point one meter up falls.
 pub const shadow_slant: Vec2 = vec2(0.3, 0.2)
+pub const to_sun: Vec2 = shadow_slant.normalize_or_zero() * -1
 
 // `time` is in seconds, and never stops. `week` is the game's date. `pixel` is in meters. The rest
 // run from 0 to 1, and `clarity` is how far the soil has turned transparent.
