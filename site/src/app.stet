@@ -2,6 +2,7 @@
 import browser
 import gpu
 import graphics
+import ./journal { Date, NextYear, Tally }
 import ./play
 import ./scene/scene
 
@@ -24,11 +25,16 @@ task find_gpu {
 task animate {
   run while @has_gpu == true and @screen is some(canvas)
 
-  first_frame = await Window.next_frame()
+  var last_frame = await Window.next_frame(), time = 0.0
   loop {
     now = await Window.next_frame()
+
+    // A hidden tab gets no frames, so the gap is limited.
+    seconds = min((now - last_frame) / 1000.0, 0.25)
+    (last_frame, time) = (now, time + seconds)
+    play.advance(seconds)
     graphics.resize_to_display(canvas)
-    scene.draw(canvas, play.game, F32((now - first_frame) / 1000.0))
+    scene.draw(canvas, play.game, F32(time), F32(play.date))
   }
 }
 
@@ -38,5 +44,11 @@ view Page() {
       <canvas role="img" aria-label="Your garden, from above" on.mount={@screen = element}></canvas>
       if @has_gpu == false { <p class="no-gpu">"This page needs WebGPU."</p> }
     </div>
+    <aside>
+      <h1>"Bamboo Under the Fence"</h1>
+      <Date/>
+      <Tally/>
+      <NextYear/>
+    </aside>
   </main>
 }

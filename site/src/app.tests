@@ -1,6 +1,7 @@
-import test_tabs { open_tab, wait }
+import test_tabs { css, open_tab, wait }
 import ./helpers {
   brightness, color, is_blue, is_brown, is_gray, is_green, is_pale, is_red, look, open_garden,
+  idle_game, pass_years,
 }
 import ./rules/geometry { Point }
 
@@ -27,6 +28,35 @@ test "the obstacles and the fence stand where the rules have them, and cast shad
   post = color(tab, Point(900, 0))
   expect post.r > post.g > post.b
   expect brightness(color(tab, Point(1150, 280))) < brightness(color(tab, Point(1150, 330))) - 20
+}
+
+test "a shoot comes up where the rules put it, not before spring, and grows into a cane" {
+  set_time_limit(3m)
+  tab = open_garden()
+  before = idle_game(0).grove.network.canes.size
+  canes = idle_game(1).grove.network.canes
+  foot = (canes[before..].max_by(cane => cane.at.y) else panic("no shoots")).at
+  expect tab.texts(css("h2, .tally b")) == ["Year 1, spring", "{before}", "0"]
+
+  tab.click("Let a year pass")
+  wait(4s)
+  look(tab)
+  expect tab.is_disabled("Let a year pass")
+  expect tab.texts(css("h2, .tally b")) == ["Year 1, winter", "{before}", "0"]
+  expect is_pale(color(tab, foot))
+
+  wait(3s)
+  look(tab)
+  expect tab.texts(css("h2, .tally b")) == ["Year 2, spring", "{canes.size}", "0"]
+  sheath = color(tab, foot)
+  expect sheath.r > sheath.b > sheath.g
+
+  pass_years(tab, 1)
+  look(tab)
+  expect is_green(color(tab, Point(foot.x, foot.y + 3)))
+    and is_brown(color(tab, Point(foot.x, foot.y + 9)))
+  crown = List.filled_by(20, k => color(tab, Point(foot.x - 50 + 5 * k, foot.y - 100)))
+  expect crown.count(leaf => leaf.g > leaf.r * 3 / 2) > 3
 }
 
 test "a browser with no GPU is told so" {

@@ -1,5 +1,6 @@
 // What the page's tests share. Places are in the garden's centimeters.
 import test_tabs { BrowserTab, TestColor, css, open_blank_tab, wait }
+import ./rules/game { Game }
 import ./rules/geometry { Point }
 
 // The software GPU is slow, so it only draws when a test is about to look.
@@ -38,3 +39,17 @@ pub fn is_pale(c: TestColor) -> Bool { c.r > 160 and c.g > 160 and c.b > 140 }
 pub fn is_blue(c: TestColor) -> Bool { c.b > c.r + 30 and c.b > c.g }
 pub fn is_gray(c: TestColor) -> Bool { (c.r - c.g).abs() < 14 and (c.g - c.b).abs() < 20 }
 pub fn brightness(c: TestColor) -> Int { (c.r + c.g + c.b) / 3 }
+
+pub fn pass_years(tab: BrowserTab, years: Int) {
+  for _ in 0..years {
+    tab.click("Let a year pass")
+    wait(7s)
+  }
+}
+
+// What the page's game should be after this many years with nothing done.
+pub fn idle_game(years: Int) -> Game {
+  var game = Game(:pond, 1)
+  for _ in 0..years { game.pass_year() }
+  game
+}

@@ -3,7 +3,15 @@ import router
 import ./rules/game { Game }
 import ./rules/gardens { Garden }
 
+const weeks_a_second = 8.0
+
 pub var game = first_game()
+
+// The rules work out a whole year at once, and this date, which the page shows, then catches up.
+pub var date = 0.0
+pub live week = @date.floor().to_int_clamped()
+
+pub live is_players_turn = @week == @game.now() and not @game.is_over()
 
 // An address such as /?garden=lawn&seed=7 always gives the same puzzle.
 fn first_game() -> Game {
@@ -13,3 +21,11 @@ fn first_game() -> Game {
 }
 
 fn new_seed() -> u32 { u32(Random.below(100_000)) }
+
+pub fn pass_year() {
+  if @is_players_turn { @game.pass_year() }
+}
+
+pub fn advance(seconds: F64) {
+  @date = min(@date + seconds * weeks_a_second, F64(@game.now()))
+}

@@ -13,3 +13,12 @@ pub const first_shooting_week = 44
 pub const shooting_weeks = 5
 
 pub fn start_of(year: Int) -> Week { year * weeks_in_year }
+
+pub fn season_of(week: Week) -> Str {
+  match week.floor_mod(weeks_in_year) {
+    3..=19 => "summer"
+    20..=29 => "autumn"
+    30..=41 => "winter"
+    else => "spring"
+  }
+}

@@ -40,6 +40,9 @@ pub fn Weather.by_season(self, spring: Rgb, summer: Rgb, autumn: Rgb, winter: Rg
   spring * @spring + summer * @summer + autumn * @autumn + winter * @winter
 }
 
+// Eases from 0 to 1 over the weeks after a date.
+pub fn Weather.since(self, date: Int, weeks: F32) -> F32 { smoothstep(0, weeks, @week - F32(date)) }
+
 // How much of a pixel a shape covers, when its edge is this far away. That's negative inside it.
 pub fn Weather.cover(self, distance: F32) -> F32 { saturate(0.5 - distance / @pixel) }
 
