@@ -6,7 +6,7 @@
 
 main { position: fixed; inset: 0; display: grid; grid-template: minmax(0, 1fr) / minmax(0, 1fr) 320px; background: #f7f2e4; }
 .garden { position: relative; background: #2b3323; }
-canvas { position: absolute; inset: 0; width: 100%; height: 100%; touch-action: none; }
+canvas { position: absolute; inset: 0; width: 100%; height: 100%; touch-action: none; cursor: crosshair; }
 .no-gpu { position: absolute; inset: 40% 1rem auto; text-align: center; color: white; }
 
 aside { display: flex; flex-direction: column; gap: 0.9rem; padding: 1.1rem; overflow-y: auto; box-shadow: 0 0 18px #0005; z-index: 1; }
@@ -24,3 +24,17 @@ h2 { font-size: 1.05rem; }
 .tally .met b { color: #35702a; }
 .tally .missed b { color: #b8301c; }
 .next { margin-top: auto; min-height: 2.8rem; }
+
+.tools { display: flex; gap: 0.25rem; }
+.tools button { flex: 1; min-width: 0; height: auto; flex-direction: column; gap: 0.1rem; padding: 0.45rem 0; font-size: 0.78rem; }
+.tools svg { width: 20px; height: 20px; }
+.tools small { font-size: 0.7rem; color: inherit; opacity: 0.8; }
+.tools [aria-pressed="true"] { background: #dcebc3; border-color: #3f6b35; box-shadow: 0 0 0 1px #3f6b35; }
+
+.hint { position: absolute; inset: auto 0.5rem 0.6rem; width: fit-content; margin: 0 auto; padding: 0.3rem 0.9rem; border-radius: 1rem; background: #1d2418d9; color: #fffbe8; text-align: center; pointer-events: none; }
+
+/* Toasts mustn't get in the way of the next trench, so only the newest shows. */
+.toasts { --toasts-inset: 0.6rem auto auto 0.6rem; color-scheme: light; }
+.toasts, .toast { pointer-events: none; }
+.toast button { pointer-events: auto; }
+.toast:not(:first-child) { display: none; }

@@ -2,9 +2,12 @@
 import browser
 import gpu
 import graphics
+import widgets/toasts
+import ./hand
 import ./journal { Date, NextYear, Tally }
 import ./play
-import ./scene/scene
+import ./scene/scene { Outlook }
+import ./toolbox { Hint, Toolbox }
 
 var screen: HTMLCanvasElement? = none
 var has_gpu: Bool? = none
@@ -34,21 +37,38 @@ task animate {
     (last_frame, time) = (now, time + seconds)
     play.advance(seconds)
     graphics.resize_to_display(canvas)
-    scene.draw(canvas, play.game, F32(time), F32(play.date))
+    scene.draw(canvas, play.game, Outlook {
+      time: F32(time),
+      date: F32(play.date),
+      pointer: hand.at,
+      cursor: hand.cursor,
+    })
   }
 }
 
 view Page() {
   <main class="light">
     <div class="garden">
-      <canvas role="img" aria-label="Your garden, from above" on.mount={@screen = element}></canvas>
+      <canvas
+        role="img"
+        aria-label="Your garden, from above"
+        on.mount={@screen = element}
+        on.pointerdown={hand.press(event)}
+        on.pointermove={hand.move(event)}
+        on.pointerup={hand.release(event)}
+        on.pointercancel={hand.cancel()}
+        on.pointerleave={hand.leave()}
+      ></canvas>
+      <Hint/>
       if @has_gpu == false { <p class="no-gpu">"This page needs WebGPU."</p> }
     </div>
     <aside>
       <h1>"Bamboo Under the Fence"</h1>
       <Date/>
       <Tally/>
+      <Toolbox/>
       <NextYear/>
     </aside>
+    <toasts.ToastList/>
   </main>
 }

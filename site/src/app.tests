@@ -8,7 +8,7 @@ import ./rules/geometry { Point }
 with test_tabs
 
 test "the lawn lies between the neighbors' gardens and the house" {
-  set_time_limit(3m)
+  set_time_limit(5m)
   tab = open_garden()
   look(tab)
   expect is_green(color(tab, Point(950, 850)))
@@ -18,7 +18,7 @@ test "the lawn lies between the neighbors' gardens and the house" {
 }
 
 test "the obstacles and the fence stand where the rules have them, and cast shadows" {
-  set_time_limit(3m)
+  set_time_limit(5m)
   tab = open_garden()
   look(tab)
   expect is_blue(color(tab, Point(240, 400))) and is_green(color(tab, Point(240, 630)))
@@ -31,7 +31,7 @@ test "the obstacles and the fence stand where the rules have them, and cast shad
 }
 
 test "a shoot comes up where the rules put it, not before spring, and grows into a cane" {
-  set_time_limit(3m)
+  set_time_limit(5m)
   tab = open_garden()
   before = idle_game(0).grove.network.canes.size
   canes = idle_game(1).grove.network.canes

@@ -27,6 +27,19 @@ fn pixel_of(tab: BrowserTab, at: Point) -> (F64, F64) {
   (box.width / 2.0 + F64(at.x - 650) * scale, box.height / 2.0 + F64(at.y - 440) * scale)
 }
 
+pub fn point_at(tab: BrowserTab, at: Point) {
+  (x, y) = pixel_of(tab, at)
+  tab.point_at(css("canvas"), x, y)
+}
+
+pub fn use_tool(tab: BrowserTab, tool: Str, from: Point, to: Point) {
+  tab.click(css(".tools button", showing: tool))
+  point_at(tab, from)
+  tab.pointer_down()
+  point_at(tab, to)
+  tab.pointer_up()
+}
+
 pub fn color(tab: BrowserTab, at: Point) -> TestColor {
   (x, y) = pixel_of(tab, at)
   tab.color_at(css("canvas"), x, y)

@@ -1,7 +1,10 @@
 // The game that's being played on the page.
 import router
-import ./rules/game { Game }
+import widgets/toasts
+import ./rules/game { Game, Refusal, TrenchKind }
 import ./rules/gardens { Garden }
+import ./rules/geometry { Line, Point }
+import ./wording { excuse, report }
 
 const weeks_a_second = 8.0
 
@@ -21,6 +24,16 @@ fn first_game() -> Game {
 }
 
 fn new_seed() -> u32 { u32(Random.below(100_000)) }
+
+pub fn dig_trench(kind: TrenchKind, line: Line) {
+  toasts.show(report(@game.dig_trench(kind, line))) catch refusal { refuse(refusal) }
+}
+
+pub fn dig_hole(at: Point) {
+  @game.dig_hole(at) catch refusal { refuse(refusal) }
+}
+
+fn refuse(refusal: Refusal) { toasts.show(excuse(refusal), kind: :warning) }
 
 pub fn pass_year() {
   if @is_players_turn { @game.pass_year() }

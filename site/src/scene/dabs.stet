@@ -43,7 +43,11 @@ pub fn Dab.distance_to(self, at: Vec2) -> F32 {
   offset.length() - radius
 }
 
-fn Dab.color_at(self, at: Vec2, weather: Weather) -> Rgba {
+pub fn Dab.quad(self, weather: Weather) -> Quad {
+  Quad.stroke(@from, @to, @radius * max(@taper, 1) + weather.pixel)
+}
+
+pub fn Dab.color_at(self, at: Vec2, weather: Weather) -> Rgba {
   (offset, radius) = @measure(at)
   slope = offset / max(radius, offset.length())
   light = 0.6 + sqrt(saturate(1 - slope.length_squared())) * 0.45 + slope.dot(to_sun) * 0.4
@@ -59,7 +63,7 @@ pub fn draw(edit pass: RenderPass, dabs: [Dab], weather: Weather) {
   pass.draw_quads(
     gpu.Buffer.of(dabs),
     :alpha,
-    dab => Quad.stroke(dab.from, dab.to, dab.radius * max(dab.taper, 1) + weather.pixel),
+    dab => dab.quad(weather),
     (pixel, dab) => dab.color_at(pixel.position_2d(), weather),
   )
 }

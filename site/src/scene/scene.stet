@@ -1,51 +1,88 @@
 // Draws the garden from the ground up. It keeps nothing from one frame to the next.
 import browser
-import graphics { Fragment, Frame, Texture }
+import gpu
+import graphics { Fragment, Frame, RenderPass, Texture }
 import shading { Rgba, black, rgb, step, transparent, vec2, white }
 import ../rules/game { Game }
+import ../rules/geometry { Point }
 import ./canes
-import ./dabs
+import ./cursor { Cursor }
+import ./dabs { Dab }
+import ./earthworks
 import ./fence { fence }
-import ./framing { camera_for, garden_size }
+import ./framing { camera_for, garden_size, in_meters }
 import ./ground
-import ./leaves
-import ./obstacles
+import ./leaves { Leaf }
+import ./obstacles { Shape }
+import ./runners
 import ./weather { Weather }
 
 // Shadows are lit by the sky, so they're a little blue.
 const shade = rgb(0.45, 0.53, 0.66)
+const out_of_sight = vec2(0, 1000)
 
-pub fn draw(canvas: HTMLCanvasElement, game: Game, time: F32, week: F32) {
+// All that a picture depends on, apart from the game. `time` is in seconds, and `date` in weeks.
+pub data Outlook { time: F32, date: F32, pointer: Point?, cursor: Cursor? }
+
+// The things that stand above the ground, and so cast shadows.
+type Standing { shapes: List<Shape>, dabs: List<Dab>, leaves: gpu.Buffer<Leaf> }
+
+pub fn draw(canvas: HTMLCanvasElement, game: Game, outlook: Outlook) {
   var frame = Frame.new(canvas)
   camera = camera_for(F32(frame.width), F32(frame.height))
-  weather = Weather(time, week, camera.size.y / F32(frame.height), 0)
-  shapes = obstacles.shapes_in(game.garden)
-  (flat, tall) = (shapes.filter(it => it.height() == 0), shapes.filter(it => it.height() > 0))
+  weather = Weather(outlook.time, outlook.date, camera.size.y / F32(frame.height), 0)
   stalks = canes.stalks_of(game.grove.network, weather)
-  (culms, foliage) =
-    (stalks.flat_map(it => it.culm()), canes.foliage(stalks, vec2(99, 99), weather))
+  standing = Standing {
+    shapes: obstacles.shapes_in(game.garden).filter(shape => shape.height() > 0),
+    dabs: fence + stalks.flat_map(stalk => stalk.culm()),
+    leaves: canes.foliage(stalks, outlook.pointer.map(in_meters) else out_of_sight, weather),
+  }
 
   // Gathering the shadows first keeps them from piling up, and at half size they come out soft.
   (width, height) = ((frame.width + 1) / 2, (frame.height + 1) / 2)
   shadows = frame.render_to_texture(width, height, transparent, (edit pass) => {
     pass.camera = camera
-    blurred = Weather { ..weather, pixel: weather.pixel * 3 }
-    obstacles.draw_shadows(edit pass, tall)
-    dabs.draw_shadows(edit pass, fence + culms, blurred)
-    leaves.draw_shadows(edit pass, foliage, blurred)
+    standing.draw_shadows(edit pass, Weather { ..weather, pixel: weather.pixel * 3 })
   })
 
   frame.render_to_screen(black, (edit pass) => {
     pass.camera = camera
-    pass.fill(pixel => ground.color_at(pixel.position_2d(), weather))
-    obstacles.draw(edit pass, flat, weather)
+    draw_ground(edit pass, game, weather)
     pass.fill_with_alpha(:multiply, pixel => shade_at(pixel, shadows))
-    obstacles.draw(edit pass, tall, weather)
-    dabs.draw(edit pass, fence + culms, weather)
-    leaves.draw(edit pass, foliage, weather)
-    dabs.draw(edit pass, stalks.flat_map(it => it.shoot(weather)), weather)
+    draw_runners(edit pass, game, weather)
+    standing.draw(edit pass, weather)
     pass.fill_with_alpha(:multiply, pixel => weather.daylight(pixel.position_2d()).opaque())
+
+    // The clues go on top, where no leaf or cloud can hide them.
+    dabs.draw(edit pass, earthworks.crosses(game, weather), weather)
+    dabs.draw(edit pass, stalks.flat_map(stalk => stalk.shoot(weather)), weather)
+    if outlook.cursor is some(cursor) { dabs.draw(edit pass, cursor.dabs(), weather) }
   })
+}
+
+fn draw_ground(edit pass: RenderPass, game: Game, weather: Weather) {
+  pass.fill(pixel => ground.color_at(pixel.position_2d(), weather))
+  dabs.draw(edit pass, earthworks.turned_earth(game, weather), weather)
+  dabs.draw(edit pass, earthworks.barriers(game, weather), weather)
+  flat = obstacles.shapes_in(game.garden).filter(shape => shape.height() == 0)
+  obstacles.draw(edit pass, flat, weather)
+}
+
+fn draw_runners(edit pass: RenderPass, game: Game, weather: Weather) {
+  openings = earthworks.openings(game, weather)
+  runners.draw(edit pass, runners.dabs_of(game.grove.network, weather), openings, weather)
+}
+
+fn Standing.draw(self, edit pass: RenderPass, weather: Weather) {
+  obstacles.draw(edit pass, @shapes, weather)
+  dabs.draw(edit pass, @dabs, weather)
+  leaves.draw(edit pass, @leaves, weather)
+}
+
+fn Standing.draw_shadows(self, edit pass: RenderPass, weather: Weather) {
+  obstacles.draw_shadows(edit pass, @shapes)
+  dabs.draw_shadows(edit pass, @dabs, weather)
+  leaves.draw_shadows(edit pass, @leaves, weather)
 }
 
 // No shadow reaches up onto the roofs.

@@ -1,0 +1,50 @@
+import test_tabs { css }
+import ./helpers {
+  brightness, color, idle_game, is_blue, is_brown, is_green, is_pale, is_red, look, open_garden,
+  point_at, use_tool,
+}
+
+with test_tabs
+
+test "a barrier is marked out, buried and paid for where it's dragged" {
+  set_time_limit(5m)
+  tab = open_garden()
+  point_at(tab, Point(700, 900))
+  tab.pointer_down()
+  point_at(tab, Point(1005, 900))
+  look(tab)
+  expect tab.texts(css(".hint")) == ["3.0 m. Let go to dig."]
+  expect is_blue(color(tab, Point(850, 900))) and is_pale(color(tab, Point(850, 909)))
+
+  tab.pointer_up()
+  look(tab)
+  expect is_blue(color(tab, Point(850, 900))) and is_brown(color(tab, Point(850, 908)))
+  expect is_green(color(tab, Point(1040, 900)))
+  expect tab.texts(css(".tools small"))[..3] == ["10.9 m", "6 cuts", "10 holes"]
+  expect tab.has_text(css(".toasts"), "You struck no living runners.")
+}
+
+test "runners show only where they're dug up, and the spade marks those that it cuts" {
+  set_time_limit(5m)
+  tab = open_garden()
+  var game = idle_game(0)
+  end = (game.grove.network.joints.max_by(joint => joint.at().y) else panic("no joints")).at()
+  hidden = (game.grove.network.joints.min_by(joint => joint.at().x) else panic("no joints")).at()
+  look(tab)
+  expect is_green(color(tab, end))
+
+  use_tool(tab, "Trowel", Point(-100, 500), Point(-100, 500))
+  expect tab.has_text(css(".toasts"), "You can only dig on your own side of the fence.")
+  use_tool(tab, "Trowel", end, end)
+  use_tool(tab, "Spade", Point(605, 520), Point(900, 520))
+  cut = game.dig_trench(:cut, Line(Point(605, 520), Point(755, 520)))
+  look(tab)
+  expect is_pale(color(tab, end)) and brightness(color(tab, Point(end.x, end.y + 25))) < 60
+  expect is_green(color(tab, hidden))
+  expect cut.struck.all(point => is_red(color(tab, point)))
+  expect tab.has_text(
+    css(".toasts"),
+    "You cut {cut.struck.size} runners, severing {cut.grams_severed} g",
+  )
+  expect tab.texts(css(".tools small"))[..3] == ["14.0 m", "5 cuts", "9 holes"]
+}

@@ -1,0 +1,20 @@
+// What the page says about the player's digging.
+import ./rules/game { Refusal, Trench }
+
+// This rounds down, so it never promises more barrier than there is.
+pub fn as_meters(centimeters: Int) -> Text { "{centimeters / 100}.{centimeters / 10 % 10} m" }
+
+pub fn report(trench: Trench) -> Text {
+  if trench.struck.is_empty() { return "You struck no living runners." }
+  "You cut {trench.struck.size.with_noun("runner", "runners")}, severing {trench.grams_severed} g of starch."
+}
+
+pub table excuse(refusal: Refusal) -> Str {
+  :game_over       => "The ten years are up."
+  :not_your_garden => "You can only dig on your own side of the fence."
+  :hard_ground     => "There's no digging through that."
+  :too_short       => "Hold and drag to mark out a trench."
+  :none_left       => "You've none of that left."
+}
+
+expect as_meters(1400) == "14.0 m" and as_meters(99) == "0.9 m"
