@@ -37,7 +37,7 @@ task animate {
     (last_frame, time) = (now, time + seconds)
     play.advance(seconds)
     graphics.resize_to_display(canvas)
-    scene.draw(canvas, play.game, Outlook {
+    scene.draw(canvas, play.game, play.chalk, Outlook {
       time: F32(time),
       date: F32(play.date),
       pointer: hand.at,

@@ -11,6 +11,8 @@ pub table Tool | label: Str | hint: Str {
   barrier      | "Barrier"  | "Drag to bury a barrier. Runners slide along it, and round its ends."
   spade        | "Spade"    | "Drag to cut. A severed runner starves unless a leafy cane feeds it."
   trowel       | "Trowel"   | "Press to dig a peephole. It stays open, and harms nothing."
+  chalk        | "Chalk"    | "Draw where you think the runners lie. You'll be marked in the end."
+  brush        | "Brush"    | "Drag to brush chalk away."
 }
 
 // A drag belongs to one pointer, so a second finger can't disturb it.
@@ -33,6 +35,8 @@ fn cursor_at(point: Point) -> Cursor {
     :barrier => :trench(:barrier, aim(play.game, :barrier, stroke))
     :spade => :trench(:cut, aim(play.game, :cut, stroke))
     :trowel => :hole(point)
+    :chalk => :chalk(point)
+    :brush => :brush(point)
   }
 }
 
@@ -46,7 +50,19 @@ pub fn press(event: PointerEvent) {
 
 pub fn move(event: PointerEvent) {
   if @drag is some(held) and held.pointer != event.id { return }
-  @at = ground_under(event)
+  point = ground_under(event)
+  @at = point
+
+  // The chalk and the brush work as they go, and the other tools when they're let go.
+  held = @drag else return
+  match @tool {
+    :chalk => @drag = Drag { ..held, from: play.draw_chalk(held.from, point) }
+    :brush => {
+      play.brush_off(Line(held.from, point))
+      @drag = Drag { ..held, from: point }
+    }
+    else => {}
+  }
 }
 
 pub fn release(event: PointerEvent) {
@@ -54,7 +70,7 @@ pub fn release(event: PointerEvent) {
   match @cursor {
     some(:trench(kind, line)) => play.dig_trench(kind, line)
     some(:hole(point)) => play.dig_hole(point)
-    none => {}
+    else => {}
   }
 
   @drag = none

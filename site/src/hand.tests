@@ -48,3 +48,13 @@ test "runners show only where they're dug up, and the spade marks those that it 
   )
   expect tab.texts(css(".tools small"))[..3] == ["14.0 m", "5 cuts", "9 holes"]
 }
+
+test "chalk goes where it's drawn, and the brush takes it off" {
+  set_time_limit(5m)
+  tab = open_garden()
+  use_tool(tab, "Chalk", Point(700, 900), Point(1100, 900))
+  use_tool(tab, "Brush", Point(1000, 800), Point(1000, 980))
+  look(tab)
+  expect is_pale(color(tab, Point(800, 900))) and is_pale(color(tab, Point(1070, 900)))
+  expect is_green(color(tab, Point(1000, 900))) and is_green(color(tab, Point(800, 920)))
+}

@@ -1,6 +1,7 @@
 // The game that's being played on the page.
 import router
 import widgets/toasts
+import ./rules/chalk { Chalk }
 import ./rules/game { Game, Refusal, TrenchKind }
 import ./rules/gardens { Garden }
 import ./rules/geometry { Line, Point }
@@ -9,6 +10,7 @@ import ./wording { excuse, report }
 const weeks_a_second = 8.0
 
 pub var game = first_game()
+pub var chalk = Chalk()
 
 // The rules work out a whole year at once, and this date, which the page shows, then catches up.
 pub var date = 0.0
@@ -31,6 +33,15 @@ pub fn dig_trench(kind: TrenchKind, line: Line) {
 
 pub fn dig_hole(at: Point) {
   @game.dig_hole(at) catch refusal { refuse(refusal) }
+}
+
+// Returns the place to go on from.
+pub fn draw_chalk(from: Point, to: Point) -> Point {
+  if @is_players_turn { @chalk.draw(from, to) } else { to }
+}
+
+pub fn brush_off(sweep: Line) {
+  if @is_players_turn { @chalk.brush_off(sweep) }
 }
 
 fn refuse(refusal: Refusal) { toasts.show(excuse(refusal), kind: :warning) }

@@ -8,6 +8,8 @@ table icon_of(tool: Tool) -> icons.Drawing {
   :barrier => icons.brick_wall
   :spade   => icons.shovel
   :trowel  => icons.search
+  :chalk   => icons.pencil_line
+  :brush   => icons.eraser
 }
 
 fn supply_of(tool: Tool) -> Text {
@@ -15,6 +17,7 @@ fn supply_of(tool: Tool) -> Text {
     :barrier => as_meters(play.game.barrier_left())
     :spade => play.game.cuts_left().with_noun("cut", "cuts")
     :trowel => play.game.holes_left().with_noun("hole", "holes")
+    :chalk | :brush => "free"
   }
 }
 

@@ -3,6 +3,7 @@ import browser
 import gpu
 import graphics { Fragment, Frame, RenderPass, Texture }
 import shading { Rgba, black, rgb, step, transparent, vec2, white }
+import ../rules/chalk { Chalk }
 import ../rules/game { Game }
 import ../rules/geometry { Point }
 import ./canes
@@ -12,6 +13,7 @@ import ./earthworks
 import ./fence { fence }
 import ./framing { camera_for, garden_size, in_meters }
 import ./ground
+import ./guesses
 import ./leaves { Leaf }
 import ./obstacles { Shape }
 import ./runners
@@ -21,13 +23,14 @@ import ./weather { Weather }
 const shade = rgb(0.45, 0.53, 0.66)
 const out_of_sight = vec2(0, 1000)
 
-// All that a picture depends on, apart from the game. `time` is in seconds, and `date` in weeks.
+// All that a picture depends on, apart from the game and the chalk.
+// `time` is in seconds, and `date` in weeks.
 pub data Outlook { time: F32, date: F32, pointer: Point?, cursor: Cursor? }
 
 // The things that stand above the ground, and so cast shadows.
 type Standing { shapes: List<Shape>, dabs: List<Dab>, leaves: gpu.Buffer<Leaf> }
 
-pub fn draw(canvas: HTMLCanvasElement, game: Game, outlook: Outlook) {
+pub fn draw(canvas: HTMLCanvasElement, game: Game, chalk: Chalk, outlook: Outlook) {
   var frame = Frame.new(canvas)
   camera = camera_for(F32(frame.width), F32(frame.height))
   weather = Weather(outlook.time, outlook.date, camera.size.y / F32(frame.height), 0)
@@ -54,6 +57,7 @@ pub fn draw(canvas: HTMLCanvasElement, game: Game, outlook: Outlook) {
     pass.fill_with_alpha(:multiply, pixel => weather.daylight(pixel.position_2d()).opaque())
 
     // The clues go on top, where no leaf or cloud can hide them.
+    dabs.draw(edit pass, guesses.dabs_of(chalk), weather)
     dabs.draw(edit pass, earthworks.crosses(game, weather), weather)
     dabs.draw(edit pass, stalks.flat_map(stalk => stalk.shoot(weather)), weather)
     if outlook.cursor is some(cursor) { dabs.draw(edit pass, cursor.dabs(), weather) }
