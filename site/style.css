@@ -38,3 +38,23 @@ h2 { font-size: 1.05rem; }
 .toasts, .toast { pointer-events: none; }
 .toast button { pointer-events: auto; }
 .toast:not(:first-child) { display: none; }
+
+.goals, .legend { display: grid; padding: 0; list-style: none; }
+.goals { gap: 0.4rem; }
+.goals li { display: flex; gap: 0.6rem; align-items: center; margin: 0; padding: 0.5rem 0.7rem; border-radius: 8px; background: #ece5d1; }
+.goals li.met { background: #dcebc3; color: #24501b; }
+.goals svg { flex: none; width: 26px; height: 26px; }
+.goals small { display: block; line-height: 1.3; }
+
+.legend { grid-template-columns: repeat(3, auto); gap: 0.3rem 0.5rem; padding: 0.6rem; border-radius: 8px; background: #26252b; color: #f1ead6; font-size: 0.72rem; }
+.legend li { margin: 0; white-space: nowrap; }
+.legend li::before { content: ""; display: inline-block; width: 12px; height: 5px; margin: 0 4px 2px 0; border-radius: 3px; background: var(--swatch); }
+.joined { --swatch: #f0b850; }
+.severed { --swatch: #3fd9b0; }
+.starved { --swatch: #7b6a80; }
+.barrier { --swatch: #2bb3e6; }
+.right { --swatch: #6f88b8; }
+.wrong { --swatch: #f0506a; }
+
+.replay { display: flex; gap: 0.6rem; align-items: center; }
+.replay input { flex: 1; min-width: 0; }

@@ -6,6 +6,7 @@ import widgets/toasts
 import ./hand
 import ./journal { Date, NextYear, Tally }
 import ./play
+import ./reckoning { Reckoning }
 import ./scene/scene { Outlook }
 import ./toolbox { Hint, Toolbox }
 
@@ -37,9 +38,12 @@ task animate {
     (last_frame, time) = (now, time + seconds)
     play.advance(seconds)
     graphics.resize_to_display(canvas)
-    scene.draw(canvas, play.game, play.chalk, Outlook {
+    scene.draw(canvas, play.game, Outlook {
       time: F32(time),
       date: F32(play.date),
+      clarity: F32(play.clarity),
+      chalk: play.chalk,
+      guesses: play.guesses,
       pointer: hand.at,
       cursor: hand.cursor,
     })
@@ -65,9 +69,13 @@ view Page() {
     <aside>
       <h1>"Bamboo Under the Fence"</h1>
       <Date/>
-      <Tally/>
-      <Toolbox/>
-      <NextYear/>
+      if play.verdict is some(verdict) {
+        <Reckoning outcome={verdict}/>
+      } else {
+        <Tally/>
+        <Toolbox/>
+        <NextYear/>
+      }
     </aside>
     <toasts.ToastList/>
   </main>

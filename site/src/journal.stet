@@ -9,7 +9,13 @@ pub view Date() {
 
   <section class="date">
     <h2>
-      if @year > years_in_game { "Ten years on" } else { "Year {@year}, {season_of(play.week)}" }
+      if @year < 1 {
+        "Before you moved in"
+      } else if @year > years_in_game {
+        "Ten years on"
+      } else {
+        "Year {@year}, {season_of(play.week)}"
+      }
     </h2>
     <div class="years" aria-hidden="true">
       for past in 0..years_in_game {

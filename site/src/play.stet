@@ -1,13 +1,17 @@
 // The game that's being played on the page.
 import router
 import widgets/toasts
-import ./rules/chalk { Chalk }
+import ./rules/calendar { Week, start_of }
+import ./rules/chalk { Chalk, Guess }
 import ./rules/game { Game, Refusal, TrenchKind }
 import ./rules/gardens { Garden }
 import ./rules/geometry { Line, Point }
+import ./rules/verdict { Verdict }
 import ./wording { excuse, report }
 
 const weeks_a_second = 8.0
+const replay_weeks_a_second = 26.0
+const seconds_to_clear = 3.0
 
 pub var game = first_game()
 pub var chalk = Chalk()
@@ -15,8 +19,17 @@ pub var chalk = Chalk()
 // The rules work out a whole year at once, and this date, which the page shows, then catches up.
 pub var date = 0.0
 pub live week = @date.floor().to_int_clamped()
+pub live first_week = start_of(-@game.garden.head_start)
+var is_paused = false
 
 pub live is_players_turn = @week == @game.now() and not @game.is_over()
+
+// Nothing is given away until the tenth year has been shown to its end.
+var has_ended = false
+pub var is_soil_clear = false
+pub var clarity = 0.0
+pub live verdict: Verdict? = if @has_ended { Verdict(@game, @chalk) } else { none }
+pub live guesses: List<Guess> = if @has_ended { @chalk.guesses(@game.grove.network) } else { [] }
 
 // An address such as /?garden=lawn&seed=7 always gives the same puzzle.
 fn first_game() -> Game {
@@ -51,5 +64,18 @@ pub fn pass_year() {
 }
 
 pub fn advance(seconds: F64) {
-  @date = min(@date + seconds * weeks_a_second, F64(@game.now()))
+  pace = if @has_ended { replay_weeks_a_second } else { weeks_a_second }
+  if not @is_paused { @date = min(@date + seconds * pace, F64(@game.now())) }
+  if @game.is_over() and @week == @game.now() and not @has_ended {
+    (@has_ended, @is_soil_clear) = (true, true)
+  }
+
+  change = seconds / seconds_to_clear
+  @clarity = (if @is_soil_clear { @clarity + change } else { @clarity - change }).clamp(0.0, 1.0)
 }
+
+pub fn clear_soil(is_clear: Bool) { @is_soil_clear = is_clear and @has_ended }
+
+pub fn replay() { (@date, @is_paused) = (F64(@first_week), false) }
+
+pub fn seek(to: Week) { (@date, @is_paused) = (F64(to), true) }

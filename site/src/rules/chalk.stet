@@ -34,9 +34,15 @@ pub fn Chalk.brush_off(edit self, sweep: Line) {
 }
 
 // A runner counts whether it's alive or dead.
-pub fn is_over_runner(mark: Line, network: Network) -> Bool {
+fn is_over_runner(mark: Line, network: Network) -> Bool {
   middle = mark.middle()
   network.joints.any(joint => joint.at().is_within(near_enough, middle))
+}
+
+pub data Guess { mark: Line, is_right: Bool }
+
+pub fn Chalk.guesses(self, network: Network) -> List<Guess> {
+  @marks.map(mark => Guess { mark, is_right: is_over_runner(mark, network) })
 }
 
 // `found` is the percentage of the network that was chalked, and `right` is the percentage of the
@@ -49,7 +55,7 @@ pub fn MapScore.points(self) -> Int { @found * @right / 100 }
 pub fn Chalk.score(self, network: Network) -> MapScore {
   middles = @marks.map(mark => mark.middle())
   found = network.joints.count(joint => middles.any(at => joint.at().is_within(near_enough, at)))
-  right = @marks.count(mark => is_over_runner(mark, network))
+  right = @guesses(network).count(guess => guess.is_right)
   MapScore { found: percent(found, network.joints.size), right: percent(right, @marks.size) }
 }
 

@@ -138,11 +138,12 @@ fn Grove.is_crowded(self, at: Point) -> Bool {
   @network.joints.count(joint => joint.at().is_within(crowding_reach, at)) >= crowd
 }
 
-// Grows one joint. Returns none if the tip is stuck, crowded or spent.
+// Grows one joint. Returns none if the tip is stuck, crowded or spent, or at the edge of the map.
 fn Grove.advance(edit self, take tip: Tip, week: Week) -> Tip? {
   from = @network.joints[tip.joint].at()
   heading = try tip.steer(from, @network.walls)
   to = stride_from(from, heading).to
+  if not is_in_sight(to) { return none }
   joint = try @network.extend(tip.joint, to, week)
   if @is_crowded(to) { return none }
 
@@ -165,9 +166,7 @@ fn Grove.send_up_shoots(edit self, year_start: Week) {
 }
 
 fn Grove.has_room_for_cane(self, at: Point, spring: Week) -> Bool {
-  if not is_in_sight(at) or fences.any(fence => fence.passes_within(fence_clearance, at)) {
-    return false
-  }
+  if fences.any(fence => fence.passes_within(fence_clearance, at)) { return false }
 
   not @network.canes.any(cane => {
     is_mown = neighbor_at(cane.at) is not none and cane.sprouted < spring

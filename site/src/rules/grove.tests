@@ -12,6 +12,7 @@ test "left alone, the bamboo starts at home, never starves, and overruns the nei
   grown = after_ten_years(grove)
   expect grown.stores.pieces.all(store => store.starved is none)
   expect grown.trespassers() > 25
+  expect grown.joints.all(joint => is_in_sight(joint.at()))
 }
 
 test "runners grow only in summer, and branch, and shoots come up only in spring" {

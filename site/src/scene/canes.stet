@@ -99,6 +99,12 @@ pub fn Stalk.culm(self) -> List<Dab> {
   dabs
 }
 
+// From below, a cane is a hollow ring.
+pub fn Stalk.cross_section(self) -> List<Dab> {
+  color = if @is_next_door { alarm } else { young_culm.mix(straw * 0.5, @dryness) }
+  [dot(@foot, 0.08 * @emerged, color).flat(), dot(@foot, 0.04 * @emerged, color * 0.08).flat()]
+}
+
 // A new shoot is the year's news, so it has a halo, and is drawn over the leaves.
 pub fn Stalk.shoot(self, weather: Weather) -> List<Dab> {
   size = @emerged * (1 - @risen) * (1 - weather.clarity_at(@foot))

@@ -68,6 +68,26 @@ pub fn draw(edit pass: RenderPass, dabs: [Dab], weather: Weather) {
   )
 }
 
+// These show only inside the openings, and where the soil has turned transparent.
+pub fn draw_buried(edit pass: RenderPass, dabs: [Dab], openings: [Dab], weather: Weather) {
+  open = gpu.Buffer.of(openings)
+  pass.draw_quads(
+    gpu.Buffer.of(dabs),
+    :alpha,
+    dab => dab.quad(weather),
+    (pixel, dab) => {
+      at = pixel.position_2d()
+      var exposure = weather.clarity_at(at)
+      for opening in open.items() {
+        exposure = max(exposure, weather.cover(opening.distance_to(at)))
+      }
+
+      color = dab.color_at(at, weather)
+      color.rgb().with_alpha(color.a * exposure)
+    },
+  )
+}
+
 pub fn draw_shadows(edit pass: RenderPass, dabs: [Dab], weather: Weather) {
   draw(edit pass, dabs.filter(dab => dab.to_height > 0).map(dab => dab.shadow()), weather)
 }

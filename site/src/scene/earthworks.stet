@@ -1,7 +1,9 @@
 // What the player's digging leaves on the surface.
 import math { tau }
-import shading { Vec2, direction, srgb, vec2 }
+import shading { direction, gray, srgb, vec2 }
 import ../rules/game { Game, Trench, hole_radius }
+import ../rules/gardens { fences }
+import ../rules/geometry { Line }
 import ./dabs { Dab, dot, stroke }
 import ./framing { in_meters }
 import ./leaves { quirk }
@@ -62,6 +64,16 @@ pub fn barriers(game: Game, weather: Weather) -> List<Dab> {
     (from, to) = (in_meters(trench.line.from), in_meters(trench.line.to))
     [stroke(from, to, 0.06, plastic), stroke(from, to, 0.03, barrier_blue).flat()]
   })
+}
+
+// The edges that stop a runner, and, more faintly, the fence that doesn't.
+pub fn outlines(game: Game) -> List<Dab> {
+  game.garden.walls().map(wall => hairline(wall, 0.3))
+    + fences.map(line => hairline(line, 0.1))
+}
+
+fn hairline(line: Line, brightness: F32) -> Dab {
+  stroke(in_meters(line.from), in_meters(line.to), 0.016, gray(brightness)).flat()
 }
 
 // A cross marks each place where a runner was cut.

@@ -1,5 +1,5 @@
 // The ground of the four gardens, and the roofs that they back onto.
-import shading { Rgb, Vec2, abs, floor, fract, noise, rgb, sin, smoothstep, srgb, step, vec2 }
+import shading { Rgb, Rgba, Vec2, abs, floor, fract, noise, rgb, sin, smoothstep, srgb, step, vec2 }
 import ./framing { garden_size }
 import ./weather { Weather }
 
@@ -8,6 +8,7 @@ const summer_grass = srgb(0xa0b058)
 const autumn_grass = srgb(0xaaa75a)
 const winter_grass = srgb(0x7c8560)
 const tilled_earth = srgb(0x7a5a3e)
+const deep_soil = srgb(0x151626)
 const gravel = srgb(0xd6ceb8)
 const clay_tiles = srgb(0xb4603f)
 const slates = srgb(0x667280)
@@ -40,6 +41,14 @@ pub fn color_at(at: Vec2, weather: Weather) -> Rgb {
   }
 
   weather.under_snow(bare, at)
+}
+
+// This is laid over the finished garden, which is left showing faintly.
+pub fn clear_soil(at: Vec2, weather: Weather) -> Rgba {
+  clarity = weather.clarity_at(at)
+  pebble = weather.cover(distance_to_dot(at * 2.3) / 2.3 - scatter(at * 2.3).powi(3) * 0.08)
+  rim = rgb(1, 0.6, 0.2) * (clarity * (1 - clarity) * 1.6)
+  (deep_soil * (0.4 + mottle(at * 0.8) * 1.2 + pebble * 0.7) + rim).with_alpha(clarity * 0.975)
 }
 
 fn grass(at: Vec2, weather: Weather) -> Rgb {

@@ -1,15 +1,29 @@
-// The player's chalk marks.
+// The player's chalk marks, on the grass and then beside the truth.
 import shading { srgb }
-import ../rules/chalk { Chalk }
+import ../rules/chalk { Chalk, Guess }
 import ./dabs { Dab, stroke }
 import ./framing { in_meters }
 import ./leaves { quirk }
 
 const chalk_white = srgb(0xffffff)
+const right = srgb(0x6f88b8)
+const wrong = srgb(0xf0506a)
 
-pub fn dabs_of(chalk: Chalk) -> List<Dab> {
+pub fn on_grass(chalk: Chalk) -> List<Dab> {
   chalk.marks.map(mark => {
     radius = 0.028 + quirk(mark.to.x + mark.to.y, 0) * 0.006
     stroke(in_meters(mark.from), in_meters(mark.to), radius, chalk_white).flat(0.85)
+  })
+}
+
+// A right guess is a band that's wide enough to show on both sides of its runner.
+pub fn marked(guesses: [Guess]) -> List<Dab> {
+  guesses.map(guess => {
+    (from, to) = (in_meters(guess.mark.from), in_meters(guess.mark.to))
+    if guess.is_right {
+      stroke(from, to, 0.1, right).flat()
+    } else {
+      stroke(from, to, 0.03, wrong).flat()
+    }
   })
 }

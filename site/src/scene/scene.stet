@@ -3,10 +3,10 @@ import browser
 import gpu
 import graphics { Fragment, Frame, RenderPass, Texture }
 import shading { Rgba, black, rgb, step, transparent, vec2, white }
-import ../rules/chalk { Chalk }
+import ../rules/chalk { Chalk, Guess }
 import ../rules/game { Game }
 import ../rules/geometry { Point }
-import ./canes
+import ./canes { Stalk }
 import ./cursor { Cursor }
 import ./dabs { Dab }
 import ./earthworks
@@ -23,17 +23,24 @@ import ./weather { Weather }
 const shade = rgb(0.45, 0.53, 0.66)
 const out_of_sight = vec2(0, 1000)
 
-// All that a picture depends on, apart from the game and the chalk.
-// `time` is in seconds, and `date` in weeks.
-pub data Outlook { time: F32, date: F32, pointer: Point?, cursor: Cursor? }
+// All that a picture depends on, apart from the game. `time` is in seconds, and `date` in weeks.
+pub data Outlook {
+  time: F32,
+  date: F32,
+  clarity: F32,
+  chalk: Chalk,
+  guesses: List<Guess>,
+  pointer: Point?,
+  cursor: Cursor?,
+}
 
 // The things that stand above the ground, and so cast shadows.
 type Standing { shapes: List<Shape>, dabs: List<Dab>, leaves: gpu.Buffer<Leaf> }
 
-pub fn draw(canvas: HTMLCanvasElement, game: Game, chalk: Chalk, outlook: Outlook) {
+pub fn draw(canvas: HTMLCanvasElement, game: Game, outlook: Outlook) {
   var frame = Frame.new(canvas)
   camera = camera_for(F32(frame.width), F32(frame.height))
-  weather = Weather(outlook.time, outlook.date, camera.size.y / F32(frame.height), 0)
+  weather = Weather(outlook.time, outlook.date, camera.size.y / F32(frame.height), outlook.clarity)
   stalks = canes.stalks_of(game.grove.network, weather)
   standing = Standing {
     shapes: obstacles.shapes_in(game.garden).filter(shape => shape.height() > 0),
@@ -52,12 +59,16 @@ pub fn draw(canvas: HTMLCanvasElement, game: Game, chalk: Chalk, outlook: Outloo
     pass.camera = camera
     draw_ground(edit pass, game, weather)
     pass.fill_with_alpha(:multiply, pixel => shade_at(pixel, shadows))
-    draw_runners(edit pass, game, weather)
+    runners.draw(edit pass, game.grove.network, earthworks.openings(game, weather), weather)
     standing.draw(edit pass, weather)
     pass.fill_with_alpha(:multiply, pixel => weather.daylight(pixel.position_2d()).opaque())
 
     // The clues go on top, where no leaf or cloud can hide them.
-    dabs.draw(edit pass, guesses.dabs_of(chalk), weather)
+    dabs.draw(edit pass, guesses.on_grass(outlook.chalk), weather)
+    if weather.clarity > 0 {
+      draw_underground(edit pass, game, outlook.guesses, stalks, weather)
+    }
+
     dabs.draw(edit pass, earthworks.crosses(game, weather), weather)
     dabs.draw(edit pass, stalks.flat_map(stalk => stalk.shoot(weather)), weather)
     if outlook.cursor is some(cursor) { dabs.draw(edit pass, cursor.dabs(), weather) }
@@ -72,9 +83,18 @@ fn draw_ground(edit pass: RenderPass, game: Game, weather: Weather) {
   obstacles.draw(edit pass, flat, weather)
 }
 
-fn draw_runners(edit pass: RenderPass, game: Game, weather: Weather) {
-  openings = earthworks.openings(game, weather)
-  runners.draw(edit pass, runners.dabs_of(game.grove.network, weather), openings, weather)
+fn draw_underground(
+  edit pass: RenderPass,
+  game: Game,
+  marked: [Guess],
+  stalks: [Stalk],
+  weather: Weather,
+) {
+  pass.fill_with_alpha(:alpha, pixel => ground.clear_soil(pixel.position_2d(), weather))
+  walls = earthworks.outlines(game) + earthworks.barriers(game, weather)
+  dabs.draw_buried(edit pass, guesses.marked(marked) + walls, [], weather)
+  runners.draw(edit pass, game.grove.network, [], weather)
+  dabs.draw_buried(edit pass, stalks.flat_map(stalk => stalk.cross_section()), [], weather)
 }
 
 fn Standing.draw(self, edit pass: RenderPass, weather: Weather) {

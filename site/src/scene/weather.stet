@@ -53,11 +53,12 @@ pub fn Weather.wind(self, at: Vec2) -> Vec2 {
     + vec2(sin(@time * 1.7 + at.y * 2), sin(@time * 1.3 + at.x * 3)) * (gust * 0.035)
 }
 
-// Snow settles in patches that join up as winter deepens.
+// Snow settles in patches that join up as winter deepens. It would make a replay flicker, so none
+// lies on transparent soil.
 pub fn Weather.under_snow(self, color: Rgb, at: Vec2) -> Rgb {
   if @winter == 0 { return color }
   drift = noise(at * 0.7) * 0.6 + noise(at * 3.1) * 0.25 + noise(at * 19) * 0.15
-  color.mix(rgb(0.8, 0.85, 0.92), smoothstep(-0.25, 0.3, @winter * 1.1 - 0.25 - drift) * 0.9)
+  color.mix(rgb(0.8, 0.85, 0.92), smoothstep(-0.25, 0.3, @winter * 1.1 - 0.25 - drift) * 0.9 * (1 - @clarity))
 }
 
 // The color of the daylight, with the shadows of clouds in it.

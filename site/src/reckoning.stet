@@ -1,0 +1,61 @@
+// What the panel shows once the ten years are up.
+import icons { Icon }
+import ./play
+import ./rules/verdict { Verdict, map_points_wanted, patience }
+
+pub view Reckoning(outcome: Verdict) {
+  <ul class="goals">
+    <Goal title="Good neighbor" is_met={outcome.kept_peace()}>
+      "{outcome.escapes.with_noun("shoot", "shoots")} next door, of {patience} forgiven."
+    </Goal>
+    <Goal title="Green thumb" is_met={outcome.grew_grove()}>
+      "{outcome.canes.with_noun("cane", "canes")} at home, of {outcome.canes_wanted} wanted."
+    </Goal>
+    <Goal title="Second sight" is_met={outcome.drew_map()}>
+      "Your chalk found {outcome.map.found}% and was {outcome.map.right}% right, "
+      "which scores {outcome.map.points()} of {map_points_wanted} wanted."
+    </Goal>
+  </ul>
+  <ul class="legend">
+    <li class="joined">"Runner"</li>
+    <li class="severed">"Cut off, alive"</li>
+    <li class="starved">"Starved"</li>
+    <li class="barrier">"Barrier"</li>
+    <li class="right">"Good guess"</li>
+    <li class="wrong">"Bad guess"</li>
+  </ul>
+  <Replay/>
+}
+
+view Goal(title: Str, is_met: Bool, children: view()) {
+  <li class.met={is_met}>
+    <Icon name={if is_met { icons.award } else { icons.circle_dashed }}/>
+    <div>
+      <b>"{title}: {if is_met { "won" } else { "missed" }}"</b>
+      <small>children()</small>
+    </div>
+  </li>
+}
+
+view Replay() {
+  <div class="replay">
+    <button on.click={play.replay()}><Icon name={icons.play}/>"Replay"</button>
+    <input
+      type="range"
+      aria-label="Week"
+      min={play.first_week}
+      max={play.game.now()}
+      value={play.week}
+      on.input={play.seek(value)}
+    />
+  </div>
+  <label>
+    <input
+      type="checkbox"
+      role="switch"
+      checked={play.is_soil_clear}
+      on.change={play.clear_soil(checked)}
+    />
+    "See through the soil"
+  </label>
+}

@@ -1,0 +1,74 @@
+import test_tabs { css, wait }
+import ./helpers {
+  brightness, color, idle_game, is_blue, is_green, is_red, look, open_garden, pass_years, use_tool,
+}
+import ./rules/gardens { neighbor_at }
+import ./rules/geometry { Line, Point }
+import ./rules/network { Network }
+
+with test_tabs
+
+// A joint of this piece that nothing else is drawn over.
+fn lone_joint(network: Network, piece: Int) -> Point {
+  found = network.joints.first_where(joint => {
+    joint.piece == piece
+      and joint.link is :joined(_)
+      and not network.canes.any(cane => cane.at.is_within(15, joint.at()))
+      and network.joints.count(other => other.at().is_within(18, joint.at())) == 1
+  })
+
+  (found else panic("piece {piece} has no lone joint")).at()
+}
+
+test "after ten years the soil clears, and shows the network beside the guesses" {
+  set_time_limit(5m)
+
+  // This barrier cuts off three pieces, of which the last starves.
+  (barrier, good, bad) = (
+    Line(Point(600, 520), Point(760, 520)),
+    Line(Point(700, 560), Point(830, 555)),
+    Line(Point(240, 400), Point(285, 400)),
+  )
+  var played = idle_game(0)
+  played.dig_trench(:barrier, barrier)
+  for _ in 0..10 { played.pass_year() }
+  bamboo = played.grove.network
+
+  tab = open_garden()
+  use_tool(tab, "Chalk", good.from, good.to)
+  use_tool(tab, "Chalk", bad.from, bad.to)
+  use_tool(tab, "Barrier", barrier.from, barrier.to)
+  pass_years(tab, 10)
+  wait(3s)
+  look(tab)
+  escaped = bamboo.canes.count(cane => neighbor_at(cane.at) is not none)
+  expect tab.texts(css(".goals li")) == [
+    "Good neighbor: missed {escaped} shoots next door, of 5 forgiven.",
+    "Green thumb: won 86 canes at home, of 80 wanted.",
+    "Second sight: missed Your chalk found 0% and was 75% right, which scores 0 of 45 wanted.",
+  ]
+
+  (joined, severed) = (color(tab, lone_joint(bamboo, 0)), color(tab, lone_joint(bamboo, 2)))
+  starved = color(tab, lone_joint(bamboo, 3))
+  expect joined.r > 200 and joined.r > joined.g > joined.b
+  expect severed.g > 180 and severed.g > severed.r
+  expect 150 > starved.b > starved.r > starved.g > 70
+  expect is_blue(color(tab, Point(605, 520))) and is_blue(color(tab, Point(770, 564)))
+  expect is_red(color(tab, bad.middle())) and brightness(color(tab, Point(260, 430))) < 60
+  escapee = (bamboo.canes.last_where(cane => cane.at.x < 0) else panic("none went west")).at
+  expect is_red(color(tab, Point(escapee.x + 6, escapee.y)))
+
+  // The replay goes back to before that runner had grown, or the barrier was buried.
+  tab.type("Week", "-20")
+  look(tab)
+  expect tab.is_visible("Before you moved in")
+  expect brightness(color(tab, Point(escapee.x + 6, escapee.y))) < 60
+  expect brightness(color(tab, escapee)) < 60 and brightness(color(tab, Point(750, 520))) < 60
+  tab.click("Replay")
+  tab.click("See through the soil")
+  wait(4400ms)
+  expect tab.is_visible("Year 1, summer")
+  tab.type("Week", "0")
+  look(tab)
+  expect is_green(color(tab, Point(1100, 900)))
+}
