@@ -58,3 +58,9 @@ h2 { font-size: 1.05rem; }
 
 .replay { display: flex; gap: 0.6rem; align-items: center; }
 .replay input { flex: 1; min-width: 0; }
+
+.mail { display: grid; gap: 0.6rem; font-size: 0.9rem; line-height: 1.4; color: #4b4636; }
+.mail blockquote { margin: 0; padding: 0.55rem 0.75rem; border: 0; border-top: 3px solid #7fae55; background: #fffdf6; color: #2d2a20; font: italic 0.95rem/1.3 var(--font-heading); box-shadow: 0 1px 4px #0003; rotate: -0.8deg; }
+.mail blockquote:nth-child(even) { rotate: 0.8deg; }
+.mail .complaint { border-color: #d2492f; }
+.mail cite { display: block; margin-top: 0.2rem; font: 0.72rem var(--font-sans); text-align: right; color: #6a6450; }

@@ -4,7 +4,7 @@ import gpu
 import graphics
 import widgets/toasts
 import ./hand
-import ./journal { Date, NextYear, Tally }
+import ./journal { Date, Mail, NextYear, Tally }
 import ./play
 import ./reckoning { Reckoning }
 import ./scene/scene { Outlook }
@@ -74,6 +74,7 @@ view Page() {
       } else {
         <Tally/>
         <Toolbox/>
+        <Mail/>
         <NextYear/>
       }
     </aside>

@@ -3,6 +3,7 @@ import ./helpers {
   brightness, color, is_blue, is_brown, is_gray, is_green, is_pale, is_red, look, open_garden,
   idle_game, pass_years,
 }
+import ./rules/gardens { neighbor_at }
 import ./rules/geometry { Point }
 
 with test_tabs
@@ -57,6 +58,32 @@ test "a shoot comes up where the rules put it, not before spring, and grows into
     and is_brown(color(tab, Point(foot.x, foot.y + 9)))
   crown = List.filled_by(20, k => color(tab, Point(foot.x - 50 + 5 * k, foot.y - 100)))
   expect crown.count(leaf => leaf.g > leaf.r * 3 / 2) > 3
+}
+
+test "a shoot over the fence is flagged, brings out the neighbor and a note, and is mown" {
+  set_time_limit(5m)
+  tab = open_garden()
+  pass_years(tab, 1)
+  expect tab.texts(css(".mail")) == ["Not a word from the neighbors, so far."]
+
+  var years = 1
+  while not idle_game(years).grove.network.canes.any(cane => cane.at.y < 0) { years += 1 }
+  shoots = idle_game(years).grove.network.canes.filter(cane => neighbor_at(cane.at) is not none)
+  at = (shoots.last_where(cane => cane.at.y < 0) else panic("none went north")).at
+  pass_years(tab, years - 1)
+  look(tab)
+  expect is_red(color(tab, Point(at.x, at.y + 13)))
+  expect is_pale(color(tab, Point(if at.x < 650 { at.x + 75 } else { at.x - 75 }, at.y)))
+  expect tab.texts(css(".tally b"))[1] == "{shoots.size}"
+  expect tab.texts(css(".complaint > *")) == [
+    "A foreign object has deflected my croquet ball. Yours, I believe.",
+    "Colonel Pym, to the north",
+  ]
+
+  pass_years(tab, 1)
+  look(tab)
+  stump = color(tab, at)
+  expect stump.r > stump.g > 170
 }
 
 test "a browser with no GPU is told so" {

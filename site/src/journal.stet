@@ -1,7 +1,8 @@
 // The panel beside the garden, with the date, the goals and the controls.
 import icons { Icon }
+import ./letters { letters_in, name_of }
 import ./play
-import ./rules/calendar { season_of, weeks_in_year, years_in_game }
+import ./rules/calendar { season_of, start_of, weeks_in_year, years_in_game }
 import ./rules/verdict { canes_at_home, escapes, patience }
 
 pub view Date() {
@@ -41,6 +42,29 @@ pub view Tally() {
       <dd><b>"{@escaped}"</b>" of {patience} forgiven"</dd>
     </div>
   </dl>
+}
+
+pub view Mail() {
+  live spring = start_of(play.week.floor_div(weeks_in_year))
+  live delivered = letters_in(play.game.grove.network, @spring)
+
+  <section class="mail" aria-label="From the neighbors" aria-live="polite">
+    if @spring == 0 {
+      <p>
+        "The last owners planted running bamboo. Each summer its runners creep about 1.3 m "
+        "underground, and each spring a few pink shoots show where they've been."
+      </p>
+      <p>"Grow a fine grove in ten years, and keep it on your side of the fence."</p>
+    } else if @delivered.is_empty() {
+      <p>"Not a word from the neighbors, so far."</p>
+    }
+    for letter in @delivered {
+      <blockquote class.complaint={letter.is_complaint}>
+        <p>{letter.text}</p>
+        <cite>{name_of(letter.from)}</cite>
+      </blockquote>
+    }
+  </section>
 }
 
 pub view NextYear() {

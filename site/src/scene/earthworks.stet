@@ -68,8 +68,7 @@ pub fn barriers(game: Game, weather: Weather) -> List<Dab> {
 
 // The edges that stop a runner, and, more faintly, the fence that doesn't.
 pub fn outlines(game: Game) -> List<Dab> {
-  game.garden.walls().map(wall => hairline(wall, 0.3))
-    + fences.map(line => hairline(line, 0.1))
+  game.garden.walls().map(wall => hairline(wall, 0.3)) + fences.map(line => hairline(line, 0.1))
 }
 
 fn hairline(line: Line, brightness: F32) -> Dab {

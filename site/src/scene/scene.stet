@@ -5,6 +5,7 @@ import graphics { Fragment, Frame, RenderPass, Texture }
 import shading { Rgba, black, rgb, step, transparent, vec2, white }
 import ../rules/chalk { Chalk, Guess }
 import ../rules/game { Game }
+import ../rules/gardens { Neighbor }
 import ../rules/geometry { Point }
 import ./canes { Stalk }
 import ./cursor { Cursor }
@@ -15,6 +16,7 @@ import ./framing { camera_for, garden_size, in_meters }
 import ./ground
 import ./guesses
 import ./leaves { Leaf }
+import ./neighbors
 import ./obstacles { Shape }
 import ./runners
 import ./weather { Weather }
@@ -35,17 +37,19 @@ pub data Outlook {
 }
 
 // The things that stand above the ground, and so cast shadows.
-type Standing { shapes: List<Shape>, dabs: List<Dab>, leaves: gpu.Buffer<Leaf> }
+type Standing { shapes: List<Shape>, dabs: List<Dab>, leaves: gpu.Buffer<Leaf>, figures: List<Dab> }
 
 pub fn draw(canvas: HTMLCanvasElement, game: Game, outlook: Outlook) {
   var frame = Frame.new(canvas)
   camera = camera_for(F32(frame.width), F32(frame.height))
   weather = Weather(outlook.time, outlook.date, camera.size.y / F32(frame.height), outlook.clarity)
   stalks = canes.stalks_of(game.grove.network, weather)
+  people = Neighbor.all.flat_map(who => neighbors.dabs_of(who, game.grove.network, weather))
   standing = Standing {
     shapes: obstacles.shapes_in(game.garden).filter(shape => shape.height() > 0),
     dabs: fence + stalks.flat_map(stalk => stalk.culm()),
     leaves: canes.foliage(stalks, outlook.pointer.map(in_meters) else out_of_sight, weather),
+    figures: people,
   }
 
   // Gathering the shadows first keeps them from piling up, and at half size they come out soft.
@@ -101,11 +105,12 @@ fn Standing.draw(self, edit pass: RenderPass, weather: Weather) {
   obstacles.draw(edit pass, @shapes, weather)
   dabs.draw(edit pass, @dabs, weather)
   leaves.draw(edit pass, @leaves, weather)
+  dabs.draw(edit pass, @figures, weather)
 }
 
 fn Standing.draw_shadows(self, edit pass: RenderPass, weather: Weather) {
   obstacles.draw_shadows(edit pass, @shapes)
-  dabs.draw_shadows(edit pass, @dabs, weather)
+  dabs.draw_shadows(edit pass, @dabs + @figures, weather)
   leaves.draw_shadows(edit pass, @leaves, weather)
 }
 

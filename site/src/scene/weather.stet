@@ -58,7 +58,10 @@ pub fn Weather.wind(self, at: Vec2) -> Vec2 {
 pub fn Weather.under_snow(self, color: Rgb, at: Vec2) -> Rgb {
   if @winter == 0 { return color }
   drift = noise(at * 0.7) * 0.6 + noise(at * 3.1) * 0.25 + noise(at * 19) * 0.15
-  color.mix(rgb(0.8, 0.85, 0.92), smoothstep(-0.25, 0.3, @winter * 1.1 - 0.25 - drift) * 0.9 * (1 - @clarity))
+  color.mix(
+    rgb(0.8, 0.85, 0.92),
+    smoothstep(-0.25, 0.3, @winter * 1.1 - 0.25 - drift) * 0.9 * (1 - @clarity),
+  )
 }
 
 // The color of the daylight, with the shadows of clouds in it.
