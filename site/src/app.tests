@@ -14,8 +14,11 @@ test "the lawn lies between the neighbors' gardens and the house" {
   look(tab)
   expect is_green(color(tab, Point(950, 850)))
   expect is_brown(color(tab, Point(-40, 500)))
-  expect is_pale(color(tab, Point(1400, 520)))
+  expect is_pale(color(tab, Point(1450, 920)))
   expect is_red(color(tab, Point(650, 1035)))
+
+  (blossom, maple) = (color(tab, Point(-150, -200)), color(tab, Point(1455, 290)))
+  expect blossom.r > blossom.b > blossom.g and is_red(maple)
 }
 
 test "the obstacles and the fence stand where the rules have them, and cast shadows" {

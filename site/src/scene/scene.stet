@@ -19,6 +19,7 @@ import ./leaves { Leaf }
 import ./neighbors
 import ./obstacles { Shape }
 import ./runners
+import ./shrubs
 import ./weather { Weather }
 
 // Shadows are lit by the sky, so they're a little blue.
@@ -37,7 +38,13 @@ pub data Outlook {
 }
 
 // The things that stand above the ground, and so cast shadows.
-type Standing { shapes: List<Shape>, dabs: List<Dab>, leaves: gpu.Buffer<Leaf>, figures: List<Dab> }
+type Standing {
+  shapes: List<Shape>,
+  shrubs: gpu.Buffer<Leaf>,
+  dabs: List<Dab>,
+  leaves: gpu.Buffer<Leaf>,
+  figures: List<Dab>,
+}
 
 pub fn draw(canvas: HTMLCanvasElement, game: Game, outlook: Outlook) {
   var frame = Frame.new(canvas)
@@ -47,6 +54,7 @@ pub fn draw(canvas: HTMLCanvasElement, game: Game, outlook: Outlook) {
   people = Neighbor.all.flat_map(who => neighbors.dabs_of(who, game.grove.network, weather))
   standing = Standing {
     shapes: obstacles.shapes_in(game.garden).filter(shape => shape.height() > 0),
+    shrubs: shrubs.foliage(camera, weather),
     dabs: fence + stalks.flat_map(stalk => stalk.culm()),
     leaves: canes.foliage(stalks, outlook.pointer.map(in_meters) else out_of_sight, weather),
     figures: people,
@@ -102,6 +110,7 @@ fn draw_underground(
 }
 
 fn Standing.draw(self, edit pass: RenderPass, weather: Weather) {
+  leaves.draw(edit pass, @shrubs, weather)
   obstacles.draw(edit pass, @shapes, weather)
   dabs.draw(edit pass, @dabs, weather)
   leaves.draw(edit pass, @leaves, weather)
@@ -109,6 +118,7 @@ fn Standing.draw(self, edit pass: RenderPass, weather: Weather) {
 }
 
 fn Standing.draw_shadows(self, edit pass: RenderPass, weather: Weather) {
+  leaves.draw_shadows(edit pass, @shrubs, weather)
   obstacles.draw_shadows(edit pass, @shapes)
   dabs.draw_shadows(edit pass, @dabs + @figures, weather)
   leaves.draw_shadows(edit pass, @leaves, weather)
