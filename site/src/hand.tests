@@ -22,6 +22,11 @@ test "a barrier is marked out, buried and paid for where it's dragged" {
   expect is_green(color(tab, Point(1040, 900)))
   expect tab.texts(css(".tools small"))[..3] == ["10.9 m", "6 cuts", "10 holes"]
   expect tab.has_text(css(".toasts"), "You struck no living runners.")
+
+  // A drag beyond the fence buries it under the fence, where it still shows.
+  use_tool(tab, "Barrier", Point(750, -80), Point(950, -60))
+  look(tab)
+  expect is_blue(color(tab, Point(850, 0)))
 }
 
 test "runners show only where they're dug up, and the spade marks those that it cuts" {

@@ -55,7 +55,7 @@ pub fn draw(canvas: HTMLCanvasElement, game: Game, outlook: Outlook) {
   standing = Standing {
     shapes: obstacles.shapes_in(game.garden).filter(shape => shape.height() > 0),
     shrubs: shrubs.foliage(camera, weather),
-    dabs: fence + stalks.flat_map(stalk => stalk.culm()),
+    dabs: fence + earthworks.barriers(game, weather) + stalks.flat_map(stalk => stalk.culm()),
     leaves: canes.foliage(stalks, outlook.pointer.map(in_meters) else out_of_sight, weather),
     figures: people,
   }
@@ -90,7 +90,6 @@ pub fn draw(canvas: HTMLCanvasElement, game: Game, outlook: Outlook) {
 fn draw_ground(edit pass: RenderPass, game: Game, weather: Weather) {
   pass.fill(pixel => ground.color_at(pixel.position_2d(), weather))
   dabs.draw(edit pass, earthworks.turned_earth(game, weather), weather)
-  dabs.draw(edit pass, earthworks.barriers(game, weather), weather)
   flat = obstacles.shapes_in(game.garden).filter(shape => shape.height() == 0)
   obstacles.draw(edit pass, flat, weather)
 }
