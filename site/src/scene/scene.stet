@@ -1,26 +1,22 @@
 // Draws the garden from the ground up. It keeps nothing from one frame to the next.
 import browser
-import gpu
 import graphics { Fragment, Frame, RenderPass, Texture }
 import shading { Rgba, black, rgb, step, transparent, vec2, white }
 import ../rules/chalk { Chalk, Guess }
 import ../rules/game { Game }
-import ../rules/gardens { Neighbor }
 import ../rules/geometry { Point }
 import ./canes { Stalk }
 import ./cursor { Cursor }
-import ./dabs { Dab }
+import ./dabs
 import ./earthworks
-import ./fence { fence }
 import ./framing { camera_for, garden_size, in_meters }
 import ./ground
 import ./guesses
-import ./leaves { Leaf }
-import ./neighbors
-import ./obstacles { Shape }
+import ./obstacles
 import ./runners
-import ./shrubs
+import ./standing { Standing }
 import ./weather { Weather }
+import ./wildlife
 
 // Shadows are lit by the sky, so they're a little blue.
 const shade = rgb(0.45, 0.53, 0.66)
@@ -37,34 +33,19 @@ pub data Outlook {
   cursor: Cursor?,
 }
 
-// The things that stand above the ground, and so cast shadows.
-type Standing {
-  shapes: List<Shape>,
-  shrubs: gpu.Buffer<Leaf>,
-  dabs: List<Dab>,
-  leaves: gpu.Buffer<Leaf>,
-  figures: List<Dab>,
-}
-
 pub fn draw(canvas: HTMLCanvasElement, game: Game, outlook: Outlook) {
   var frame = Frame.new(canvas)
   camera = camera_for(F32(frame.width), F32(frame.height))
   weather = Weather(outlook.time, outlook.date, camera.size.y / F32(frame.height), outlook.clarity)
   stalks = canes.stalks_of(game.grove.network, weather)
-  people = Neighbor.all.flat_map(who => neighbors.dabs_of(who, game.grove.network, weather))
-  standing = Standing {
-    shapes: obstacles.shapes_in(game.garden).filter(shape => shape.height() > 0),
-    shrubs: shrubs.foliage(camera, weather),
-    dabs: fence + earthworks.barriers(game, weather) + stalks.flat_map(stalk => stalk.culm()),
-    leaves: canes.foliage(stalks, outlook.pointer.map(in_meters) else out_of_sight, weather),
-    figures: people,
-  }
+  gaze = outlook.pointer.map(in_meters) else out_of_sight
+  raised = Standing(game, stalks, gaze, camera, weather)
 
   // Gathering the shadows first keeps them from piling up, and at half size they come out soft.
   (width, height) = ((frame.width + 1) / 2, (frame.height + 1) / 2)
   shadows = frame.render_to_texture(width, height, transparent, (edit pass) => {
     pass.camera = camera
-    standing.draw_shadows(edit pass, Weather { ..weather, pixel: weather.pixel * 3 })
+    raised.draw_shadows(edit pass, Weather { ..weather, pixel: weather.pixel * 3 })
   })
 
   frame.render_to_screen(black, (edit pass) => {
@@ -72,7 +53,8 @@ pub fn draw(canvas: HTMLCanvasElement, game: Game, outlook: Outlook) {
     draw_ground(edit pass, game, weather)
     pass.fill_with_alpha(:multiply, pixel => shade_at(pixel, shadows))
     runners.draw(edit pass, game.grove.network, earthworks.openings(game, weather), weather)
-    standing.draw(edit pass, weather)
+    raised.draw(edit pass, weather)
+    dabs.draw(edit pass, wildlife.flurries(camera, weather), weather)
     pass.fill_with_alpha(:multiply, pixel => weather.daylight(pixel.position_2d()).opaque())
 
     // The clues go on top, where no leaf or cloud can hide them.
@@ -92,6 +74,9 @@ fn draw_ground(edit pass: RenderPass, game: Game, weather: Weather) {
   dabs.draw(edit pass, earthworks.turned_earth(game, weather), weather)
   flat = obstacles.shapes_in(game.garden).filter(shape => shape.height() == 0)
   obstacles.draw(edit pass, flat, weather)
+  for shape in flat {
+    if shape.kind == :pond { dabs.draw(edit pass, wildlife.koi(shape, weather), weather) }
+  }
 }
 
 fn draw_underground(
@@ -106,21 +91,6 @@ fn draw_underground(
   dabs.draw_buried(edit pass, guesses.marked(marked) + walls, [], weather)
   runners.draw(edit pass, game.grove.network, [], weather)
   dabs.draw_buried(edit pass, stalks.flat_map(stalk => stalk.cross_section()), [], weather)
-}
-
-fn Standing.draw(self, edit pass: RenderPass, weather: Weather) {
-  leaves.draw(edit pass, @shrubs, weather)
-  obstacles.draw(edit pass, @shapes, weather)
-  dabs.draw(edit pass, @dabs, weather)
-  leaves.draw(edit pass, @leaves, weather)
-  dabs.draw(edit pass, @figures, weather)
-}
-
-fn Standing.draw_shadows(self, edit pass: RenderPass, weather: Weather) {
-  leaves.draw_shadows(edit pass, @shrubs, weather)
-  obstacles.draw_shadows(edit pass, @shapes)
-  dabs.draw_shadows(edit pass, @dabs + @figures, weather)
-  leaves.draw_shadows(edit pass, @leaves, weather)
 }
 
 // No shadow reaches up onto the roofs.
