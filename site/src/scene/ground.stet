@@ -28,9 +28,8 @@ pub fn distance_to_dot(at: Vec2) -> F32 {
 }
 
 pub fn color_at(at: Vec2, weather: Weather) -> Rgb {
-  bare = if at.y > garden_size.y {
-    roof(at)
-  } else if at.y < 0 {
+  if at.y > garden_size.y { return weather.frosted(roof(at)) }
+  bare = if at.y < 0 {
     croquet_lawn(at, weather)
   } else if at.x < 0 {
     vegetable_plot(at)

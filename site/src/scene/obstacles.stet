@@ -59,8 +59,7 @@ fn Shape.color_at(self, at: Vec2, weather: Weather) -> Rgba {
     :patio => @patio(at, inset, weather)
   }
 
-  snowy = color.mix(weather.under_snow(color, at), if @kind == :pond { 0.2 } else { 0.55 })
-  snowy.with_alpha(weather.cover(-inset))
+  weather.frosted(color).with_alpha(weather.cover(-inset))
 }
 
 fn Shape.pond(self, at: Vec2, inset: F32, weather: Weather) -> Rgb {

@@ -33,7 +33,7 @@ const plantings: List<Planting> = beds()
   + tree(:maple, vec2(17.5, 6), 1.1, 2)
 
 fn beds() -> List<Planting> {
-  var all = row(:lavender, vec2(0.35, 0.35), vec2(0.42, 0), 5, 0.18)
+  var all = row(:lavender, vec2(2.9, 0.33), vec2(0.42, 0), 5, 0.18)
     + row(:daffodil, vec2(0.35, 9.65), vec2(0, -0.42), 4, 0.17)
     + row(:lavender, vec2(12.68, 9.65), vec2(0, -0.42), 5, 0.18)
     + row(:daffodil, vec2(12.7, 4.7), vec2(0, -0.42), 3, 0.16)

@@ -7,6 +7,8 @@ import ./framing { garden_size }
 pub const shadow_slant: Vec2 = vec2(0.3, 0.2)
 pub const to_sun: Vec2 = shadow_slant.normalize_or_zero() * -1
 
+const snow = rgb(0.92, 0.95, 0.98)
+
 // `time` is in seconds, and never stops. `week` is the game's date. `pixel` is in meters. The rest
 // run from 0 to 1, and `clarity` is how far the soil has turned transparent.
 pub data Weather {
@@ -58,15 +60,16 @@ pub fn Weather.wind(self, at: Vec2) -> Vec2 {
 pub fn Weather.under_snow(self, color: Rgb, at: Vec2) -> Rgb {
   if @winter == 0 { return color }
   drift = noise(at * 0.7) * 0.6 + noise(at * 3.1) * 0.25 + noise(at * 19) * 0.15
-  color.mix(
-    rgb(0.8, 0.85, 0.92),
-    smoothstep(-0.25, 0.3, @winter * 1.1 - 0.25 - drift) * 0.9 * (1 - @clarity),
-  )
+  depth = smoothstep(-0.12, 0.12, @winter * 1.15 - 0.12 - drift) * (1 - @clarity)
+  color.mix(snow * (1.1 - drift * 0.25), depth * 0.9)
 }
+
+// Roofs and stones get only a dusting, so that they keep their shapes.
+pub fn Weather.frosted(self, color: Rgb) -> Rgb { color.mix(color + snow * 0.4, @winter * 0.25) }
 
 // The color of the daylight, with the shadows of clouds in it.
 pub fn Weather.daylight(self, at: Vec2) -> Rgb {
-  sun = @by_season(rgb(1, 1, 0.96), rgb(1, 0.98, 0.86), rgb(1, 0.88, 0.72), rgb(0.8, 0.86, 1))
+  sun = @by_season(rgb(1, 1, 0.96), rgb(1, 0.98, 0.86), rgb(1, 0.88, 0.72), rgb(0.86, 0.9, 1))
   drifted = at * 0.11 - vec2(0.03, 0.008) * @time
   cloud = smoothstep(0.5, 0.8, noise(drifted) * 0.75 + noise(drifted * 2.7) * 0.25)
   sun.mix(sun * rgb(0.68, 0.74, 0.84), cloud * (1 - @clarity))
