@@ -64,3 +64,20 @@ h2 { font-size: 1.05rem; }
 .mail blockquote:nth-child(even) { rotate: 0.8deg; }
 .mail .complaint { border-color: #d2492f; }
 .mail cite { display: block; margin-top: 0.2rem; font: 0.72rem var(--font-sans); text-align: right; color: #6a6450; }
+.again { display: grid; grid-template-columns: 1fr 1fr; gap: 0.5rem; margin-top: auto; }
+
+aside header { display: flex; flex-wrap: wrap; gap: 0.4rem; }
+aside h1 { width: 100%; }
+.help { width: 40rem; max-width: calc(100vw - 2rem); background: #f7f2e4; }
+.help li { margin-bottom: 0.3rem; }
+.help ul { margin: 0 0 0.8rem; padding-left: 1.2rem; }
+.help .shortcuts { display: grid; grid-template-columns: 1fr 1fr; column-gap: 2rem; font-size: 0.85rem; }
+
+/* In a tall window, the panel goes under the garden. */
+@media (max-aspect-ratio: 1) {
+  main { grid-template: min(88vw, 62%) minmax(0, 1fr) / minmax(0, 1fr); }
+  aside { gap: 0.6rem; padding: 0.8rem; }
+  .mail { order: 1; }
+  .next { margin-top: 0; }
+  .hint { bottom: 0.25rem; padding: 0.15rem 0.6rem; font-size: 0.7rem; }
+}

@@ -3,7 +3,9 @@ import browser
 import gpu
 import graphics
 import widgets/toasts
+import ./commands { Help }
 import ./hand
+import ./heading { Heading }
 import ./journal { Date, Mail, NextYear, Tally }
 import ./play
 import ./reckoning { Reckoning }
@@ -51,7 +53,7 @@ task animate {
 }
 
 view Page() {
-  <main class="light">
+  <main class="light" on.keydown={commands.press(event)}>
     <div class="garden">
       <canvas
         role="img"
@@ -67,7 +69,7 @@ view Page() {
       if @has_gpu == false { <p class="no-gpu">"This page needs WebGPU."</p> }
     </div>
     <aside>
-      <h1>"Bamboo Under the Fence"</h1>
+      <Heading/>
       <Date/>
       if play.verdict is some(verdict) {
         <Reckoning outcome={verdict}/>
@@ -78,6 +80,7 @@ view Page() {
         <NextYear/>
       }
     </aside>
+    <Help/>
     <toasts.ToastList/>
   </main>
 }

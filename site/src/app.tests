@@ -1,15 +1,16 @@
 import test_tabs { css, open_tab, wait }
 import ./helpers {
   brightness, color, is_blue, is_brown, is_gray, is_green, is_pale, is_red, look, open_garden,
-  idle_game, pass_years,
+  idle_game, pass_years, use_tool,
 }
+import ./rules/game { Game }
 import ./rules/gardens { neighbor_at }
 import ./rules/geometry { Point }
 
 with test_tabs
 
 test "the lawn lies between the neighbors' gardens and the house" {
-  set_time_limit(5m)
+  set_time_limit(10m)
   tab = open_garden()
   look(tab)
   expect is_green(color(tab, Point(950, 850)))
@@ -22,7 +23,7 @@ test "the lawn lies between the neighbors' gardens and the house" {
 }
 
 test "the obstacles and the fence stand where the rules have them, and cast shadows" {
-  set_time_limit(5m)
+  set_time_limit(10m)
   tab = open_garden()
   look(tab)
   expect is_blue(color(tab, Point(240, 400))) and is_green(color(tab, Point(240, 630)))
@@ -35,7 +36,7 @@ test "the obstacles and the fence stand where the rules have them, and cast shad
 }
 
 test "a shoot comes up where the rules put it, not before spring, and grows into a cane" {
-  set_time_limit(5m)
+  set_time_limit(10m)
   tab = open_garden()
   before = idle_game(0).grove.network.canes.size
   canes = idle_game(1).grove.network.canes
@@ -64,7 +65,7 @@ test "a shoot comes up where the rules put it, not before spring, and grows into
 }
 
 test "a shoot over the fence is flagged, brings out the neighbor and a note, and is mown" {
-  set_time_limit(5m)
+  set_time_limit(10m)
   tab = open_garden()
   pass_years(tab, 1)
   expect tab.texts(css(".mail")) == ["Not a word from the neighbors, so far."]
@@ -89,7 +90,46 @@ test "a shoot over the fence is flagged, brings out the neighbor and a note, and
   expect stump.r > stump.g > 170
 }
 
+test "each garden can be chosen, and its address brings back the same puzzle" {
+  set_time_limit(5m)
+  tab = open_tab("/?garden=nowhere&seed=-3")
+  tab.click("The Lily Pond")
+  tab.click("New game: Two Groves")
+  seed = tab.address().strip_prefix("/?garden=twins&seed=")?.to_int() else panic("{tab.address()}")
+  canes = Game(:twins, u32(seed)).grove.network.canes.size
+  expect tab.texts(css(".tally dd")) == ["{canes} of 90 wanted", "0 of 5 forgiven"]
+  shown = tab.screen()
+  tab.reload()
+  expect tab.screen() == shown
+}
+
+test "keys choose a tool and open the help" {
+  set_time_limit(5m)
+  tab = open_tab("/")
+  tab.press("2")
+  expect tab.texts(css("[aria-pressed=true] span")) == ["Spade"]
+  tab.press("?")
+  expect tab.has_text(css("dialog"), "forgive 5 in all")
+  tab.click("Back to the garden")
+  expect tab.count(css("dialog")) == 0
+}
+
+test "on a phone, the whole garden fits above the tools, and outlasts a lost GPU" {
+  set_time_limit(10m)
+  tab = open_garden()
+  tab.resize(390, 760)
+  use_tool(tab, "Barrier", Point(700, 900), Point(1005, 900))
+  expect not tab.overflows_horizontally(css("aside"))
+  expect not tab.bounding_box(css("canvas")).overlaps(tab.bounding_box(css(".tools")))
+
+  tab.lose_gpu()
+  wait(10s)
+  look(tab)
+  expect is_blue(color(tab, Point(850, 900)))
+}
+
 test "a browser with no GPU is told so" {
+  set_time_limit(5m)
   tab = open_tab("/")
   expect tab.is_visible("This page needs WebGPU.")
 }

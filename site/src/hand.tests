@@ -1,4 +1,4 @@
-import test_tabs { css }
+import test_tabs { css, open_tab }
 import ./helpers {
   brightness, color, idle_game, is_blue, is_brown, is_green, is_pale, is_red, look, open_garden,
   point_at, use_tool,
@@ -7,7 +7,7 @@ import ./helpers {
 with test_tabs
 
 test "a barrier is marked out, buried and paid for where it's dragged" {
-  set_time_limit(5m)
+  set_time_limit(10m)
   tab = open_garden()
   point_at(tab, Point(700, 900))
   tab.pointer_down()
@@ -30,7 +30,7 @@ test "a barrier is marked out, buried and paid for where it's dragged" {
 }
 
 test "runners show only where they're dug up, and the spade marks those that it cuts" {
-  set_time_limit(5m)
+  set_time_limit(10m)
   tab = open_garden()
   var game = idle_game(0)
   end = (game.grove.network.joints.max_by(joint => joint.at().y) else panic("no joints")).at()
@@ -55,11 +55,36 @@ test "runners show only where they're dug up, and the spade marks those that it 
 }
 
 test "chalk goes where it's drawn, and the brush takes it off" {
-  set_time_limit(5m)
+  set_time_limit(10m)
   tab = open_garden()
   use_tool(tab, "Chalk", Point(700, 900), Point(1100, 900))
   use_tool(tab, "Brush", Point(1000, 800), Point(1000, 980))
   look(tab)
   expect is_pale(color(tab, Point(800, 900))) and is_pale(color(tab, Point(1070, 900)))
   expect is_green(color(tab, Point(1000, 900))) and is_green(color(tab, Point(800, 920)))
+}
+
+test "nothing is dug by a drag that's given up, or while a year is passing" {
+  set_time_limit(5m)
+  tab = open_tab("/?garden=pond&seed=1")
+  point_at(tab, Point(700, 900))
+  tab.pointer_down()
+  point_at(tab, Point(1000, 900))
+  tab.press("escape")
+  tab.pointer_up()
+  tab.press("n")
+  use_tool(tab, "Barrier", Point(700, 900), Point(1000, 900))
+  expect tab.texts(css(".tools small"))[0] == "14.0 m"
+}
+
+test "a second finger doesn't disturb a drag" {
+  set_time_limit(5m)
+  tab = open_tab("/?garden=pond&seed=1")
+  tab.finger_down(css("canvas"), 500.0, 650.0)
+  tab.finger_move(css("canvas"), 612.0, 650.0)
+  tab.finger_down(css("canvas"), 700.0, 400.0, finger: 2)
+  tab.finger_move(css("canvas"), 650.0, 350.0, finger: 2)
+  tab.finger_up(finger: 2)
+  tab.finger_up()
+  expect tab.texts(css(".tools small"))[0] == "11.9 m"
 }

@@ -40,6 +40,17 @@ fn first_game() -> Game {
 
 fn new_seed() -> u32 { u32(Random.below(100_000)) }
 
+pub fn move_to(garden: Garden) { start(garden, new_seed()) }
+
+pub fn start_over() { start(@game.garden, @game.seed) }
+
+fn start(garden: Garden, seed: u32) {
+  (@game, @chalk) = (Game(garden, seed), Chalk())
+  (@date, @is_paused) = (0.0, false)
+  (@has_ended, @is_soil_clear, @clarity) = (false, false, 0.0)
+  router.replace("?garden={garden.name}&seed={seed}")
+}
+
 pub fn dig_trench(kind: TrenchKind, line: Line) {
   toasts.show(report(@game.dig_trench(kind, line))) catch refusal { refuse(refusal) }
 }

@@ -1,6 +1,7 @@
 // What the panel shows once the ten years are up.
 import icons { Icon }
 import ./play
+import ./rules/gardens { Garden }
 import ./rules/verdict { Verdict, map_points_wanted, patience }
 
 pub view Reckoning(outcome: Verdict) {
@@ -25,6 +26,7 @@ pub view Reckoning(outcome: Verdict) {
     <li class="wrong">"Bad guess"</li>
   </ul>
   <Replay/>
+  <PlayAgain/>
 }
 
 view Goal(title: Str, is_met: Bool, children: view()) {
@@ -58,4 +60,13 @@ view Replay() {
     />
     "See through the soil"
   </label>
+}
+
+view PlayAgain() {
+  live next = Garden.all[(Int(play.game.garden) + 1) % Garden.all.size]
+
+  <div class="again">
+    <button on.click={play.start_over()}>"Try it again"</button>
+    <button class="primary" on.click={play.move_to(@next)}>"Next garden"</button>
+  </div>
 }

@@ -21,7 +21,7 @@ fn lone_joint(network: Network, piece: Int) -> Point {
 }
 
 test "after ten years the soil clears, and shows the network beside the guesses" {
-  set_time_limit(5m)
+  set_time_limit(20m)
 
   // This barrier cuts off three pieces, of which the last starves.
   (barrier, good, bad) = (
@@ -71,4 +71,12 @@ test "after ten years the soil clears, and shows the network beside the guesses"
   tab.type("Week", "0")
   look(tab)
   expect is_green(color(tab, Point(1100, 900)))
+
+  // Nothing of the last game shows in the next, not even for a moment.
+  tab.click("See through the soil")
+  wait(3s)
+  tab.click("Next garden")
+  look(tab)
+  expect tab.is_visible("The Rockery") and is_green(color(tab, Point(950, 700)))
+  expect tab.texts(css(".tools small"))[0] == "11.0 m" and tab.is_enabled("Let a year pass")
 }

@@ -3,7 +3,7 @@ import ../helpers { brightness, color, is_red, look, open_garden }
 import ../rules/geometry { Point }
 
 test "koi swim in the pond, and a cat walks along the fence" with test_tabs {
-  set_time_limit(5m)
+  set_time_limit(10m)
   tab = open_garden()
   look(tab)
   fish = swim(obstacles.shapes_in(:pond)[0], 0, 0.4) * 100

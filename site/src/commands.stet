@@ -1,0 +1,63 @@
+// The keyboard's shortcuts, and the help that lists them.
+import widgets/dialog
+import widgets/shortcuts { Command }
+import ./hand { Tool }
+import ./play
+import ./rules/verdict { patience }
+
+type Action = pick_up(Tool) | pass_year | cancel | help
+
+const commands: List<Command<Action>> = Tool.all.map(tool_command) + [
+  Command { id: Action.pass_year, label: "Let a year pass", keys: "n" },
+  Command { id: Action.cancel, label: "Give up a drag", keys: "escape" },
+  Command { id: Action.help, label: "Show this help", keys: "?" },
+]
+
+fn tool_command(tool: Tool) -> Command<Action> {
+  Command { id: :pick_up(tool), label: tool.label, keys: "{Int(tool) + 1}" }
+}
+
+var listener = shortcuts.Listener()
+var is_help_open = false
+
+pub fn show_help() { @is_help_open = true }
+
+pub fn press(key: KeyEvent) {
+  match @listener.press(key, commands) {
+    some(:pick_up(tool)) => hand.pick_up(tool)
+    some(:pass_year) => {
+      hand.cancel()
+      play.pass_year()
+    }
+    some(:cancel) => hand.cancel()
+    some(:help) => show_help()
+    none => {}
+  }
+}
+
+pub view Help() {
+  if @is_help_open {
+    <dialog.Dialog class="help" aria-label="How bamboo runs" on.close={@is_help_open = false}>
+      <h2>"How bamboo runs"</h2>
+      <ul>
+        <li>
+          "A runner goes fairly straight, and branches forward. Its tip is often well past its newest shoot."
+        </li>
+        <li>"Canes ripen from green to gold, so you can tell which way a row is heading."</li>
+        <li>
+          "Ponds, stones, paving and buildings turn a runner as a barrier does. A fence doesn't."
+        </li>
+        <li>
+          "Burying a barrier cuts any runner that's already across it. An orange cross marks each cut."
+        </li>
+        <li>
+          "A severed piece keeps its share of the starch. With only new shoots it will usually starve, but with leafy canes it can go on alone."
+        </li>
+        <li>"The neighbors mow their shoots, and forgive {patience} in all."</li>
+        <li>"Canes need room, so a tight ring won't make a grove."</li>
+      </ul>
+      <shortcuts.Sheet commands={commands} class="wide-only"/>
+      <button class="primary" on.click={@is_help_open = false}>"Back to the garden"</button>
+    </dialog.Dialog>
+  }
+}
