@@ -83,6 +83,10 @@ fn Game.check_ground(self, line: Line) {
 pub fn Game.dig_trench(edit self, kind: TrenchKind, line: Line) -> ignorable Trench {
   claim if succeeds { result.kind == kind and result.line == line }
   claim if succeeds { @trenches == old @trenches + [result] } else { identical(self, old self) }
+  claim if succeeds {
+    every joint in @grove.network.joints { not joint.crosses(line) }
+  }
+
   claim @grove.network.stores.total() == old @grove.network.stores.total()
 
   @check_ground(line)

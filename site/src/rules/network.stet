@@ -59,6 +59,8 @@ pub fn Network.extend(edit self, parent: JointId, to: Point, week: Week) -> Join
     @joints[id].at() == to and @joints[id].link == :joined(parent)
   }
 
+  claim result is none or @stores.pieces[from.piece].grams == grams - joint_cost
+  claim result is none or old @is_alive(parent)
   claim @stores.differ_only_in(from.piece, old @stores)
 
   (stem, piece) = (Line(@joints[parent].at(), to), @joints[parent].piece)
@@ -71,7 +73,11 @@ pub fn Network.extend(edit self, parent: JointId, to: Point, week: Week) -> Join
 // Sends up a cane from a joint, if its own piece can pay.
 pub fn Network.sprout(edit self, id: JointId, week: Week) {
   require id < @joints.size and @joints[id].grown < week
-  claim @stores.differ_only_in(@joints[id].piece, old @stores)
+  spec piece = (old @joints)[id].piece
+  spec left = (old @stores).pieces[piece].grams - cane_cost
+  claim @canes.size == old @canes.size + (if left >= 0 { 1 } else { 0 })
+  claim left < 0 or (@stores.pieces[piece].grams == left and old @is_alive(id))
+  claim @stores.differ_only_in(piece, old @stores)
 
   if @stores.spend(@joints[id].piece, cane_cost) {
     @canes.push(Cane { at: @joints[id].at(), joint: id, sprouted: week })
