@@ -82,6 +82,8 @@ pub proof fn lines_that_meet_touch(a: Line, b: Line, i: Int, j: Int, n: Int) {
   lies_between(a.from.y, a.to.y, i, n)
   lies_between(b.from.x, b.to.x, j, n)
   lies_between(b.from.y, b.to.y, j, n)
+
+  // Neither line can have the other wholly on one side.
   straddles(a, b, i, j, n)
   straddles(b, a, j, i, n)
 }

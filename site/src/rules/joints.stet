@@ -43,7 +43,6 @@ pub fn detach(edit joints: List<Joint>, first: JointId, week: Week, new_piece: P
 
   // A joint is younger than its parent, so one pass finds them all.
   for id in first + 1..joints.size {
-    invariant joints.size == before.size
     invariant joints[first] == Joint { ..before[first], link: :cut(week), piece: new_piece }
     invariant every k, joint in joints {
       if first < k < id and before[k].link is :joined(p) and joints[p].piece == new_piece {

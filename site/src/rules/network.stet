@@ -98,8 +98,6 @@ pub fn Network.cut_along(edit self, line: Line, week: Week) {
   }
 
   for id in 0..@joints.size {
-    invariant @stores.total() == old @stores.total()
-    invariant @walls == old @walls and @canes == old @canes and @joints.size == old @joints.size
     invariant every k, before in old @joints {
       @joints[k].stem == before.stem
         and @joints[k].link
