@@ -22,8 +22,8 @@ chalk map. There are four gardens, and the bamboo is different in each new game.
 `/?garden=lawn&seed=7` always gives the same puzzle. A game isn't saved, and digging needs a mouse
 or a finger.
 
-Old canes feed the young runners. So a runner that's cut off early usually starves that winter, and
-one that's cut off late can go on as a grove of its own. The neighbors mow their shoots, and write.
+Old canes feed the young runners. So a runner that's cut off past its last shoot soon starves, but one
+that keeps a cane can go on as a grove of its own. The neighbors mow their shoots, and write.
 
 ## The rules that it keeps
 These are **proved** of the code in site/src/rules, for every call that returns.

@@ -46,3 +46,18 @@ test "a piece that has starved never grows or shoots again" {
     }
   }
 }
+
+// A well-fed runner can have just enough starch for two.
+test "a runner that's severed past its last shoot starves within three winters" {
+  var grove = Grove(:pond, u32(each(1..4)))
+  year = each(0, 2, 6)
+  for past in 0..year { grove.grow(past) }
+  for x in 50..1300 by 200 {
+    grove.cut_along(Line(Point(x, 0), Point(x, 1000)), start_of(year))
+  }
+
+  fed = Set.of(grove.network.canes.map(cane => grove.network.joints[cane.joint].piece))
+  stores = grove.after(year).after(year + 1).after(year + 2).network.stores.pieces
+  expect fed.size < stores.size
+  for piece, store in stores { expect fed.has(piece) or store.starved is not none }
+}

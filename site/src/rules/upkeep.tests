@@ -12,7 +12,7 @@ fn severed_runner(x: Int) -> Network {
   bamboo
 }
 
-test "a severed runner starves if it has only this year's shoot" {
+test "a severed runner with no starch can't live on this year's shoot" {
   var bamboo = severed_runner(100)
   expect spare_starch(bamboo, 87) == [0, -46]
   overwinter(edit bamboo, 87)

@@ -21,8 +21,9 @@ test "leaves fade under the pointer, and a starved cane turns to straw" {
   look(tab)
   expect leaves_over(tab, Point(620, 535)) == 0
 
-  cut = Line(Point(560, 620), Point(640, 720))
-  var played = idle_game(0)
+  pass_years(tab, 1)
+  var played = idle_game(1)
+  cut = Line(Point(800, 550), Point(940, 550))
   played.dig_trench(:cut, cut)
   played.pass_year()
   bamboo = played.grove.network
