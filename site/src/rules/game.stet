@@ -87,6 +87,10 @@ pub fn Game.dig_trench(edit self, kind: TrenchKind, line: Line) -> ignorable Tre
     every joint in @grove.network.joints { not joint.crosses(line) }
   }
 
+  claim every id, before in old @grove.network.joints {
+    before.crosses(line) or @grove.network.joints[id].link == before.link
+  }
+
   claim @grove.network.stores.total() == old @grove.network.stores.total()
 
   @check_ground(line)
