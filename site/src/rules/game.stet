@@ -51,6 +51,8 @@ fn barrier_used(trench: Trench) -> Int {
 }
 
 pub fn Game.new(garden: Garden, seed: u32) -> Game {
+  claim result.grove.network.walls == garden.walls()
+
   Game { garden, seed, grove: Grove(garden, seed) }
 }
 
@@ -93,6 +95,13 @@ pub fn Game.dig_trench(edit self, kind: TrenchKind, line: Line) -> ignorable Tre
 
   claim @grove.network.stores.total() == old @grove.network.stores.total()
 
+  // Only a barrier makes a wall, so runners can grow back through a cut.
+  claim if succeeds and kind == :barrier {
+    @grove.network.walls == old @grove.network.walls + [line]
+  } else {
+    @grove.network.walls == old @grove.network.walls
+  }
+
   @check_ground(line)
   if @reach_of(kind) < max(line.length(), shortest_trench) { fail Refusal.none_left }
   if line.length() < shortest_trench { fail Refusal.too_short }
@@ -132,6 +141,7 @@ pub fn Game.dig_hole(edit self, at: Point) {
 pub fn Game.pass_year(edit self) {
   // What grows depends on the bamboo and the date alone, and not on what has been uncovered.
   claim old @is_over() or identical(@grove, (old @grove).after(old @year))
+  claim @grove.network.walls == old @grove.network.walls
 
   if @is_over() { return }
   @grove = @grove.after(@year)

@@ -48,3 +48,27 @@ test "digging up runners to look at them makes no difference to them" {
 
   expect watched.grove.network == unwatched.grove.network
 }
+
+// This line is among young joints, which still have buds to grow back from.
+test "runners grow back through a spade cut, but not through a barrier in the same place" {
+  kind = each(TrenchKind.cut, TrenchKind.barrier)
+  var game = Game(:pond, 1)
+  line = across(440, 605, 755)
+  expect not game.dig_trench(kind, line).struck.is_empty()
+  expect not game.grove.network.joints.any(joint => joint.crosses(line))
+  for _ in 0..10 { game.pass_year() }
+  expect game.grove.network.joints.any(joint => joint.crosses(line)) == (kind == :cut)
+}
+
+test "a spade cut in the runners' way, before they get there, makes no difference to them" {
+  var dug = Game(:pond, 1), idle = Game(:pond, 1)
+  line = across(250, 605, 755)
+  expect dug.dig_trench(:cut, line).struck.is_empty()
+  for _ in 0..10 {
+    dug.pass_year()
+    idle.pass_year()
+  }
+
+  expect idle.grove.network.joints.any(joint => joint.crosses(line))
+  expect dug.grove.network == idle.grove.network
+}
