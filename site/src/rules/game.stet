@@ -94,6 +94,9 @@ pub fn Game.dig_trench(edit self, kind: TrenchKind, line: Line) -> ignorable Tre
   }
 
   claim @grove.network.stores.total() == old @grove.network.stores.total()
+  claim if succeeds {
+    @grove.network.is_cut_from(old @grove.network, line, result.week)
+  }
 
   // Only a barrier makes a wall, so runners can grow back through a cut.
   claim if succeeds and kind == :barrier {

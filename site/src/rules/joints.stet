@@ -29,35 +29,66 @@ pub spec fn are_in_pieces(joints: [Joint], piece_count: Int) -> Bool {
   }
 }
 
-// Cuts the stem that leads to a joint, and moves all that grew from there into a new piece.
-pub fn detach(edit joints: List<Joint>, first: JointId, week: Week, new_piece: PieceId) {
-  proved require first < joints.size and are_in_pieces(joints, new_piece)
-  spec before = old joints
-  claim joints.size == before.size and are_in_pieces(joints, new_piece + 1)
-  claim joints[first] == Joint { ..before[first], link: :cut(week), piece: new_piece }
-  claim every id, joint in joints {
-    id == first or is_kept_or_moved(before[id], joint, before[first].piece, new_piece)
-  }
+// For each stem that crosses the line, in order, the piece that it's in.
+pub spec fn pieces_across(joints: [Joint], line: Line) -> [PieceId] {
+  joints.filter(joint => joint.crosses(line)).map(joint => joint.piece)
+}
 
-  joints[first] = Joint { ..joints[first], link: :cut(week), piece: new_piece }
-
-  // A joint is younger than its parent, so one pass finds them all.
-  for id in first + 1..joints.size {
-    invariant joints[first] == Joint { ..before[first], link: :cut(week), piece: new_piece }
-    invariant every k, joint in joints {
-      if first < k < id and before[k].link is :joined(p) and joints[p].piece == new_piece {
-        before[k].piece == before[first].piece and joint == Joint { ..before[k], piece: new_piece }
-      } else {
-        k == first or joint == before[k]
-      }
+// Whether a joint is as a trench should leave it. Each cut stem starts a new piece, and those are
+// numbered from `first`. The part that has a piece's oldest joint keeps that piece's number.
+pub spec fn Joint.is_cut_from(self, before: Joint, line: Line, week: Week, first: Int) -> Bool {
+  @stem == before.stem
+    and @grown == before.grown
+    and if before.crosses(line) {
+      @link == :cut(week) and @piece >= first
+    } else {
+      @link == before.link and (@link is :joined(_) or @piece == before.piece)
     }
+}
 
-    if joints[id].link is :joined(parent) and joints[parent].piece == new_piece {
-      joints[id].piece = new_piece
-    }
+// Whether a piece is `source`, or one of the new pieces that were cut from it.
+pub spec fn comes_from(piece: Int, source: Int, first: Int, sources: [PieceId]) -> Bool {
+  if piece < first {
+    piece == source
+  } else {
+    sources.get(piece - first) is some(it) and it == source
   }
 }
 
-pub spec fn is_kept_or_moved(before: Joint, after: Joint, from: PieceId, to: PieceId) -> Bool {
-  after == before or (before.piece == from and after == Joint { ..before, piece: to })
+// Cuts each stem that crosses the line, and moves all that grew from there into a new piece.
+// Returns the piece that each new one came from.
+pub fn sever(edit joints: List<Joint>, line: Line, week: Week, first: PieceId) -> List<PieceId> {
+  proved require are_in_pieces(joints, first)
+  spec before = old joints
+  claim result == pieces_across(before, line)
+  claim joints.size == before.size and are_in_pieces(joints, first + result.size)
+  claim every id, joint in joints {
+    joint.is_cut_from(before[id], line, week, first)
+      and comes_from(joint.piece, before[id].piece, first, result)
+  }
+
+  var sources = List<PieceId>()
+
+  // A joint is younger than its parent, so one pass finds them all.
+  for id in 0..joints.size {
+    invariant sources == pieces_across(before[..id], line)
+    invariant are_in_pieces(joints[..id], first + sources.size)
+    invariant every k, joint in joints {
+      if k < id {
+        joint.is_cut_from(before[k], line, week, first)
+          and comes_from(joint.piece, before[k].piece, first, sources)
+      } else {
+        joint == before[k]
+      }
+    }
+
+    if joints[id].crosses(line) {
+      sources.push(joints[id].piece)
+      joints[id] = Joint { ..joints[id], link: :cut(week), piece: first + sources.size - 1 }
+    } else if joints[id].link is :joined(parent) {
+      joints[id].piece = joints[parent].piece
+    }
+  }
+
+  sources
 }

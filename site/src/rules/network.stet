@@ -2,8 +2,8 @@
 // can only change it through these methods, so the rules here hold whatever they do.
 import ./calendar { Week }
 import ./geometry { Line, Point }
-import ./joints { Joint, JointId, are_in_pieces, detach }
-import ./starch { PieceId, Stores }
+import ./joints { Joint, JointId, are_in_pieces, comes_from, pieces_across, sever }
+import ./starch { Offcut, PieceId, Stores }
 
 // These are in grams of starch.
 pub const joint_cost = 10
@@ -88,28 +88,59 @@ pub fn Network.settle(edit self, piece: PieceId, income: Size, upkeep: Size, wee
   @stores.settle(piece, income, upkeep, week)
 }
 
+// Whether this is `before`, with just the stems that cross the line cut, and the starch shared out.
+pub spec fn Network.is_cut_from(self, before: Network, line: Line, week: Week) -> Bool {
+  (first, sources) = (before.stores.pieces.size, pieces_across(before.joints, line))
+  @canes == before.canes
+    and @joints.size == before.joints.size
+    and @shares_starch_of(before, sources)
+    and every id, joint in @joints {
+      joint.is_cut_from(before.joints[id], line, week, first)
+        and comes_from(joint.piece, before.joints[id].piece, first, sources)
+    }
+}
+
+// Each new piece has its source's starch in proportion to its joints, rounded down. Each old piece
+// has lost just what went with those that were cut from it, and no piece has died or come to life.
+pub spec fn Network.shares_starch_of(self, before: Network, sources: [PieceId]) -> Bool {
+  (now, was) = (@stores.pieces, before.stores.pieces)
+  now.size == was.size + sources.size
+    and (every k, source in sources {
+      source < was.size
+        and before.size_of(source) > 0
+        and now[was.size + k].starved == was[source].starved
+        and now[was.size + k].grams
+          == was[source].grams * @size_of(was.size + k) / before.size_of(source)
+    })
+    and every piece, store in was {
+      now[piece].starved == store.starved
+        and store.grams - now[piece].grams == range_list(0, sources.size).sum(k => {
+          if sources[k] == piece { now[was.size + k].grams } else { 0 }
+        })
+    }
+}
+
 // Cuts every runner that crosses the line.
 pub fn Network.cut_along(edit self, line: Line, week: Week) {
+  claim @is_cut_from(old self, line, week)
   claim @stores.total() == old @stores.total()
-  claim @walls == old @walls and @canes == old @canes and @joints.size == old @joints.size
-  claim every id, before in old @joints {
-    @joints[id].stem == before.stem
-      and @joints[id].link == (if before.crosses(line) { :cut(week) } else { before.link })
-  }
+  claim @walls == old @walls
 
-  for id in 0..@joints.size {
-    invariant every k, before in old @joints {
-      @joints[k].stem == before.stem
-        and @joints[k].link
-          == (if k < id and before.crosses(line) { :cut(week) } else { before.link })
-    }
+  first = @stores.pieces.size
+  sizes = List.filled_by(first, piece => @size_of(piece))
+  sources = sever(edit @joints, line, week, first)
+  offcuts = List.filled_by(sources.size, k => Offcut {
+    source: sources[k],
+    part: @joints.count(joint => joint.piece == first + k),
+    whole: sizes[sources[k]],
+  })
 
-    if @joints[id].crosses(line) { @cut(id, week) }
-  }
+  @stores.divide(offcuts)
 }
 
 // Digging the trench for a barrier cuts whatever had already grown across it.
 pub fn Network.bury(edit self, barrier: Line, week: Week) {
+  claim @is_cut_from(old self, barrier, week)
   claim @walls == old @walls + [barrier]
   claim @stores.total() == old @stores.total()
 
@@ -117,21 +148,19 @@ pub fn Network.bury(edit self, barrier: Line, week: Week) {
   @walls.push(barrier)
 }
 
-// The two pieces share the starch in proportion to their joints, and no other piece is touched.
-fn Network.cut(edit self, id: JointId, week: Week) {
-  require id < @joints.size
-  spec kept = (old @joints)[id].piece
-  spec severed = old @stores.pieces.size
-  spec grams = (old @stores).pieces[kept].grams
-  claim @joints[id].piece == severed
-  claim @stores.pieces[kept].grams + @stores.pieces[severed].grams == grams
-  claim @stores.pieces[severed].grams
-    == grams * @size_of(severed) / (@size_of(kept) + @size_of(severed))
-  claim @stores.differ_only_in(kept, old @stores)
-
-  (piece, new_piece) = (@joints[id].piece, @stores.pieces.size)
-  detach(edit @joints, id, week, new_piece)
-  moved = @joints.count(joint => joint.piece == new_piece)
-  left = @joints.count(joint => joint.piece == piece)
-  _ = @stores.divide(piece, moved, left + moved)
+// A piece that a trench misses loses neither a joint nor a gram, and no old piece gains by a
+// trench.
+pub proof fn a_trench_spares_other_pieces(
+  before: Network,
+  after: Network,
+  line: Line,
+  week: Week,
+  piece: PieceId,
+) {
+  require after.is_cut_from(before, line, week) and piece < before.stores.pieces.size
+  claim after.stores.pieces[piece].grams <= before.stores.pieces[piece].grams
+  claim if every joint in before.joints { joint.piece != piece or not joint.crosses(line) } {
+    after.stores.pieces[piece] == before.stores.pieces[piece]
+      and every id, joint in before.joints { joint.piece != piece or after.joints[id] == joint }
+  }
 }

@@ -1,3 +1,5 @@
+import ./starch { Store }
+
 // A runner goes east from the origin through joints 1 to 4, and joint 5 branches south from 2.
 fn forked(grams_left: Size) -> Network {
   var network = Network([])
@@ -20,6 +22,20 @@ test "a cut gives the far side, with its branches, its share of the starch" {
   network.cut_along(north_to_south(50), 6)
   expect network.joints.map(joint => joint.piece) == [0, 0, 1, 2, 2, 1]
   expect network.grams() == [34, 33, 33]
+}
+
+test "where one trench cuts a piece twice, both fractions of a gram stay behind" {
+  var network = forked(11)
+  network.cut_along(Line(Point(55, -5), Point(35, 15)), 5)
+  expect network.joints.map(joint => joint.piece) == [0, 0, 0, 1, 1, 2]
+  expect network.grams() == [7, 3, 1]
+}
+
+test "a trench along a runner gives equal lengths of it equal shares" {
+  var network = forked(11)
+  network.cut_along(Line(Point(10, 0), Point(70, 0)), 5)
+  expect network.joints.map(joint => joint.piece) == [0, 1, 2, 3, 4, 5]
+  expect network.grams() == [6, 1, 1, 1, 1, 1]
 }
 
 test "a runner can cross an old spade cut, but not a barrier" {
@@ -66,6 +82,55 @@ test "pieces are what walking along the stems finds" (steps: List<Step>) {
     for b, second in network.joints {
       is_connected = network.oldest_connected_to(a) == network.oldest_connected_to(b)
       expect (first.piece == second.piece) == is_connected
+    }
+  }
+}
+
+fn Network.connected_to(self, oldest: JointId) -> Int {
+  List.filled_by(@joints.size, id => @oldest_connected_to(id)).count(it => it == oldest)
+}
+
+// A slow model, which ignores how the new pieces are numbered. It gives the store of each piece
+// after a trench, by that piece's oldest joint.
+fn fair_shares(before: Network, after: Network) -> Map<JointId, Store> {
+  var shares = Map<JointId, Store>()
+  for id, joint in before.joints {
+    (oldest, store) = (before.oldest_connected_to(id), before.stores.pieces[joint.piece])
+    if id == oldest {
+      shares[id] = store
+    } else if after.oldest_connected_to(id) == id {
+      grams = store.grams * after.connected_to(id) / before.connected_to(oldest)
+      shares[id] = Store { ..store, grams }
+      shares.get_or_insert(oldest, store).grams -= grams
+    }
+  }
+
+  shares
+}
+
+test "trenches through a tangle of three plants share out the starch as the model does" (
+  grams: (u8, u8),
+  stems: [(u8, Near, Near); 24],
+  trenches: [(Bool, Near, Near, Near, Near); 3],
+) {
+  var network = Network([])
+  for extra in [grams.0, grams.1, 0] {
+    _ = network.plant(Point(0, 0), stems.size * joint_cost + extra, 0)
+  }
+
+  for (pick, x, y) in stems {
+    _ = network.extend(pick % network.joints.size, Point(x, y), 1)
+  }
+
+  network.settle(2, 0, 1000, 35)
+
+  for (is_barrier, a, b, c, d) in trenches {
+    (before, line) = (copy network, Line(Point(a, b), Point(c, d)))
+    if is_barrier { network.bury(line, 52) } else { network.cut_along(line, 52) }
+    shares = fair_shares(before, network)
+    expect network.stores.pieces.size == shares.size
+    for id, share in shares {
+      expect network.stores.pieces[network.joints[id].piece] == share
     }
   }
 }

@@ -6,6 +6,9 @@ pub type PieceId = Size
 
 pub data Store { grams: Size, starved: Week? = none }
 
+// `part` of the `whole` joints of the piece `source`, which a trench has cut off.
+pub data Offcut { source: PieceId, part: Size, whole: Size } where whole > 0
+
 pub type Stores {
   pub readonly pieces: List<Store>,
   pub readonly earned: Int,
@@ -71,19 +74,46 @@ pub fn Stores.settle(edit self, piece: PieceId, income: Size, upkeep: Size, week
   @spent += paid
 }
 
-// Splits `part` of a piece's `whole` joints off as a new piece, which takes its share of the
-// starch. Any fraction of a gram stays behind.
-pub fn Stores.divide(edit self, piece: PieceId, part: Size, whole: Size) -> PieceId {
-  require piece < @pieces.size and part <= whole and whole > 0
-  spec before = (old @pieces)[piece]
-  claim result == old @pieces.size and @pieces.size == result + 1
-  claim @pieces[piece].grams + @pieces[result].grams == before.grams
-  claim @pieces[result].grams == before.grams * part / whole
-  claim @pieces[piece].starved == before.starved and @pieces[result].starved == before.starved
-  claim @differ_only_in(piece, old self)
+// Makes a new piece of each offcut, which takes its share of the starch. All the shares are worked
+// out from the stores as they were, so that every fraction of a gram stays behind.
+pub fn Stores.divide(edit self, offcuts: [Offcut]) {
+  require offcuts.all(offcut => offcut.source < @pieces.size)
+  spec first = old @pieces.size
+  claim @pieces.size == first + offcuts.size
+  claim every k, offcut in offcuts {
+    @pieces[first + k].grams == share_of(offcut, old @pieces)
+      and @pieces[first + k].starved == (old @pieces)[offcut.source].starved
+  }
 
-  share = @pieces[piece].grams * part / whole
-  @pieces[piece].grams -= share
-  @pieces.push(Store { grams: share, starved: @pieces[piece].starved })
-  @pieces.size - 1
+  claim every piece, store in old @pieces {
+    @pieces[piece].grams == store.grams - taken_from(piece, offcuts, old @pieces)
+      and @pieces[piece].starved == store.starved
+  }
+
+  before = copy @pieces
+  for done, offcut in offcuts {
+    invariant @pieces.size == first + done
+    invariant every k in 0..done {
+      @pieces[first + k].grams == share_of(offcuts[k], before)
+        and @pieces[first + k].starved == before[offcuts[k].source].starved
+    }
+
+    invariant every piece, store in before {
+      @pieces[piece].grams == store.grams - taken_from(piece, offcuts[..done], before)
+        and @pieces[piece].starved == store.starved
+    }
+
+    source = before[offcut.source]
+    share = source.grams * offcut.part / offcut.whole
+    @pieces[offcut.source].grams -= share
+    @pieces.push(Store { ..source, grams: share })
+  }
+}
+
+pub spec fn share_of(offcut: Offcut, pieces: [Store]) -> Int {
+  pieces[offcut.source].grams * offcut.part / offcut.whole
+}
+
+pub spec fn taken_from(piece: Int, offcuts: [Offcut], pieces: [Store]) -> Int {
+  offcuts.sum(offcut => if offcut.source == piece { share_of(offcut, pieces) } else { 0 })
 }

@@ -1,7 +1,7 @@
 test "a division leaves the odd gram behind" {
   var stores = Stores()
   piece = stores.open(100)
-  expect stores.divide(piece, 2, 3) == 1
+  stores.divide([Offcut { source: piece, part: 2, whole: 3 }])
   expect stores.pieces.map(store => store.grams) == [34, 66]
   claim stores.total() == 100
 }
