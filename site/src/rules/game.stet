@@ -84,7 +84,9 @@ fn Game.check_ground(self, line: Line) {
 
 pub fn Game.dig_trench(edit self, kind: TrenchKind, line: Line) -> ignorable Trench {
   claim if succeeds { result.kind == kind and result.line == line }
+  claim if succeeds { result.week == start_of(old @year) }
   claim if succeeds { @trenches == old @trenches + [result] } else { identical(self, old self) }
+  claim identical(self, Game { ..old self, grove: @grove, trenches: @trenches })
   claim if succeeds {
     every joint in @grove.network.joints { not joint.crosses(line) }
   }
@@ -135,6 +137,11 @@ fn Game.runners_across(self, line: Line) -> List<Point> {
 pub fn Game.dig_hole(edit self, at: Point) {
   // Looking changes nothing underground.
   claim identical(self, Game { ..old self, holes: @holes })
+  claim if succeeds {
+    @holes == old @holes + [Hole { at, week: start_of(@year) }]
+  } else {
+    @holes == old @holes
+  }
 
   @check_ground(Line(at, at))
   if @holes_left() == 0 { fail Refusal.none_left }
@@ -145,6 +152,9 @@ pub fn Game.pass_year(edit self) {
   // What grows depends on the bamboo and the date alone, and not on what has been uncovered.
   claim old @is_over() or identical(@grove, (old @grove).after(old @year))
   claim @grove.network.walls == old @grove.network.walls
+  claim identical(self, Game { ..old self, grove: @grove, year: @year })
+  claim if old @is_over() { identical(self, old self) }
+  claim @year == min(old @year + 1, years_in_game)
 
   if @is_over() { return }
   @grove = @grove.after(@year)

@@ -72,3 +72,17 @@ test "a spade cut in the runners' way, before they get there, makes no differenc
   expect idle.grove.network.joints.any(joint => joint.crosses(line))
   expect dug.grove.network == idle.grove.network
 }
+
+test "digging is dated by the spring that it's done in, and so are the stems that it cuts" {
+  (year, week) = each((0, 0), (1, 52), (9, 468))
+  var game = Game(:pond, 1)
+  for _ in 0..year { game.pass_year() }
+  game.dig_trench(each(TrenchKind.cut, TrenchKind.barrier), across(520, 605, 755))
+  game.dig_hole(Point(500, 500))
+  game.pass_year()
+
+  expect game.trenches.map(trench => trench.week) == [week]
+  expect game.holes == [Hole { at: Point(500, 500), week }]
+  cut = game.grove.network.joints.filter(joint => joint.link is :cut(_))
+  expect not cut.is_empty() and cut.all(joint => joint.link == :cut(week))
+}
