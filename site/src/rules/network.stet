@@ -85,6 +85,11 @@ pub fn Network.sprout(edit self, id: JointId, week: Week) {
 }
 
 pub fn Network.settle(edit self, piece: PieceId, income: Size, upkeep: Size, week: Week) {
+  require piece < @stores.pieces.size
+  claim @stores.pieces[piece].is_settled_from((old @stores).pieces[piece], income - upkeep, week)
+  claim @stores.differ_only_in(piece, old @stores)
+  claim @joints == old @joints and @canes == old @canes and @walls == old @walls
+
   @stores.settle(piece, income, upkeep, week)
 }
 

@@ -22,9 +22,9 @@ pub fn Stores.new() -> Stores { Stores { pieces: [], earned: 0, spent: 0 } }
 
 pub spec fn Stores.total(self) -> Int { @pieces.sum(store => store.grams) }
 
-// Whether every piece in `before` is as it was, apart from this one.
+// Whether every piece is as it was, apart from this one.
 pub spec fn Stores.differ_only_in(self, piece: PieceId, before: Stores) -> Bool {
-  @pieces.size >= before.pieces.size
+  @pieces.size == before.pieces.size
     and every other, store in before.pieces { other == piece or @pieces[other] == store }
 }
 
@@ -49,17 +49,18 @@ pub fn Stores.spend(edit self, piece: PieceId, grams: Size) -> Bool {
   true
 }
 
-// Closes a piece's year. If it can't pay its upkeep, it uses what it has and starves.
+// Whether this is what a winter leaves of `before`. If a piece can't pay its upkeep, it uses what
+// it has and starves, and then it stays dead.
+pub spec fn Store.is_settled_from(self, before: Store, surplus: Int, winter: Week) -> Bool {
+  if before.starved is not none { return self == before }
+  left = before.grams + surplus
+  if left >= 0 { @grams == left and @starved is none } else { @grams == 0 and @starved == winter }
+}
+
+// Closes a piece's year.
 pub fn Stores.settle(edit self, piece: PieceId, income: Size, upkeep: Size, week: Week) {
   require piece < @pieces.size
-  spec before = (old @pieces)[piece]
-  spec left = before.grams + income - upkeep
-  claim if before.starved is none {
-    @pieces[piece].grams == max(left, 0) and (@pieces[piece].starved is none) == (left >= 0)
-  } else {
-    @pieces[piece] == before
-  }
-
+  claim @pieces[piece].is_settled_from((old @pieces)[piece], income - upkeep, week)
   claim @differ_only_in(piece, old self)
 
   if @pieces[piece].starved is not none { return }

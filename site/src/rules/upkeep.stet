@@ -21,6 +21,8 @@ fn yield_of(cane: Cane, joint: Joint, winter: Week) -> Size {
 }
 
 fn income(network: Network, piece: PieceId, winter: Week) -> Size {
+  claim result - upkeep(network, piece) == surplus(network.joints, network.canes, piece, winter)
+
   network.canes.sum(cane => {
     joint = network.joints[cane.joint]
     if joint.piece == piece { Int(yield_of(cane, joint, winter)) } else { 0 }
@@ -37,8 +39,42 @@ pub fn spare_starch(network: Network, winter: Week) -> List<Int> {
   })
 }
 
+// What a piece's own canes earn in a year, less the upkeep of its own joints. This is README.md's
+// rule, and shares no figure with the code that it checks.
+pub spec fn surplus(joints: [Joint], canes: [Cane], piece: Int, winter: Int) -> Int {
+  earned = canes.sum(cane => {
+    if cane.joint >= joints.size or joints[cane.joint].piece != piece {
+      0
+    } else if joints[cane.joint].link == :planted {
+      1150
+    } else if neighbor_at(cane.at) is not none {
+      0
+    } else if cane.sprouted + 52 <= winter {
+      66
+    } else {
+      4
+    }
+  })
+
+  earned - 5 * joints.count(joint => joint.piece == piece)
+}
+
 pub fn overwinter(edit network: Network, winter: Week) {
+  spec before = old network
+  claim network.joints == before.joints and network.canes == before.canes
+  claim network.walls == before.walls and network.stores.pieces.size == before.stores.pieces.size
+  claim every piece, store in before.stores.pieces {
+    net = surplus(before.joints, before.canes, piece, winter)
+    network.stores.pieces[piece].is_settled_from(store, net, winter)
+  }
+
   for piece in 0..network.stores.pieces.size {
+    invariant every other, store in before.stores.pieces {
+      now = network.stores.pieces[other]
+      net = surplus(before.joints, before.canes, other, winter)
+      if other < piece { now.is_settled_from(store, net, winter) } else { now == store }
+    }
+
     network.settle(piece, income(network, piece, winter), upkeep(network, piece), winter)
   }
 }
