@@ -13,6 +13,21 @@ pub spec fn only_adds(before: Network, after: Network) -> Bool {
     and (every id, cane in before.canes { after.canes[id] == cane })
 }
 
+// New joints are dated in that year's summer, and new canes in the spring that ends it.
+pub spec fn is_in_season(before: Network, after: Network, year: Int) -> Bool {
+  start = year * weeks_in_year
+  ran_between(before, after, start + 4, start + 19)
+    and shot_between(before, after, start + 44, start + 48)
+}
+
+pub spec fn ran_between(before: Network, after: Network, first: Int, last: Int) -> Bool {
+  every id in before.joints.size..after.joints.size { first <= after.joints[id].grown <= last }
+}
+
+pub spec fn shot_between(before: Network, after: Network, first: Int, last: Int) -> Bool {
+  every id in before.canes.size..after.canes.size { first <= after.canes[id].sprouted <= last }
+}
+
 // Each piece pays for its summer's joints from its own store, gets through the winter on its own
 // canes or starves, and then pays for its spring's shoots from what's left.
 pub spec fn each_pays_its_way(before: Network, after: Network, year: Int) -> Bool {

@@ -1,5 +1,5 @@
 // One game: ten springs in which the player may dig, with a year of growth after each.
-import ./accounts { each_pays_its_way }
+import ./accounts { each_pays_its_way, is_in_season }
 import ./calendar { Week, start_of, years_in_game }
 import ./gardens { Garden, keep_inside }
 import ./geometry { Line, Point }
@@ -153,6 +153,7 @@ pub fn Game.pass_year(edit self) {
   // What grows depends on the bamboo and the date alone, and not on what has been uncovered.
   claim old @is_over() or identical(@grove, (old @grove).after(old @year))
   claim old @is_over() or each_pays_its_way(old @grove.network, @grove.network, old @year)
+  claim old @is_over() or is_in_season(old @grove.network, @grove.network, old @year)
   claim @grove.network.walls == old @grove.network.walls
   claim identical(self, Game { ..old self, grove: @grove, year: @year })
   claim if old @is_over() { identical(self, old self) }

@@ -1,7 +1,7 @@
 // The bamboo's year: buds wake, runners run, the weak pieces starve, and shoots come up. Nothing
 // here knows what the player has uncovered or guessed.
 import random
-import ./accounts { each_pays_its_way, is_paid_for }
+import ./accounts { each_pays_its_way, is_in_season, is_paid_for, ran_between, shot_between }
 import ./calendar { Week, midwinter, running_weeks, start_of, weeks_in_year }
 import ./gardens { Garden, fences, is_in_sight, neighbor_at }
 import ./geometry { Line, Point }
@@ -70,6 +70,7 @@ pub fn Grove.bury(edit self, barrier: Line, week: Week) { @network.bury(barrier,
 // The grove at the end of this year.
 pub fn Grove.after(take self, year: Int) -> Grove {
   claim each_pays_its_way(old @network, result.network, year)
+  claim is_in_season(old @network, result.network, year)
 
   @grow(year)
   self
@@ -78,14 +79,17 @@ pub fn Grove.after(take self, year: Int) -> Grove {
 fn Grove.grow(edit self, year: Int) {
   claim @network.walls == old @network.walls
   claim each_pays_its_way(old @network, @network, year)
+  claim is_in_season(old @network, @network, year)
 
   start = start_of(year)
   var running = @fund_runners(start)
   for week in running_weeks {
     invariant is_paid_for(old @network, @network) and @network.canes == old @network.canes
+    invariant ran_between(old @network, @network, start + 4, start + 19)
 
     for tip in replace(edit running, []) {
       invariant is_paid_for(old @network, @network) and @network.canes == old @network.canes
+      invariant ran_between(old @network, @network, start + 4, start + 19)
 
       if @advance(tip, start + week) is some(moved) { running.push(moved) }
     }
@@ -149,6 +153,7 @@ fn Grove.is_crowded(self, at: Point) -> Bool {
 // Grows one joint. Returns none if the tip is stuck, crowded or spent, or at the edge of the map.
 fn Grove.advance(edit self, take tip: Tip, week: Week) -> Tip? {
   claim is_paid_for(old @network, @network) and @network.canes == old @network.canes
+  claim ran_between(old @network, @network, week, week)
 
   from = @network.joints[tip.joint].at()
   heading = try tip.steer(from, @network.walls)
@@ -165,12 +170,14 @@ fn Grove.advance(edit self, take tip: Tip, week: Week) -> Tip? {
 // A piece puts up to a third of what it can spare into shoots, and keeps the rest for running.
 fn Grove.send_up_shoots(edit self, year_start: Week) {
   claim is_paid_for(old @network, @network) and @network.joints == old @network.joints
+  claim shot_between(old @network, @network, year_start + 44, year_start + 48)
 
   spring = year_start + calendar.first_shooting_week
   next_winter = year_start + weeks_in_year + midwinter
   var spare = spare_starch(@network, next_winter).map(grams => grams / 3)
   for id in @buds(spring) {
     invariant is_paid_for(old @network, @network) and @network.joints == old @network.joints
+    invariant shot_between(old @network, @network, year_start + 44, year_start + 48)
 
     if not @rng.chance(shooting_chance) { continue }
     if not @has_room_for_cane(@network.joints[id].at(), spring) { continue }
