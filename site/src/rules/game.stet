@@ -1,7 +1,7 @@
 // One game: ten springs in which the player may dig, with a year of growth after each.
 import ./accounts { each_pays_its_way, is_in_season }
 import ./calendar { Week, start_of, years_in_game }
-import ./gardens { Garden, keep_inside }
+import ./gardens { Garden, depth, keep_inside, width }
 import ./geometry { Line, Point }
 import ./grove { Grove }
 
@@ -43,6 +43,9 @@ pub type Game {
   // The player never gets more than the garden allows.
   claim @trenches.sum(barrier_used) <= @garden.barrier
   claim @trenches.count(trench => trench.kind == :cut) <= @garden.cuts
+  claim every trench in @trenches {
+    trench.kind == :barrier or trench.line.length() <= longest_cut
+  }
   claim @holes.size <= holes_allowed
   // Each barrier that the player has buried is one of the walls that no runner crosses.
   claim every trench in @trenches { trench.kind == :cut or @grove.network.walls.has(trench.line) }
@@ -75,6 +78,20 @@ pub fn Game.reach_of(self, kind: TrenchKind) -> Int {
   }
 }
 
+// The player may dig for ten years, on their own side of the fence, and not wholly in an obstacle.
+pub spec fn Game.may_dig(self, line: Line) -> Bool {
+  @year < years_in_game
+    and (every end in [line.from, line.to] { 0 <= end.x <= width and 0 <= end.y <= depth })
+    and not @garden.obstacles().any(it => it.covers(line.from) and it.covers(line.to))
+}
+
+pub spec fn Game.can_afford(self, kind: TrenchKind, length: Int) -> Bool {
+  match kind {
+    :barrier => @trenches.sum(barrier_used) + length <= @garden.barrier
+    :cut => length <= longest_cut and @trenches.count(trench => trench.kind == :cut) < @garden.cuts
+  }
+}
+
 fn Game.check_ground(self, line: Line) {
   if @is_over() { fail Refusal.game_over }
   if line != Line(keep_inside(line.from), keep_inside(line.to)) { fail Refusal.not_your_garden }
@@ -84,6 +101,8 @@ fn Game.check_ground(self, line: Line) {
 }
 
 pub fn Game.dig_trench(edit self, kind: TrenchKind, line: Line) -> ignorable Trench {
+  spec is_allowed = (old self).may_dig(line) and (old self).can_afford(kind, line.length())
+  claim succeeds == (is_allowed and line.length() >= shortest_trench)
   claim if succeeds { result.kind == kind and result.line == line }
   claim if succeeds { result.week == start_of(old @year) }
   claim if succeeds { @trenches == old @trenches + [result] } else { identical(self, old self) }
@@ -136,6 +155,8 @@ fn Game.runners_across(self, line: Line) -> List<Point> {
 }
 
 pub fn Game.dig_hole(edit self, at: Point) {
+  claim succeeds == ((old self).may_dig(Line(at, at)) and old @holes.size < holes_allowed)
+
   // Looking changes nothing underground.
   claim identical(self, Game { ..old self, holes: @holes })
   claim if succeeds {

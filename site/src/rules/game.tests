@@ -86,3 +86,9 @@ test "digging is dated by the spring that it's done in, and so are the stems tha
   cut = game.grove.network.joints.filter(joint => joint.link is :cut(_))
   expect not cut.is_empty() and cut.all(joint => joint.link == :cut(week))
 }
+
+test "the gardens allow what README.md says" {
+  expect Garden.all.map(garden => Game(garden, 1).barrier_left()) == [1400, 1100, 1400, 1200]
+  expect Garden.all.map(garden => Game(garden, 1).cuts_left()) == [6, 6, 8, 10]
+  expect Garden.all.map(garden => garden.canes_wanted) == [80, 90, 90, 80]
+}
