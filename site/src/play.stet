@@ -31,6 +31,9 @@ pub var clarity = 0.0
 pub live verdict: Verdict? = if @has_ended { Verdict(@game, @chalk) } else { none }
 pub live guesses: List<Guess> = if @has_ended { @chalk.guesses(@game.grove.network) } else { [] }
 
+tested claim @has_ended or (@clarity == 0.0 and not @is_soil_clear)
+tested claim @game.is_over() or not @has_ended
+
 // An address such as /?garden=lawn&seed=7 always gives the same puzzle.
 fn first_game() -> Game {
   garden = Garden.from_name(router.query("garden") else "") else Garden.pond

@@ -38,8 +38,16 @@ test "after ten years the soil clears, and shows the network beside the guesses"
   use_tool(tab, "Chalk", good.from, good.to)
   use_tool(tab, "Chalk", bad.from, bad.to)
   use_tool(tab, "Barrier", barrier.from, barrier.to)
-  pass_years(tab, 10)
-  wait(3s)
+  pass_years(tab, 9)
+
+  // The rules have finished the game, but the picture has a month of it still to show.
+  tab.click("Let a year pass")
+  wait(5600ms)
+  look(tab)
+  expect tab.is_visible("Year 10, spring") and tab.count(css(".goals")) == 0
+  expect is_blue(color(tab, Point(240, 430))) and is_green(color(tab, Point(1100, 900)))
+
+  wait(4s)
   look(tab)
   escaped = bamboo.canes.count(cane => neighbor_at(cane.at) is not none)
   expect tab.texts(css(".goals li")) == [

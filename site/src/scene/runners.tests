@@ -1,3 +1,5 @@
+import test_tabs { TestColor }
+import ../helpers { color, idle_game, is_green, is_pale, look, open_garden, pass_years, use_tool }
 import ../rules/geometry { Line, Point }
 
 test "a stem is drawn from when it grows until it's cut, so never across a barrier" {
@@ -10,4 +12,36 @@ test "a stem is drawn from when it grows until it's cut, so never across a barri
   })
 
   expect is_drawn == [false, false, true, true, false]
+}
+
+// The clouds drift a little between one look and the next.
+fn look_alike(a: TestColor, b: TestColor) -> Bool {
+  (a.r - b.r).abs() <= 3 and (a.g - b.g).abs() <= 3 and (a.b - b.b).abs() <= 3
+}
+
+test "a runner shows only inside a hole, or a cut that hasn't yet closed" with test_tabs {
+  set_time_limit(10m)
+  (in_hole, past_rim, in_cut) = (Point(792, 792), Point(786, 771), Point(922, 558))
+  under_lawn = [Point(780, 750), Point(878, 556), Point(435, 474), Point(584, 320), Point(861, 687)]
+  places = idle_game(0).grove.network.joints.map(joint => joint.at())
+  expect [in_hole, past_rim, in_cut].all(at => places.has(at))
+  expect under_lawn.all(at => places.has(at))
+
+  tab = open_garden()
+  look(tab)
+  lawn = under_lawn.map(at => color(tab, at))
+  expect lawn.all(is_green)
+
+  // The cut lies beside its runner, so it doesn't harm it.
+  use_tool(tab, "Trowel", Point(806, 821), Point(806, 821))
+  use_tool(tab, "Spade", Point(922, 580), Point(1050, 580))
+  look(tab)
+  expect is_pale(color(tab, in_hole)) and is_pale(color(tab, in_cut))
+  expect not is_pale(color(tab, past_rim))
+  for k, at in under_lawn { expect look_alike(color(tab, at), lawn[k]) }
+
+  pass_years(tab, 1)
+  look(tab)
+  expect is_pale(color(tab, in_hole)) and not is_pale(color(tab, past_rim))
+  expect is_green(color(tab, in_cut))
 }
