@@ -33,7 +33,7 @@ test "a trench reports the runners that it cut, and the starch that the mother l
   var game = Game(:pond, 1)
   before = game.grove.network.stores.pieces[0].grams
   trench = game.dig_trench(:cut, across(520, 605, 755))
-  expect trench.struck.size == game.grove.network.joints.count(joint => joint.link == :cut(0)) > 1
+  expect trench.struck.size == game.grove.network.joints.count(joint => joint.link is :cut(_, 0)) > 1
   expect trench.struck.all(point => point.y == 520)
   expect trench.grams_severed == before - game.grove.network.stores.pieces[0].grams > 0
 }
@@ -83,8 +83,8 @@ test "digging is dated by the spring that it's done in, and so are the stems tha
 
   expect game.trenches.map(trench => trench.week) == [week]
   expect game.holes == [Hole { at: Point(500, 500), week }]
-  cut = game.grove.network.joints.filter(joint => joint.link is :cut(_))
-  expect not cut.is_empty() and cut.all(joint => joint.link == :cut(week))
+  cut = game.grove.network.joints.filter(joint => joint.link is :cut(_, _))
+  expect not cut.is_empty() and cut.all(joint => joint.link is :cut(_, date) and date == week)
 }
 
 test "the gardens allow what README.md says" {

@@ -5,8 +5,8 @@ import ./starch { PieceId }
 
 pub type JointId = Size
 
-// A cut takes out the whole length of stem that led to a joint.
-pub type Link = planted | joined(parent: JointId) | cut(week: Week)
+// A cut takes out the whole length of stem that led to a joint. The replay still needs its parent.
+pub type Link = planted | joined(parent: JointId) | cut(parent: JointId, week: Week)
 
 // A joint is at the far end of its `stem`.
 pub data Joint { stem: Line, link: Link, piece: PieceId, grown: Week }
@@ -40,7 +40,7 @@ pub spec fn Joint.is_cut_from(self, before: Joint, line: Line, week: Week, first
   @stem == before.stem
     and @grown == before.grown
     and if before.crosses(line) {
-      @link == :cut(week) and @piece >= first
+      before.link is :joined(parent) and @link == :cut(parent, week) and @piece >= first
     } else {
       @link == before.link and (@link is :joined(_) or @piece == before.piece)
     }
@@ -82,10 +82,11 @@ pub fn sever(edit joints: List<Joint>, line: Line, week: Week, first: PieceId) -
       }
     }
 
+    :joined(parent) = joints[id].link else continue
     if joints[id].crosses(line) {
       sources.push(joints[id].piece)
-      joints[id] = Joint { ..joints[id], link: :cut(week), piece: first + sources.size - 1 }
-    } else if joints[id].link is :joined(parent) {
+      joints[id] = Joint { ..joints[id], link: :cut(parent, week), piece: first + sources.size - 1 }
+    } else {
       joints[id].piece = joints[parent].piece
     }
   }

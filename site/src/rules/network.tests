@@ -44,7 +44,7 @@ test "a runner can cross an old spade cut, but not a barrier" {
   expect network.extend(4, Point(100, 0), 6) == 6
 
   network.bury(north_to_south(90), 7)
-  expect network.joints[6].link == :cut(7)
+  expect network.joints[6].link == :cut(4, 7)
   expect network.extend(4, Point(100, 5), 8) is none
   expect network.extend(4, Point(90, 5), 8) is none
   expect network.extend(4, Point(89, 5), 8) == 7

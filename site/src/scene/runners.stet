@@ -20,11 +20,7 @@ fn severed_by(network: Network, date: F32) -> List<Bool> {
     is_severed.push(match joint.link {
       :planted => false
       :joined(parent) => is_severed[parent]
-      :cut(week) => {
-        parent =
-          network.joints.find_where(it => it.at() == joint.stem.from) else panic("a loose stem")
-        F32(week) <= date or is_severed[parent]
-      }
+      :cut(parent, week) => F32(week) <= date or is_severed[parent]
     })
   }
 
@@ -55,7 +51,7 @@ fn dabs_of(network: Network, weather: Weather) -> List<Dab> {
     // A stem takes three weeks to grow, and then the next one starts.
     from = in_meters(joint.stem.from)
     to = from.mix(in_meters(joint.at()), min(age / 3, 1))
-    is_cut = joint.link is :cut(week) and F32(week) <= weather.week
+    is_cut = joint.link is :cut(_, week) and F32(week) <= weather.week
     if not is_cut { stems.push(stroke(from, to, radius, color * 0.8)) }
     knots.push(dot(to, if joint.link == :planted { 0.15 } else { radius * 1.35 }, color))
   }

@@ -14,6 +14,20 @@ test "a stem is drawn from when it grows until it's cut, so never across a barri
   expect is_drawn == [false, false, true, true, false]
 }
 
+test "a runner that grew back over a severed one counts as severed only from its own cut" {
+  var bamboo = Network([])
+  mother = bamboo.plant(Point(0, 0), 100, 0)
+  _ = bamboo.extend(mother, Point(20, 0), 4)
+  bamboo.cut_along(Line(Point(10, -50), Point(10, 50)), 52)
+  _ = bamboo.extend(mother, Point(20, 0), 56)
+  _ = bamboo.extend(2, Point(40, 0), 59)
+  bamboo.cut_along(Line(Point(30, -50), Point(30, 50)), 104)
+
+  expect severed_by(bamboo, 51) == [false, false, false, false]
+  expect severed_by(bamboo, 103) == [false, true, false, false]
+  expect severed_by(bamboo, 104) == [false, true, false, true]
+}
+
 // The clouds drift a little between one look and the next.
 fn look_alike(a: TestColor, b: TestColor) -> Bool {
   (a.r - b.r).abs() <= 3 and (a.g - b.g).abs() <= 3 and (a.b - b.b).abs() <= 3
