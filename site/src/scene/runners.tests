@@ -1,6 +1,9 @@
 import test_tabs { TestColor }
 import ../helpers { color, idle_game, is_green, is_pale, look, open_garden, pass_years, use_tool }
+import ../rules/game { Game, TrenchKind }
 import ../rules/geometry { Line, Point }
+import ./canes { stalks_of }
+import ./earthworks { barriers, crosses, turned_earth }
 
 test "a stem is drawn from when it grows until it's cut, so never across a barrier" {
   var bamboo = Network([])
@@ -26,6 +29,40 @@ test "a runner that grew back over a severed one counts as severed only from its
   expect severed_by(bamboo, 51) == [false, false, false, false]
   expect severed_by(bamboo, 103) == [false, true, false, false]
   expect severed_by(bamboo, 104) == [false, true, false, true]
+}
+
+test "only clear soil shows that a living runner has been cut off" {
+  var bamboo = Network([])
+  _ = bamboo.extend(bamboo.plant(Point(0, 0), 100, 0), Point(20, 0), 4)
+  whole = copy bamboo
+  bamboo.cut_along(Line(Point(10, -50), Point(10, 50)), 52)
+  weather = Weather(0, 60, 0.01, F32(each(0, 1)))
+  looks_the_same = dabs_of(bamboo, weather).last() == dabs_of(whole, weather).last()
+  expect looks_the_same == (weather.clarity == 0)
+}
+
+test "the replay shows each spring as it was, whatever was dug, grew or died later" {
+  var played = idle_game(1), springs: List<Game> = [idle_game(0)]
+
+  // The first of these trenches starves a cane.
+  for year in 1..10 {
+    (kind, y) = (if year % 2 == 1 { TrenchKind.cut } else { :barrier }, 585 - 35 * year)
+    played.dig_trench(kind, Line(Point(800, y), Point(940, y)))
+    played.dig_hole(Point(600, y))
+    springs.push(played)
+    played.pass_year()
+  }
+
+  bamboo = played.grove.network
+  expect bamboo.canes.any(cane => not bamboo.is_alive(cane.joint))
+  for then in springs {
+    weather = Weather(0, F32(then.now()), 0.01, 1)
+    expect dabs_of(bamboo, weather) == dabs_of(then.grove.network, weather)
+    expect stalks_of(bamboo, weather) == stalks_of(then.grove.network, weather)
+    expect turned_earth(played, weather) == turned_earth(then, weather)
+    expect barriers(played, weather) == barriers(then, weather)
+    expect crosses(played, weather) == crosses(then, weather)
+  }
 }
 
 // The clouds drift a little between one look and the next.
