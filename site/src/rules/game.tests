@@ -33,7 +33,9 @@ test "a trench reports the runners that it cut, and the starch that the mother l
   var game = Game(:pond, 1)
   before = game.grove.network.stores.pieces[0].grams
   trench = game.dig_trench(:cut, across(520, 605, 755))
-  expect trench.struck.size == game.grove.network.joints.count(joint => joint.link is :cut(_, 0)) > 1
+  expect trench.struck.size
+    == game.grove.network.joints.count(joint => joint.link is :cut(_, 0))
+    > 1
   expect trench.struck.all(point => point.y == 520)
   expect trench.grams_severed == before - game.grove.network.stores.pieces[0].grams > 0
 }

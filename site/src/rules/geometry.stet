@@ -78,6 +78,7 @@ pub proof fn lines_that_meet_touch(a: Line, b: Line, i: Int, j: Int, n: Int) {
   require meet_at(a, b, i, j, n)
   claim a.touches(b)
 
+  // The meeting point is within both lines' spans each way, so the spans overlap.
   lies_between(a.from.x, a.to.x, i, n)
   lies_between(a.from.y, a.to.y, i, n)
   lies_between(b.from.x, b.to.x, j, n)

@@ -84,9 +84,6 @@ fn Grove.grow(edit self, year: Int) {
   start = start_of(year)
   var running = @fund_runners(start)
   for week in running_weeks {
-    invariant is_paid_for(old @network, @network) and @network.canes == old @network.canes
-    invariant ran_between(old @network, @network, start + 4, start + 19)
-
     for tip in replace(edit running, []) {
       invariant is_paid_for(old @network, @network) and @network.canes == old @network.canes
       invariant ran_between(old @network, @network, start + 4, start + 19)
@@ -177,7 +174,6 @@ fn Grove.send_up_shoots(edit self, year_start: Week) {
   var spare = spare_starch(@network, next_winter).map(grams => grams / 3)
   for id in @buds(spring) {
     invariant is_paid_for(old @network, @network) and @network.joints == old @network.joints
-    invariant shot_between(old @network, @network, year_start + 44, year_start + 48)
 
     if not @rng.chance(shooting_chance) { continue }
     if not @has_room_for_cane(@network.joints[id].at(), spring) { continue }

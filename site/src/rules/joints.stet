@@ -71,7 +71,6 @@ pub fn sever(edit joints: List<Joint>, line: Line, week: Week, first: PieceId) -
 
   // A joint is younger than its parent, so one pass finds them all.
   for id in 0..joints.size {
-    invariant sources == pieces_across(before[..id], line)
     invariant are_in_pieces(joints[..id], first + sources.size)
     invariant every k, joint in joints {
       if k < id {

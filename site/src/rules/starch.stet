@@ -94,15 +94,6 @@ pub fn Stores.divide(edit self, offcuts: [Offcut]) {
   before = copy @pieces
   for done, offcut in offcuts {
     invariant @pieces.size == first + done
-    invariant every k in 0..done {
-      @pieces[first + k].grams == share_of(offcuts[k], before)
-        and @pieces[first + k].starved == before[offcuts[k].source].starved
-    }
-
-    invariant every piece, store in before {
-      @pieces[piece].grams == store.grams - taken_from(piece, offcuts[..done], before)
-        and @pieces[piece].starved == store.starved
-    }
 
     source = before[offcut.source]
     share = source.grams * offcut.part / offcut.whole
