@@ -29,13 +29,14 @@ pub spec fn shot_between(before: Network, after: Network, first: Int, last: Int)
 }
 
 // Each piece pays for its summer's joints from its own store, gets through the winter on its own
-// canes or starves, and then pays for its spring's shoots from what's left.
+// canes or starves, and then pays for its spring's shoots from what's left. The prices are
+// README.md's, and not taken from the code.
 pub spec fn each_pays_its_way(before: Network, after: Network, year: Int) -> Bool {
   winter = year * weeks_in_year + midwinter
   only_adds(before, after) and every piece, store in before.stores.pieces {
     now = after.stores.pieces[piece]
     (joints, canes) = (new_joints(before, after, piece), new_canes(before, after, piece))
-    in_autumn = store.grams - joints * joint_cost
+    in_autumn = store.grams - joints * 10
     in_spring = in_autumn + surplus(after.joints, before.canes, piece, winter)
     in_autumn >= 0
       and if store.starved is not none {
@@ -43,7 +44,7 @@ pub spec fn each_pays_its_way(before: Network, after: Network, year: Int) -> Boo
       } else if in_spring < 0 {
         now.starved is some(week) and week == winter and canes == 0
       } else {
-        now.starved is none and now.grams == in_spring - canes * cane_cost
+        now.starved is none and now.grams == in_spring - canes * 30
       }
   }
 }
