@@ -13,7 +13,7 @@ Each spring, use any of the tools, and then let a year pass.
 | Tool | What it does |
 |-|-|
 | Barrier | Stops runners for good, and cuts any that are already across it. You have 11 to 14 m. |
-| Spade | Makes a few cuts, of up to 1.5 m each. New runners can grow back through. |
+| Spade | Makes 6 to 10 cuts, of up to 1.5 m each. New runners can grow back through. |
 | Trowel | Digs ten peepholes, in which you can watch runners go by. |
 | Chalk, brush | Draw your guesses, and rub them out. |
 
@@ -25,41 +25,60 @@ or a finger.
 Old canes feed the young runners. So a runner that's cut off past its last shoot soon starves, but one
 that keeps a cane can go on as a grove of its own. The neighbors mow their shoots, and write.
 
+A joint costs 10 g of starch to grow, and 5 g each winter. A cane costs 30 g, and earns 4 g in its first
+year and 66 g in each one after. A cane that was planted earns 1,150 g, and one next door earns nothing.
+
 ## The rules that it keeps
-These are **proved** of the code in site/src/rules, for every call that returns.
+These are **proved** of the code in site/src/rules, up to the calls that the page makes: `Game.new`,
+`dig_trench`, `dig_hole` and `pass_year`.
 
 - **No runner crosses a barrier.** No uncut stem touches a barrier that the player has buried, or
   any other wall that the network was given. The test for touching is proved to miss no point that
-  two lines share. Asked to grow a joint, the network does so just when the way is clear and that
-  piece can pay.
+  two lines share. That it finds no others is only tested.
+- **Only a barrier makes a wall.** A game starts with the garden's walls, and a cut, a hole or a year
+  adds none. Asked to grow a joint, the network does so just when the way is clear and that piece can
+  pay. Whether a runner asks is only tested.
 - **Every cane stands on a real runner,** at a joint that grew before it came up.
-- **A cut divides the starch exactly.** The two pieces share it in proportion to their joints, with
-  any fraction of a gram left behind, and no other piece's store changes. A trench cuts just the
+- **A trench divides the starch exactly,** in however many places it cuts. Each severed piece takes
+  its share of the old piece's store, in proportion to its joints and rounded down. The rest stays
+  with the part that has the oldest joint, and no other piece's store changes. A trench cuts just the
   stems that it touches, and two joints are in one piece just when they're still connected.
-- **Pieces fend for themselves.** A joint or a cane is paid for by its own piece, which has to be
-  alive. A piece starves just when its store and its income can't cover its upkeep. Working out that
-  income and upkeep is only tested.
+- **Pieces fend for themselves.** In a year, a piece's store changes by just what its own joints and
+  canes cost and earn, at the figures above. It starves just when it can't cover its upkeep at
+  midwinter, and then it never grows or shoots again.
+- **Everything has its true date.** A trench, the stems that it cuts and a hole are dated by the spring
+  of their digging. A year's joints are dated in its summer, its deaths at midwinter and its canes in
+  its spring, and it changes no older joint or cane.
 - **Looking changes nothing.** A peephole leaves the bamboo as it was, and a year's growth depends
   only on the bamboo, its walls and the date.
-- The player never gets more barrier, cuts or holes than the garden allows. Measuring a barrier's
-  length is only tested.
+- **The player gets just what the garden allows.** Digging is refused just when the years are up, or
+  it's outside the garden, wholly in one obstacle, too short, too long or more than is left. Then
+  nothing changes. Measuring a trench, what an obstacle covers and the limits' figures are only tested.
+
+The proofs cover the calls that return. Indexes, overflow and `require` lines are **checked as it runs**
+wherever the compiler can't rule them out, and so is that the shares of a store never overdraw it.
 
 These are **only tested**.
 
-- How runners steer, slide and branch, when things happen in the year, and that obstacles are walled
-  all the way round.
+- **Until the ten years are up, a runner shows only where the ground is open.** That's within 48 cm of
+  a peephole, or 30 cm of a spade cut, which narrows and is closed after twelve weeks. The openings
+  are tested all over the map and week by week, and what's drawn in and around them at a few pixels.
+  Two `tested claim`s in play.stet check that the soil never clears early in any page test.
+- That the replay shows each spring as it was at the time.
+- How runners steer, slide and branch, that they do grow back through a cut, and that obstacles are
+  walled all the way round.
 - The aiming of trenches, the scores and the neighbors' letters.
 - That each garden is lost by doing nothing, for five seeds, and that its first two goals can be met
   by watching the canes alone, for one. Not every seed is known to be winnable.
-- The picture and the page. Tests play it on a software GPU, and look for shoots, canes, runners,
-  barriers, holes, chalk, obstacles and neighbors where the rules have them. It hasn't been tried on
-  a real GPU.
+- The rest of the picture and the page. Tests play it on a software GPU, and look for shoots, canes,
+  runners, barriers, holes, chalk, obstacles and neighbors where the rules have them. It hasn't been
+  tried on a real GPU.
 
 To check it all, run `stet prove --thorough` and `stet test --thorough --scripts`.
 
 ## The code
 - site/src/rules has the game, in whole centimeters, grams and weeks. Start with network.stet, which
-  keeps the rules, and grove.stet, which grows a year.
+  keeps the rules, and grove.stet, which grows a year. accounts.stet says what a year may do.
 - site/src/scene draws it, starting from scene.stet. Joints, cuts and canes all carry their dates, so
   the same code draws a passing year and the replay.
 - site/src has the page. play.stet holds the game, and hand.stet the tool that's in use.
