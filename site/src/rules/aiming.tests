@@ -28,3 +28,10 @@ test "a barrier goes on from the end of the last one" {
   played.dig_trench(:barrier, Line(Point(500, 300), Point(700, 300)))
   expect aim(played, :barrier, Line(Point(712, 309), Point(900, 350))).from == Point(700, 300)
 }
+
+test "a barrier that sets off at a glancing angle from a boulder is joined to it" {
+  played = Game(:pond, 1)
+  drag = Line(Point(1202, 628), Point(1233, 985))
+  boulder = played.grove.network.walls.filter(wall => wall.passes_within(24, drag.from))
+  expect boulder.any(side => side.touches(aim(played, :barrier, drag)))
+}
