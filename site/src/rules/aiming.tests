@@ -1,3 +1,6 @@
+import random
+import ./gardens { Garden }
+
 type Wild = Int where -13_000 <= it <= 13_000
 
 test "any drag gives a trench that's in the garden and within reach" (
@@ -34,4 +37,40 @@ test "a barrier that sets off at a glancing angle from a boulder is joined to it
   drag = Line(Point(1202, 628), Point(1233, 985))
   boulder = played.grove.network.walls.filter(wall => wall.passes_within(24, drag.from))
   expect boulder.any(side => side.touches(aim(played, :barrier, drag)))
+}
+
+fn anywhere(edit rng: random.Rng) -> Point { Point(rng.below(1301), rng.below(1001)) }
+
+fn somewhere_near(wall: Line, edit rng: random.Rng) -> Point {
+  on_wall = wall.nearest_to(anywhere(edit rng))
+  keep_inside(Point(on_wall.x + rng.between(-30, 30), on_wall.y + rng.between(-30, 30)))
+}
+
+// An end with no wall within 24 cm stays where it was put, and any other is joined to such a wall.
+fn is_well_placed(line: Line, end: Point, put: Point, walls: [Line]) -> Bool {
+  near = walls.filter(wall => wall.passes_within(24, put))
+  if near.is_empty() { end == put } else { near.any(wall => wall.touches(line)) }
+}
+
+test "a barrier leaves no gap at a wall near either end, at any angle, while it lasts" (seed: u32) {
+  var rng = random.new(seed)
+  var played = Game(Garden.all[rng.below(Garden.all.size)], 1)
+  played.dig_trench(:barrier, Line(Point(rng.below(600), 500), Point(700, rng.below(1001))))
+  walls = played.grove.network.walls
+  for _ in 0..50 {
+    ends = [walls[walls.size - 1], walls[rng.below(walls.size)]].map(
+      wall => somewhere_near(wall, edit rng)
+    )
+
+    for drag in [Line(ends[0], ends[1]), Line(ends[1], ends[0])] {
+      line = aim(played, :barrier, drag)
+      has_run_out = line.length() >= played.barrier_left() - 2
+      expect is_well_placed(line, line.from, drag.from, walls)
+      expect is_well_placed(line, line.to, drag.to, walls) or has_run_out
+
+      // Joining the ends costs little more than the two gaps.
+      expect line.length() <= min(drag.length() + 2 * 26, played.barrier_left())
+      expect line == Line(keep_inside(line.from), keep_inside(line.to))
+    }
+  }
 }
