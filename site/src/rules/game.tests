@@ -94,3 +94,9 @@ test "the gardens allow what README.md says" {
   expect Garden.all.map(garden => Game(garden, 1).cuts_left()) == [6, 6, 8, 10]
   expect Garden.all.map(garden => garden.canes_wanted) == [80, 90, 90, 80]
 }
+
+test "a trench that goes right through a joint has cut one runner, and not two" {
+  var game = Game(:pond, 1)
+  expect game.grove.network.joints.any(joint => joint.at() == Point(780, 750))
+  expect game.dig_trench(:cut, across(each(749, 750, 751), 740, 820)).struck.size == 1
+}
