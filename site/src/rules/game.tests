@@ -1,3 +1,5 @@
+import random
+
 fn across(y: Int, from: Int, to: Int) -> Line { Line(Point(from, y), Point(to, y)) }
 
 test "barrier can be used to the last centimeter, and no further" {
@@ -99,4 +101,44 @@ test "a trench that goes right through a joint has cut one runner, and not two" 
   var game = Game(:pond, 1)
   expect game.grove.network.joints.any(joint => joint.at() == Point(780, 750))
   expect game.dig_trench(:cut, across(each(749, 750, 751), 740, 820)).struck.size == 1
+}
+
+// A slow model. Stems that meet at a joint on the line are all cut in one place.
+fn places_cut(game: Game, line: Line) -> Int {
+  bamboo = game.grove.network
+  stems = List
+    .filled_by(bamboo.joints.size, id => id)
+    .filter(id => bamboo.joints[id].crosses(line) and bamboo.is_alive(id))
+
+  var places: Int = stems.size
+  for id, joint in bamboo.joints {
+    meeting = stems.count(stem => stem == id or bamboo.joints[stem].link == :joined(id))
+    if meeting > 1 and line.touches(Line(joint.at(), joint.at())) { places -= meeting - 1 }
+  }
+
+  places
+}
+
+test "a trench reports each runner once, across it, along it, or at a joint or a fork" (seed: u32) {
+  var rng = random.new(seed), game = Game(:pond, seed)
+  for _ in 0..6 {
+    stem = game.grove.network.joints[1 + rng.below(game.grove.network.joints.size - 1)].stem
+    at = if rng.chance(0.7) { stem.from } else { stem.middle() }
+    way = if rng.chance(0.3) {
+      stem
+    } else {
+      Line(at, Point(at.x + rng.between(-20, 20), at.y + 9))
+    }
+
+    line = Line(way.point_at(-rng.below(3), 1), way.point_at(3, 1))
+    expected = places_cut(game, line)
+    trench = game.dig_trench(
+      if rng.chance(0.5) { :cut } else { :barrier },
+      line,
+    ) catch :hard_ground {
+      continue
+    }
+
+    expect trench.struck.size == expected
+  }
 }
