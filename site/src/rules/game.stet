@@ -4,6 +4,7 @@ import ./calendar { Week, start_of, years_in_game }
 import ./gardens { Garden, depth, keep_inside, width }
 import ./geometry { Line, Point }
 import ./grove { Grove }
+import ./joints { JointId }
 
 // These are in centimeters.
 pub const shortest_trench = 25
@@ -143,11 +144,18 @@ pub fn Game.dig_trench(edit self, kind: TrenchKind, line: Line) -> ignorable Tre
   trench
 }
 
+// A line through a joint cuts every stem that meets there, but strikes the runner only once.
 fn Game.runners_across(self, line: Line) -> List<Point> {
-  var places = List<Point>()
+  var places = List<Point>(), counted = Set<JointId>()
   for id, joint in @grove.network.joints {
-    if joint.crosses(line) and @grove.network.is_alive(id) {
-      places.push(line.nearest_to(joint.stem.middle()))
+    if joint.link is :joined(parent) and joint.crosses(line) and @grove.network.is_alive(id) {
+      is_at_parent = line.touches(Line(joint.stem.from, joint.stem.from))
+      if not (is_at_parent and counted.has(parent)) {
+        places.push(line.nearest_to(joint.stem.middle()))
+      }
+
+      counted.add(id)
+      if is_at_parent { counted.add(parent) }
     }
   }
 
