@@ -88,3 +88,10 @@ test "each goal is met at its figure exactly" {
   expect met.kept_peace() and met.grew_grove() and met.drew_map()
   expect not (missed.kept_peace() or missed.grew_grove() or missed.drew_map())
 }
+
+test "a scribble over the whole garden isn't a good map, however long one cane is rubbed" {
+  var chalk = Chalk()
+  for y in 0..1000 by 32 { chalk.draw(Point(0, y), Point(1300, y)) }
+  for _ in 0..1000 { chalk.draw(Point(680, 560), Point(694, 560)) }
+  expect Verdict(play_carefully(:pond, 1), chalk).map.points() < map_points_wanted
+}
