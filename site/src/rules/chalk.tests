@@ -29,3 +29,21 @@ test "a map is marked for what it found and for what it got wrong" {
   expect chalk.score(straight_runner()) == MapScore { found: 50, right: 50 }
   expect chalk.score(straight_runner()).points() == 25
 }
+
+type Along = Int where 0 <= it <= 400
+type Beside = Int where -40 <= it <= 40
+
+test "only finding more runner raises a score, and going over a line again changes nothing" (
+  strokes: [(Along, Beside, Along, Beside); 6],
+) {
+  var chalk = Chalk()
+  for (a, b, c, d) in strokes {
+    before = chalk.score(straight_runner())
+    chalk.draw(Point(a, b), Point(c, d))
+    after = chalk.score(straight_runner())
+    expect after.found > before.found or after.points() <= before.points()
+
+    chalk.draw(Point(a, b), Point(c, d))
+    expect chalk.score(straight_runner()) == after
+  }
+}
