@@ -11,7 +11,6 @@ const near_enough = 18
 // This is enough to scribble over the whole garden.
 const most_marks = 4000
 
-// The marks are all about the same length, so counting them measures the drawing.
 pub type Chalk { pub readonly marks: List<Line> }
 
 pub fn Chalk.new() -> Chalk { Chalk { marks: [] } }
@@ -46,7 +45,8 @@ pub fn Chalk.guesses(self, network: Network) -> List<Guess> {
 }
 
 // `found` is the percentage of the network that was chalked, and `right` is the percentage of the
-// chalk that's over a runner.
+// guesses that were good. Each joint that's found is one good guess, and each patch of empty ground
+// that's chalked is one bad one, so nothing is gained or lost by going over a place again.
 pub data MapScore { found: Int, right: Int }
 
 // Multiplying them means that neither one safe mark nor a scribble over everything does well.
@@ -55,8 +55,12 @@ pub fn MapScore.points(self) -> Int { @found * @right / 100 }
 pub fn Chalk.score(self, network: Network) -> MapScore {
   middles = @marks.map(mark => mark.middle())
   found = network.joints.count(joint => middles.any(at => joint.at().is_within(near_enough, at)))
-  right = @guesses(network).count(guess => guess.is_right)
-  MapScore { found: percent(found, network.joints.size), right: percent(right, @marks.size) }
+  wrong = Set.of(@marks.filter(mark => not is_over_runner(mark, network)).map(patch_under)).size
+  MapScore { found: percent(found, network.joints.size), right: percent(found, found + wrong) }
+}
+
+fn patch_under(mark: Line) -> (Int, Int) {
+  (mark.middle().x.floor_div(mark_length), mark.middle().y.floor_div(mark_length))
 }
 
 fn percent(part: Int, whole: Int) -> Int {

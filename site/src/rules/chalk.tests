@@ -25,9 +25,11 @@ test "a map is marked for what it found and for what it got wrong" {
   expect chalk.score(straight_runner()) == MapScore { found: 0, right: 0 }
   chalk.draw(Point(0, 10), Point(182, 10))
   expect chalk.score(straight_runner()) == MapScore { found: 50, right: 100 }
+
+  // Beside those ten joints, this chalks thirteen patches of empty ground.
   chalk.draw(Point(0, 30), Point(182, 30))
-  expect chalk.score(straight_runner()) == MapScore { found: 50, right: 50 }
-  expect chalk.score(straight_runner()).points() == 25
+  expect chalk.score(straight_runner()) == MapScore { found: 50, right: 43 }
+  expect chalk.score(straight_runner()).points() == 21
 }
 
 type Along = Int where 0 <= it <= 400
