@@ -49,3 +49,10 @@ test "only finding more runner raises a score, and going over a line again chang
     expect chalk.score(straight_runner()) == after
   }
 }
+
+test "a stroke that strays off the picture isn't marked down for what can't be seen" {
+  var to_edge = Chalk(), beyond = Chalk()
+  to_edge.draw(Point(378, 0), Point(-230, 0))
+  beyond.draw(Point(378, 0), Point(-900, 0))
+  expect beyond.score(straight_runner()) == to_edge.score(straight_runner())
+}
