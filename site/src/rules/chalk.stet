@@ -23,9 +23,9 @@ pub fn Chalk.draw(edit self, from: Point, to: Point) -> ignorable Point {
   stroke = Line(from, to)
   var at = from
   for distance in mark_length..=stroke.length() by mark_length {
-    next = stroke.point_at(distance, stroke.length())
-    if @marks.size < most_marks { @marks.push(Line(at, next)) }
-    at = next
+    mark = Line(at, stroke.point_at(distance, stroke.length()))
+    if @marks.size < most_marks and is_in_sight(mark.middle()) { @marks.push(mark) }
+    at = mark.to
   }
 
   at
