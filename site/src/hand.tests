@@ -88,3 +88,24 @@ test "a second finger doesn't disturb a drag" {
   tab.finger_up()
   expect tab.texts(css(".tools small"))[0] == "11.9 m"
 }
+
+test "the hint doesn't offer to dig in the pond, or when the pointer is only resting beside it" {
+  set_time_limit(5m)
+  tab = open_garden()
+  point_at(tab, Point(398, 440))
+  expect tab.texts(css(".hint")) == [Tool.barrier.hint]
+  point_at(tab, Point(200, 400))
+  tab.pointer_down()
+  point_at(tab, Point(300, 400))
+  expect tab.texts(css(".hint")) == ["There's no digging through that."]
+}
+
+test "the hint says when the chalk has run out, until some is brushed off" {
+  set_time_limit(5m)
+  tab = open_garden()
+  for y in 0..900 by 20 { use_tool(tab, "Chalk", Point(0, y), Point(1300, y)) }
+  expect tab.texts(css(".hint")) == ["Your chalk has run out. Brush some off to use it again."]
+  use_tool(tab, "Brush", Point(500, 0), Point(500, 200))
+  tab.press("4")
+  expect tab.texts(css(".hint")) == [Tool.chalk.hint]
+}
