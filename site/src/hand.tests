@@ -1,3 +1,4 @@
+import random
 import test_tabs { css, open_tab }
 import ./helpers {
   brightness, color, idle_game, is_blue, is_brown, is_green, is_pale, is_red, look, open_garden,
@@ -108,4 +109,26 @@ test "the hint says when the chalk has run out, until some is brushed off" {
   use_tool(tab, "Brush", Point(500, 0), Point(500, 200))
   tab.press("4")
   expect tab.texts(css(".hint")) == [Tool.chalk.hint]
+}
+
+test "the hint says to let go just when that would dig" {
+  set_time_limit(5m)
+  tab = open_garden()
+  tab.press(each("1", "2"))
+
+  // These drags are in and around the pond, some are too short, and they use up the tool.
+  var rng = random.new(1), dug = List<Bool>()
+  for _ in 0..80 {
+    from = Point(rng.between(-50, 450), rng.between(150, 650))
+    point_at(tab, from)
+    expect not tab.has_text(css(".hint"), "Let go")
+    tab.pointer_down()
+    point_at(tab, Point(from.x + rng.between(-90, 90), from.y + rng.between(-40, 40)))
+    (is_offered, supplies) = (tab.has_text(css(".hint"), "Let go"), tab.texts(css(".tools small")))
+    tab.pointer_up()
+    dug.push(tab.texts(css(".tools small")) != supplies)
+    expect dug.last() == is_offered
+  }
+
+  expect dug.has(true) and not dug[70..].has(true)
 }
