@@ -21,6 +21,7 @@ data Drag { pointer: Int, from: Point }
 pub var tool = Tool.barrier
 pub var at: Point? = none
 var drag: Drag? = none
+pub live is_dragging = @drag is not none
 
 // What letting go now would do.
 pub live cursor: Cursor? = if play.is_players_turn and @at is some(point) {

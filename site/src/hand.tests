@@ -92,7 +92,7 @@ test "a second finger doesn't disturb a drag" {
 
 test "the hint doesn't offer to dig in the pond, or when the pointer is only resting beside it" {
   set_time_limit(5m)
-  tab = open_garden()
+  tab = open_tab("/?garden=pond&seed=1")
   point_at(tab, Point(398, 440))
   expect tab.texts(css(".hint")) == [Tool.barrier.hint]
   point_at(tab, Point(200, 400))
@@ -103,8 +103,8 @@ test "the hint doesn't offer to dig in the pond, or when the pointer is only res
 
 test "the hint says when the chalk has run out, until some is brushed off" {
   set_time_limit(5m)
-  tab = open_garden()
-  for y in 0..900 by 20 { use_tool(tab, "Chalk", Point(0, y), Point(1300, y)) }
+  tab = open_tab("/?garden=pond&seed=1")
+  for x in 0..1200 by 20 { use_tool(tab, "Chalk", Point(x, 0), Point(x, 990)) }
   expect tab.texts(css(".hint")) == ["Your chalk has run out. Brush some off to use it again."]
   use_tool(tab, "Brush", Point(500, 0), Point(500, 200))
   tab.press("4")
@@ -113,13 +113,13 @@ test "the hint says when the chalk has run out, until some is brushed off" {
 
 test "the hint says to let go just when that would dig" {
   set_time_limit(5m)
-  tab = open_garden()
+  tab = open_tab("/?garden=pond&seed=1")
   tab.press(each("1", "2"))
 
   // These drags are in and around the pond, some are too short, and they use up the tool.
   var rng = random.new(1), dug = List<Bool>()
   for _ in 0..80 {
-    from = Point(rng.between(-50, 450), rng.between(150, 650))
+    from = Point(rng.between(-50, 450), rng.between(400, 650))
     point_at(tab, from)
     expect not tab.has_text(css(".hint"), "Let go")
     tab.pointer_down()

@@ -2,7 +2,7 @@
 import icons { Icon }
 import ./hand { Tool }
 import ./play
-import ./wording { as_meters }
+import ./wording { as_meters, excuse }
 
 table icon_of(tool: Tool) -> icons.Drawing {
   :barrier => icons.brick_wall
@@ -33,10 +33,17 @@ pub view Toolbox() {
   </div>
 }
 
-pub view Hint() {
-  if hand.cursor is some(:trench(_, line)) and line.length() > 0 {
-    <p class="hint">"{as_meters(line.length())}. Let go to dig."</p>
-  } else if play.is_players_turn {
-    <p class="hint">{hand.tool.hint}</p>
+fn advice() -> Text {
+  if hand.is_dragging and hand.cursor is some(:trench(kind, line)) {
+    play.game.check_trench(kind, line) catch refusal { return excuse(refusal) }
+    "{as_meters(line.length())}. Let go to dig."
+  } else if hand.tool == :chalk and play.chalk.has_run_out() {
+    "Your chalk has run out. Brush some off to use it again."
+  } else {
+    hand.tool.hint
   }
+}
+
+pub view Hint() {
+  if play.is_players_turn { <p class="hint">{advice()}</p> }
 }

@@ -14,7 +14,7 @@ pub table excuse(refusal: Refusal) -> Str {
   :not_your_garden => "You can only dig on your own side of the fence."
   :hard_ground     => "There's no digging through that."
   :too_short       => "Hold and drag to mark out a trench."
-  :none_left       => "You've none of that left."
+  :none_left       => "You haven't enough of that left."
 }
 
 expect as_meters(1400) == "14.0 m" and as_meters(99) == "0.9 m"

@@ -18,13 +18,15 @@ pub type Chalk { pub readonly marks: List<Line> }
 
 pub fn Chalk.new() -> Chalk { Chalk { marks: [] } }
 
+pub fn Chalk.has_run_out(self) -> Bool { @marks.size >= most_marks }
+
 // Draws toward `to` in whole marks, and returns the place to go on from.
 pub fn Chalk.draw(edit self, from: Point, to: Point) -> ignorable Point {
   stroke = Line(from, to)
   var at = from
   for distance in mark_length..=stroke.length() by mark_length {
     mark = Line(at, stroke.point_at(distance, stroke.length()))
-    if @marks.size < most_marks and is_in_sight(mark.middle()) { @marks.push(mark) }
+    if not @has_run_out() and is_in_sight(mark.middle()) { @marks.push(mark) }
     at = mark.to
   }
 

@@ -101,6 +101,12 @@ fn Game.check_ground(self, line: Line) {
   }
 }
 
+pub fn Game.check_trench(self, kind: TrenchKind, line: Line) {
+  @check_ground(line)
+  if @reach_of(kind) < max(line.length(), shortest_trench) { fail Refusal.none_left }
+  if line.length() < shortest_trench { fail Refusal.too_short }
+}
+
 pub fn Game.dig_trench(edit self, kind: TrenchKind, line: Line) -> ignorable Trench {
   spec is_allowed = (old self).may_dig(line) and (old self).can_afford(kind, line.length())
   claim succeeds == (is_allowed and line.length() >= shortest_trench)
@@ -128,9 +134,7 @@ pub fn Game.dig_trench(edit self, kind: TrenchKind, line: Line) -> ignorable Tre
     @grove.network.walls == old @grove.network.walls
   }
 
-  @check_ground(line)
-  if @reach_of(kind) < max(line.length(), shortest_trench) { fail Refusal.none_left }
-  if line.length() < shortest_trench { fail Refusal.too_short }
+  @check_trench(kind, line)
 
   (struck, pieces_before) = (@runners_across(line), @grove.network.stores.pieces.size)
   match kind {
