@@ -132,3 +132,15 @@ test "the hint says to let go just when that would dig" {
 
   expect dug.has(true) and not dug[70..].has(true)
 }
+
+test "a well-fed runner runs on after a cut past its last shoot, as the spade's hint allows" {
+  var played = game.Game(:twins, 1)
+  played.dig_trench(:cut, Line(Point(993, 259), Point(993, 299)))
+  bamboo = copy played.grove.network
+  expect bamboo.size_of(2) == 7 and bamboo.canes.all(cane => bamboo.joints[cane.joint].piece != 2)
+
+  for _ in 0..3 { played.pass_year() }
+  expect played.grove.network.size_of(2) == 13
+  expect played.grove.network.stores.pieces[2].starved is none
+  expect Tool.spade.hint.contains("until its starch runs out")
+}
