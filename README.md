@@ -22,8 +22,9 @@ chalk map. There are four gardens, and the bamboo is different in each new game.
 `/?garden=lawn&seed=7` always gives the same puzzle. A game isn't saved, and digging needs a mouse
 or a finger.
 
-Old canes feed the young runners. So a runner that's cut off past its last shoot soon starves, but one
-that keeps a cane can go on as a grove of its own. The neighbors mow their shoots, and write.
+Old canes feed the young runners. So a runner that's cut off past its last shoot has only its share of
+the starch. That's usually soon gone, but a well-fed one can run on, send up shoots or linger for
+years. One that keeps a cane can go on as a grove of its own. The neighbors mow their shoots, and write.
 
 A joint costs 10 g of starch to grow, and 5 g each winter. A cane costs 30 g, and earns 4 g in its first
 year and 66 g in each one after. A cane that was planted earns 1,150 g, and one next door earns nothing.

@@ -51,7 +51,7 @@ pub view Help() {
           "Burying a barrier cuts any runner that's already across it. An orange cross marks each cut."
         </li>
         <li>
-          "A severed piece keeps its share of the starch. With no canes it soon starves, but even one shoot may be enough to keep it going."
+          "A severed piece keeps its share of the starch. With no canes it starves when that's gone, though it may run on first. Even one shoot may be enough to keep it going."
         </li>
         <li>"The neighbors mow their shoots, and forgive {patience} in all."</li>
         <li>"Canes need room, so a tight ring won't make a grove."</li>

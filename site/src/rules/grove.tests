@@ -47,8 +47,8 @@ test "a piece that has starved never grows or shoots again" {
   }
 }
 
-// A well-fed runner can have just enough starch for two.
-test "a runner that's severed past its last shoot starves within three winters" {
+// This grove is free to spend its starch. Where more is stored, a runner lasts longer.
+test "by the pond, a runner that's severed past its last shoot starves within three winters" {
   var grove = Grove(:pond, u32(each(1..4)))
   year = each(0, 2, 6)
   for past in 0..year { grove.grow(past) }
