@@ -19,8 +19,10 @@ Each spring, use any of the tools, and then let a year pass.
 
 There are three goals: at most five shoots next door, a grove of 80 or 90 canes at home, and a good
 chalk map. There are four gardens, and the bamboo is different in each new game. An address such as
-`/?garden=lawn&seed=7` always gives the same puzzle. A game isn't saved, and digging needs a mouse
-or a finger.
+`/?garden=lawn&seed=7` always gives the same puzzle. Each tab keeps its game through a reload, and a
+new tab takes up the one that was last played, unless its address names another puzzle.
+
+Digging needs a mouse or a finger.
 
 Old canes feed the young runners. So a runner that's cut off past its last shoot has only its share of
 the starch. That's usually soon gone, but a well-fed one can run on, send up shoots or linger for

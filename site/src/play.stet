@@ -1,8 +1,10 @@
 // The game that's being played on the page.
 import router
+import storage
 import widgets/toasts
 import ./rules/calendar { Week, start_of }
 import ./rules/chalk { Chalk, Guess }
+import ./rules/diary { Diary }
 import ./rules/game { Game, Refusal, TrenchKind }
 import ./rules/gardens { Garden }
 import ./rules/geometry { Line, Point }
@@ -13,11 +15,17 @@ const weeks_a_second = 8.0
 const replay_weeks_a_second = 26.0
 const seconds_to_clear = 3.0
 
-pub var game = first_game()
-pub var chalk = Chalk()
+// Each tab keeps its own game, and a new tab takes up the one that was last played in any.
+live in_this_tab = storage.slot<Diary?>("game", none, area: :tab)
+live last_played = storage.slot<Diary?>("last-played", none)
+
+var opening = first_game()
+pub var game = @opening.0
+pub var chalk = @opening.1
+live diary = Diary(@game, @chalk)
 
 // The rules work out a whole year at once, and this date, which the page shows, then catches up.
-pub var date = 0.0
+pub var date = F64(@game.now())
 pub live week = @date.floor().to_int_clamped()
 pub live first_week = start_of(-@game.garden.head_start)
 var is_paused = false
@@ -25,8 +33,8 @@ var is_paused = false
 pub live is_players_turn = @week == @game.now() and not @game.is_over()
 
 // Nothing is given away until the tenth year has been shown to its end.
-var has_ended = false
-pub var is_soil_clear = false
+var has_ended = @game.is_over()
+pub var is_soil_clear = @has_ended
 pub var clarity = 0.0
 pub live verdict: Verdict? = if @has_ended { Verdict(@game, @chalk) } else { none }
 pub live guesses: List<Guess> = if @has_ended { @chalk.guesses(@game.grove.network) } else { [] }
@@ -34,11 +42,36 @@ pub live guesses: List<Guess> = if @has_ended { @chalk.guesses(@game.grove.netwo
 tested claim @has_ended or (@clarity == 0.0 and not @is_soil_clear)
 tested claim @game.is_over() or not @has_ended
 
-// An address such as /?garden=lawn&seed=7 always gives the same puzzle.
-fn first_game() -> Game {
-  garden = Garden.from_name(router.query("garden") else "") else Garden.pond
-  seed = u32.of((router.query("seed") else "").to_int() else -1) else new_seed()
-  Game(garden, seed)
+// An address such as /?garden=lawn&seed=7 always gives the same puzzle, so a saved game is only
+// taken up if it fits the address.
+fn first_game() -> (Game, Chalk) {
+  garden = Garden.from_name(router.query("garden") else "")
+  seed = u32.of((router.query("seed") else "").to_int() else -1)
+  for slot in [@in_this_tab.value, @last_played.value] {
+    saved = slot else continue
+    if (garden else saved.garden) == saved.garden and (seed else saved.seed) == saved.seed {
+      return (saved.play_back() catch _ { continue }, saved.chalk)
+    }
+  }
+
+  (Game(garden else :pond, seed else new_seed()), Chalk())
+}
+
+// Merely opening a page mustn't replace the game that was last played.
+var has_opened = false
+
+task save {
+  restart on @diary
+
+  @in_this_tab.set(@diary)
+  if @has_opened { @last_played.set(@diary) }
+  @has_opened = true
+}
+
+task show_address {
+  restart on @game.garden, @game.seed
+
+  router.replace("?garden={@game.garden.name}&seed={@game.seed}")
 }
 
 fn new_seed() -> u32 { u32(Random.below(100_000)) }
@@ -51,7 +84,6 @@ fn start(garden: Garden, seed: u32) {
   (@game, @chalk) = (Game(garden, seed), Chalk())
   (@date, @is_paused) = (0.0, false)
   (@has_ended, @is_soil_clear, @clarity) = (false, false, 0.0)
-  router.replace("?garden={garden.name}&seed={seed}")
 }
 
 pub fn dig_trench(kind: TrenchKind, line: Line) {

@@ -54,3 +54,49 @@ test "a game that's reloaded every year goes just as the rules say, down to its 
   ]
   expect outcome.map.found > 0
 }
+
+test "a new tab takes up the last game, but not in place of another puzzle" {
+  first = open_tab("/?garden=lawn&seed=7")
+  first.press("n")
+  first.close()
+  expect open_tab("/?garden=lawn&seed=8").is_visible("Year 1, spring")
+  expect open_tab("/?garden=pond").is_visible("Year 1, spring")
+
+  again = open_tab(each("/", "/?garden=lawn&seed=7"))
+  expect again.is_visible("Year 2, spring") and again.address() == "/?garden=lawn&seed=7"
+}
+
+test "two tabs keep their own games, even of one puzzle, and starting over is kept too" {
+  (one, other) = (open_tab("/?garden=pond&seed=1"), open_tab("/?garden=pond&seed=1"))
+  for tab in [one, one, other] {
+    tab.press("n")
+    tab.reload()
+  }
+
+  other.click("The Lily Pond")
+  other.click("Start this one over")
+  one.reload()
+  other.reload()
+  expect one.is_visible("Year 3, spring") and other.is_visible("Year 1, spring")
+}
+
+test "a saved game that's damaged, or that breaks the rules, gives a new one" {
+  (hole, heading) = each(
+    (`{"x":500,"y":500}`, "Year 4, spring"),
+    (`{"x":-50,"y":500}`, "Year 1, spring"),
+    (`{"x":`, "Year 1, spring"),
+  )
+
+  tab = test_tabs.open_blank_tab()
+  start = `{"garden":"pond","seed":1,"year":3,"digs":[],"chalk":{"marks":[]},`
+  tab.store(:local, "last-played", start + `"holes":[{"week":0,"at":` + hole + `}]}`)
+  tab.visit("/")
+  expect tab.is_visible(heading)
+}
+
+test "the game goes on when it can't be saved" {
+  tab = open_tab("/")
+  tab.set_storage_full(true)
+  tab.press("n")
+  expect tab.is_disabled("Let a year pass") and tab.screen().contains("save")
+}

@@ -1,5 +1,6 @@
 // The player's guesses, which are chalked on the grass. They're kept apart from the Game, so they
 // can't affect it.
+import json { Json }
 import ./gardens { is_in_sight }
 import ./geometry { Line, Point }
 import ./network { Network }
@@ -15,6 +16,8 @@ const most_marks = 4000
 pub type Chalk { pub readonly marks: List<Line> }
   // The player can see every mark that they'll be judged by, in a window of any shape.
   claim every mark in @marks { is_in_sight(mark.middle()) }
+
+pub Chalk is Json
 
 pub fn Chalk.new() -> Chalk { Chalk { marks: [] } }
 

@@ -1,4 +1,5 @@
 // One game: ten springs in which the player may dig, with a year of growth after each.
+import json { Json }
 import ./accounts { each_pays_its_way, is_in_season }
 import ./calendar { Week, start_of, years_in_game }
 import ./gardens { Garden, depth, keep_inside, width }
@@ -17,6 +18,7 @@ pub const holes_allowed = 10
 pub type Year = Int where 0 <= it <= years_in_game
 
 pub type TrenchKind = barrier | cut
+TrenchKind is Json
 
 // `struck` has the places where it went through a living runner, and `grams_severed` is the starch
 // that went with the cut ends.
@@ -29,7 +31,7 @@ pub data Trench {
 }
 
 // A hole uncovers the runners in it, and harms none of them.
-pub data Hole { at: Point, week: Week }
+pub data Hole is Json { at: Point, week: Week }
 
 pub type Refusal = game_over | not_your_garden | hard_ground | too_short | none_left
 

@@ -1,5 +1,6 @@
 // The gardens that can be played. Each is fenced on three sides, with a neighbor beyond each fence
 // and a row of houses to the south. A fence doesn't reach underground, but a foundation does.
+import json { Json }
 import math { tau }
 import ./geometry { Line, Point, farthest }
 
@@ -79,6 +80,8 @@ pub table Garden | title: Str      | barrier: Size | cuts: Size | canes_wanted: 
   twins          | "Two Groves"    | 1400          | 8          | 90                | 2
   lawn           | "The Open Lawn" | 1200          | 10         | 80                | 3
 }
+
+Garden is Json
 
 pub fn Garden.plantings(self) -> List<Point> {
   match self {

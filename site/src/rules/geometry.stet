@@ -1,11 +1,12 @@
 // Points and straight lines on the ground, in whole centimeters. x runs east and y runs south.
+import json { Json }
 
 // A kilometer each way is far more than a garden needs, and no product below can overflow.
 pub const farthest = 100_000
 pub type Coordinate = Int where -farthest <= it <= farthest
 
-pub data Point { x: Coordinate, y: Coordinate }
-pub data Line { from: Point, to: Point }
+pub data Point is Json { x: Coordinate, y: Coordinate }
+pub data Line is Json { from: Point, to: Point }
 
 pub fn Point.new(x: Coordinate, y: Coordinate) -> Point { Point { x, y } }
 pub fn Line.new(from: Point, to: Point) -> Line { Line { from, to } }
