@@ -144,3 +144,12 @@ test "a well-fed runner runs on after a cut past its last shoot, as the spade's 
   expect played.grove.network.stores.pieces[2].starved is none
   expect Tool.spade.hint.contains("until its starch runs out")
 }
+
+test "a barrier can be buried with the keyboard alone" {
+  tab = open_tab("/?garden=pond&seed=1")
+  for key in ["tab", "up", "enter", "shift+right", "shift+right", "right", "enter"] {
+    tab.press(key)
+  }
+
+  expect tab.texts(css(".tools small"))[0] == "12.9 m"
+}
