@@ -153,3 +153,22 @@ test "a barrier can be buried with the keyboard alone" {
 
   expect tab.texts(css(".tools small"))[0] == "12.9 m"
 }
+
+test "the keyboard does just what the pointer does, with every tool" {
+  set_time_limit(5m)
+  (by_keys, by_pointer) = (open_tab("/?garden=pond&seed=1"), open_tab("/?garden=pond&seed=1"))
+  by_keys.press("tab")
+
+  // The keyboard starts in the middle of the garden. Each stroke goes back beside the last.
+  var to = Point(650, 500)
+  for k, each_tool in Tool.all {
+    (before, from) = (by_pointer.stored(:tab, "game"), Point(to.x, to.y + 10))
+    (arrow, east) = if k % 2 == 0 { ("shift+right", 50) } else { ("shift+left", -50) }
+    to = Point(from.x + east, from.y)
+    keys = if each_tool == :trowel { "down {arrow} space" } else { "down space {arrow} enter" }
+    for key in "{k + 1} {keys}".split(' ') { by_keys.press(key) }
+    use_tool(by_pointer, each_tool.label, from, to)
+    expect by_keys.stored(:tab, "game") == by_pointer.stored(:tab, "game")
+    expect by_keys.stored(:tab, "game") != before
+  }
+}
