@@ -22,7 +22,8 @@ chalk map. There are four gardens, and the bamboo is different in each new game.
 `/?garden=lawn&seed=7` always gives the same puzzle. Each tab keeps its game through a reload, and a
 new tab takes up the one that was last played, unless its address names another puzzle.
 
-Digging needs a mouse or a finger.
+To play by keyboard, tab to the garden. The arrows move the tool by 10 cm, or 50 with Shift, and
+Enter or Space starts a stroke and then finishes it. Press ? for the other keys.
 
 Old canes feed the young runners. So a runner that's cut off past its last shoot has only its share of
 the starch. That's usually soon gone, but a well-fed one can run on, send up shoots or linger for

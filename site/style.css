@@ -31,7 +31,10 @@ h2 { font-size: 1.05rem; }
 .tools small { font-size: 0.7rem; color: inherit; opacity: 0.8; }
 .tools [aria-pressed="true"] { background: #dcebc3; border-color: #3f6b35; box-shadow: 0 0 0 1px #3f6b35; }
 
-.hint { position: absolute; inset: auto 0.5rem 0.6rem; width: fit-content; margin: 0 auto; padding: 0.3rem 0.9rem; border-radius: 1rem; background: #1d2418d9; color: #fffbe8; text-align: center; pointer-events: none; }
+.hint, #keys { position: absolute; inset: auto 0.5rem 0.6rem; width: fit-content; margin: 0 auto; padding: 0.3rem 0.9rem; border-radius: 1rem; background: #1d2418d9; color: #fffbe8; text-align: center; pointer-events: none; }
+#keys { inset: 0.6rem 0.5rem auto; }
+canvas:not(:focus-visible) ~ #keys { display: none; }
+canvas:focus-visible { outline: 3px solid #fffbe8; outline-offset: -3px; }
 
 /* Toasts mustn't get in the way of the next trench, so only the newest shows. */
 .toasts { --toasts-inset: 0.6rem auto auto 0.6rem; color-scheme: light; }

@@ -56,15 +56,22 @@ view Page() {
   <main class="light" on.keydown={commands.press(event)}>
     <div class="garden">
       <canvas
-        role="img"
+        role="application"
+        tabindex="0"
         aria-label="Your garden, from above"
+        aria-describedby="keys"
         on.mount={@screen = element}
         on.pointerdown={hand.press(event)}
         on.pointermove={hand.move(event)}
         on.pointerup={hand.release(event)}
         on.pointercancel={hand.cancel()}
         on.pointerleave={hand.leave()}
+        on.keydown={hand.press_key(event)}
+        on.blur={hand.lose_focus()}
       ></canvas>
+      <p id="keys" hidden={not play.is_players_turn}>
+        "Arrows move the tool, and Shift hurries it. Enter starts and finishes."
+      </p>
       <Hint/>
       if @has_gpu == false { <p class="no-gpu">"This page needs WebGPU."</p> }
     </div>

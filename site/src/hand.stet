@@ -3,6 +3,7 @@ import shading { vec2 }
 import ./play
 import ./rules/aiming { aim }
 import ./rules/game { TrenchKind }
+import ./rules/gardens { depth, margin, width }
 import ./rules/geometry { Line, Point }
 import ./scene/cursor { Cursor }
 import ./scene/framing { ground_at }
@@ -15,13 +16,18 @@ pub table Tool | label: Str | hint: Str {
   brush        | "Brush"    | "Drag to brush chalk away."
 }
 
-// A drag belongs to one pointer, so a second finger can't disturb it.
-data Drag { pointer: Int, from: Point }
+// How many centimeters an arrow key moves the tool, without and with Shift.
+const short_step = 10
+const long_step = 50
+
+// A drag belongs to whatever began it, so a second finger can't disturb it.
+pub type Holder = pointer(id: Int) | keyboard
+data Drag { holder: Holder, from: Point }
 
 pub var tool = Tool.barrier
 pub var at: Point? = none
 var drag: Drag? = none
-pub live is_dragging = @drag is not none
+pub live dragged_by = @drag?.holder
 
 // What letting go now would do.
 pub live cursor: Cursor? = if play.is_players_turn and @at is some(point) {
@@ -44,14 +50,52 @@ fn cursor_at(point: Point) -> Cursor {
 pub fn pick_up(chosen: Tool) { (@tool, @drag) = (chosen, none) }
 
 pub fn press(event: PointerEvent) {
-  if event.button != 0 or @drag is not none or not play.is_players_turn { return }
-  @drag = Drag { pointer: event.id, from: ground_under(event) }
-  move(event)
+  if event.button != 0 or @dragged_by is some(:pointer(_)) { return }
+  begin(:pointer(event.id), ground_under(event))
 }
 
-pub fn move(event: PointerEvent) {
-  if @drag is some(held) and held.pointer != event.id { return }
-  point = ground_under(event)
+pub fn move(event: PointerEvent) { move_to(:pointer(event.id), ground_under(event)) }
+
+pub fn release(event: PointerEvent) {
+  if @dragged_by == :pointer(event.id) { finish() }
+}
+
+// The arrows move the tool, and Enter or Space stands for pressing and then for letting go.
+pub fn press_key(event: KeyEvent) {
+  if event.ctrl or event.alt or event.meta or @dragged_by is some(:pointer(_)) { return }
+  step = if event.shift { long_step } else { short_step }
+  match event.key {
+    "ArrowLeft" => nudge(-step, 0)
+    "ArrowRight" => nudge(step, 0)
+    "ArrowUp" => nudge(0, -step)
+    "ArrowDown" => nudge(0, step)
+    "Enter" | " " => if not event.repeat { begin_or_finish() }
+    else => return
+  }
+
+  event.prevent_default()
+}
+
+fn nudge(east: Int, south: Int) {
+  from = @at else Point(width / 2, depth / 2)
+  (x, y) = (from.x + east, from.y + south)
+  move_to(:keyboard, Point(x.clamp(-margin, width + margin), y.clamp(-margin, depth)))
+}
+
+fn begin_or_finish() {
+  // A tool that's out of sight is only brought back, so nothing is dug unseen.
+  point = @at else return nudge(0, 0)
+  if @drag is none and @tool != :trowel { begin(:keyboard, point) } else { finish() }
+}
+
+fn begin(holder: Holder, point: Point) {
+  if not play.is_players_turn { return }
+  @drag = Drag { holder, from: point }
+  move_to(holder, point)
+}
+
+fn move_to(holder: Holder, point: Point) {
+  if @drag is some(held) and held.holder != holder { return }
   @at = point
 
   // The chalk and the brush work as they go, and the other tools when they're let go.
@@ -66,8 +110,7 @@ pub fn move(event: PointerEvent) {
   }
 }
 
-pub fn release(event: PointerEvent) {
-  if @drag?.pointer != event.id { return }
+fn finish() {
   match @cursor {
     some(:trench(kind, line)) => play.dig_trench(kind, line)
     some(:hole(point)) => play.dig_hole(point)
@@ -81,6 +124,10 @@ pub fn cancel() { @drag = none }
 
 pub fn leave() {
   if @drag is none { @at = none }
+}
+
+pub fn lose_focus() {
+  if @dragged_by == :keyboard { cancel() }
 }
 
 fn ground_under(event: PointerEvent) -> Point {

@@ -172,3 +172,35 @@ test "the keyboard does just what the pointer does, with every tool" {
     expect by_keys.stored(:tab, "game") != before
   }
 }
+
+test "the keyboard's trench is given up by Escape, by leaving the garden or by passing a year" {
+  tab = open_tab("/?garden=pond&seed=1")
+  for key in ["tab", "up", "enter"] { tab.press(key) }
+  expect tab.texts(css(".hint")) == ["Mark it out with the arrows."]
+  tab.press("shift+right")
+  expect tab.texts(css(".hint")) == ["0.5 m. Press Enter to dig."]
+
+  tab.press(each("escape", "tab", "n"))
+  tab.press_in(css("canvas"), "enter")
+  expect tab.texts(css(".tools small"))[0] == "14.0 m"
+}
+
+test "Enter digs no hole until the trowel is in sight, and then just one however long it's held" {
+  tab = open_tab("/?garden=pond&seed=1")
+  for key in ["tab", "3", "enter"] { tab.press(key) }
+  expect tab.texts(css(".tools small"))[2] == "10 holes"
+  tab.key_down("enter")
+  tab.key_repeat("enter")
+  expect tab.texts(css(".tools small"))[2] == "9 holes"
+}
+
+test "a press of the pointer takes over from the keyboard" {
+  set_time_limit(5m)
+  tab = open_tab("/?garden=pond&seed=1")
+  for key in ["tab", "up", "enter"] { tab.press(key) }
+  point_at(tab, Point(700, 900))
+  tab.pointer_down()
+  point_at(tab, Point(1005, 900))
+  tab.pointer_up()
+  expect tab.texts(css(".tools small"))[0] == "10.9 m"
+}

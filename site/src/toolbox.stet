@@ -34,9 +34,13 @@ pub view Toolbox() {
 }
 
 fn advice() -> Text {
-  if hand.is_dragging and hand.cursor is some(:trench(kind, line)) {
-    play.game.check_trench(kind, line) catch refusal { return excuse(refusal) }
-    "{as_meters(line.length())}. Let go to dig."
+  if hand.dragged_by is some(holder) and hand.cursor is some(:trench(kind, line)) {
+    play.game.check_trench(kind, line) catch refusal {
+      if holder == :keyboard and refusal == :too_short { return "Mark it out with the arrows." }
+      return excuse(refusal)
+    }
+
+    "{as_meters(line.length())}. {if holder == :keyboard { "Press Enter" } else { "Let go" }} to dig."
   } else if hand.tool == :chalk and play.chalk.has_run_out() {
     "Your chalk has run out. Brush some off to use it again."
   } else {
