@@ -199,8 +199,11 @@ pub fn Game.pass_year(edit self) {
   @year += 1
 }
 
+// This doesn't go by `Joint.crosses`, as the digging does, so that a slip there would show.
 pub proof fn no_runner_crosses_a_barrier(game: Game) {
   claim every trench in game.trenches {
-    trench.kind == :cut or not game.grove.network.joints.any(joint => joint.crosses(trench.line))
+    trench.kind == :cut or every joint in game.grove.network.joints {
+      joint.link is not :joined(_) or not joint.stem.touches(trench.line)
+    }
   }
 }

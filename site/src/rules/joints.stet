@@ -39,8 +39,8 @@ pub spec fn pieces_across(joints: [Joint], line: Line) -> [PieceId] {
 pub spec fn Joint.is_cut_from(self, before: Joint, line: Line, week: Week, first: Int) -> Bool {
   @stem == before.stem
     and @grown == before.grown
-    and if before.crosses(line) {
-      before.link is :joined(parent) and @link == :cut(parent, week) and @piece >= first
+    and if before.link is :joined(parent) and before.stem.touches(line) {
+      @link == :cut(parent, week) and @piece >= first
     } else {
       @link == before.link and (@link is :joined(_) or @piece == before.piece)
     }

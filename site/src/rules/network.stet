@@ -19,7 +19,7 @@ pub type Network {
 }
   // No runner crosses a barrier or the edge of an obstacle.
   claim every joint in @joints {
-    every wall in @walls { not joint.crosses(wall) }
+    joint.link is not :joined(_) or every wall in @walls { not joint.stem.touches(wall) }
   }
   // Every cane stands on a runner that was there first.
   claim every cane in @canes {
