@@ -1,5 +1,5 @@
 // What a year may do to the network, wherever the bamboo chooses to grow. Nothing here runs.
-import ./calendar { midwinter, weeks_in_year }
+import ./calendar { weeks_in_year }
 import ./network { Network, cane_cost, joint_cost }
 import ./upkeep { surplus }
 
@@ -32,7 +32,7 @@ pub spec fn shot_between(before: Network, after: Network, first: Int, last: Int)
 // canes or starves, and then pays for its spring's shoots from what's left. The prices are
 // README.md's, and not taken from the code.
 pub spec fn each_pays_its_way(before: Network, after: Network, year: Int) -> Bool {
-  winter = year * weeks_in_year + midwinter
+  winter = year * weeks_in_year + 35
   only_adds(before, after) and every piece, store in before.stores.pieces {
     now = after.stores.pieces[piece]
     (joints, canes) = (new_joints(before, after, piece), new_canes(before, after, piece))

@@ -58,6 +58,8 @@ fn barrier_used(trench: Trench) -> Int {
 }
 
 pub fn Game.new(garden: Garden, seed: u32) -> Game {
+  claim result.garden == garden and result.seed == seed and result.year == 0
+  claim result.trenches.is_empty() and result.holes.is_empty()
   claim result.grove.network.walls == garden.walls()
 
   Game { garden, seed, grove: Grove(garden, seed) }
@@ -83,7 +85,7 @@ pub fn Game.reach_of(self, kind: TrenchKind) -> Int {
 
 // The player may dig for ten years, on their own side of the fence, and not wholly in an obstacle.
 pub spec fn Game.may_dig(self, line: Line) -> Bool {
-  @year < years_in_game
+  @year < 10
     and (every end in [line.from, line.to] { 0 <= end.x <= width and 0 <= end.y <= depth })
     and not @garden.obstacles().any(it => it.covers(line.from) and it.covers(line.to))
 }
@@ -192,7 +194,7 @@ pub fn Game.pass_year(edit self) {
   claim @grove.network.walls == old @grove.network.walls
   claim identical(self, Game { ..old self, grove: @grove, year: @year })
   claim if old @is_over() { identical(self, old self) }
-  claim @year == min(old @year + 1, years_in_game)
+  claim @year == min(old @year + 1, 10)
 
   if @is_over() { return }
   @grove = @grove.after(@year)
