@@ -3,7 +3,8 @@
 import ./calendar { Week }
 import ./geometry { Line, Point }
 import ./joints { Joint, JointId, are_in_pieces, comes_from, pieces_across, sever }
-import ./starch { Offcut, PieceId, Stores }
+import ./shares { no_more_than_it_had, offcuts_hold_their_joints, shares_add_up }
+import ./starch { Offcut, PieceId, Stores, taken_from }
 
 // These are in grams of starch.
 pub const joint_cost = 10
@@ -139,6 +140,14 @@ pub fn Network.cut_along(edit self, line: Line, week: Week) {
     part: @joints.count(joint => joint.piece == first + k),
     whole: sizes[sources[k]],
   })
+
+  prove every piece, store in @stores.pieces {
+    taken_from(piece, offcuts, @stores.pieces) <= store.grams
+  } by {
+    offcuts_hold_their_joints(@joints, first, offcuts, offcuts.size, piece)
+    no_more_than_it_had(old @joints, @joints, first, offcuts, piece)
+    shares_add_up(piece, sizes[piece], offcuts, @stores.pieces)
+  }
 
   @stores.divide(offcuts)
 }

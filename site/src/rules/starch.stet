@@ -79,6 +79,10 @@ pub fn Stores.settle(edit self, piece: PieceId, income: Size, upkeep: Size, week
 // out from the stores as they were, so that every fraction of a gram stays behind.
 pub fn Stores.divide(edit self, offcuts: [Offcut]) {
   require offcuts.all(offcut => offcut.source < @pieces.size)
+  proved require every piece, store in @pieces {
+    taken_from(piece, offcuts, @pieces) <= store.grams
+  }
+
   spec first = old @pieces.size
   claim @pieces.size == first + offcuts.size
   claim every k, offcut in offcuts {
