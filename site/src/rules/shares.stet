@@ -43,24 +43,6 @@ pub proof fn offcuts_hold_their_joints(
 
   if n > 0 {
     offcuts_hold_their_joints(joints, first, offcuts, n - 1, source)
-    one_more_offcut(joints, first, offcuts, n - 1, source)
-  }
-}
-
-proof fn one_more_offcut(joints: [Joint], first: Int, offcuts: [Offcut], n: Size, source: Int) {
-  require n < offcuts.size
-
-  spec added = if offcuts[n].source == source {
-    joints.count(it => it.piece == first + n)
-  } else {
-    0
-  }
-
-  claim moved(joints, first, offcuts, n + 1, source)
-    == moved(joints, first, offcuts, n, source) + added
-
-  if joints.size > 0 {
-    one_more_offcut(joints[..joints.size - 1], first, offcuts, n, source)
   }
 }
 
