@@ -7,6 +7,23 @@ guesses.
 
     stet run    # serves it at http://127.0.0.1:8080, for a browser that has WebGPU
 
+## Questions for the owner
+SPEC.md doesn't settle these, so each stays as it is for now.
+
+- **Should every puzzle be winnable?** A new game takes any seed. A simple gardener that watches the
+  canes, given 60 tries, met the first two goals for 67 of 80 seeds. The rest may or may not be
+  winnable. New games could come from a list of tried seeds instead.
+- **Should shading in the grove count as a good map?** Even hatching over the middle of the garden
+  scores 25 to 51, and joining each cane to its nearest elder scores 39 to 53. The goal is 45. A bad
+  guess could cost more.
+- **Should a runner with no cane always starve quickly?** In Two Groves, or inside a tight ring, one
+  can hold enough starch for five winters or more. Stores could have a limit.
+- **Should a trench go right through a pond or a shed?** It may, unless both ends are in it, and the
+  barrier that's inside is wasted. It could be refused, or stopped at the edge.
+- **Should digging tell so much?** A trench reports the grams that it severed, a barrier marks the
+  runners that it cut though it leaves no open ground, and a peephole shows which are dead.
+- **Should a new game ask first?** The menu replaces the game in progress at once.
+
 ## Playing
 Each spring, use any of the tools, and then let a year pass.
 
@@ -21,6 +38,11 @@ There are three goals: at most five shoots next door, a grove of 80 or 90 canes 
 chalk map. There are four gardens, and the bamboo is different in each new game. An address such as
 `/?garden=lawn&seed=7` always gives the same puzzle. Each tab keeps its game through a reload, and a
 new tab takes up the one that was last played, unless its address names another puzzle.
+
+The end of a barrier joins a wall that's within 24 cm of it. A map scores the share of the joints that
+it found, times the share of its guesses that were good. Each joint that's found is one good guess, and
+each 14 cm patch of empty ground is one bad one, however often it's chalked. There's 560 m of chalk,
+and it takes only where runners can grow, which is up to 2.3 m past the fence.
 
 To play by keyboard, tab to the garden. The arrows move the tool by 10 cm, or 50 with Shift, and
 Enter or Space starts a stroke and then finishes it. Press ? for the other keys.
@@ -44,9 +66,10 @@ These are **proved** of the code in site/src/rules, up to the calls that the pag
   pay. Whether a runner asks is only tested.
 - **Every cane stands on a real runner,** at a joint that grew before it came up.
 - **A trench divides the starch exactly,** in however many places it cuts. Each severed piece takes
-  its share of the old piece's store, in proportion to its joints and rounded down. The rest stays
-  with the part that has the oldest joint, and no other piece's store changes. A trench cuts just the
-  stems that it touches, and two joints are in one piece just when they're still connected.
+  its share of the old piece's store, in proportion to its joints and rounded down. The shares never
+  come to more than the store. The rest stays with the part that has the oldest joint, and no other
+  piece's store changes. A trench cuts just the stems that it touches, and two joints are in one piece
+  just when they're still connected.
 - **Pieces fend for themselves.** In a year, a piece's store changes by just what its own joints and
   canes cost and earn, at the figures above. It starves just when it can't cover its upkeep at
   midwinter, and then it never grows or shoots again.
@@ -58,9 +81,11 @@ These are **proved** of the code in site/src/rules, up to the calls that the pag
 - **The player gets just what the garden allows.** Digging is refused just when the years are up, or
   it's outside the garden, wholly in one obstacle, too short, too long or more than is left. Then
   nothing changes. Measuring a trench, what an obstacle covers and the limits' figures are only tested.
+- **No chalk mark is out of sight,** on a roof or more than 2.3 m past the fence. That the picture
+  shows all the ground within those bounds is only tested.
 
 The proofs cover the calls that return. Indexes, overflow and `require` lines are **checked as it runs**
-wherever the compiler can't rule them out, and so is that the shares of a store never overdraw it.
+wherever the compiler can't rule them out.
 
 These are **only tested**.
 
@@ -71,9 +96,12 @@ These are **only tested**.
 - That the replay shows each spring as it was at the time.
 - How runners steer, slide and branch, that they do grow back through a cut, and that obstacles are
   walled all the way round.
-- The aiming of trenches, the scores and the neighbors' letters.
+- The aiming of trenches, that a barrier leaves no gap at a wall beside its end, and the count of
+  runners that a trench cut.
+- The scores, that only finding more runner raises a map's, the hints and the neighbors' letters.
+- That a saved game comes back just as it was, and that the keyboard does what the pointer does.
 - That each garden is lost by doing nothing, for five seeds, and that its first two goals can be met
-  by watching the canes alone, for one. Not every seed is known to be winnable.
+  by watching the canes alone, for one.
 - The rest of the picture and the page. Tests play it on a software GPU, and look for shoots, canes,
   runners, barriers, holes, chalk, obstacles and neighbors where the rules have them. It hasn't been
   tried on a real GPU.
@@ -83,6 +111,8 @@ To check it all, run `stet prove --thorough` and `stet test --thorough --scripts
 ## The code
 - site/src/rules has the game, in whole centimeters, grams and weeks. Start with network.stet, which
   keeps the rules, and grove.stet, which grows a year. accounts.stet says what a year may do.
+  diary.stet is what's saved. A game is grown again from its moves, so a change to how the bamboo
+  grows changes saved games too.
 - site/src/scene draws it, starting from scene.stet. Joints, cuts and canes all carry their dates, so
   the same code draws a passing year and the replay.
 - site/src has the page. play.stet holds the game, and hand.stet the tool that's in use.
