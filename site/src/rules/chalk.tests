@@ -56,3 +56,24 @@ test "a stroke that strays off the picture isn't marked down for what can't be s
   beyond.draw(Point(378, 0), Point(-900, 0))
   expect beyond.score(straight_runner()) == to_edge.score(straight_runner())
 }
+
+fn score_of(from: Point, to: Point) -> MapScore {
+  var chalk = Chalk()
+  chalk.draw(from, to)
+  chalk.score(straight_runner())
+}
+
+test "a stroke along a runner finds it whichever way it's drawn, and one across it doesn't" {
+  expect score_of(Point(0, 10), Point(182, 10)) == MapScore { found: 50, right: 100 }
+  expect score_of(Point(182, 10), Point(0, 10)) == MapScore { found: 50, right: 100 }
+  expect score_of(Point(200, -14), Point(200, 14)) == MapScore { found: 0, right: 0 }
+}
+
+test "a mark that's 25 degrees off finds its joint, and one that's 34 degrees off doesn't" {
+  expect score_of(Point(194, -3), Point(207, 3)) == MapScore { found: 5, right: 100 }
+  expect score_of(Point(194, -4), Point(206, 4)) == MapScore { found: 0, right: 0 }
+}
+
+test "a planted joint is found from any direction" {
+  expect score_of(Point(0, -14), Point(0, 14)) == MapScore { found: 5, right: 100 }
+}

@@ -95,3 +95,21 @@ test "a scribble over the whole garden isn't a good map, however long one cane i
   for _ in 0..1000 { chalk.draw(Point(680, 560), Point(694, 560)) }
   expect Verdict(play_carefully(:pond, 1), chalk).map.points() < map_points_wanted
 }
+
+test "a cross on every cane misses Second sight, and tracing the stems wins it" {
+  var played = Game(:pond, 1), crosses = Chalk(), tracing = Chalk()
+  for _ in 0..9 { played.pass_year() }
+  for cane in played.grove.network.canes {
+    Point { x, y } = cane.at
+    crosses.draw(Point(x - 21, y), Point(x + 21, y))
+    crosses.draw(Point(x, y - 21), Point(x, y + 21))
+  }
+
+  for joint in played.grove.network.joints { tracing.draw(joint.stem.from, joint.stem.to) }
+  played.pass_year()
+
+  (crossed, traced) = (Verdict(played, crosses), Verdict(played, tracing))
+  expect crossed.map == MapScore { found: 40, right: 49 }
+  expect crossed.map.points() == 19 and not crossed.drew_map()
+  expect traced.map.points() == 87 and traced.drew_map()
+}
