@@ -3,6 +3,7 @@
 import json { Json }
 import ./gardens { is_in_sight }
 import ./geometry { Line, Point }
+import ./joints { Joint }
 import ./network { Network }
 
 // These are in centimeters.
@@ -40,6 +41,27 @@ pub fn Chalk.brush_off(edit self, sweep: Line) {
   @marks.retain(mark => not sweep.passes_within(brush_radius, mark.middle()))
 }
 
+// The squared cosine of the angle between two lines is more than `part` out of `whole`.
+spec fn are_aligned(a: Line, b: Line, part: Int, whole: Int) -> Bool {
+  dot = (a.to.x - a.from.x) * (b.to.x - b.from.x) + (a.to.y - a.from.y) * (b.to.y - b.from.y)
+  whole * dot * dot > part * a.from.distance_squared(a.to) * b.from.distance_squared(b.to)
+}
+
+// The mark is within 18 cm of the joint, and within 30 degrees of any stem that leads to it.
+spec fn should_find(mark: Line, joint: Joint) -> Bool {
+  joint.at().distance_squared(mark.middle()) <= 18 * 18
+    and (joint.link == :planted or are_aligned(mark, joint.stem, 3, 4))
+}
+
+// The mark is at 45 degrees or more to every runner near it, and away from where any was planted.
+spec fn only_crosses(mark: Line, network: Network) -> Bool {
+  every joint in network.joints {
+    if joint.at().is_within(18, mark.middle()) {
+      joint.link != :planted and not are_aligned(mark, joint.stem, 1, 2)
+    }
+  }
+}
+
 // A runner counts whether it's alive or dead.
 fn is_over_runner(mark: Line, network: Network) -> Bool {
   middle = mark.middle()
@@ -49,6 +71,14 @@ fn is_over_runner(mark: Line, network: Network) -> Bool {
 pub data Guess { mark: Line, is_right: Bool }
 
 pub fn Chalk.guesses(self, network: Network) -> List<Guess> {
+  claim result.size == @marks.size
+  claim every k, mark in @marks {
+    result[k].mark == mark
+      and result[k].is_right == (any joint in network.joints { should_find(mark, joint) })
+  }
+
+  claim every guess in result { not (guess.is_right and only_crosses(guess.mark, network)) }
+
   @marks.map(mark => Guess { mark, is_right: is_over_runner(mark, network) })
 }
 
@@ -61,6 +91,12 @@ pub data MapScore { found: Int, right: Int }
 pub fn MapScore.points(self) -> Int { @found * @right / 100 }
 
 pub fn Chalk.score(self, network: Network) -> MapScore {
+  spec good = network.joints.count(joint => @marks.any(mark => should_find(mark, joint)))
+  claim network.joints.is_empty() or result.found == 100 * good / network.joints.size
+  claim if every mark in @marks { only_crosses(mark, network) } {
+    result == MapScore { found: 0, right: 0 }
+  }
+
   middles = @marks.map(mark => mark.middle())
   found = network.joints.count(joint => middles.any(at => joint.at().is_within(near_enough, at)))
   wrong = Set.of(@marks.filter(mark => not is_over_runner(mark, network)).map(patch_under)).size
