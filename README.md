@@ -13,9 +13,6 @@ SPEC.md doesn't settle these, so each stays as it is for now.
 - **Should every puzzle be winnable?** A new game takes any seed. A simple gardener that watches the
   canes, given 60 tries, met the first two goals for 67 of 80 seeds. The rest may or may not be
   winnable. New games could come from a list of tried seeds instead.
-- **Should shading in the grove count as a good map?** Even hatching over the middle of the garden
-  scores 25 to 51, and joining each cane to its nearest elder scores 39 to 53. The goal is 45. A bad
-  guess could cost more.
 - **Should a runner with no cane always starve quickly?** In Two Groves, or inside a tight ring, one
   can hold enough starch for five winters or more. Stores could have a limit.
 - **Should a trench go right through a pond or a shed?** It may, unless both ends are in it, and the
@@ -39,10 +36,16 @@ chalk map. There are four gardens, and the bamboo is different in each new game.
 `/?garden=lawn&seed=7` always gives the same puzzle. Each tab keeps its game through a reload, and a
 new tab takes up the one that was last played, unless its address names another puzzle.
 
-The end of a barrier joins a wall that's within 24 cm of it. A map scores the share of the joints that
-it found, times the share of its guesses that were good. Each joint that's found is one good guess, and
-each 14 cm patch of empty ground is one bad one, however often it's chalked. There's 560 m of chalk,
-and it takes only where runners can grow, which is up to 2.3 m past the fence.
+The end of a barrier joins a wall that's within 24 cm of it.
+
+Chalk is laid in marks of 14 cm. A mark finds a joint if its middle is within 18 cm of it, and it lies
+within 30 degrees of the stem that leads there, whichever way it was drawn. Any direction finds a
+planted joint. A mark that finds no joint is a bad guess, even on top of a runner.
+
+A map scores the share of the joints that it found, times the share of its guesses that were good, and
+the goal is 30. Each joint that's found is one good guess, and each 14 cm patch with a bad mark is one
+bad one, however often it's chalked. There's 560 m of chalk, and it takes only where runners can grow,
+which is up to 2.3 m past the fence.
 
 To play by keyboard, tab to the garden. The arrows move the tool by 10 cm, or 50 with Shift, and
 Enter or Space starts a stroke and then finishes it. Press ? for the other keys.

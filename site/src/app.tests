@@ -114,6 +114,14 @@ test "keys choose a tool and open the help" {
   expect tab.count(css("dialog")) == 0
 }
 
+test "the chalk's hint and the help both say to draw along the runners" {
+  tab = open_tab("/")
+  tab.press("4")
+  expect tab.has_text(css(".hint"), "along the runners")
+  tab.press("?")
+  expect tab.has_text(css("dialog"), "along the runners")
+}
+
 test "on a phone, the whole garden fits above the tools, and outlasts a lost GPU" {
   set_time_limit(10m)
   tab = open_garden()

@@ -55,6 +55,7 @@ pub view Help() {
         </li>
         <li>"The neighbors mow their shoots, and forgive {patience} in all."</li>
         <li>"Canes need room, so a tight ring won't make a grove."</li>
+        <li>"Draw your chalk along the runners. A mark that only crosses one is a bad guess."</li>
       </ul>
       <shortcuts.Sheet commands={commands} class="wide-only"/>
       <button class="primary" on.click={@is_help_open = false}>"Back to the garden"</button>

@@ -12,7 +12,7 @@ pub table Tool | label: Str | hint: Str {
   barrier      | "Barrier"  | "Drag to bury a barrier. Runners slide along it, and round its ends."
   spade        | "Spade"    | "Drag to cut. A severed runner with no cane lives until its starch runs out."
   trowel       | "Trowel"   | "Press to dig a peephole. It stays open, and harms nothing."
-  chalk        | "Chalk"    | "Draw where you think the runners lie. You'll be marked in the end."
+  chalk        | "Chalk"    | "Draw along the runners, where you think they lie. You'll be marked in the end."
   brush        | "Brush"    | "Drag to brush chalk away."
 }
 

@@ -50,7 +50,7 @@ test "a game that's reloaded every year goes just as the rules say, down to its 
     "{outcome.escapes} shoots next door, of 5 forgiven.",
     "{outcome.canes} canes at home, of 80 wanted.",
     "Your chalk found {outcome.map.found}% and was {outcome.map.right}% right, "
-      + "which scores {outcome.map.points()} of 45 wanted.",
+      + "which scores {outcome.map.points()} of 30 wanted.",
   ]
   expect outcome.map.found > 0
 }

@@ -53,7 +53,7 @@ test "after ten years the soil clears, and shows the network beside the guesses"
   expect tab.texts(css(".goals li")) == [
     "Good neighbor: missed {escaped} shoots next door, of 5 forgiven.",
     "Green thumb: won 86 canes at home, of 80 wanted.",
-    "Second sight: missed Your chalk found 0% and was 70% right, which scores 0 of 45 wanted.",
+    "Second sight: missed Your chalk found 0% and was 70% right, which scores 0 of 30 wanted.",
   ]
 
   (joined, severed) = (color(tab, lone_joint(bamboo, 0)), color(tab, lone_joint(bamboo, 2)))

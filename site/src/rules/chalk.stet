@@ -41,10 +41,20 @@ pub fn Chalk.brush_off(edit self, sweep: Line) {
   @marks.retain(mark => not sweep.passes_within(brush_radius, mark.middle()))
 }
 
+spec fn dot(a: Line, b: Line) -> Int {
+  (a.to.x - a.from.x) * (b.to.x - b.from.x) + (a.to.y - a.from.y) * (b.to.y - b.from.y)
+}
+
 // The squared cosine of the angle between two lines is more than `part` out of `whole`.
 spec fn are_aligned(a: Line, b: Line, part: Int, whole: Int) -> Bool {
-  dot = (a.to.x - a.from.x) * (b.to.x - b.from.x) + (a.to.y - a.from.y) * (b.to.y - b.from.y)
-  whole * dot * dot > part * a.from.distance_squared(a.to) * b.from.distance_squared(b.to)
+  whole * dot(a, b) * dot(a, b)
+    > part * a.from.distance_squared(a.to) * b.from.distance_squared(b.to)
+}
+
+proof fn is_within_45_if_within_30(a: Line, b: Line) {
+  claim if are_aligned(a, b, 3, 4) { are_aligned(a, b, 1, 2) }
+
+  prove dot(a, b) * dot(a, b) >= 0
 }
 
 // The mark is within 18 cm of the joint, and within 30 degrees of any stem that leads to it.
@@ -63,9 +73,13 @@ spec fn only_crosses(mark: Line, network: Network) -> Bool {
 }
 
 // A runner counts whether it's alive or dead.
-fn is_over_runner(mark: Line, network: Network) -> Bool {
-  middle = mark.middle()
-  network.joints.any(joint => joint.at().is_within(near_enough, middle))
+fn finds(mark: Line, joint: Joint) -> Bool {
+  claim result == should_find(mark, joint)
+  claim if result and joint.link != :planted { are_aligned(mark, joint.stem, 1, 2) }
+
+  proof is_within_45_if_within_30(mark, joint.stem)
+  joint.at().is_within(near_enough, mark.middle())
+    and (joint.link == :planted or mark.lies_along(joint.stem))
 }
 
 pub data Guess { mark: Line, is_right: Bool }
@@ -79,7 +93,7 @@ pub fn Chalk.guesses(self, network: Network) -> List<Guess> {
 
   claim every guess in result { not (guess.is_right and only_crosses(guess.mark, network)) }
 
-  @marks.map(mark => Guess { mark, is_right: is_over_runner(mark, network) })
+  @marks.map(mark => Guess { mark, is_right: network.joints.any(it => finds(mark, it)) })
 }
 
 // `found` is the percentage of the network that was chalked, and `right` is the percentage of the
@@ -97,9 +111,9 @@ pub fn Chalk.score(self, network: Network) -> MapScore {
     result == MapScore { found: 0, right: 0 }
   }
 
-  middles = @marks.map(mark => mark.middle())
-  found = network.joints.count(joint => middles.any(at => joint.at().is_within(near_enough, at)))
-  wrong = Set.of(@marks.filter(mark => not is_over_runner(mark, network)).map(patch_under)).size
+  found = network.joints.count(joint => @marks.any(mark => finds(mark, joint)))
+  bad_guesses = @guesses(network).filter(guess => not guess.is_right)
+  wrong = Set.of(bad_guesses.map(guess => patch_under(guess.mark))).size
   MapScore { found: percent(found, network.joints.size), right: percent(found, found + wrong) }
 }
 

@@ -77,3 +77,15 @@ test "a mark that's 25 degrees off finds its joint, and one that's 34 degrees of
 test "a planted joint is found from any direction" {
   expect score_of(Point(0, -14), Point(0, 14)) == MapScore { found: 5, right: 100 }
 }
+
+test "a joint is found along the stem that leads to it, even a cut one, and not the next" {
+  var network = Network([]), east = Chalk(), south = Chalk()
+  _ = network.plant(Point(0, 0), 1000, 0)
+  _ = network.extend(0, Point(22, 0), 1)
+  _ = network.extend(1, Point(22, 22), 2)
+  if each(false, true) { network.cut_along(Line(Point(10, -20), Point(10, 20)), 3) }
+  east.draw(Point(15, 0), Point(29, 0))
+  south.draw(Point(22, -7), Point(22, 7))
+  expect east.score(network) == MapScore { found: 33, right: 100 }
+  expect south.score(network) == MapScore { found: 0, right: 0 }
+}

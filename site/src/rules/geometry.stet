@@ -42,6 +42,15 @@ pub fn Line.passes_within(self, reach: Int, point: Point) -> Bool {
   @nearest_to(point).is_within(reach, point)
 }
 
+// Whether the lines are within 30 degrees of each other, whichever way each runs. That angle's
+// tangent, squared, is a third.
+pub fn Line.lies_along(self, other: Line) -> Bool {
+  (east, south) = (other.to.x - other.from.x, other.to.y - other.from.y)
+  along = (@to.x - @from.x) * east + (@to.y - @from.y) * south
+  across = (@to.x - @from.x) * south - (@to.y - @from.y) * east
+  3 * across * across < along * along
+}
+
 // Whether the lines have any point in common, even an end. So nothing can slip between two walls
 // that meet at a corner.
 pub fn Line.touches(self, other: Line) -> Bool {

@@ -7,7 +7,7 @@ import ./network { Cane, Network }
 
 // The neighbors will put up with this many shoots between them, in all ten years.
 pub const patience = 5
-pub const map_points_wanted = 45
+pub const map_points_wanted = 30
 
 // The shoots that have come up in a neighbor's garden by this week.
 pub fn shoots_next_door(network: Network, neighbor: Neighbor, week: Week) -> List<Cane> {

@@ -83,8 +83,8 @@ test "a cane counts from the week it comes up until the week it dies, and for on
 }
 
 test "each goal is met at its figure exactly" {
-  met = Verdict { escapes: 5, canes: 80, canes_wanted: 80, map: MapScore { found: 50, right: 90 } }
-  missed = Verdict { ..met, escapes: 6, canes: 79, map: MapScore { found: 50, right: 89 } }
+  met = Verdict { escapes: 5, canes: 80, canes_wanted: 80, map: MapScore { found: 50, right: 60 } }
+  missed = Verdict { ..met, escapes: 6, canes: 79, map: MapScore { found: 50, right: 59 } }
   expect met.kept_peace() and met.grew_grove() and met.drew_map()
   expect not (missed.kept_peace() or missed.grew_grove() or missed.drew_map())
 }
