@@ -204,3 +204,29 @@ test "a press of the pointer takes over from the keyboard" {
   tab.pointer_up()
   expect tab.texts(css(".tools small"))[0] == "10.9 m"
 }
+
+test "a drag across the pond is previewed, measured and paid for only as far as its edge" {
+  set_time_limit(10m)
+  tab = open_garden()
+  point_at(tab, Point(240, 95))
+  tab.pointer_down()
+  point_at(tab, Point(240, 700))
+  look(tab)
+  expect tab.texts(css(".hint")) == ["0.9 m. Let go to dig."]
+  expect is_blue(color(tab, Point(240, 150))) and is_green(color(tab, Point(240, 660)))
+
+  tab.pointer_up()
+  expect tab.texts(css(".tools small"))[0] == "13.0 m"
+}
+
+test "the keyboard's trench stops at a boulder too" {
+  tab = open_tab("/?garden=rockery&seed=1")
+  (key, supplies) = each(("1", "9.9 m, 6 cuts"), ("2", "11.0 m, 5 cuts"))
+
+  // This goes from (650, 430) to (900, 430), and the boulder begins at 755.
+  for press in ["tab", key, "shift+up", "up", "up", "enter"] { tab.press(press) }
+  for _ in 0..5 { tab.press("shift+right") }
+  expect tab.texts(css(".hint")) == ["1.0 m. Press Enter to dig."]
+  tab.press("enter")
+  expect tab.texts(css(".tools small"))[..2].join(", ") == supplies
+}

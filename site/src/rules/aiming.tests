@@ -74,3 +74,34 @@ test "a barrier leaves no gap at a wall near either end, at any angle, while it 
     }
   }
 }
+
+test "a barrier stops at the pond, and only what's dug is paid for" {
+  var played = Game(:pond, 1)
+  line = aim(played, :barrier, Line(Point(240, 100), Point(240, 700)))
+  played.dig_trench(:barrier, line)
+  expect line == Line(Point(240, 100), Point(240, 190)) and played.barrier_left() == 1400 - 90
+}
+
+test "a barrier from inside a boulder to inside the shed runs from edge to edge" {
+  var played = Game(:pond, 1)
+  line = aim(played, :barrier, Line(Point(620, 130), Point(1130, 130)))
+  played.dig_trench(:barrier, line)
+  expect line == Line(Point(695, 130), Point(1000, 130)) and played.barrier_left() == 1400 - 305
+}
+
+test "the spade cuts up to a boulder, unless that leaves it under 25 cm" {
+  var played = Game(:rockery, 1)
+  from = Point(each(720, 730, 731, 740), 430)
+  line = aim(played, :cut, Line(from, Point(865, 430)))
+  if from.x <= 730 {
+    expect played.dig_trench(:cut, line).line == Line(from, Point(755, 430))
+  } else {
+    expect played.dig_trench(:cut, line) fails game.Refusal.too_short
+    expect played.cuts_left() == 6
+  }
+}
+
+test "the spade's 1.5 m is counted from where it comes out of the pond" {
+  drag = Line(Point(240, 400), Point(900, 400))
+  expect aim(Game(:pond, 1), :cut, drag) == Line(Point(390, 400), Point(540, 400))
+}
