@@ -94,6 +94,22 @@ test "a saved game that's damaged, or that breaks the rules, gives a new one" {
   expect tab.is_visible(heading)
 }
 
+// These figures are from the program that let a trench go through an obstacle. With a barrier that
+// stopped at the pond, there would be 98 canes at home.
+test "an old saved game keeps its barrier through the pond, and goes on being saved with it" {
+  tab = test_tabs.open_blank_tab()
+  dig = `{"kind":"barrier","line":{"from":{"x":240,"y":100},"to":{"x":240,"y":700}},"week":0}`
+  start = `{"garden":"pond","seed":1,"year":8,"holes":[],"chalk":{"marks":[]},`
+  tab.store(:local, "last-played", start + `"digs":[` + dig + `]}`)
+  tab.visit("/")
+  expect tab.texts(css("h2, .tally b")) == ["Year 9, spring", "96", "37"]
+  expect tab.texts(css(".tools small"))[0] == "8.0 m"
+
+  tab.press("n")
+  tab.reload()
+  expect tab.is_visible("Year 10, spring") and (tab.stored(:tab, "game") else "").contains(dig)
+}
+
 test "the game goes on when it can't be saved" {
   tab = open_tab("/")
   tab.set_storage_full(true)
