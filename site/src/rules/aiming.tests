@@ -1,5 +1,5 @@
 import random
-import ./gardens { Garden }
+import ./gardens { Garden, Obstacle }
 
 type Wild = Int where -13_000 <= it <= 13_000
 
@@ -104,4 +104,129 @@ test "the spade cuts up to a boulder, unless that leaves it under 25 cm" {
 test "the spade's 1.5 m is counted from where it comes out of the pond" {
   drag = Line(Point(240, 400), Point(900, 400))
   expect aim(Game(:pond, 1), :cut, drag) == Line(Point(390, 400), Point(540, 400))
+}
+
+// What follows is a slow model of the soil along a line, in which places needn't be whole.
+fn true_length(line: Line) -> F64 { F64(line.from.distance_squared(line.to)).sqrt() }
+
+fn place_along(line: Line, part: F64) -> (F64, F64) {
+  (from, to) = (line.from, line.to)
+  (F64(from.x) + F64(to.x - from.x) * part, F64(from.y) + F64(to.y - from.y) * part)
+}
+
+fn is_beside(end: Point, place: (F64, F64)) -> Bool {
+  (F64(end.x) - place.0).hypot(F64(end.y) - place.1) <= 3.0
+}
+
+fn is_in(obstacle: Obstacle, x: F64, y: F64) -> Bool {
+  east = (x - F64(obstacle.center.x)).abs() / F64(obstacle.half_width)
+  south = (y - F64(obstacle.center.y)).abs() / F64(obstacle.half_depth)
+  if obstacle.kind is :pond | :boulder { east.hypot(south) < 1.0 } else { max(east, south) < 1.0 }
+}
+
+// A place is more than 3 cm in if the whole of a ring of that radius is.
+fn goes_deep(line: Line, obstacle: Obstacle) -> Bool {
+  steps = line.length() / 2 + 1
+  List.filled_by(steps + 1, k => place_along(line, F64(k) / F64(steps))).any(((x, y)) => {
+    is_in(obstacle, x, y) and List.filled_by(63, k => F64(k) / 10.0).all(angle => {
+      is_in(obstacle, x + 3.01 * angle.cos(), y + 3.01 * angle.sin())
+    })
+  })
+}
+
+fn walls_round(obstacle: Obstacle, garden: Garden) -> List<Line> {
+  garden.walls().filter(wall => {
+    (wall.from.x - obstacle.center.x).abs() <= obstacle.half_width
+      and (wall.from.y - obstacle.center.y).abs() <= obstacle.half_depth
+  })
+}
+
+fn right_of(wall: Line, place: (F64, F64)) -> F64 {
+  F64(wall.to.x - wall.from.x) * (place.1 - F64(wall.from.y))
+    - F64(wall.to.y - wall.from.y) * (place.0 - F64(wall.from.x))
+}
+
+// An end of a stretch is some part of the way along a drag, at an obstacle that has these walls.
+data Limit { part: F64, walls: List<Line> = [] }
+
+// This parts the drag wherever it's in line with a wall, and looks at the middle of each part.
+fn first_soil(drag: Line, garden: Garden) -> (Limit, Limit)? {
+  outlines = garden.obstacles().map(obstacle => walls_round(obstacle, garden))
+  var parts: List<F64> = [0.0, 1.0]
+  for wall in garden.walls() {
+    (a, b) = (right_of(wall, place_along(drag, 0.0)), right_of(wall, place_along(drag, 1.0)))
+    if a * b < 0.0 { parts.push(a / (a - b)) }
+  }
+
+  parts.sort_with((a, b) => a < b)
+  var start: Limit? = none
+  var left: List<Line> = []
+  for k in 1..parts.size {
+    middle = place_along(drag, (parts[k - 1] + parts[k]) / 2.0)
+    if outlines.first_where(it => it.all(wall => right_of(wall, middle) > 1e-7)) is some(walls) {
+      if start is some(first) { return (first, Limit { part: parts[k - 1], walls }) }
+      left = walls
+    } else if start is none {
+      start = Limit { part: parts[k - 1], walls: left }
+    }
+  }
+
+  (try start, Limit { part: 1.0 })
+}
+
+// Most of these begin or end at an obstacle's edge, and many only graze it.
+fn drag_in(garden: Garden, edit rng: random.Rng) -> Line {
+  walls = garden.walls()
+  first = rng.below(walls.size)
+  second = if rng.chance(0.4) { (first + rng.below(3)) % walls.size } else { rng.below(walls.size) }
+  ends = [walls[first], walls[second]].map(wall => if rng.chance(0.3) {
+    anywhere(edit rng)
+  } else {
+    somewhere_near(wall, edit rng)
+  })
+
+  Line(ends[0], ends[1])
+}
+
+test "no drag gives a trench that's more than 3 cm into an obstacle" (seed: u32, kind: TrenchKind) {
+  var rng = random.new(seed)
+  played = Game(Garden.all[rng.below(Garden.all.size)], 1)
+  for _ in 0..30 {
+    line = aim(played, kind, drag_in(played.garden, edit rng))
+    played.check_trench(kind, line) catch _ { continue }
+    expect not played.garden.obstacles().any(obstacle => goes_deep(line, obstacle))
+  }
+}
+
+test "a drag digs its first stretch of soil, and meets the edges" (seed: u32, kind: TrenchKind) {
+  var rng = random.new(seed)
+  played = Game(Garden.all[rng.below(Garden.all.size)], 1)
+  for _ in 0..50 {
+    drag = drag_in(played.garden, edit rng)
+    line = aim(played, kind, drag)
+    (first, last) = first_soil(drag, played.garden) else {
+      expect played.check_trench(kind, line) fails _
+      continue
+    }
+
+    // An end of a barrier that's in the soil may jump to a wall, as another test checks.
+    may_jump = [(first, drag.from), (last, drag.to)].any(((limit, end)) => {
+      limit.walls.is_empty() and played.garden.walls().any(wall => wall.passes_within(24, end))
+    })
+
+    if kind == :barrier and may_jump { continue }
+    soil = (last.part - first.part) * true_length(drag)
+    if soil < 22.0 { expect played.check_trench(kind, line) fails _ }
+    if soil < 28.0 { continue }
+
+    expect played.check_trench(kind, line) succeeds
+    for (limit, end) in [(first, line.from), (last, line.to)] {
+      if end == line.to and soil > F64(played.reach_of(kind) - 3) {
+        expect line.length() >= played.reach_of(kind) - 6
+      } else {
+        expect is_beside(end, place_along(drag, limit.part))
+        expect limit.walls.is_empty() or limit.walls.any(wall => wall.touches(line))
+      }
+    }
+  }
 }

@@ -114,6 +114,10 @@ pub fn Game.check_trench(self, kind: TrenchKind, line: Line) {
 pub fn Game.dig_trench(edit self, kind: TrenchKind, line: Line) -> ignorable Trench {
   spec is_allowed = (old self).may_dig(line) and (old self).can_afford(kind, line.length())
   claim succeeds == (is_allowed and line.length() >= shortest_trench)
+  claim fails or every obstacle in @garden.obstacles() {
+    every i: Int, n: Int { not obstacle.is_deep_at(line, i, n) }
+  }
+
   claim if succeeds { result.kind == kind and result.line == line }
   claim if succeeds { result.week == start_of(old @year) }
   claim if succeeds { @trenches == old @trenches + [result] } else { identical(self, old self) }

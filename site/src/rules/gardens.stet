@@ -52,6 +52,20 @@ pub fn Obstacle.covers(self, point: Point) -> Bool {
   if @is_round() { east * east + south * south < 1.0 } else { max(east.abs(), south.abs()) < 1.0 }
 }
 
+// Whether the point i/n of the way along a line is in what's left of the obstacle, when 3 cm are
+// taken off each side.
+pub spec fn Obstacle.is_deep_at(self, line: Line, i: Int, n: Int) -> Bool {
+  east = (line.from.x - @center.x) * (n - i) + (line.to.x - @center.x) * i
+  south = (line.from.y - @center.y) * (n - i) + (line.to.y - @center.y) * i
+  (a, b) = (@half_width - 3, @half_depth - 3)
+  0 <= i <= n
+    and if @kind is :pond | :boulder {
+      b * b * east * east + a * a * south * south < a * a * b * b * n * n
+    } else {
+      east.abs() < a * n and south.abs() < b * n
+    }
+}
+
 fn Obstacle.is_round(self) -> Bool { @kind is :pond | :boulder }
 
 fn Obstacle.corners(self) -> List<Point> {
