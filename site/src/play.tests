@@ -23,7 +23,13 @@ test "a game that's reloaded every year goes just as the rules say, down to its 
     expect tab.texts(css(".tally b"))[0] == "{Verdict(played, drawn).canes}"
     for tool in ["Barrier", "Spade", "Trowel", "Chalk", "Brush"] {
       from = Point(rng.between(550, 850), rng.between(500, 850))
-      drag = Line(from, Point(from.x + 90, from.y + rng.between(-40, 40)))
+      var drag = Line(from, Point(from.x + 90, from.y + rng.between(-40, 40)))
+
+      // Chalk finds next to nothing unless it lies along a runner.
+      if tool == "Chalk" and played.grove.network.joints.last() is some(newest) {
+        drag = Line(newest.stem.point_at(-3, 1), newest.at())
+      }
+
       use_tool(tab, tool, drag.from, drag.to)
       match tool {
         "Barrier" => _ = played.dig_trench(:barrier, aim(played, :barrier, drag))
