@@ -15,8 +15,6 @@ SPEC.md doesn't settle these, so each stays as it is for now.
   winnable. New games could come from a list of tried seeds instead.
 - **Should a runner with no cane always starve quickly?** In Two Groves, or inside a tight ring, one
   can hold enough starch for five winters or more. Stores could have a limit.
-- **Should a trench go right through a pond or a shed?** It may, unless both ends are in it, and the
-  barrier that's inside is wasted. It could be refused, or stopped at the edge.
 - **Should digging tell so much?** A trench reports the grams that it severed, a barrier marks the
   runners that it cut though it leaves no open ground, and a peephole shows which are dead.
 - **Should a new game ask first?** The menu replaces the game in progress at once.
@@ -36,7 +34,15 @@ chalk map. There are four gardens, and the bamboo is different in each new game.
 `/?garden=lawn&seed=7` always gives the same puzzle. Each tab keeps its game through a reload, and a
 new tab takes up the one that was last played, unless its address names another puzzle.
 
-The end of a barrier joins a wall that's within 24 cm of it.
+A drag with the barrier or the spade digs only its first stretch of soil. If it starts in a pond,
+boulder, shed or patio, the trench starts where it comes out, and it stops where it next runs into one.
+Brushing a corner, or running exactly along a side, doesn't stop it. A barrier joins those edges with
+no gap. Only what's dug is paid for, or counts toward the spade's 1.5 m, and a trench under 25 cm is
+refused. A saved game keeps its trenches as they were dug, even an old one through a pond.
+
+An end of a barrier that's in the soil jumps to a wall within 24 cm of it, and the trench is measured
+after that. If the jump swings it into an obstacle, it's cut short there. It doesn't jump if that would
+only take the barrier through the obstacle that its other end is on.
 
 Chalk is laid in marks of 14 cm. A mark finds a joint if its middle is within 18 cm of it, and it lies
 within 30 degrees of the stem that leads there, whichever way it was drawn. Any direction finds a

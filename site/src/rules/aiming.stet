@@ -1,48 +1,107 @@
-// Turns a drag of the pointer into a trench that the rules will accept.
+// Turns a drag of the pointer into the trench that it would dig.
 import ./game { Game, TrenchKind }
-import ./gardens { keep_inside }
+import ./gardens { Garden, Obstacle, keep_inside }
 import ./geometry { Line, Point }
 
 // The end of a barrier jumps this many centimeters to meet a wall.
 const snap_reach = 24
 
+// An end of a trench should be near `at`. If it has `walls`, it has to meet one of them, and may
+// land `leeway` centimeters each way from the nearest point of them to do so.
+data End { at: Point, walls: List<Line> = [], leeway: Int = 1 }
+
+// A big pond's edge is nearly 3 cm into it already, so few points past that are shallow enough.
+fn at_edge(obstacle: Obstacle, at: Point) -> End { End { at, walls: obstacle.sides(), leeway: 2 } }
+
+// A drag that crosses no soil gives just the place where the tool is, which the rules refuse.
 pub fn aim(game: Game, kind: TrenchKind, drag: Line) -> Line {
-  (line, reach) = (Line(keep_inside(drag.from), keep_inside(drag.to)), game.reach_of(kind))
-  match kind {
-    :barrier => join_to_walls(line, game.grove.network.walls, reach)
-    :cut => shorten(line, reach)
+  line = Line(keep_inside(drag.from), keep_inside(drag.to))
+  if first_stretch(End { at: line.from }, End { at: line.to }, game.garden) is some((from, to)) {
+    walls: List<Line> = if kind == :barrier { game.grove.network.walls } else { [] }
+
+    // Two ends that jumped to the same obstacle might have no soil between them, so one may stay.
+    firsts = [from.joined_to(walls.filter(wall => not to.walls.has(wall))), from]
+    lasts = [to.joined_to(walls.filter(wall => not from.walls.has(wall))), to]
+    for first in firsts {
+      for last in lasts {
+        if lay(game, kind, first, last) is some(trench) { return trench }
+      }
+    }
   }
+
+  Line(line.to, line.to)
+}
+
+// The ends of the first stretch of soil on the way from one end to the other.
+fn first_stretch(from: End, to: End, garden: Garden) -> (End, End)? {
+  line = Line(from.at, to.at)
+  passages = garden.obstacles().filter_map(obstacle => (obstacle, try obstacle.passage_of(line)))
+  var first = from
+  for (obstacle, (goes_in, comes_out)) in passages.sorted_by(((_, passage)) => passage.0) {
+    sides = obstacle.sides()
+    starts_here = goes_in == 0.0 or obstacle.covers(from.at) or from.walls.any(it => sides.has(it))
+    if not starts_here { return (first, at_edge(obstacle, line.point_along(goes_in))) }
+    if comes_out == 1.0 { return none }
+    first = at_edge(obstacle, line.point_along(comes_out))
+  }
+
+  (first, to)
+}
+
+// An end that's in the soil jumps to the nearest wall, if that's within reach.
+fn End.joined_to(self, walls: [Line]) -> End {
+  if not @walls.is_empty() { return self }
+  near = walls.filter(wall => wall.passes_within(snap_reach, @at))
+  nearest = near.min_by(wall => wall.nearest_to(@at).distance_squared(@at)) else return self
+  End { at: @at, walls: [nearest] }
+}
+
+// The trench between two ends, or none if an obstacle leaves no room for one.
+fn lay(game: Game, kind: TrenchKind, first: End, last: End) -> Line? {
+  (garden, reach) = (game.garden, game.reach_of(kind))
+  if clear_line(first, last, garden, reach) is some(trench) { return trench }
+
+  // A jump has swung the trench into an obstacle, so it's cut short there, as a drag would be.
+  swung = try lines_between(first, last).first()
+  (from, to) =
+    try first_stretch(End { ..first, at: swung.from }, End { ..last, at: swung.to }, garden)
+  trench = try clear_line(from, to, garden, reach)
+  game.check_trench(kind, trench) catch _ { return none }
+  trench
+}
+
+// If the tool can't reach from one end to the other, the trench is joined where it begins.
+fn clear_line(first: End, last: End, garden: Garden, reach: Int) -> Line? {
+  lines_between(first, last)
+    .map(choice => shorten(choice, reach))
+    .first_where(choice => first.is_met_by(choice) and not garden.obstructs(choice))
+}
+
+// Runners find any gap. Moving one end can swing the other off its wall, so the two are chosen
+// together. The best choice comes first.
+fn lines_between(first: End, last: End) -> List<Line> {
+  first.landings(last.at)
+    .flat_map(from => last.landings(from).map(to => Line(from, to)))
+    .filter(choice => first.is_met_by(choice) and last.is_met_by(choice))
+    .sorted_by(it => it.from.distance_squared(first.at) + it.to.distance_squared(last.at))
 }
 
 fn shorten(line: Line, reach: Int) -> Line {
   if line.length() > reach { Line(line.from, line.point_at(reach, line.length())) } else { line }
 }
 
-// Runners find any gap. Moving one end can swing the other off its wall, so the two are chosen
-// together. If there's too little barrier to join both, it's joined where it begins.
-fn join_to_walls(line: Line, walls: [Line], reach: Int) -> Line {
-  (first, last) = (wall_near(line.from, walls), wall_near(line.to, walls))
-  choices = landings(line.from, line.to, first)
-    .flat_map(from => landings(line.to, from, last).map(to => Line(from, to)))
-    .filter(choice => meets(choice, first) and meets(choice, last))
-    .sorted_by(it => it.from.distance_squared(line.from) + it.to.distance_squared(line.to))
-
-  choices.map(choice => shorten(choice, reach)).first_where(choice => meets(choice, first))
-    else shorten(line, reach)
+fn End.is_met_by(self, line: Line) -> Bool {
+  @walls.is_empty() or @walls.any(wall => wall.touches(line))
 }
-
-fn wall_near(end: Point, walls: [Line]) -> Line? {
-  near = walls.filter(wall => wall.passes_within(snap_reach, end))
-  near.min_by(wall => wall.nearest_to(end).distance_squared(end))
-}
-
-fn meets(line: Line, wall: Line?) -> Bool { wall?.touches(line) else true }
 
 // Where an end might go to meet its wall. Rounding can leave the nearest point just short, so the
 // points around it are tried too. At a glancing angle they can all miss, and the corner is needed.
-fn landings(end: Point, other_end: Point, nearby: Line?) -> List<Point> {
-  wall = nearby else return [end]
-  nearest = wall.nearest_to(end)
-  around = List.filled_by(9, k => Point(nearest.x + k % 3 - 1, nearest.y + k / 3 - 1))
+fn End.landings(self, other_end: Point) -> List<Point> {
+  wall = @walls.min_by(it => it.nearest_to(@at).distance_squared(@at)) else return [@at]
+  (nearest, across) = (wall.nearest_to(@at), 2 * @leeway + 1)
+  around = List.filled_by(across * across, k => {
+    Point(nearest.x + k % across - @leeway, nearest.y + k / across - @leeway)
+  })
+
   (around + [wall.nearest_to(other_end)]).map(keep_inside)
 }

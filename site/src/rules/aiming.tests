@@ -52,11 +52,28 @@ fn is_well_placed(line: Line, end: Point, put: Point, walls: [Line]) -> Bool {
   if near.is_empty() { end == put } else { near.any(wall => wall.touches(line)) }
 }
 
+fn jump(end: Point, walls: [Line]) -> Point {
+  near = walls.map(wall => wall.nearest_to(end)).filter(point => point.is_within(24, end))
+  near.min_by(point => point.distance_squared(end)) else end
+}
+
+fn is_cut_short(line: Line, garden: Garden) -> Bool {
+  (first, last) = first_soil(line, garden) else return true
+  (1.0 - last.part + first.part) * true_length(line) > 2.0
+}
+
+fn stops_at_edge(line: Line, end: Point, garden: Garden) -> Bool {
+  garden.obstacles().map(obstacle => walls_round(obstacle, garden)).any(walls => {
+    walls.any(wall => wall.passes_within(4, end)) and walls.any(wall => wall.touches(line))
+  })
+}
+
 test "a barrier leaves no gap at a wall near either end, at any angle, while it lasts" (seed: u32) {
   var rng = random.new(seed)
   var played = Game(Garden.all[rng.below(Garden.all.size)], 1)
-  played.dig_trench(:barrier, Line(Point(rng.below(600), 500), Point(700, rng.below(1001))))
-  walls = played.grove.network.walls
+  earlier = Line(Point(rng.below(600), 500), Point(700, rng.below(1001)))
+  played.dig_trench(:barrier, earlier, is_new: false)
+  (garden, walls) = (played.garden, played.grove.network.walls)
   for _ in 0..50 {
     ends = [walls[walls.size - 1], walls[rng.below(walls.size)]].map(
       wall => somewhere_near(wall, edit rng)
@@ -64,13 +81,24 @@ test "a barrier leaves no gap at a wall near either end, at any angle, while it 
 
     for drag in [Line(ends[0], ends[1]), Line(ends[1], ends[0])] {
       line = aim(played, :barrier, drag)
-      has_run_out = line.length() >= played.barrier_left() - 2
-      expect is_well_placed(line, line.from, drag.from, walls)
-      expect is_well_placed(line, line.to, drag.to, walls) or has_run_out
 
       // Joining the ends costs little more than the two gaps.
       expect line.length() <= min(drag.length() + 2 * 26, played.barrier_left())
       expect line == Line(keep_inside(line.from), keep_inside(line.to))
+
+      (first, last) = first_soil(drag, garden) else continue
+      has_run_out = line.length() >= played.barrier_left() - 2
+      is_obstructed = not (first.walls + last.walls).is_empty()
+        or is_cut_short(Line(jump(drag.from, walls), jump(drag.to, walls)), garden)
+
+      for (limit, end, put) in [(first, line.from, drag.from), (last, line.to, drag.to)] {
+        if end == line.to and has_run_out { continue }
+        if not limit.walls.is_empty() {
+          expect stops_at_edge(line, end, garden)
+        } else if not is_well_placed(line, end, put, walls) {
+          expect is_obstructed and (stops_at_edge(line, end, garden) or end == put)
+        }
+      }
     }
   }
 }
@@ -104,6 +132,27 @@ test "the spade cuts up to a boulder, unless that leaves it under 25 cm" {
 test "the spade's 1.5 m is counted from where it comes out of the pond" {
   drag = Line(Point(240, 400), Point(900, 400))
   expect aim(Game(:pond, 1), :cut, drag) == Line(Point(390, 400), Point(540, 400))
+}
+
+test "a barrier that's moved round a boulder to join it still runs as far as it can" {
+  played = Game(:rockery, 1)
+  line = aim(played, :barrier, Line(Point(1164, 543), Point(0, 524)))
+  expect stops_at_edge(line, line.from, :rockery) and line.length() >= 1098
+}
+
+test "no runner gets out of a ring of barriers dragged from obstacle to obstacle" (seed: u32) {
+  var rng = random.new(seed), played = Game(:pond, seed)
+  posts = [
+    (240, 860), (240, 560), (330, 300), (600, 130), (1100, 170), (1130, 640), (1130, 1040),
+  ].map(((x, y)) => Point(x + rng.between(-15, 15), y + rng.between(-15, 15)))
+
+  for k in [0, 2, 3, 4, 5] {
+    drag = if rng.chance(0.5) { Line(posts[k], posts[k + 1]) } else { Line(posts[k + 1], posts[k]) }
+    played.dig_trench(:barrier, aim(played, :barrier, drag))
+  }
+
+  while not played.is_over() { played.pass_year() }
+  expect played.grove.network.joints.all(joint => 220 < joint.at().x < 1150 and joint.at().y > 110)
 }
 
 // What follows is a slow model of the soil along a line, in which places needn't be whole.
@@ -149,9 +198,13 @@ fn right_of(wall: Line, place: (F64, F64)) -> F64 {
 // An end of a stretch is some part of the way along a drag, at an obstacle that has these walls.
 data Limit { part: F64, walls: List<Line> = [] }
 
+// A pond or a boulder bulges a little past its walls, and a drag may start in that rim.
+fn holds(obstacle: Obstacle, end: Point) -> Bool { is_in(obstacle, F64(end.x), F64(end.y)) }
+
 // This parts the drag wherever it's in line with a wall, and looks at the middle of each part.
 fn first_soil(drag: Line, garden: Garden) -> (Limit, Limit)? {
-  outlines = garden.obstacles().map(obstacle => walls_round(obstacle, garden))
+  if garden.obstacles().any(it => holds(it, drag.from) and holds(it, drag.to)) { return none }
+  outlines = garden.obstacles().map(obstacle => (obstacle, walls_round(obstacle, garden)))
   var parts: List<F64> = [0.0, 1.0]
   for wall in garden.walls() {
     (a, b) = (right_of(wall, place_along(drag, 0.0)), right_of(wall, place_along(drag, 1.0)))
@@ -163,9 +216,13 @@ fn first_soil(drag: Line, garden: Garden) -> (Limit, Limit)? {
   var left: List<Line> = []
   for k in 1..parts.size {
     middle = place_along(drag, (parts[k - 1] + parts[k]) / 2.0)
-    if outlines.first_where(it => it.all(wall => right_of(wall, middle) > 1e-7)) is some(walls) {
-      if start is some(first) { return (first, Limit { part: parts[k - 1], walls }) }
-      left = walls
+    inside = outlines.first_where(it => it.1.all(wall => right_of(wall, middle) > 1e-7))
+    if inside is some((obstacle, walls)) {
+      if start is some(first) and not holds(obstacle, drag.from) {
+        return (first, Limit { part: parts[k - 1], walls })
+      }
+
+      (start, left) = (none, walls)
     } else if start is none {
       start = Limit { part: parts[k - 1], walls: left }
     }

@@ -28,7 +28,7 @@ pub fn Diary.play_back(self) -> Game {
   var played = Game(@garden, @seed)
   loop {
     for dig in @digs {
-      if dig.week == played.now() { played.dig_trench(dig.kind, dig.line) }
+      if dig.week == played.now() { played.dig_trench(dig.kind, dig.line, is_new: false) }
     }
 
     for hole in @holes {

@@ -105,16 +105,24 @@ fn Game.check_ground(self, line: Line) {
   }
 }
 
-pub fn Game.check_trench(self, kind: TrenchKind, line: Line) {
+pub fn Game.check_trench(self, kind: TrenchKind, line: Line, is_new: Bool = true) {
   @check_ground(line)
+  if is_new and @garden.obstructs(line) { fail Refusal.hard_ground }
   if @reach_of(kind) < max(line.length(), shortest_trench) { fail Refusal.none_left }
   if line.length() < shortest_trench { fail Refusal.too_short }
 }
 
-pub fn Game.dig_trench(edit self, kind: TrenchKind, line: Line) -> ignorable Trench {
+// A trench from a saved game isn't new, and may date from when they could go through obstacles.
+pub fn Game.dig_trench(
+  edit self,
+  kind: TrenchKind,
+  line: Line,
+  is_new: Bool = true,
+) -> ignorable Trench {
   spec is_allowed = (old self).may_dig(line) and (old self).can_afford(kind, line.length())
-  claim succeeds == (is_allowed and line.length() >= shortest_trench)
-  claim fails or every obstacle in @garden.obstacles() {
+  spec is_blocked = is_new and (old @garden).obstructs(line)
+  claim succeeds == (is_allowed and not is_blocked and line.length() >= shortest_trench)
+  claim fails or not is_new or every obstacle in @garden.obstacles() {
     every i: Int, n: Int { not obstacle.is_deep_at(line, i, n) }
   }
 
@@ -142,7 +150,7 @@ pub fn Game.dig_trench(edit self, kind: TrenchKind, line: Line) -> ignorable Tre
     @grove.network.walls == old @grove.network.walls
   }
 
-  @check_trench(kind, line)
+  @check_trench(kind, line, is_new)
 
   (struck, pieces_before) = (@runners_across(line), @grove.network.stores.pieces.size)
   match kind {

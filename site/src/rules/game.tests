@@ -31,6 +31,15 @@ test "there's no digging next door, in the pond, by a slip of the hand or after 
   expect game.dig_hole(Point(500, 500)) fails Refusal.game_over
 }
 
+test "a new trench may go 3 cm into an obstacle and no farther, however it was aimed" {
+  var game = Game(:pond, 1)
+  kind = each(TrenchKind.cut, TrenchKind.barrier)
+  (y, edge) = each((400, 90), (150, 1000))
+  expect game.dig_trench(kind, across(y, edge - 50, edge + 4)) fails Refusal.hard_ground
+  expect game.dig_trench(kind, across(640, 1060, 1200)) fails Refusal.hard_ground
+  expect game.dig_trench(kind, across(y, edge - 50, edge + 3)) succeeds
+}
+
 test "a trench reports the runners that it cut, and the starch that the mother lost" {
   var game = Game(:pond, 1)
   before = game.grove.network.stores.pieces[0].grams

@@ -3,6 +3,7 @@
 import json { Json }
 import math { tau }
 import ./geometry { Line, Point, farthest }
+import ./shapes { Course, ellipse_is_entered, rectangle_is_entered }
 
 pub const width = 1300
 pub const depth = 1000
@@ -37,6 +38,9 @@ pub const fences: List<Line> = [
   Line(Point(-farthest, 0), Point(farthest, 0)),
 ]
 
+// A barrier has to touch an obstacle's edge, so a trench may go this many centimeters into one.
+const deepest_bite = 3
+
 pub type ObstacleKind = pond | boulder | shed | patio
 
 // Ponds and boulders are ellipses, and the rest are rectangles.
@@ -64,6 +68,49 @@ pub spec fn Obstacle.is_deep_at(self, line: Line, i: Int, n: Int) -> Bool {
     } else {
       east.abs() < a * n and south.abs() < b * n
     }
+}
+
+// Whether a line goes farther in than a trench may.
+fn Obstacle.is_pierced_by(self, line: Line) -> Bool {
+  claim result or every i: Int, n: Int { not @is_deep_at(line, i, n) }
+
+  (a, b) = (@half_width - deepest_bite, @half_depth - deepest_bite)
+  course = Course {
+    x: line.from.x - @center.x,
+    y: line.from.y - @center.y,
+    east: line.to.x - line.from.x,
+    south: line.to.y - line.from.y,
+  }
+
+  enters = if @is_round() { course.enters_ellipse(a, b) } else { course.enters_rectangle(a, b) }
+  prove every i: Int, n: Int { enters or not @is_deep_at(line, i, n) } by {
+    (x, y) = (course.x * n + course.east * i, course.y * n + course.south * i)
+    if @is_deep_at(line, i, n) {
+      if @is_round() { ellipse_is_entered(course, a, b, x, y, i, n) } else { rectangle_is_entered(course, a, b, x, y, i, n) }
+    }
+  }
+
+  enters
+}
+
+// How far along a line it goes in at one side and comes out at another, from 0 to 1. A line that
+// only touches a corner, or runs along a side, doesn't go in.
+pub fn Obstacle.passage_of(self, line: Line) -> (F64, F64)? {
+  var goes_in = 0.0, comes_out = 1.0
+  for side in @sides() {
+    (from, to) = (side.side_of(line.from), side.side_of(line.to))
+    if from <= 0 and to <= 0 { return none }
+    if from < 0 { goes_in = max(goes_in, F64(from) / F64(from - to)) }
+    if to < 0 { comes_out = min(comes_out, F64(from) / F64(from - to)) }
+  }
+
+  if goes_in < comes_out { (goes_in, comes_out) } else { none }
+}
+
+// The edge that stops a runner. The obstacle is to the right of each side.
+pub fn Obstacle.sides(self) -> List<Line> {
+  corners = @corners()
+  List.filled_by(corners.size, k => Line(corners[k], corners[(k + 1) % corners.size]))
 }
 
 fn Obstacle.is_round(self) -> Bool { @kind is :pond | :boulder }
@@ -138,13 +185,13 @@ pub fn Garden.obstacles(self) -> List<Obstacle> {
   }
 }
 
+pub fn Garden.obstructs(self, line: Line) -> Bool {
+  @obstacles().any(obstacle => obstacle.is_pierced_by(line))
+}
+
 // All that stops a runner before any barrier is buried.
 pub fn Garden.walls(self) -> List<Line> {
   var walls: List<Line> = [Line(Point(-farthest, depth), Point(farthest, depth))]
-  for obstacle in @obstacles() {
-    corners = obstacle.corners()
-    for k, corner in corners { walls.push(Line(corner, corners[(k + 1) % corners.size])) }
-  }
-
+  for obstacle in @obstacles() { walls.append(obstacle.sides()) }
   walls
 }

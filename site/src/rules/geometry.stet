@@ -30,6 +30,14 @@ pub fn Line.point_at(self, part: Int, whole: Int) -> Point {
   Point(@from.x + (@to.x - @from.x) * part / whole, @from.y + (@to.y - @from.y) * part / whole)
 }
 
+// The whole point that's nearest to being this fraction of the way along.
+pub fn Line.point_along(self, fraction: F64) -> Point {
+  Point(
+    @from.x + (F64(@to.x - @from.x) * fraction).round().to_int_clamped(),
+    @from.y + (F64(@to.y - @from.y) * fraction).round().to_int_clamped(),
+  )
+}
+
 pub fn Line.middle(self) -> Point { @point_at(1, 2) }
 
 pub fn Line.nearest_to(self, point: Point) -> Point {
@@ -70,7 +78,7 @@ fn Line.has_on_one_side(self, other: Line) -> Bool {
 }
 
 // This is positive to the line's right, negative to its left, and zero in line with it.
-fn Line.side_of(self, point: Point) -> Int {
+pub fn Line.side_of(self, point: Point) -> Int {
   (@to.x - @from.x) * (point.y - @from.y) - (@to.y - @from.y) * (point.x - @from.x)
 }
 

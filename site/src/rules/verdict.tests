@@ -1,3 +1,4 @@
+import ./aiming { aim }
 import ./gardens { Garden }
 import ./geometry { Line, Point }
 
@@ -25,7 +26,7 @@ fn gaps_in(garden: Garden) -> List<Line> {
 // This gardener sees only the canes. It guards each stretch of a gap once a new shoot comes near,
 // with barrier while that lasts, and then with the spade.
 fn play_carefully(garden: Garden, seed: u32) -> Game {
-  var played = Game(garden, seed)
+  var played = Game(garden, seed), closed = List<Line>()
   stretches = gaps_in(garden).flat_map(line => {
     parts = line.length() / 145 + 1
     List.filled_by(parts, k => Line(line.point_at(k, parts), line.point_at(k + 1, parts)))
@@ -34,13 +35,14 @@ fn play_carefully(garden: Garden, seed: u32) -> Game {
   while not played.is_over() {
     shoots = played.grove.network.canes.filter(cane => cane.sprouted > played.now() - 52)
     for stretch in stretches {
-      if played.grove.network.walls.has(stretch) { continue }
+      if closed.has(stretch) { continue }
       if played.barrier_left() >= stretch.length() {
         if shoots.any(cane => stretch.passes_within(170, cane.at)) {
-          played.dig_trench(:barrier, stretch)
+          played.dig_trench(:barrier, aim(played, :barrier, stretch))
+          closed.push(stretch)
         }
       } else if played.cuts_left() > 0 and shoots.any(cane => stretch.passes_within(40, cane.at)) {
-        played.dig_trench(:cut, stretch)
+        played.dig_trench(:cut, aim(played, :cut, stretch))
       }
     }
 
