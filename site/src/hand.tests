@@ -176,7 +176,7 @@ test "the keyboard does just what the pointer does, with every tool" {
 test "the keyboard's trench is given up by Escape, by leaving the garden or by passing a year" {
   tab = open_tab("/?garden=pond&seed=1")
   for key in ["tab", "up", "enter"] { tab.press(key) }
-  expect tab.texts(css(".hint")) == ["Mark it out with the arrows."]
+  expect tab.texts(css(".hint")) == ["Mark out at least 25 cm of soil with the arrows."]
   tab.press("shift+right")
   expect tab.texts(css(".hint")) == ["0.5 m. Press Enter to dig."]
 
@@ -229,4 +229,19 @@ test "the keyboard's trench stops at a boulder too" {
   expect tab.texts(css(".hint")) == ["1.0 m. Press Enter to dig."]
   tab.press("enter")
   expect tab.texts(css(".tools small"))[..2].join(", ") == supplies
+}
+
+test "a long drag with too little soil before a boulder says so, and costs nothing" {
+  tab = open_tab("/?garden=rockery&seed=1")
+
+  // This goes from (740, 430) to (890, 430).
+  for key in "tab {each(1, 2)} shift+up up up shift+right shift+right left enter".split(' ') {
+    tab.press(key)
+  }
+
+  for _ in 0..3 { tab.press("shift+right") }
+  expect tab.texts(css(".hint")) == ["Mark out at least 25 cm of soil with the arrows."]
+  tab.press("enter")
+  expect tab.has_text(css(".toasts"), "at least 25 cm of soil")
+  expect tab.texts(css(".tools small"))[..2] == ["11.0 m", "6 cuts"]
 }

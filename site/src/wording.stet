@@ -13,7 +13,7 @@ pub table excuse(refusal: Refusal) -> Str {
   :game_over       => "The ten years are up."
   :not_your_garden => "You can only dig on your own side of the fence."
   :hard_ground     => "There's no digging through that."
-  :too_short       => "Hold and drag to mark out a trench."
+  :too_short       => "Hold and drag to mark out at least 25 cm of soil."
   :none_left       => "You haven't enough of that left."
 }
 
