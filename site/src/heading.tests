@@ -1,5 +1,6 @@
 import test_tabs { BrowserTab, css, open_tab }
-import ./helpers { open_garden, pass_years }
+import ./helpers { open_garden, pass_years, save_idle_game }
+import ./rules/gardens { Garden }
 
 with test_tabs
 
@@ -27,4 +28,82 @@ test "a new game asks before it replaces two years of play, and not before an un
   expect tab.is_visible("Year 1, spring") and tab.is_visible("The Rockery")
   choose(tab, "New game: The Open Lawn")
   expect not is_asking(tab) and tab.is_visible("The Open Lawn")
+}
+
+fn any_item() -> Text {
+  items = Garden.all.map(garden => "New game: {garden.title}") + ["Start this one over"]
+  items[each(0..items.size)]
+}
+
+fn press_all(tab: BrowserTab, keys: Str) {
+  for key in keys.split(' ') { tab.press(key) }
+}
+
+test "after any one move, nothing in the menu replaces the game until the player agrees" {
+  tab = open_tab("/?garden=pond&seed=1")
+  stroke = "up enter shift+right enter"
+  press_all(tab, each("tab 1 {stroke}", "tab 2 {stroke}", "tab 3 up enter", "tab 4 {stroke}", "n"))
+  (item, saved) = (any_item(), tab.stored(:tab, "game"))
+
+  // Enter takes the default.
+  for key in ["escape", "enter", ""] {
+    choose(tab, item)
+    expect is_asking(tab) and tab.is_focused("Keep playing")
+    if key == "" { tab.click("Keep playing") } else { tab.press(key) }
+    expect not is_asking(tab)
+    expect tab.stored(:tab, "game") == saved and tab.stored(:local, "last-played") == saved
+  }
+
+  choose(tab, item)
+  tab.click("Give it up")
+  expect (tab.stored(:tab, "game") else "").ends_with(
+    `"year":0,"digs":[],"holes":[],"chalk":{"marks":[]}}`
+  )
+  if item.strip_prefix("New game: ") is some(title) {
+    expect tab.is_visible(title) and not tab.address().ends_with("&seed=1")
+  } else {
+    expect tab.address() == "/?garden=pond&seed=1"
+  }
+}
+
+test "no shortcut acts while the question shows, even after a click beside it" {
+  set_time_limit(5m)
+  tab = open_tab("/?garden=pond&seed=1")
+  press_all(tab, "tab 3 up enter")
+  saved = tab.stored(:tab, "game")
+  choose(tab, "Start this one over")
+  if each(false, true) {
+    tab.point_at(css("dialog"), -100.0, -100.0)
+    tab.pointer_down()
+    tab.pointer_up()
+  }
+
+  press_all(tab, "n 1 2 4 5 ?")
+  expect is_asking(tab) and tab.count(css("dialog")) == 1
+  tab.press("escape")
+  expect tab.stored(:tab, "game") == saved
+  expect tab.texts(css("[aria-pressed=true] span")) == ["Trowel"]
+
+  tab.press("n")
+  expect tab.stored(:tab, "game") != saved
+}
+
+test "an untouched or a finished game is replaced without a question" {
+  tab = test_tabs.open_blank_tab()
+  save_idle_game(tab, each(0, 10))
+  tab.visit("/")
+
+  // A refused trench changes nothing.
+  press_all(tab, "tab 2 up enter enter")
+  choose(tab, any_item())
+  expect not is_asking(tab) and tab.is_visible("Year 1, spring")
+}
+
+test "a game isn't finished until its last year has been shown" {
+  tab = test_tabs.open_blank_tab()
+  save_idle_game(tab, 9)
+  tab.visit("/")
+  tab.press("n")
+  choose(tab, "Start this one over")
+  expect is_asking(tab)
 }

@@ -66,3 +66,9 @@ pub fn idle_game(years: Int) -> Game {
   for _ in 0..years { game.pass_year() }
   game
 }
+
+// Leaves that game for the page to take up when it's next opened.
+pub fn save_idle_game(tab: BrowserTab, years: Int) {
+  start = `{"garden":"pond","seed":1,"digs":[],"holes":[],"chalk":{"marks":[]},"year":`
+  tab.store(:local, "last-played", "{start}{years}}")
+}
