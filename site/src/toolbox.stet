@@ -36,7 +36,10 @@ pub view Toolbox() {
 fn advice() -> Text {
   if hand.dragged_by is some(holder) and hand.cursor is some(:trench(kind, line)) {
     play.game.check_trench(kind, line) catch refusal {
-      if holder == :keyboard and refusal == :too_short { return "Mark out at least 25 cm of soil with the arrows." }
+      if holder == :keyboard and refusal == :too_short {
+        return "Mark out at least 25 cm of soil with the arrows."
+      }
+
       return excuse(refusal)
     }
 

@@ -86,7 +86,11 @@ fn Obstacle.is_pierced_by(self, line: Line) -> Bool {
   prove every i: Int, n: Int { enters or not @is_deep_at(line, i, n) } by {
     (x, y) = (course.x * n + course.east * i, course.y * n + course.south * i)
     if @is_deep_at(line, i, n) {
-      if @is_round() { ellipse_is_entered(course, a, b, x, y, i, n) } else { rectangle_is_entered(course, a, b, x, y, i, n) }
+      if @is_round() {
+        ellipse_is_entered(course, a, b, x, y, i, n)
+      } else {
+        rectangle_is_entered(course, a, b, x, y, i, n)
+      }
     }
   }
 

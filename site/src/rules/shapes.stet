@@ -19,17 +19,16 @@ fn overlaps(from: Int, step: Int, reach: Int) -> Bool {
 
 // Either an end is inside, or it starts inward, ends outward and passes near enough in between.
 pub fn Course.enters_ellipse(self, a: Int, b: Int) -> Bool {
-  (start, slope, span) = @approach(a, b)
+  (start, slope, span) = @approach(b * b, a * a)
   min(start, start + 2 * slope + span) < a * a * b * b
     or (slope < 0 < slope + span and @offset() * @offset() < span)
 }
 
-// With the ellipse stretched into a circle of radius ab, the point that's t of the way along has a
-// squared distance from the origin of start + 2 slope t + span t².
-fn Course.approach(self, a: Int, b: Int) -> (Int, Int, Int) {
-  start = b * b * @x * @x + a * a * @y * @y
-  slope = b * b * @x * @east + a * a * @y * @south
-  span = b * b * @east * @east + a * a * @south * @south
+// At the point that's t of the way along, p x² + q y² comes to start + 2 slope t + span t².
+fn Course.approach(self, p: Int, q: Int) -> (Int, Int, Int) {
+  start = p * @x * @x + q * @y * @y
+  slope = p * @x * @east + q * @y * @south
+  span = p * @east * @east + q * @south * @south
   (start, slope, span)
 }
 
@@ -45,8 +44,21 @@ pub proof fn rectangle_is_entered(course: Course, a: Int, b: Int, x: Int, y: Int
   has_overlap(course.x, course.east, a, i, n)
   has_overlap(course.y, course.south, b, i, n)
   prove course.offset() * n == x * course.south - y * course.east
-  scales(x, a * n, course.south)
-  scales(y, b * n, course.east)
+  passes_near(course.offset(), course.east, course.south, a, b, x, y, n)
+}
+
+proof fn passes_near(offset: Int, east: Int, south: Int, a: Int, b: Int, x: Int, y: Int, n: Int) {
+  require n >= 0 and offset * n == x * south - y * east and x.abs() < a * n and y.abs() < b * n
+  claim (east == 0 and south == 0) or offset.abs() < a * south.abs() + b * east.abs()
+
+  scales(x, a * n, south)
+  scales(y, b * n, east)
+  if east != 0 or south != 0 { divides(offset, a * south.abs() + b * east.abs(), n) }
+}
+
+proof fn divides(small: Int, large: Int, n: Int) {
+  require n >= 0 and (small * n).abs() < large * n
+  claim small.abs() < large
 }
 
 proof fn has_overlap(from: Int, step: Int, reach: Int, i: Int, n: Int) {
@@ -63,8 +75,15 @@ pub proof fn ellipse_is_entered(course: Course, a: Int, b: Int, x: Int, y: Int, 
   require course.passes(x, y, i, n) and b * b * x * x + a * a * y * y < a * a * b * b * n * n
   claim course.enters_ellipse(a, b)
 
-  (start, slope, span) = course.approach(a, b)
-  dips_below(start, slope, span, a * a * b * b, course.offset() * course.offset(), i, n)
+  (start, slope, span) = course.approach(b * b, a * a)
+  (rim, miss) = (a * a * b * b, course.offset() * course.offset())
+  lagranges_identity(course, b * b, a * a)
+  dips_below(start, slope, span, rim, miss, i, n)
+}
+
+proof fn lagranges_identity(course: Course, p: Int, q: Int) {
+  spec terms = course.approach(p, q)
+  claim terms.0 * terms.2 - terms.1 * terms.1 == q * p * (course.offset() * course.offset())
 }
 
 // A parabola is lowest at one end of a range, or else at its turning point.
