@@ -17,7 +17,6 @@ SPEC.md doesn't settle these, so each stays as it is for now.
   can hold enough starch for five winters or more. Stores could have a limit.
 - **Should digging tell so much?** A trench reports the grams that it severed, a barrier marks the
   runners that it cut though it leaves no open ground, and a peephole shows which are dead.
-- **Should a new game ask first?** The menu replaces the game in progress at once.
 
 ## Playing
 Each spring, use any of the tools, and then let a year pass.
@@ -33,6 +32,10 @@ There are three goals: at most five shoots next door, a grove of 80 or 90 canes 
 chalk map. There are four gardens, and the bamboo is different in each new game. An address such as
 `/?garden=lawn&seed=7` always gives the same puzzle. Each tab keeps its game through a reload, and a
 new tab takes up the one that was last played, unless its address names another puzzle.
+
+"New game" and "Start this one over" ask first if you've dug, have chalk on the ground or have let a year
+pass, until the ending has been shown. Keeping the game is the default, and Escape keeps it too. No
+shortcut works while the question shows.
 
 A drag with the barrier or the spade digs only its first stretch of soil. If it starts in a pond,
 boulder, shed or patio, the trench starts where it comes out, and it stops where it next runs into one.

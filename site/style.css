@@ -71,7 +71,8 @@ canvas:focus-visible { outline: 3px solid #fffbe8; outline-offset: -3px; }
 
 aside header { display: flex; flex-wrap: wrap; gap: 0.4rem; }
 aside h1 { width: 100%; }
-.help { width: 40rem; max-width: calc(100vw - 2rem); background: #f7f2e4; }
+.help, dialog.confirm { background: #f7f2e4; }
+.help { width: 40rem; max-width: calc(100vw - 2rem); }
 .help li { margin-bottom: 0.3rem; }
 .help ul { margin: 0 0 0.8rem; padding-left: 1.2rem; }
 .help .shortcuts { display: grid; grid-template-columns: 1fr 1fr; column-gap: 2rem; font-size: 0.85rem; }

@@ -2,6 +2,7 @@
 import browser
 import gpu
 import graphics
+import widgets/dialog
 import widgets/toasts
 import ./commands { Help }
 import ./hand
@@ -11,6 +12,11 @@ import ./play
 import ./reckoning { Reckoning }
 import ./scene/scene { Outlook }
 import ./toolbox { Hint, Toolbox }
+
+// Nothing on the page replaces a game in progress unless the player agrees.
+claim before play.start(_, _) {
+  play.is_in_progress returned false or dialog.confirm returned true
+}
 
 var screen: HTMLCanvasElement? = none
 var has_gpu: Bool? = none
@@ -88,6 +94,7 @@ view Page() {
       }
     </aside>
     <Help/>
+    <dialog.ConfirmDialog/>
     <toasts.ToastList/>
   </main>
 }

@@ -7,7 +7,7 @@ import ./rules/verdict { patience }
 
 type Action = pick_up(Tool) | pass_year | cancel | help
 
-const commands: List<Command<Action>> = Tool.all.map(tool_command) + [
+live commands: List<Command<Action>> = Tool.all.map(tool_command) + [
   Command { id: Action.pass_year, label: "Let a year pass", keys: "n" },
   Command { id: Action.cancel, label: "Give up a drag", keys: "escape" },
   Command { id: Action.help, label: "Show this help", keys: "?" },
@@ -23,7 +23,8 @@ var is_help_open = false
 pub fn show_help() { @is_help_open = true }
 
 pub fn press(key: KeyEvent) {
-  match @listener.press(key, commands) {
+  if play.is_asking { return }
+  match @listener.press(key, @commands) {
     some(:pick_up(tool)) => hand.pick_up(tool)
     some(:pass_year) => {
       hand.cancel()
@@ -57,7 +58,7 @@ pub view Help() {
         <li>"Canes need room, so a tight ring won't make a grove."</li>
         <li>"Draw your chalk along the runners. A mark that only crosses one is a bad guess."</li>
       </ul>
-      <shortcuts.Sheet commands={commands} class="wide-only"/>
+      <shortcuts.Sheet commands={@commands} class="wide-only"/>
       <button class="primary" on.click={@is_help_open = false}>"Back to the garden"</button>
     </dialog.Dialog>
   }

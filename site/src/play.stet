@@ -1,6 +1,7 @@
 // The game that's being played on the page.
 import router
 import storage
+import widgets/dialog
 import widgets/toasts
 import ./rules/calendar { Week, start_of }
 import ./rules/chalk { Chalk, Guess }
@@ -76,9 +77,35 @@ task show_address {
 
 fn new_seed() -> u32 { u32(Random.below(100_000)) }
 
-pub fn move_to(garden: Garden) { start(garden, new_seed()) }
+pub fn move_to(garden: Garden) { offer_new_game(garden, new_seed()) }
 
-pub fn start_over() { start(@game.garden, @game.seed) }
+pub fn start_over() { offer_new_game(@game.garden, @game.seed) }
+
+// A game isn't finished until the player has been shown how it ends.
+fn is_in_progress() -> Bool {
+  has_dug = not (@game.trenches.is_empty() and @game.holes.is_empty())
+  not @has_ended and (has_dug or not @chalk.marks.is_empty() or @game.year > 0)
+}
+
+pub live is_asking = offer_new_game.running
+
+action offer_new_game(garden: Garden, seed: u32) {
+  skip if running
+
+  if is_in_progress() {
+    agrees = await dialog.confirm(
+      "Give up this game?",
+      detail: "It will be lost, and you'll start again from year 1 in {garden.title}.",
+      accept: "Give it up",
+      decline: "Keep playing",
+      is_destructive: true,
+    )
+
+    if not agrees { return }
+  }
+
+  start(garden, seed)
+}
 
 fn start(garden: Garden, seed: u32) {
   (@game, @chalk) = (Game(garden, seed), Chalk())

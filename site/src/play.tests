@@ -81,6 +81,7 @@ test "two tabs keep their own games, even of one puzzle, and starting over is ke
 
   other.click("The Lily Pond")
   other.click("Start this one over")
+  other.click("Give it up")
   one.reload()
   other.reload()
   expect one.is_visible("Year 3, spring") and other.is_visible("Year 1, spring")
