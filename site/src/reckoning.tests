@@ -1,6 +1,7 @@
 import test_tabs { css, wait }
 import ./helpers {
-  brightness, color, idle_game, is_blue, is_green, is_red, look, open_garden, pass_years, use_tool,
+  brightness, color, idle_game, is_blue, is_green, is_red, look, open_garden, pass_years,
+  save_idle_game, use_tool,
 }
 import ./rules/gardens { neighbor_at }
 import ./rules/geometry { Line, Point }
@@ -87,4 +88,19 @@ test "after ten years the soil clears, and shows the network beside the guesses"
   look(tab)
   expect tab.is_visible("The Rockery") and is_green(color(tab, Point(950, 700)))
   expect tab.texts(css(".tools small"))[0] == "11.0 m" and tab.is_enabled("Let a year pass")
+}
+
+test "on a phone, the next game begins unasked, with the whole title showing" {
+  set_time_limit(5m)
+  tab = test_tabs.open_blank_tab()
+  tab.resize(390, 760)
+  save_idle_game(tab, 10)
+  tab.visit("/")
+  title = tab.bounding_box(css("h1"))
+  tab.scroll_by(css("aside"), 0.0, 1000.0)
+  expect tab.bounding_box(css("h1")).y < tab.bounding_box(css("aside")).y < title.y
+
+  tab.click(each("Next garden", "Try it again"))
+  expect tab.count(css("dialog")) == 0 and tab.is_visible("Year 1, spring")
+  expect tab.bounding_box(css("h1")) == title
 }
