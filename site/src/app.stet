@@ -81,7 +81,7 @@ view Page() {
       <Hint/>
       if @has_gpu == false { <p class="no-gpu">"This page needs WebGPU."</p> }
     </div>
-    <aside>
+    <aside id="panel">
       <Heading/>
       <Date/>
       if play.verdict is some(verdict) {

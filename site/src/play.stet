@@ -111,6 +111,7 @@ fn start(garden: Garden, seed: u32) {
   (@game, @chalk) = (Game(garden, seed), Chalk())
   (@date, @is_paused) = (0.0, false)
   (@has_ended, @is_soil_clear, @clarity) = (false, false, 0.0)
+  Window.scroll("panel", 0, 0)
 }
 
 pub fn dig_trench(kind: TrenchKind, line: Line) {
