@@ -6,6 +6,7 @@ import ./helpers {
 import ./rules/gardens { neighbor_at }
 import ./rules/geometry { Line, Point }
 import ./rules/network { Network }
+import ./rules/verdict { escapes }
 
 with test_tabs
 
@@ -103,4 +104,21 @@ test "on a phone, the next game begins unasked, with the whole title showing" {
   tab.click(each("Next garden", "Try it again"))
   expect tab.count(css("dialog")) == 0 and tab.is_visible("Year 1, spring")
   expect tab.bounding_box(css("h1")) == title
+}
+
+test "the shoots next door read sensibly, under the limit and over it" {
+  tab = test_tabs.open_blank_tab()
+  (years, place, words) = each(
+    (0, ".tally dd", "0 (the limit is 5)"),
+    (9, ".tally dd", "{escapes(idle_game(9).grove.network, 468)} (the limit is 5)"),
+    (
+      10,
+      ".goals small",
+      "{escapes(idle_game(10).grove.network, 520)} shoots next door. The neighbors forgive up to 5.",
+    ),
+  )
+
+  save_idle_game(tab, years)
+  tab.visit("/")
+  expect tab.texts(css(place)).has(words)
 }
