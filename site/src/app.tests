@@ -97,7 +97,7 @@ test "each garden can be chosen, and its address brings back the same puzzle" {
   tab.click("New game: Two Groves")
   seed = tab.address().strip_prefix("/?garden=twins&seed=")?.to_int() else panic("{tab.address()}")
   canes = Game(:twins, u32(seed)).grove.network.canes.size
-  expect tab.texts(css(".tally dd")) == ["{canes} of 90 wanted", "0 of 5 forgiven"]
+  expect tab.texts(css(".tally dd")) == ["{canes} of 90 wanted", "0 (the limit is 5)"]
   shown = tab.screen()
   tab.reload()
   expect tab.screen() == shown

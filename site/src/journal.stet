@@ -39,7 +39,7 @@ pub view Tally() {
     </div>
     <div class.missed={@escaped > patience}>
       <dt>"Shoots next door"</dt>
-      <dd><b>"{@escaped}"</b>" of {patience} forgiven"</dd>
+      <dd><b>"{@escaped}"</b>" (the limit is {patience})"</dd>
     </div>
   </dl>
 }

@@ -53,7 +53,7 @@ test "a game that's reloaded every year goes just as the rules say, down to its 
 
   outcome = Verdict(played, drawn)
   expect tab.texts(css(".goals small")) == [
-    "{outcome.escapes} shoots next door, of 5 forgiven.",
+    "{outcome.escapes} shoots next door. The neighbors forgive up to 5.",
     "{outcome.canes} canes at home, of 80 wanted.",
     "Your chalk found {outcome.map.found}% and was {outcome.map.right}% right, "
       + "which scores {outcome.map.points()} of 30 wanted.",

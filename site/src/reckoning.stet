@@ -7,7 +7,7 @@ import ./rules/verdict { Verdict, map_points_wanted, patience }
 pub view Reckoning(outcome: Verdict) {
   <ul class="goals">
     <Goal title="Good neighbor" is_met={outcome.kept_peace()}>
-      "{outcome.escapes.with_noun("shoot", "shoots")} next door, of {patience} forgiven."
+      "{outcome.escapes.with_noun("shoot", "shoots")} next door. The neighbors forgive up to {patience}."
     </Goal>
     <Goal title="Green thumb" is_met={outcome.grew_grove()}>
       "{outcome.canes.with_noun("cane", "canes")} at home, of {outcome.canes_wanted} wanted."

@@ -53,7 +53,7 @@ test "after ten years the soil clears, and shows the network beside the guesses"
   look(tab)
   escaped = bamboo.canes.count(cane => neighbor_at(cane.at) is not none)
   expect tab.texts(css(".goals li")) == [
-    "Good neighbor: missed {escaped} shoots next door, of 5 forgiven.",
+    "Good neighbor: missed {escaped} shoots next door. The neighbors forgive up to 5.",
     "Green thumb: won 86 canes at home, of 80 wanted.",
     "Second sight: missed Your chalk found 0% and was 70% right, which scores 0 of 30 wanted.",
   ]
