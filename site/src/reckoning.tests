@@ -122,3 +122,11 @@ test "the shoots next door read sensibly, under the limit and over it" {
   tab.visit("/")
   expect tab.texts(css(place)).has(words)
 }
+
+test "the legend explains each kind of ring, and the crosses" {
+  tab = test_tabs.open_blank_tab()
+  save_idle_game(tab, 10)
+  tab.visit("/")
+  expect tab.texts(css(".legend .ring")) == ["Your cane", "Dead cane", "Shoot next door"]
+  expect tab.texts(css(".legend .cross")) == ["Where you cut a runner"]
+}
