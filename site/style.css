@@ -49,7 +49,7 @@ canvas:focus-visible { outline: 3px solid #fffbe8; outline-offset: -3px; }
 .goals svg { flex: none; width: 26px; height: 26px; }
 .goals small { display: block; line-height: 1.3; }
 
-.legend { grid-template-columns: repeat(3, auto); gap: 0.3rem 0.5rem; padding: 0.6rem; border-radius: 8px; background: #26252b; color: #f1ead6; font-size: 0.72rem; }
+.legend { grid-template-columns: repeat(2, auto); gap: 0.3rem 0.5rem; padding: 0.6rem; border-radius: 8px; background: #26252b; color: #f1ead6; font-size: 0.72rem; }
 .legend li { margin: 0; white-space: nowrap; }
 .legend li::before { content: ""; display: inline-block; width: 12px; height: 5px; margin: 0 4px 2px 0; border-radius: 3px; background: var(--swatch); }
 .joined { --swatch: #f0b850; }
@@ -58,6 +58,13 @@ canvas:focus-visible { outline: 3px solid #fffbe8; outline-offset: -3px; }
 .barrier { --swatch: #2bb3e6; }
 .right { --swatch: #6f88b8; }
 .wrong { --swatch: #f0506a; }
+.at-home { --swatch: #86c440; }
+.dead { --swatch: #877050; }
+.next-door { --swatch: #f03a24; }
+.cross { --swatch: #ff7a1a; }
+.legend :is(.ring, .cross)::before { box-sizing: border-box; height: 12px; margin-bottom: -2px; }
+.legend .ring::before { border: 3px solid var(--swatch); border-radius: 50%; background: none; }
+.legend .cross::before { clip-path: polygon(18% 0, 50% 32%, 82% 0, 100% 18%, 68% 50%, 100% 82%, 82% 100%, 50% 68%, 18% 100%, 0 82%, 32% 50%, 0 18%); }
 
 .replay { display: flex; gap: 0.6rem; align-items: center; }
 .replay input { flex: 1; min-width: 0; }

@@ -24,6 +24,10 @@ pub view Reckoning(outcome: Verdict) {
     <li class="barrier">"Barrier"</li>
     <li class="right">"Good guess"</li>
     <li class="wrong">"Bad guess"</li>
+    <li class="ring at-home">"Your cane"</li>
+    <li class="ring dead">"Dead cane"</li>
+    <li class="ring next-door">"Shoot next door"</li>
+    <li class="cross">"Where you cut a runner"</li>
   </ul>
   <Replay/>
   <PlayAgain/>
