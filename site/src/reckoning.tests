@@ -1,8 +1,12 @@
-import test_tabs { css, wait }
+import json
+import test_tabs { BrowserTab, TestColor, css, wait }
 import ./helpers {
   brightness, color, idle_game, is_blue, is_green, is_red, look, open_garden, pass_years,
   save_idle_game, use_tool,
 }
+import ./rules/chalk { Chalk }
+import ./rules/diary { Diary }
+import ./rules/game { Game }
 import ./rules/gardens { neighbor_at }
 import ./rules/geometry { Line, Point }
 import ./rules/network { Network }
@@ -129,4 +133,33 @@ test "the legend explains each kind of ring, and the crosses" {
   tab.visit("/")
   expect tab.texts(css(".legend .ring")) == ["Your cane", "Dead cane", "Shoot next door"]
   expect tab.texts(css(".legend .cross")) == ["Where you cut a runner"]
+}
+
+// The ending of this game, once the soil has cleared.
+fn open_ending(take played: Game, drawn: Chalk) -> BrowserTab {
+  while not played.is_over() { played.pass_year() }
+  test_tabs.open_blank_tab().store(:local, "last-played", json.encode(Diary(played, drawn)))
+  tab = open_garden()
+  wait(4s)
+  look(tab)
+  tab
+}
+
+fn swatch(tab: BrowserTab, label: Str) -> TestColor {
+  entry = css(".legend li", text: label)
+  tab.color_at(entry, 6.0, tab.bounding_box(entry).height / 2.0 - 1.0)
+}
+
+test "a barrier is blue and a good guess green, in the picture and in the legend" {
+  set_time_limit(10m)
+  var played = idle_game(0), drawn = Chalk()
+  played.dig_trench(:barrier, Line(Point(600, 520), Point(760, 520)))
+  drawn.draw(Point(700, 560), Point(830, 555))
+  tab = open_ending(played, drawn)
+  expect is_blue(color(tab, Point(605, 520))) and is_green(color(tab, Point(770, 564)))
+
+  bars = tab.texts(css(".legend li:not(.ring, .cross)"))
+  expect bars.filter(label => is_blue(swatch(tab, label))) == ["Barrier"]
+  expect is_green(swatch(tab, "Good guess"))
+  expect brightness(swatch(tab, "Good guess")) < brightness(swatch(tab, "Cut off, alive")) - 50
 }
