@@ -6,7 +6,7 @@ import ./framing { in_meters }
 import ./leaves { quirk }
 
 const chalk_white = srgb(0xffffff)
-const right = srgb(0x6f88b8)
+const right = srgb(0x2e7030)
 const wrong = srgb(0xf0506a)
 
 pub fn on_grass(chalk: Chalk) -> List<Dab> {
