@@ -168,3 +168,20 @@ test "a barrier is blue and a good guess green, in the picture and in the legend
   expect is_green(swatch("right"))
   expect brightness(swatch("right")) < brightness(swatch("severed")) - 50
 }
+
+test "a bad guess shows on top of a runner, a cane, a barrier or a good guess" {
+  set_time_limit(10m)
+  var played = idle_game(0), drawn = Chalk()
+  played.dig_trench(:barrier, Line(Point(600, 520), Point(760, 520)))
+  while not played.is_over() { played.pass_year() }
+  cane = played.grove.network.canes.first_where(it => it.at.is_within(20, Point(812, 550)))
+  places = [Point(770, 559), (cane else panic("no cane is there")).at, Point(750, 520)]
+
+  // The good guess is drawn last, along the runner that the first two marks cross.
+  for at in places { drawn.draw(Point(at.x, at.y - 7), Point(at.x, at.y + 7)) }
+  drawn.draw(Point(700, 560), Point(830, 555))
+  tab = open_ending(played, drawn)
+  for at in places {
+    expect color(tab, at) == TestColor { ..swatch("wrong"), a: 255 }
+  }
+}
