@@ -1,5 +1,5 @@
 // The player's chalk marks, on the grass and then beside the truth.
-import shading { srgb }
+import shading { Rgb, srgb }
 import ../rules/chalk { Chalk, Guess }
 import ./dabs { Dab, stroke }
 import ./framing { in_meters }
@@ -17,13 +17,14 @@ pub fn on_grass(chalk: Chalk) -> List<Dab> {
 }
 
 // A right guess is a band that's wide enough to show on both sides of its runner.
-pub fn marked(guesses: [Guess]) -> List<Dab> {
-  guesses.map(guess => {
-    (from, to) = (in_meters(guess.mark.from), in_meters(guess.mark.to))
-    if guess.is_right {
-      stroke(from, to, 0.1, right).flat()
-    } else {
-      stroke(from, to, 0.03, wrong).flat()
-    }
-  })
+pub fn good(guesses: [Guess]) -> List<Dab> {
+  guesses.filter(guess => guess.is_right).map(guess => band(guess, 0.1, right))
+}
+
+pub fn bad(guesses: [Guess]) -> List<Dab> {
+  guesses.filter(guess => not guess.is_right).map(guess => band(guess, 0.03, wrong))
+}
+
+fn band(guess: Guess, radius: F32, color: Rgb) -> Dab {
+  stroke(in_meters(guess.mark.from), in_meters(guess.mark.to), radius, color).flat()
 }

@@ -88,9 +88,12 @@ fn draw_underground(
 ) {
   pass.fill_with_alpha(:alpha, pixel => ground.clear_soil(pixel.position_2d(), weather))
   walls = earthworks.outlines(game) + earthworks.barriers(game, weather)
-  dabs.draw_buried(edit pass, guesses.marked(marked) + walls, [], weather)
+  dabs.draw_buried(edit pass, guesses.good(marked) + walls, [], weather)
   runners.draw(edit pass, game.grove.network, [], weather)
   dabs.draw_buried(edit pass, stalks.flat_map(stalk => stalk.cross_section()), [], weather)
+
+  // A bad guess may lie across any of those, and would be hidden under them.
+  dabs.draw_buried(edit pass, guesses.bad(marked), [], weather)
 }
 
 // No shadow reaches up onto the roofs.
