@@ -72,13 +72,15 @@ spec fn only_crosses(mark: Line, network: Network) -> Bool {
   }
 }
 
-// A runner counts whether it's alive or dead.
-fn finds(mark: Line, joint: Joint) -> Bool {
+// A runner counts whether it's alive or dead. The mark's middle is worked out once by the caller,
+// since a full map is compared with the joints millions of times.
+fn finds(mark: Line, middle: Point, joint: Joint) -> Bool {
+  proved require middle == mark.middle()
   claim result == should_find(mark, joint)
   claim if result and joint.link != :planted { are_aligned(mark, joint.stem, 1, 2) }
 
   proof is_within_45_if_within_30(mark, joint.stem)
-  joint.at().is_within(near_enough, mark.middle())
+  joint.at().is_within(near_enough, middle)
     and (joint.link == :planted or mark.lies_along(joint.stem))
 }
 
@@ -93,7 +95,10 @@ pub fn Chalk.guesses(self, network: Network) -> List<Guess> {
 
   claim every guess in result { not (guess.is_right and only_crosses(guess.mark, network)) }
 
-  @marks.map(mark => Guess { mark, is_right: network.joints.any(it => finds(mark, it)) })
+  @marks.map(mark => {
+    middle = mark.middle()
+    Guess { mark, is_right: network.joints.any(joint => finds(mark, middle, joint)) }
+  })
 }
 
 // `found` is the percentage of the network that was chalked, and `right` is the percentage of the
@@ -111,7 +116,8 @@ pub fn Chalk.score(self, network: Network) -> MapScore {
     result == MapScore { found: 0, right: 0 }
   }
 
-  found = network.joints.count(joint => @marks.any(mark => finds(mark, joint)))
+  placed = @marks.map(mark => (mark, mark.middle()))
+  found = network.joints.count(joint => placed.any(((mark, middle)) => finds(mark, middle, joint)))
   bad_guesses = @guesses(network).filter(guess => not guess.is_right)
   wrong = Set.of(bad_guesses.map(guess => patch_under(guess.mark))).size
   MapScore { found: percent(found, network.joints.size), right: percent(found, found + wrong) }
