@@ -53,8 +53,6 @@ spec fn are_aligned(a: Line, b: Line, part: Int, whole: Int) -> Bool {
 
 proof fn is_within_45_if_within_30(a: Line, b: Line) {
   claim if are_aligned(a, b, 3, 4) { are_aligned(a, b, 1, 2) }
-
-  prove dot(a, b) * dot(a, b) >= 0
 }
 
 // The mark is within 18 cm of the joint, and within 30 degrees of any stem that leads to it.

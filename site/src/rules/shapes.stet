@@ -43,7 +43,6 @@ pub proof fn rectangle_is_entered(course: Course, a: Int, b: Int, x: Int, y: Int
 
   has_overlap(course.x, course.east, a, i, n)
   has_overlap(course.y, course.south, b, i, n)
-  prove course.offset() * n == x * course.south - y * course.east
   passes_near(course.offset(), course.east, course.south, a, b, x, y, n)
 }
 
@@ -53,12 +52,6 @@ proof fn passes_near(offset: Int, east: Int, south: Int, a: Int, b: Int, x: Int,
 
   scales(x, a * n, south)
   scales(y, b * n, east)
-  if east != 0 or south != 0 { divides(offset, a * south.abs() + b * east.abs(), n) }
-}
-
-proof fn divides(small: Int, large: Int, n: Int) {
-  require n >= 0 and (small * n).abs() < large * n
-  claim small.abs() < large
 }
 
 proof fn has_overlap(from: Int, step: Int, reach: Int, i: Int, n: Int) {
@@ -92,15 +85,12 @@ proof fn dips_below(start: Int, slope: Int, span: Int, rim: Int, miss: Int, i: I
   require start * n * n + 2 * slope * n * i + span * i * i < rim * n * n
   claim min(start, start + 2 * slope + span) < rim or (slope < 0 < slope + span and miss < span)
 
+  // It rises all the way, falls all the way, or turns in between.
   if slope >= 0 {
     prove slope * n * i >= 0 and span * i * i >= 0
-    prove (rim - start) * n * n > 0
   } else if slope + span <= 0 {
     prove (slope + span) * n * (n - i) <= 0 and span * (n - i) * (n - i) >= 0
-    prove (rim - start - 2 * slope - span) * n * n > 0
   } else {
     prove span * (rim * n * n - start * n * n - 2 * slope * n * i - span * i * i) > 0
-    prove (slope * n + span * i) * (slope * n + span * i) >= 0
-    prove (span - miss) * (rim * n * n) > 0
   }
 }
