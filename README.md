@@ -7,17 +7,6 @@ guesses.
 
     stet run    # serves it at http://127.0.0.1:8080, for a browser that has WebGPU
 
-## Questions for the owner
-SPEC.md doesn't settle these, so each stays as it is for now.
-
-- **Should every puzzle be winnable?** A new game takes any seed. A simple gardener that watches the
-  canes, given 60 tries, met the first two goals for 67 of 80 seeds. The rest may or may not be
-  winnable. New games could come from a list of tried seeds instead.
-- **Should a runner with no cane always starve quickly?** In Two Groves, or inside a tight ring, one
-  can hold enough starch for five winters or more. Stores could have a limit.
-- **Should digging tell so much?** A trench reports the grams that it severed, a barrier marks the
-  runners that it cut though it leaves no open ground, and a peephole shows which are dead.
-
 ## Playing
 Each spring, use any of the tools, and then let a year pass.
 
@@ -26,12 +15,12 @@ Each spring, use any of the tools, and then let a year pass.
 | Barrier | Stops runners for good, and cuts any that are already across it. You have 11 to 14 m. |
 | Spade | Makes 6 to 10 cuts, of up to 1.5 m each. New runners can grow back through. |
 | Trowel | Digs ten peepholes, in which you can watch runners go by. |
-| Chalk, brush | Draw your guesses, and rub them out. |
+| Chalk, brush | Draw your guesses along the runners, and rub them out. |
 
 There are three goals: at most five shoots next door, a grove of 80 or 90 canes at home, and a good
-chalk map. There are four gardens, and the bamboo is different in each new game. An address such as
-`/?garden=lawn&seed=7` always gives the same puzzle. Each tab keeps its game through a reload, and a
-new tab takes up the one that was last played, unless its address names another puzzle.
+chalk map. There are four gardens. A new game takes any seed, with no promise that it can be won. An
+address such as `/?garden=lawn&seed=7` always gives the same puzzle. Each tab keeps its game through a
+reload, and a new tab takes up the one that was last played, unless its address names another puzzle.
 
 "New game" and "Start this one over" ask first if you've dug, have chalk on the ground or have let a year
 pass, until the ending has been shown. Keeping the game is the default, and Escape keeps it too. No
@@ -46,6 +35,9 @@ refused. A saved game keeps its trenches as they were dug, even an old one throu
 An end of a barrier that's in the soil jumps to a wall within 24 cm of it, and the trench is measured
 after that. If the jump swings it into an obstacle, it's cut short there. It doesn't jump if that would
 only take the barrier through the obstacle that its other end is on.
+
+Digging pays for its clues. A trench tells the grams of starch that it severed, an orange cross marks
+each place where it cut a living runner, and a peephole shows which runners are dead.
 
 Chalk is laid in marks of 14 cm. A mark finds a joint if its middle is within 18 cm of it, and it lies
 within 30 degrees of the stem that leads there, whichever way it was drawn. Any direction finds a
@@ -65,10 +57,11 @@ years. One that keeps a cane can go on as a grove of its own. The neighbors mow 
 
 A joint costs 10 g of starch to grow, and 5 g each winter. A cane costs 30 g, and earns 4 g in its first
 year and 66 g in each one after. A cane that was planted earns 1,150 g, and one next door earns nothing.
+A store has no limit.
 
 ## The rules that it keeps
 These are **proved** of the code in site/src/rules, up to the calls that the page makes: `Game.new`,
-`dig_trench`, `dig_hole` and `pass_year`.
+`dig_trench`, `dig_hole`, `pass_year` and the chalk's. The last is proved of the page itself.
 
 - **No runner crosses a barrier.** No uncut stem touches a barrier that the player has buried, or
   any other wall that the network was given. The test for touching is proved to miss no point that
@@ -91,10 +84,19 @@ These are **proved** of the code in site/src/rules, up to the calls that the pag
 - **Looking changes nothing.** A peephole leaves the bamboo as it was, and a year's growth depends
   only on the bamboo, its walls and the date.
 - **The player gets just what the garden allows.** Digging is refused just when the years are up, or
-  it's outside the garden, wholly in one obstacle, too short, too long or more than is left. Then
-  nothing changes. Measuring a trench, what an obstacle covers and the limits' figures are only tested.
+  it's outside the garden, wholly in one obstacle, a new trench that one obstructs, too short, too long
+  or more than is left. Then nothing changes. Measuring a trench, what an obstacle covers and the
+  limits' figures are only tested.
+- **No new trench goes more than 3 cm into an obstacle.** No point of it is in the ellipse or rectangle
+  that's left when 3 cm are taken off each side. That a shallower one isn't refused is only tested.
+  A saved game's trenches aren't held to this.
 - **No chalk mark is out of sight,** on a roof or more than 2.3 m past the fence. That the picture
   shows all the ground within those bounds is only tested.
+- **A mark is a good guess just when it finds a joint,** and the share found counts just those joints.
+  Chalk that only crosses runners, at 45 degrees or more and away from a planted joint, scores nothing.
+  Finding a mark's middle, the share of guesses that were right and drawing them are only tested.
+- **A new game starts only if the player has agreed, or the page has found no game in progress.** What
+  counts as one, the question's default and the keys while it shows are only tested.
 
 The proofs cover the calls that return. Indexes, overflow and `require` lines are **checked as it runs**
 wherever the compiler can't rule them out.
@@ -108,10 +110,11 @@ These are **only tested**.
 - That the replay shows each spring as it was at the time.
 - How runners steer, slide and branch, that they do grow back through a cut, and that obstacles are
   walled all the way round.
-- The aiming of trenches, that a barrier leaves no gap at a wall beside its end, and the count of
-  runners that a trench cut.
+- That a drag digs its first stretch of soil, against a slow model. That a barrier leaves no gap at
+  the edge where it stopped or at a wall beside its end, and the count of runners that a trench cut.
 - The scores, that only finding more runner raises a map's, the hints and the neighbors' letters.
-- That a saved game comes back just as it was, and that the keyboard does what the pointer does.
+- That a saved game comes back just as it was, even with a barrier through a pond, and that the
+  keyboard does what the pointer does.
 - That each garden is lost by doing nothing, for five seeds, and that its first two goals can be met
   by watching the canes alone, for one.
 - The rest of the picture and the page. Tests play it on a software GPU, and look for shoots, canes,
@@ -123,8 +126,8 @@ To check it all, run `stet prove --thorough` and `stet test --thorough --scripts
 ## The code
 - site/src/rules has the game, in whole centimeters, grams and weeks. Start with network.stet, which
   keeps the rules, and grove.stet, which grows a year. accounts.stet says what a year may do.
-  diary.stet is what's saved. A game is grown again from its moves, so a change to how the bamboo
-  grows changes saved games too.
+  aiming.stet turns a drag into a trench, which game.stet then checks. diary.stet is what's saved. A
+  game is grown again from its moves, so a change to growth or scoring changes saved games too.
 - site/src/scene draws it, starting from scene.stet. Joints, cuts and canes all carry their dates, so
   the same code draws a passing year and the replay.
 - site/src has the page. play.stet holds the game, and hand.stet the tool that's in use.
