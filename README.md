@@ -2,7 +2,7 @@
 
 A garden puzzle, seen from above. Each summer, bamboo runners creep underground, branch, and slide
 along whatever is in their way. Each spring a few shoots come up, and you work out the rest. After
-ten years the soil turns transparent, and you can replay the whole network growing beside your
+ten years you clear the soil, and can replay the whole network growing beside your
 guesses.
 
     stet run    # serves it at http://127.0.0.1:8080, for a browser that has WebGPU
@@ -23,7 +23,7 @@ address such as `/?garden=lawn&seed=7` always gives the same puzzle. Each tab ke
 reload, and a new tab takes up the one that was last played, unless its address names another puzzle.
 
 "New game" and "Start this one over" ask first if you've dug, have chalk on the ground or have let a year
-pass, until the ending has been shown. Keeping the game is the default, and Escape keeps it too. No
+pass, until you've cleared the soil. Keeping the game is the default, and Escape keeps it too. No
 shortcut works while the question shows.
 
 A drag with the barrier or the spade digs only its first stretch of soil. If it starts in a pond,
@@ -58,6 +58,31 @@ years. One that keeps a cane can go on as a grove of its own. The neighbors mow 
 A joint costs 10 g of starch to grow, and 5 g each winter. A cane costs 30 g, and earns 4 g in its first
 year and 66 g in each one after. A cane that was planted earns 1,150 g, and one next door earns nothing.
 A store has no limit.
+
+### The plan
+"Plan", or P, swaps the garden for a surveyor's drawing at the same place and scale, on which every tool
+works. It follows the date shown. A reload or a new game goes back to the garden.
+
+Each cane that has come up has a mark, numbered by the year in whose spring it was a new shoot, or 0 if
+it was standing before year 1. The newest is on top. A mark is solid until its first summer, dashed once
+its cane is dead, and square next door. A mown shoot is never called dead, since its stump doesn't show
+that. Pointing at a mark gives its year and state, and those of any under it.
+
+The plan draws runners within 48 cm of a peephole, as they are at the date shown, and within 30 cm of a
+spade cut, as they were just after it was dug. Where those overlap the later sight wins, which is always
+a peephole's. As in the garden, a stem that a trench went through is gone, and its two joints remain.
+
+"Earlier" and "Later", or [ and ], step the open plan through the springs on your turn, and give up any
+drag. The canes, digging, runners, date, tallies and letters are as that turn ended, and the chalk and
+supplies are today's. You can chalk and brush there, but not dig or let a year pass. Leaving the plan
+returns to the present.
+
+### The last turn
+After the tenth year the soil stays closed. You may chalk, brush, use the plan and look back, but not
+dig. "Clear the soil" works only in the present, and has no shortcut. It gives the ending, which has no
+plan, and from then on the chalk is final. If the browser can't save that, the saved game is dropped, so
+a reload can't reopen it. A game that was saved with ten years passed, before there was a last turn,
+opens at its ending.
 
 ## The rules that it keeps
 These are **proved** of the code in site/src/rules, up to the calls that the page makes: `Game.new`,
