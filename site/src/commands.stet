@@ -27,6 +27,7 @@ pub fn press(key: KeyEvent) {
   match @listener.press(key, @commands) {
     some(:pick_up(tool)) => hand.pick_up(tool)
     some(:pass_year) => {
+      if not play.can_pass_year { return }
       hand.cancel()
       play.pass_year()
     }

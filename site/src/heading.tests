@@ -1,5 +1,5 @@
 import test_tabs { BrowserTab, css, open_tab }
-import ./helpers { open_garden, pass_years, save_idle_game }
+import ./helpers { open_garden, pass_years, press_all, save_idle_game }
 import ./rules/gardens { Garden }
 
 with test_tabs
@@ -33,10 +33,6 @@ test "a new game asks before it replaces two years of play, and not before an un
 fn any_item() -> Text {
   items = Garden.all.map(garden => "New game: {garden.title}") + ["Start this one over"]
   items[each(0..items.size)]
-}
-
-fn press_all(tab: BrowserTab, keys: Str) {
-  for key in keys.split(' ') { tab.press(key) }
 }
 
 test "after any one move, nothing in the menu replaces the game until the player agrees" {

@@ -1,5 +1,8 @@
 // What the page's tests share. Places are in the garden's centimeters.
+import json
 import test_tabs { BrowserTab, TestColor, css, open_blank_tab, wait }
+import ./rules/chalk { Chalk }
+import ./rules/diary { Diary }
 import ./rules/game { Game }
 import ./rules/geometry { Point }
 
@@ -40,6 +43,10 @@ pub fn use_tool(tab: BrowserTab, tool: Str, from: Point, to: Point) {
   tab.pointer_up()
 }
 
+pub fn press_all(tab: BrowserTab, keys: Str) {
+  for key in keys.split(' ') { tab.press(key) }
+}
+
 pub fn color(tab: BrowserTab, at: Point) -> TestColor {
   (x, y) = pixel_of(tab, at)
   tab.color_at(css("canvas"), x, y)
@@ -67,8 +74,17 @@ pub fn idle_game(years: Int) -> Game {
   game
 }
 
-// Leaves that game for the page to take up when it's next opened.
+// Leaves that game for the page to take up when it's next opened, as it was saved before there was a
+// last turn.
 pub fn save_idle_game(tab: BrowserTab, years: Int) {
   start = `{"garden":"pond","seed":1,"digs":[],"holes":[],"chalk":{"marks":[]},"year":`
   tab.store(:local, "last-played", "{start}{years}}")
+}
+
+// Takes up a game whose soil hasn't been cleared, in a tab that has no GPU.
+pub fn open_saved(game: Game, drawn: Chalk = Chalk()) -> BrowserTab {
+  tab = open_blank_tab()
+  tab.store(:local, "last-played", json.encode(Diary(game, drawn, false)))
+  tab.visit("/")
+  tab
 }

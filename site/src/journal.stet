@@ -68,8 +68,16 @@ pub view Mail() {
 }
 
 pub view NextYear() {
-  <button class="primary next" disabled={not play.is_players_turn} on.click={play.pass_year()}>
-    "Let a year pass"
-    <Icon name={icons.fast_forward}/>
-  </button>
+  // These are two buttons, so a key that's been passing the years can't go on to end the game.
+  if play.is_last_turn {
+    <button class="primary next" on.click={play.end_game()}>
+      "Clear the soil"
+      <Icon name={icons.eye}/>
+    </button>
+  } else {
+    <button class="primary next" disabled={not play.can_pass_year} on.click={play.pass_year()}>
+      "Let a year pass"
+      <Icon name={icons.fast_forward}/>
+    </button>
+  }
 }

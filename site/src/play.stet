@@ -23,7 +23,10 @@ live last_played = storage.slot<Diary?>("last-played", none)
 var opening = first_game()
 pub var game = @opening.0
 pub var chalk = @opening.1
-live diary = Diary(@game, @chalk)
+
+// Nothing is given away until the player clears the soil, which ends the last turn.
+var has_ended = @opening.2
+live diary = Diary(@game, @chalk, @has_ended)
 
 // The rules work out a whole year at once, and this date, which the page shows, then catches up.
 pub var date = F64(@game.now())
@@ -31,10 +34,10 @@ pub live week = @date.floor().to_int_clamped()
 pub live first_week = start_of(-@game.garden.head_start)
 var is_paused = false
 
-pub live is_players_turn = @week == @game.now() and not @game.is_over()
+pub live is_players_turn = @week == @game.now() and not @has_ended
+pub live is_last_turn = @is_players_turn and @game.is_over()
+pub live can_pass_year = @is_players_turn and not @game.is_over()
 
-// Nothing is given away until the tenth year has been shown to its end.
-var has_ended = @game.is_over()
 pub var is_soil_clear = @has_ended
 pub var clarity = 0.0
 pub live verdict: Verdict? = if @has_ended { Verdict(@game, @chalk) } else { none }
@@ -45,17 +48,17 @@ tested claim @game.is_over() or not @has_ended
 
 // An address such as /?garden=lawn&seed=7 always gives the same puzzle, so a saved game is only
 // taken up if it fits the address.
-fn first_game() -> (Game, Chalk) {
+fn first_game() -> (Game, Chalk, Bool) {
   garden = Garden.from_name(router.query("garden") else "")
   seed = u32.of((router.query("seed") else "").to_int() else -1)
   for slot in [@in_this_tab.value, @last_played.value] {
     saved = slot else continue
     if (garden else saved.garden) == saved.garden and (seed else saved.seed) == saved.seed {
-      return (saved.play_back() catch _ { continue }, saved.chalk)
+      return (saved.play_back() catch _ { continue }, saved.chalk, saved.has_ended())
     }
   }
 
-  (Game(garden else :pond, seed else new_seed()), Chalk())
+  (Game(garden else :pond, seed else new_seed()), Chalk(), false)
 }
 
 // Merely opening a page mustn't replace the game that was last played.
@@ -67,6 +70,10 @@ task save {
   @in_this_tab.set(@diary)
   if @has_opened { @last_played.set(@diary) }
   @has_opened = true
+
+  // An older save would give back the chalk to a player who has seen the runners.
+  if @has_ended and @in_this_tab.has_failed { _ = Storage.set(:tab, "game", none) }
+  if @has_ended and @last_played.has_failed { _ = Storage.set(:local, "last-played", none) }
 }
 
 task show_address {
@@ -134,15 +141,16 @@ pub fn brush_off(sweep: Line) {
 fn refuse(refusal: Refusal) { toasts.show(excuse(refusal), kind: :warning) }
 
 pub fn pass_year() {
-  if @is_players_turn { @game.pass_year() }
+  if @can_pass_year { @game.pass_year() }
+}
+
+pub fn end_game() {
+  if @is_last_turn { (@has_ended, @is_soil_clear) = (true, true) }
 }
 
 pub fn advance(seconds: F64) {
   pace = if @has_ended { replay_weeks_a_second } else { weeks_a_second }
   if not @is_paused { @date = min(@date + seconds * pace, F64(@game.now())) }
-  if @game.is_over() and @week == @game.now() and not @has_ended {
-    (@has_ended, @is_soil_clear) = (true, true)
-  }
 
   change = seconds / seconds_to_clear
   @clarity = (if @is_soil_clear { @clarity + change } else { @clarity - change }).clamp(0.0, 1.0)

@@ -1,6 +1,7 @@
+import json
 import random
-import test_tabs { css, open_tab }
-import ./helpers { use_tool }
+import test_tabs { BrowserTab, css, open_tab }
+import ./helpers { idle_game, open_saved, press_all, save_idle_game, use_tool }
 import ./rules/aiming { aim }
 import ./wording { as_meters }
 
@@ -51,6 +52,7 @@ test "a game that's reloaded every year goes just as the rules say, down to its 
     tab.reload()
   }
 
+  tab.click("Clear the soil")
   outcome = Verdict(played, drawn)
   expect tab.texts(css(".goals small")) == [
     "{outcome.escapes} shoots next door. The neighbors forgive up to 5.",
@@ -122,4 +124,95 @@ test "the game goes on when it can't be saved" {
   tab.set_storage_full(true)
   tab.press("n")
   expect tab.is_disabled("Let a year pass") and tab.screen().contains("save")
+}
+
+fn saved_chalk(tab: BrowserTab) -> Chalk {
+  json.decode<Diary>(tab.stored(:tab, "game") else panic("nothing is saved")).chalk
+}
+
+test "the last turn allows no digging and no year, and is still a game in progress" {
+  tab = open_saved(idle_game(9))
+  tab.press("n")
+  expect tab.is_disabled("Let a year pass") and not tab.is_visible("Clear the soil")
+  tab.reload()
+  (shown, saved) = (tab.screen(), tab.stored(:tab, "game"))
+  expect tab.is_visible("Ten years on") and tab.is_enabled("Clear the soil")
+  expect not tab.is_visible("Let a year pass") and tab.count(css(".goals")) == 0
+  expect tab.has_text(css(".hint"), "Finish your chalk map")
+
+  press_all(tab, each("tab 3 up enter", "tab {each(1, 2)} up enter shift+right enter"))
+  expect tab.has_text(css(".toasts"), "The ten years are up.")
+  tab.press("n")
+  tab.click("The Lily Pond")
+  tab.click("Start this one over")
+  tab.click("Keep playing")
+  tab.reload()
+  expect tab.screen() == shown and tab.stored(:tab, "game") == saved
+}
+
+test "chalk and brush work in the last turn, and never once the soil is cleared" {
+  tab = open_saved(idle_game(10))
+
+  // N doesn't even give up the stroke.
+  press_all(tab, "tab 4 up enter n shift+right shift+right enter")
+  expect saved_chalk(tab).marks.size == 7
+  press_all(tab, "5 enter enter")
+  final = saved_chalk(tab)
+  expect final.marks.size == 4
+
+  tab.click("Clear the soil")
+  if each(false, true) { tab.reload() }
+  goals = tab.texts(css(".goals li"))
+  expect goals.size == 3
+  tab.focus(css("canvas"))
+  press_all(tab, "{each(4, 5)} up enter shift+left shift+left enter")
+  expect saved_chalk(tab) == final and tab.texts(css(".goals li")) == goals
+  expect open_tab("/").texts(css(".goals li")) == goals
+}
+
+test "a stroke that's still held when the soil is cleared lays no more chalk" {
+  set_time_limit(5m)
+  tab = open_saved(idle_game(10))
+  tab.press("4")
+  tab.finger_down(css("canvas"), 500.0, 400.0)
+  tab.finger_move(css("canvas"), 550.0, 400.0)
+  final = saved_chalk(tab)
+  tab.press_in("Clear the soil", "enter")
+  tab.finger_move(css("canvas"), 650.0, 400.0)
+  tab.finger_up()
+  expect not final.marks.is_empty() and saved_chalk(tab) == final
+}
+
+test "tracing every stem in the last turn scores 100" {
+  played = idle_game(10)
+  var drawn = Chalk()
+  for joint in played.grove.network.joints { drawn.draw(joint.stem.from, joint.at()) }
+  tab = open_saved(played, drawn)
+  tab.click("Clear the soil")
+  tab.reload()
+  expect tab.texts(css(".goals small")) == [
+    "73 shoots next door. The neighbors forgive up to 5.",
+    "121 canes at home, of 80 wanted.",
+    "Your chalk found 100% and was 100% right, which scores 100 of 30 wanted.",
+  ]
+}
+
+test "an older save opens at its ending if it had finished, and otherwise gets its last turn" {
+  (years, had_finished) = each((9, false), (10, true))
+  tab = test_tabs.open_blank_tab()
+  save_idle_game(tab, years)
+  tab.visit("/")
+  tab.press("n")
+  tab.reload()
+  expect tab.is_visible("Ten years on") and tab.is_visible("Replay") == had_finished
+  expect tab.is_visible("Clear the soil") != had_finished
+}
+
+test "an ending that can't be saved doesn't leave the last turn to be taken up again" {
+  tab = open_saved(idle_game(10))
+  tab.set_storage_full(true)
+  tab.click("Clear the soil")
+  expect tab.is_visible("Replay")
+  tab.reload()
+  expect tab.is_visible("Year 1, spring")
 }

@@ -1,4 +1,4 @@
-// What the panel shows once the ten years are up.
+// What the panel shows once the soil has been cleared.
 import icons { Icon }
 import ./play
 import ./rules/gardens { Garden }

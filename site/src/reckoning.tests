@@ -54,6 +54,13 @@ test "after ten years the soil clears, and shows the network beside the guesses"
   expect tab.is_visible("Year 10, spring") and tab.count(css(".goals")) == 0
   expect is_blue(color(tab, Point(240, 430))) and is_green(color(tab, Point(1100, 900)))
 
+  // The soil stays closed for the last turn.
+  wait(4s)
+  look(tab)
+  expect tab.is_visible("Ten years on") and tab.count(css(".goals")) == 0
+  expect is_blue(color(tab, Point(240, 430))) and is_green(color(tab, Point(1100, 900)))
+
+  tab.click("Clear the soil")
   wait(4s)
   look(tab)
   escaped = bamboo.canes.count(cane => neighbor_at(cane.at) is not none)
@@ -139,7 +146,7 @@ test "the legend explains each kind of ring, and the crosses" {
 // The ending of this game, once the soil has cleared.
 fn open_ending(take played: Game, drawn: Chalk) -> BrowserTab {
   while not played.is_over() { played.pass_year() }
-  test_tabs.open_blank_tab().store(:local, "last-played", json.encode(Diary(played, drawn)))
+  test_tabs.open_blank_tab().store(:local, "last-played", json.encode(Diary(played, drawn, true)))
   tab = open_garden()
   wait(4s)
   look(tab)

@@ -46,6 +46,8 @@ fn advice() -> Text {
     "{as_meters(line.length())}. {if holder == :keyboard { "Press Enter" } else { "Let go" }} to dig."
   } else if hand.tool == :chalk and play.chalk.has_run_out() {
     "Your chalk has run out. Brush some off to use it again."
+  } else if play.is_last_turn and hand.tool is not :chalk | :brush {
+    "The digging is over. Finish your chalk map, and then clear the soil."
   } else {
     hand.tool.hint
   }

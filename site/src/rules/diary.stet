@@ -1,7 +1,7 @@
 // What's saved of a game: the puzzle, and all that the player has done. The bamboo is grown again
 // from that, so a saved game shows nothing that's hidden, and can't get round the rules.
 import json { Json }
-import ./calendar { Week }
+import ./calendar { Week, years_in_game }
 import ./chalk { Chalk }
 import ./game { Game, Hole, TrenchKind, Year }
 import ./gardens { Garden }
@@ -9,19 +9,34 @@ import ./geometry { Line }
 
 pub data Dig is Json { kind: TrenchKind, line: Line, week: Week }
 
+// A diary from before there was a last turn doesn't have `is_cleared`, and its soil cleared by
+// itself after ten years.
 pub data Diary is Json {
   garden: Garden,
   seed: u32,
+  is_cleared: Bool = true,
   year: Year,
   digs: List<Dig>,
   holes: List<Hole>,
   chalk: Chalk,
 }
 
-pub fn Diary.new(game: Game, take chalk: Chalk) -> Diary {
+pub fn Diary.new(game: Game, take chalk: Chalk, is_cleared: Bool) -> Diary {
+  claim result.has_ended() == (game.is_over() and is_cleared) and result.chalk == old chalk
+
   digs = game.trenches.map(it => Dig { kind: it.kind, line: it.line, week: it.week })
-  Diary { garden: game.garden, seed: game.seed, year: game.year, digs, holes: game.holes, chalk }
+  Diary {
+    garden: game.garden,
+    seed: game.seed,
+    is_cleared,
+    year: game.year,
+    digs,
+    holes: game.holes,
+    chalk,
+  }
 }
+
+pub fn Diary.has_ended(self) -> Bool { @year == years_in_game and @is_cleared }
 
 // Fails if the rules refuse any of the digging.
 pub fn Diary.play_back(self) -> Game {

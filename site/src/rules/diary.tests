@@ -20,7 +20,7 @@ test "any game comes back from its diary just as it was" (seed: u32, moves: [Mov
     }
   }
 
-  diary = json.decode<Diary>(json.encode(Diary(played, drawn)))
+  diary = json.decode<Diary>(json.encode(Diary(played, drawn, false)))
   back = diary.play_back()
   expect (back.year, back.trenches, back.holes) == (played.year, played.trenches, played.holes)
   expect back.grove.network == played.grove.network and diary.chalk == drawn
