@@ -43,6 +43,10 @@ pub fn Network.death_of(self, id: JointId) -> Week? { @stores.pieces[@joints[id]
 
 pub fn Network.is_alive(self, id: JointId) -> Bool { @death_of(id) is none }
 
+pub fn Network.has_starved_by(self, id: JointId, week: Week) -> Bool {
+  @death_of(id) is some(death) and death <= week
+}
+
 pub fn Network.plant(edit self, at: Point, grams: Size, week: Week) -> JointId {
   piece = @stores.open(grams)
   @joints.push(Joint { stem: Line(at, at), link: :planted, piece, grown: week })
