@@ -8,6 +8,7 @@ pub const years_in_game = 10
 
 // When things happen in each year. Runners take one step in each of the running weeks.
 pub const running_weeks: [Int; _] = [4, 7, 10, 13, 16, 19]
+pub const weeks_to_grow = 3
 pub const first_summer_week = 3
 pub const midwinter = 35
 pub const first_shooting_week = 44

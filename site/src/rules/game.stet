@@ -6,11 +6,13 @@ import ./gardens { Garden, depth, keep_inside, width }
 import ./geometry { Line, Point }
 import ./grove { Grove }
 import ./joints { JointId }
+import ./sights { Opening, Sight }
 
 // These are in centimeters.
 pub const shortest_trench = 25
 pub const longest_cut = 150
 pub const hole_radius = 48
+pub const cut_radius = 30
 
 pub const holes_allowed = 10
 
@@ -21,13 +23,14 @@ pub type TrenchKind = barrier | cut
 TrenchKind is Json
 
 // `struck` has the places where it went through a living runner, and `grams_severed` is the starch
-// that went with the cut ends.
+// that went with the cut ends. `sight` is what a spade cut showed, just after it was dug.
 pub data Trench {
   kind: TrenchKind,
   line: Line,
   week: Week,
   struck: List<Point>,
   grams_severed: Int,
+  sight: Sight?,
 }
 
 // A hole uncovers the runners in it, and harms none of them.
@@ -159,7 +162,9 @@ pub fn Game.dig_trench(
   }
 
   grams_severed = @grove.network.stores.pieces[pieces_before..].sum(store => Int(store.grams))
-  trench = Trench { kind, line, week: @now(), struck, grams_severed }
+  opening = Opening { line, reach: cut_radius }
+  sight: Sight? = if kind == :cut { Sight(@grove.network, opening, @now()) } else { none }
+  trench = Trench { kind, line, week: @now(), struck, grams_severed, sight }
   @trenches.push(trench)
   trench
 }

@@ -1,7 +1,7 @@
 // What the player's digging leaves on the surface.
 import math { tau }
 import shading { direction, gray, srgb, vec2 }
-import ../rules/game { Game, Trench, hole_radius }
+import ../rules/game { Game, Trench, cut_radius, hole_radius }
 import ../rules/gardens { fences }
 import ../rules/geometry { Line }
 import ./dabs { Dab, dot, stroke }
@@ -29,7 +29,7 @@ pub fn openings(game: Game, weather: Weather) -> List<Dab> {
   }
 
   for trench in dug_by(game, weather) {
-    width = 0.3 * (1 - weather.since(trench.week, 12))
+    width = F32(cut_radius) / 100 * (1 - weather.since(trench.week, 12))
     if trench.kind == :cut and width > 0 {
       open.push(stroke(in_meters(trench.line.from), in_meters(trench.line.to), width, subsoil))
     }

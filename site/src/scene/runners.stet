@@ -2,7 +2,7 @@
 import gpu
 import graphics { RenderPass }
 import shading { Quad, saturate, sin, smoothstep, srgb }
-import ../rules/calendar { Week, running_weeks, weeks_in_year }
+import ../rules/calendar { Week, running_weeks, weeks_in_year, weeks_to_grow }
 import ../rules/network { Network }
 import ./dabs { Dab, dot, stroke }
 import ./framing { in_meters }
@@ -50,7 +50,7 @@ fn dabs_of(network: Network, weather: Weather) -> List<Dab> {
 
     // A stem takes three weeks to grow, and then the next one starts.
     from = in_meters(joint.stem.from)
-    to = from.mix(in_meters(joint.at()), min(age / 3, 1))
+    to = from.mix(in_meters(joint.at()), min(age / weeks_to_grow, 1))
     is_cut = joint.link is :cut(_, week) and F32(week) <= weather.week
     if not is_cut { stems.push(stroke(from, to, radius, color * 0.8)) }
     knots.push(dot(to, if joint.link == :planted { 0.15 } else { radius * 1.35 }, color))

@@ -1,0 +1,77 @@
+// What digging shows of the runners, and how the plan pieces it together.
+import ./calendar { Week, weeks_to_grow }
+import ./geometry { Line, Point }
+import ./network { Network }
+
+// A length of stem, or else a joint, whose line has no length. It doesn't say if it's been severed.
+pub data Runner { line: Line, is_joint: Bool, is_dead: Bool }
+
+// The ground that's within `reach` of a line.
+pub data Opening { line: Line, reach: Int }
+
+// Unlike `Line.passes_within`, this doesn't round.
+pub fn Opening.covers(self, point: Point) -> Bool {
+  (from, to) = (@line.from, @line.to)
+  along = (point.x - from.x) * (to.x - from.x) + (point.y - from.y) * (to.y - from.y)
+  if along <= 0 { return from.is_within(@reach, point) }
+  if along >= from.distance_squared(to) { return to.is_within(@reach, point) }
+  across = @line.side_of(point)
+  across * across <= @reach * @reach * from.distance_squared(to)
+}
+
+// What an opening showed at one time. A runner that crosses its rim is kept whole, so the runners
+// can only be had from `piece_together`.
+pub type Sight { pub readonly opening: Opening, runners: List<Runner> }
+
+pub fn Sight.new(network: Network, opening: Opening, week: Week) -> Sight {
+  var runners = List<Runner>()
+  for id, joint in network.joints {
+    // This only saves work, as most joints are nowhere near.
+    is_near = Opening { ..opening, reach: opening.reach + joint.stem.length() + 2 }.covers(joint.at())
+    if week <= joint.grown or not is_near { continue }
+
+    tip = joint.stem.point_at(min(week - joint.grown, weeks_to_grow), weeks_to_grow)
+    is_dead = network.has_starved_by(id, week)
+    is_cut = joint.link is :cut(_, date) and date <= week
+    if joint.link != :planted and not is_cut {
+      runners.push(Runner { line: Line(joint.stem.from, tip), is_joint: false, is_dead })
+    }
+
+    runners.push(Runner { line: Line(tip, tip), is_joint: true, is_dead })
+  }
+
+  Sight { opening, runners }
+}
+
+// The sights come in the order that they were had, and each hides the earlier ones where it lies.
+pub fn piece_together(sights: [Sight]) -> List<Runner> {
+  var shown = List<Runner>()
+  for k, sight in sights {
+    for runner in sight.runners {
+      for line in parts_showing(runner.line, sight.opening, sights[k + 1..]) {
+        shown.push(Runner { ..runner, line })
+      }
+    }
+  }
+
+  shown
+}
+
+// This follows the line a centimeter at a time.
+fn parts_showing(line: Line, opening: Opening, later: [Sight]) -> List<Line> {
+  steps = line.length() + 1
+  var parts = List<Line>(), was_showing = false
+  for step in 0..=steps {
+    at = line.point_along(F64(step) / F64(steps))
+    is_showing = opening.covers(at) and not later.any(sight => sight.opening.covers(at))
+    if is_showing and was_showing {
+      parts[parts.size - 1].to = at
+    } else if is_showing {
+      parts.push(Line(at, at))
+    }
+
+    was_showing = is_showing
+  }
+
+  parts
+}
