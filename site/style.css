@@ -5,9 +5,9 @@
 :root { --font-heading: "Iowan Old Style", Palatino, Georgia, serif; }
 
 main { position: fixed; inset: 0; display: grid; grid-template: minmax(0, 1fr) / minmax(0, 1fr) 320px; background: #f7f2e4; }
-.garden { position: relative; background: #2b3323; }
+.garden { position: relative; container-type: size; background: #2b3323; }
 canvas { position: absolute; inset: 0; width: 100%; height: 100%; touch-action: none; cursor: crosshair; }
-.no-gpu { position: absolute; inset: 40% 1rem auto; text-align: center; color: white; }
+.no-gpu { position: absolute; inset: 40% 1rem auto; text-align: center; background: #2b3323; color: white; pointer-events: none; }
 
 aside { display: flex; flex-direction: column; gap: 0.9rem; padding: 1.1rem; overflow-y: auto; box-shadow: 0 0 18px #0005; z-index: 1; }
 aside > * { flex: none; }
@@ -35,6 +35,7 @@ h2 { font-size: 1.05rem; }
 #keys { inset: 0.6rem 0.5rem auto; }
 canvas:not(:focus-visible) ~ #keys { display: none; }
 canvas:focus-visible { outline: 3px solid #fffbe8; outline-offset: -3px; }
+canvas:focus-visible ~ .plan { outline: 3px solid #3f6b35; outline-offset: -3px; }
 
 /* Toasts mustn't get in the way of the next trench, so only the newest shows. */
 .toasts { --toasts-inset: 0.6rem auto auto 0.6rem; color-scheme: light; }

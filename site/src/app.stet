@@ -11,6 +11,7 @@ import ./journal { Date, Mail, NextYear, Tally }
 import ./play
 import ./reckoning { Reckoning }
 import ./scene/scene { Outlook }
+import ./survey { PlanControls, Survey }
 import ./toolbox { Hint, Toolbox }
 
 // Nothing on the page replaces a game in progress unless the player agrees.
@@ -45,6 +46,7 @@ task animate {
     seconds = min((now - last_frame) / 1000.0, 0.25)
     (last_frame, time) = (now, time + seconds)
     play.advance(seconds)
+    if play.is_plan_open { continue }
     graphics.resize_to_display(canvas)
     scene.draw(canvas, play.game, Outlook {
       time: F32(time),
@@ -75,6 +77,7 @@ view Page() {
         on.keydown={hand.press_key(event)}
         on.blur={hand.lose_focus()}
       ></canvas>
+      if play.plan is some(plan) { <Survey shown={plan}/> }
       <p id="keys" hidden={not play.is_players_turn}>
         "Arrows move the tool, and Shift hurries it. Enter starts and finishes."
       </p>
@@ -87,6 +90,7 @@ view Page() {
       if play.verdict is some(verdict) {
         <Reckoning outcome={verdict}/>
       } else {
+        <PlanControls/>
         <Tally/>
         <Toolbox/>
         <Mail/>

@@ -24,7 +24,7 @@ pub fn look(tab: BrowserTab) {
 }
 
 // This doesn't use the page's own camera, so that a mistake there would show.
-fn pixel_of(tab: BrowserTab, at: Point) -> (F64, F64) {
+pub fn pixel_of(tab: BrowserTab, at: Point) -> (F64, F64) {
   box = tab.bounding_box(css("canvas"))
   scale = min(box.width / 1760.0, box.height / 1340.0)
   (box.width / 2.0 + F64(at.x - 650) * scale, box.height / 2.0 + F64(at.y - 440) * scale)
@@ -74,8 +74,8 @@ pub fn idle_game(years: Int) -> Game {
   game
 }
 
-// Leaves that game for the page to take up when it's next opened, as it was saved before there was a
-// last turn.
+// Leaves that game for the page to take up when it's next opened, as it was saved before there was
+// a last turn.
 pub fn save_idle_game(tab: BrowserTab, years: Int) {
   start = `{"garden":"pond","seed":1,"digs":[],"holes":[],"chalk":{"marks":[]},"year":`
   tab.store(:local, "last-played", "{start}{years}}")

@@ -9,6 +9,7 @@ import ./rules/diary { Diary }
 import ./rules/game { Game, Refusal, TrenchKind }
 import ./rules/gardens { Garden }
 import ./rules/geometry { Line, Point }
+import ./rules/plan { Plan }
 import ./rules/verdict { Verdict }
 import ./wording { excuse, report }
 
@@ -43,6 +44,10 @@ pub var clarity = 0.0
 pub live verdict: Verdict? = if @has_ended { Verdict(@game, @chalk) } else { none }
 pub live guesses: List<Guess> = if @has_ended { @chalk.guesses(@game.grove.network) } else { [] }
 
+pub var is_plan_open = false
+pub live plan: Plan? = if @is_plan_open { Plan(@game, @week) } else { none }
+
+tested claim not (@has_ended and @is_plan_open)
 tested claim @has_ended or (@clarity == 0.0 and not @is_soil_clear)
 tested claim @game.is_over() or not @has_ended
 
@@ -116,7 +121,7 @@ action offer_new_game(garden: Garden, seed: u32) {
 
 fn start(garden: Garden, seed: u32) {
   (@game, @chalk) = (Game(garden, seed), Chalk())
-  (@date, @is_paused) = (0.0, false)
+  (@date, @is_paused, @is_plan_open) = (0.0, false, false)
   (@has_ended, @is_soil_clear, @clarity) = (false, false, 0.0)
   Window.scroll("panel", 0, 0)
 }
@@ -145,8 +150,12 @@ pub fn pass_year() {
 }
 
 pub fn end_game() {
-  if @is_last_turn { (@has_ended, @is_soil_clear) = (true, true) }
+  if @is_last_turn {
+    (@has_ended, @is_soil_clear, @is_plan_open) = (true, true, false)
+  }
 }
+
+pub fn switch_plan() { @is_plan_open = not @is_plan_open and not @has_ended }
 
 pub fn advance(seconds: F64) {
   pace = if @has_ended { replay_weeks_a_second } else { weeks_a_second }

@@ -117,7 +117,7 @@ pub fn Obstacle.sides(self) -> List<Line> {
   List.filled_by(corners.size, k => Line(corners[k], corners[(k + 1) % corners.size]))
 }
 
-fn Obstacle.is_round(self) -> Bool { @kind is :pond | :boulder }
+pub fn Obstacle.is_round(self) -> Bool { @kind is :pond | :boulder }
 
 fn Obstacle.corners(self) -> List<Point> {
   if not @is_round() {

@@ -27,7 +27,8 @@ pub fn Sight.new(network: Network, opening: Opening, week: Week) -> Sight {
   var runners = List<Runner>()
   for id, joint in network.joints {
     // This only saves work, as most joints are nowhere near.
-    is_near = Opening { ..opening, reach: opening.reach + joint.stem.length() + 2 }.covers(joint.at())
+    is_near =
+      Opening { ..opening, reach: opening.reach + joint.stem.length() + 2 }.covers(joint.at())
     if week <= joint.grown or not is_near { continue }
 
     tip = joint.stem.point_at(min(week - joint.grown, weeks_to_grow), weeks_to_grow)

@@ -1,0 +1,186 @@
+// The plan, which is laid over the garden. It's SVG, for the sake of its lettering, and its units
+// are the rules' centimeters.
+import ./hand
+import ./play
+import ./rules/chalk { brush_radius }
+import ./rules/game { cut_radius, hole_radius }
+import ./rules/gardens { Garden, Obstacle, depth, fences, margin, width }
+import ./rules/geometry { Line, Point }
+import ./rules/marks { Mark }
+import ./rules/plan { Plan }
+import ./rules/sights { Runner }
+import ./scene/cursor { Cursor }
+import ./scene/framing { roof_in_sight }
+
+// This is far enough to leave any window.
+const beyond = 10 * width
+
+// The styles enlarge a mark to nearly the second of these where the plan is small.
+const mark_radius = 19
+const widest_mark_radius = 28
+
+// The marks that no newer one overlaps.
+fn on_top(marks: [Mark]) -> List<Mark> {
+  var clear = List<Mark>()
+  for k, mark in marks {
+    if not marks[k + 1..].any(it => it.at.is_within(2 * widest_mark_radius, mark.at)) {
+      clear.push(mark)
+    }
+  }
+
+  clear
+}
+
+fn moved_to(at: Point) -> Text { "translate({at.x} {at.y})" }
+
+fn path_of(lines: [Line]) -> Text {
+  lines.map(line => "M{line.from.x} {line.from.y}L{line.to.x} {line.to.y}").join("")
+}
+
+pub view Survey(shown: Plan) {
+  <svg
+    class="plan drawing"
+    role="img"
+    aria-label="A plan of your garden"
+    viewBox="{-margin} {-margin} {width + 2 * margin} {margin + depth + roof_in_sight}"
+  >
+    <Grounds garden={play.game.garden}/>
+    <Openings cuts={shown.cuts} holes={shown.holes}/>
+    for k, mark in shown.marks key k { <CaneMark mark={mark}/> }
+
+    // A mark would hide a clue, so the lines go over it, and then its number is written again.
+    <path class="chalk" d={path_of(play.chalk.marks)}/>
+    <Runners runners={shown.runners}/>
+    <path class="buried" d={path_of(shown.barriers)}/>
+    for k, at in shown.crosses key k { <Cross at={at}/> }
+    for k, mark in on_top(shown.marks) key k {
+      <g transform={moved_to(mark.at)}><Numeral mark={mark}/></g>
+    }
+    if hand.cursor is some(cursor) { <Outline cursor={cursor}/> }
+  </svg>
+}
+
+view Grounds(garden: Garden) {
+  <pattern id="hatching" width="14" height="14" patternUnits="userSpaceOnUse">
+    <path d="M-1 15L15 -1"/>
+  </pattern>
+  <rect class="lawn" width={width} height={depth}/>
+  <rect class="houses" x={-beyond} y={depth} width={2 * beyond} height={beyond}/>
+  <Grid/>
+  for k, obstacle in garden.obstacles() key k { <Footprint obstacle={obstacle}/> }
+  <path class="fence" d={path_of(fences)}/>
+  <path class="fence posts" d={path_of(fences)}/>
+  <text class="title" x="-150" y="-125">{garden.title}</text>
+  <g class="north" transform="translate({width + 140} -95)">
+    <circle r="32"/>
+    <path d="M0 -46L13 20L0 10L-13 20Z"/>
+    <text y="-66">"N"</text>
+  </g>
+}
+
+// Its meters count from the garden's northwest corner.
+view Grid() {
+  <g class="grid">
+    for x in -200..width + margin by 100 {
+      <line x1={x} y1={-margin} x2={x} y2={depth}/>
+      if 0 <= x <= width {
+        for y in [22 - margin, depth + 26] { <text x={x} y={y}>"{x / 100} m"</text> }
+      }
+    }
+    for y in -200..depth by 100 {
+      <line x1={-margin} y1={y} x2={width + margin} y2={y}/>
+      if y > 0 {
+        for x in [45 - margin, width + margin - 45] { <text x={x} y={y}>"{y / 100} m"</text> }
+      }
+    }
+  </g>
+}
+
+view Footprint(obstacle: Obstacle) {
+  live rx = obstacle.half_width
+  live ry = obstacle.half_depth
+
+  <g class="obstacle {obstacle.kind.name}" transform={moved_to(obstacle.center)}>
+    if obstacle.is_round() {
+      <ellipse rx={@rx} ry={@ry}/>
+      <ellipse class="contour" rx={@rx - 14} ry={@ry - 14}/>
+    } else {
+      <rect x={-@rx} y={-@ry} width={2 * @rx} height={2 * @ry}/>
+      <rect class="hatched" x={-@rx} y={-@ry} width={2 * @rx} height={2 * @ry}/>
+    }
+    if obstacle.kind != :boulder { <text>{obstacle.kind.name}</text> }
+  </g>
+}
+
+view Openings(cuts: [Line], holes: [Point]) {
+  <path class="opened" stroke-width={2 * cut_radius} d={path_of(cuts)}/>
+  for k, at in holes key k {
+    <circle class="peephole" cx={at.x} cy={at.y} r={hole_radius}/>
+  }
+  <path class="cut" d={path_of(cuts)}/>
+}
+
+view Runners(runners: [Runner]) {
+  for is_dead in [true, false] {
+    alike = runners.filter(runner => runner.is_dead == is_dead)
+    <g class="runners" class.lifeless={is_dead}>
+      <path class="stems" d={path_of(alike.filter(it => not it.is_joint).map(it => it.line))}/>
+      <path class="joints" d={path_of(alike.filter(it => it.is_joint).map(it => it.line))}/>
+    </g>
+  }
+}
+
+view Cross(at: Point) {
+  <path class="struck" transform={moved_to(at)} d="M-7 -7L7 7M-7 7L7 -7"/>
+}
+
+view CaneMark(mark: Mark) {
+  <g class="mark {mark.state.name}" transform={moved_to(mark.at)}>
+    if mark.state is :new_next_door | :mown {
+      <rect x="-17" y="-17" width="34" height="34"/>
+    } else {
+      <circle r={mark_radius}/>
+    }
+    <Numeral mark={mark}/>
+  </g>
+}
+
+view Numeral(mark: Mark) {
+  <text
+    class="numeral {mark.state.name}"
+    textLength={if mark.year < 10 { none } else { some(29) }}
+    lengthAdjust="spacingAndGlyphs"
+  >
+    "{mark.year}"
+  </text>
+}
+
+view Outline(cursor: Cursor) {
+  <g class="cursor">
+    match cursor {
+      :trench(kind, line) => {
+        <path class.spade={kind == :cut} d={path_of([line])}/>
+        for k, end in [line.from, line.to] key k {
+          <circle class="peg" class.spade={kind == :cut} cx={end.x} cy={end.y} r="6"/>
+        }
+      }
+      :hole(at) => <circle class="rim" cx={at.x} cy={at.y} r={hole_radius}/>
+      :chalk(at) => <circle class="tip" cx={at.x} cy={at.y} r="6"/>
+      :brush(at) => <circle class="rim" cx={at.x} cy={at.y} r={brush_radius}/>
+    }
+  </g>
+}
+
+pub view PlanControls() {
+  <div class="plan-controls">
+    <label>
+      <input
+        type="checkbox"
+        role="switch"
+        checked={play.is_plan_open}
+        on.change={play.switch_plan()}
+      />
+      "Plan"
+    </label>
+  </div>
+}
