@@ -23,7 +23,7 @@ h2 { font-size: 1.05rem; }
 .tally b { font: 700 1.5rem/1.1 var(--font-heading); color: var(--foreground); }
 .tally .met b { color: #35702a; }
 .tally .missed b { color: #b8301c; }
-.next { margin-top: auto; min-height: 2.8rem; }
+.next { position: sticky; bottom: 0; margin-top: auto; min-height: 2.8rem; }
 
 .tools { display: flex; gap: 0.25rem; }
 .tools button { flex: 1; min-width: 0; height: auto; flex-direction: column; gap: 0.1rem; padding: 0.45rem 0; font-size: 0.78rem; }
@@ -89,7 +89,7 @@ aside h1 { width: 100%; }
 @media (max-aspect-ratio: 1) {
   main { grid-template: min(88vw, 62%) minmax(0, 1fr) / minmax(0, 1fr); }
   aside { gap: 0.6rem; padding: 0.8rem; }
-  .mail { order: 1; }
-  .next { margin-top: 0; }
+  .key, .mail { order: 1; }
+  .next { position: static; margin-top: 0; }
   .hint { bottom: 0.25rem; padding: 0.15rem 0.6rem; font-size: 0.7rem; }
 }

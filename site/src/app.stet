@@ -11,7 +11,7 @@ import ./journal { Date, Mail, NextYear, Tally }
 import ./play
 import ./reckoning { Reckoning }
 import ./scene/scene { Outlook }
-import ./survey { PlanControls, Survey }
+import ./survey { Key, PlanControls, Survey }
 import ./toolbox { Hint, Toolbox }
 
 // Nothing on the page replaces a game in progress unless the player agrees.
@@ -73,7 +73,7 @@ view Page() {
         on.pointermove={hand.move(event)}
         on.pointerup={hand.release(event)}
         on.pointercancel={hand.cancel()}
-        on.pointerleave={hand.leave()}
+        on.pointerleave={hand.leave(event)}
         on.keydown={hand.press_key(event)}
         on.blur={hand.lose_focus()}
       ></canvas>
@@ -93,6 +93,7 @@ view Page() {
         <PlanControls/>
         <Tally/>
         <Toolbox/>
+        if play.is_plan_open { <Key/> }
         <Mail/>
         <NextYear/>
       }

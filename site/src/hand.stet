@@ -5,8 +5,10 @@ import ./rules/aiming { aim }
 import ./rules/game { TrenchKind }
 import ./rules/gardens { depth, margin, width }
 import ./rules/geometry { Line, Point }
+import ./rules/marks { marks_under }
 import ./scene/cursor { Cursor }
 import ./scene/framing { ground_at }
+import ./wording { describe }
 
 pub table Tool | label: Str | hint: Str {
   barrier      | "Barrier"  | "Drag to bury a barrier. Runners slide along it, and round its ends."
@@ -29,6 +31,15 @@ pub var at: Point? = none
 var drag: Drag? = none
 pub live dragged_by = @drag?.holder
 
+// A finger hides what it's on, so the place where it was lifted is still read out.
+var lifted_at: Point? = none
+
+pub live reading: Text? = if play.plan is some(plan) and (@at else @lifted_at) is some(point) {
+  describe(marks_under(plan.marks, point))
+} else {
+  none
+}
+
 // What letting go now would do.
 pub live cursor: Cursor? = if play.is_players_turn and @at is some(point) {
   cursor_at(point)
@@ -47,7 +58,7 @@ fn cursor_at(point: Point) -> Cursor {
   }
 }
 
-pub fn pick_up(chosen: Tool) { (@tool, @drag) = (chosen, none) }
+pub fn pick_up(chosen: Tool) { (@tool, @drag, @lifted_at) = (chosen, none, none) }
 
 pub fn press(event: PointerEvent) {
   if event.button != 0 or @dragged_by is some(:pointer(_)) { return }
@@ -122,8 +133,10 @@ fn finish() {
 
 pub fn cancel() { @drag = none }
 
-pub fn leave() {
-  if @drag is none { @at = none }
+pub fn leave(event: PointerEvent) {
+  if @drag is none {
+    (@at, @lifted_at) = (none, if event.touch { @at } else { none })
+  }
 }
 
 pub fn lose_focus() {

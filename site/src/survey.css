@@ -55,3 +55,9 @@ pattern path { stroke: var(--ink); stroke-opacity: 0.25; stroke-width: 1.5; }
 
 .plan-controls { display: flex; gap: 0.4rem; align-items: center; min-height: 2rem; }
 .plan-controls label { margin-right: auto; }
+
+.key { padding: 0.5rem 0.6rem; border: 1px solid #cfc4a4; border-radius: 8px; background: #fdfaef; font-size: 0.72rem; line-height: 1.25; }
+.key ul { display: grid; grid-template-columns: repeat(2, auto); gap: 0.05rem 0.3rem; margin-top: 0.3rem; padding: 0; list-style: none; }
+.key li { display: flex; gap: 0.25rem; align-items: center; margin: 0; }
+.key svg { flex: none; width: 24px; height: 20px; }
+.key span::first-letter { text-transform: uppercase; }

@@ -6,7 +6,7 @@ import ./rules/chalk { brush_radius }
 import ./rules/game { cut_radius, hole_radius }
 import ./rules/gardens { Garden, Obstacle, depth, fences, margin, width }
 import ./rules/geometry { Line, Point }
-import ./rules/marks { Mark }
+import ./rules/marks { Mark, State, mark_radius, widest_mark_radius }
 import ./rules/plan { Plan }
 import ./rules/sights { Runner }
 import ./scene/cursor { Cursor }
@@ -14,10 +14,6 @@ import ./scene/framing { roof_in_sight }
 
 // This is far enough to leave any window.
 const beyond = 10 * width
-
-// The styles enlarge a mark to nearly the second of these where the plan is small.
-const mark_radius = 19
-const widest_mark_radius = 28
 
 // The marks that no newer one overlaps.
 fn on_top(marks: [Mark]) -> List<Mark> {
@@ -58,6 +54,7 @@ pub view Survey(shown: Plan) {
     }
     if hand.cursor is some(cursor) { <Outline cursor={cursor}/> }
   </svg>
+  <p class="sr-only" role="status">{hand.reading else ""}</p>
 }
 
 view Grounds(garden: Garden) {
@@ -169,6 +166,47 @@ view Outline(cursor: Cursor) {
       :brush(at) => <circle class="rim" cx={at.x} cy={at.y} r={brush_radius}/>
     }
   </g>
+}
+
+pub view Key() {
+  live at = Point(0, 0)
+  live line = Line(Point(-22, 0), Point(22, 0))
+
+  <section class="key" aria-label="Key to the plan">
+    <p>"A number is the year that its cane came up. Each square of the grid is 1 m."</p>
+    <ul>
+      for state in State.all {
+        <Entry label={state.label}><CaneMark mark={Mark { at: @at, year: 3, state }}/></Entry>
+      }
+      for is_dead in [false, true] {
+        <Entry label={if is_dead { "dead runner" } else { "living runner" }}>
+          <Runners
+            runners={[
+              Runner { line: @line, is_joint: false, is_dead },
+              Runner { line: Line(@at, @at), is_joint: true, is_dead },
+            ]}
+          />
+        </Entry>
+      }
+      <Entry label="barrier"><path class="buried" d={path_of([@line])}/></Entry>
+      <Entry label="spade cut"><Openings cuts={[@line]} holes={[]}/></Entry>
+      <Entry label="peephole"><circle class="peephole" r="19"/></Entry>
+      <Entry label="where you cut a runner"><Cross at={@at}/></Entry>
+      <Entry label="chalk"><path class="chalk" d={path_of([@line])}/></Entry>
+      <Entry label="fence">
+        <path class="fence" d={path_of([@line])}/>
+        <path class="fence posts" d="M0 0H22"/>
+      </Entry>
+      <Entry label="obstacle"><ellipse class="obstacle" rx="24" ry="17"/></Entry>
+    </ul>
+  </section>
+}
+
+view Entry(label: Str, children: view()) {
+  <li>
+    <svg class="drawing" viewBox="-27 -22 54 44" aria-hidden="true">children()</svg>
+    <span>{label}</span>
+  </li>
 }
 
 pub view PlanControls() {

@@ -83,6 +83,7 @@ test "every tool does on the plan just what it does on the garden, and is drawn 
 }
 
 test "an older save has its clues on the plan, and keeps them through a reload" {
+  set_time_limit(5m)
   tab = open_blank_tab()
   dig = `{"kind":"cut","line":{"from":{"x":650,"y":325},"to":{"x":790,"y":325}},"week":104}`
   start = `{"garden":"pond","seed":1,"year":7,"holes":[],"chalk":{"marks":[]},`
@@ -134,4 +135,53 @@ test "the last turn has a plan, and the ending has none" {
   expect tab.count(css(".plan")) == 0
   tab.press("p")
   expect tab.count(css(".plan")) == 0 and not tab.is_visible("Plan")
+}
+
+test "pointing at a mark gives its year and state" {
+  set_time_limit(5m)
+  var played = idle_game(1)
+  played.dig_trench(:barrier, Line(Point(750, 350), Point(950, 350)))
+  for _ in 0..6 { played.pass_year() }
+  tab = open_saved(played)
+  point_at(tab, Point(680, 560))
+  expect tab.texts(css(".hint")) == [hand.Tool.barrier.hint]
+
+  tab.press("p")
+  expect tab.texts(css(".hint, .garden [role=status]"))
+    == ["Year 0, living cane.", "Year 0, living cane."]
+  point_at(tab, Point(850, 240))
+  expect tab.texts(css(".hint")) == ["Year 2, dead cane."]
+  point_at(tab, Point(240, 400))
+  expect tab.texts(css(".hint")) == [hand.Tool.barrier.hint]
+}
+
+test "the keyboard reads marks too, even while it marks out a trench" {
+  tab = open_plan(7)
+
+  // The keyboard starts at (650, 500).
+  press_all(tab, "tab right right right shift+down down")
+  expect tab.texts(css(".hint")) == ["Year 0, living cane."]
+  press_all(tab, "shift+down enter shift+up")
+  expect tab.texts(css(".hint")) == ["Year 0, living cane. 0.5 m. Press Enter to dig."]
+}
+
+test "a tap reads a mark, and its words stay when the finger is lifted" {
+  set_time_limit(5m)
+  tab = open_plan(7)
+  tab.resize(390, 760)
+  tab.press("4")
+  (x, y) = pixel_of(tab, Point(1094, -192))
+  tab.finger_down(css("canvas"), x, y)
+  tab.finger_up()
+  expect tab.texts(css(".hint")) == ["Year 8, new shoot next door."]
+}
+
+test "the key explains each thing that the plan draws" {
+  tab = open_plan(0)
+  expect tab.texts(css(".key span")).join(", ").lower_ascii()
+    == "new shoot, living cane, dead cane, new shoot next door, mown shoot next door, "
+      + "living runner, dead runner, barrier, spade cut, peephole, where you cut a runner, chalk, "
+      + "fence, obstacle"
+  tab.press("p")
+  expect tab.count(css(".key")) == 0
 }

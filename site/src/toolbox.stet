@@ -54,5 +54,12 @@ fn advice() -> Text {
 }
 
 pub view Hint() {
-  if play.is_players_turn { <p class="hint">{advice()}</p> }
+  if hand.reading is some(words) {
+    <p class="hint">
+      <b>{words}</b>
+      if hand.dragged_by is not none and hand.cursor is some(:trench(_, _)) { " {advice()}" }
+    </p>
+  } else if play.is_players_turn {
+    <p class="hint">{advice()}</p>
+  }
 }

@@ -1,5 +1,6 @@
-// What the page says about the player's digging.
+// What the page says about the player's digging, and the plan's marks.
 import ./rules/game { Refusal, Trench }
+import ./rules/marks { Mark }
 
 // This rounds down, so it never promises more barrier than there is.
 pub fn as_meters(centimeters: Int) -> Text { "{centimeters / 100}.{centimeters / 10 % 10} m" }
@@ -7,6 +8,12 @@ pub fn as_meters(centimeters: Int) -> Text { "{centimeters / 100}.{centimeters /
 pub fn report(trench: Trench) -> Text {
   if trench.struck.is_empty() { return "You struck no living runners." }
   "You cut {trench.struck.size.with_noun("runner", "runners")}, severing {trench.grams_severed} g of starch."
+}
+
+// The first of these marks is on top.
+pub fn describe(marks: [Mark]) -> Text? {
+  if marks.is_empty() { return none }
+  marks.map(mark => "Year {mark.year}, {mark.state.label}.").join(" Under it: ")
 }
 
 pub table excuse(refusal: Refusal) -> Str {

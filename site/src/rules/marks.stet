@@ -4,6 +4,11 @@ import ./gardens { neighbor_at }
 import ./geometry { Point }
 import ./network { Cane, Network }
 
+// These are in centimeters. survey.css enlarges a mark to nearly the second where the plan is
+// small.
+pub const mark_radius = 19
+pub const widest_mark_radius = 28
+
 // A stump next door looks the same whether its runner lives or not, so it's never called dead.
 pub table State | label: Str {
   new_shoot     | "new shoot"
@@ -33,4 +38,11 @@ fn mark_of(cane: Cane, network: Network, week: Week) -> Mark {
 // The oldest comes first.
 pub fn marks_in(network: Network, week: Week) -> List<Mark> {
   network.canes.filter(cane => cane.sprouted <= week).map(cane => mark_of(cane, network, week))
+}
+
+// The marks that a point is on, from the top down.
+pub fn marks_under(marks: [Mark], at: Point) -> List<Mark> {
+  is_on_one = marks.any(mark => mark.at.is_within(mark_radius, at))
+  reach = if is_on_one { mark_radius } else { widest_mark_radius }
+  marks.filter(mark => mark.at.is_within(reach, at)).reversed()
 }

@@ -55,3 +55,13 @@ test "a mown shoot doesn't tell that its runner has starved" {
   bamboo.settle(0, 0, 5, 87)
   expect not bamboo.is_alive(0) and marks_at(marks_in(bamboo, 104), -50, 500) == [(2, :mown)]
 }
+
+test "pointing finds the marks that are there, with the newest first" {
+  marks = [
+    Mark { at: Point(0, 0), year: 2, state: :dead },
+    Mark { at: Point(10, 0), year: 5, state: :living },
+  ]
+
+  years = [5, -15, 38, 39].map(x => marks_under(marks, Point(x, 0)).map(mark => mark.year))
+  expect years == [[5, 2], [2], [5], []]
+}
