@@ -15,6 +15,10 @@ aside :is(h1, h2, p, dl, dd, ul) { margin: 0; }
 h1 { font-size: 1.3rem; color: #2c5227; }
 h2 { font-size: 1.05rem; }
 
+.date { position: relative; }
+.date p { position: absolute; top: 0; right: 0; font-size: 0.8rem; }
+.date b { padding: 0.15rem 0.55rem; border-radius: 1rem; background: #7a3f14; color: #fffbe8; }
+
 /* The ten years are the sections of a cane. */
 .years { display: flex; gap: 2px; margin-top: 0.4rem; }
 .years span { flex: 1; height: 10px; border-radius: 3px; background: linear-gradient(#9ccb5a, #4f8a35) no-repeat #e0d7bd; }
@@ -24,6 +28,7 @@ h2 { font-size: 1.05rem; }
 .tally .met b { color: #35702a; }
 .tally .missed b { color: #b8301c; }
 .next { position: sticky; bottom: 0; margin-top: auto; min-height: 2.8rem; }
+.next:disabled { opacity: 1; background: #a3b494; }
 
 .tools { display: flex; gap: 0.25rem; }
 .tools button { flex: 1; min-width: 0; height: auto; flex-direction: column; gap: 0.1rem; padding: 0.45rem 0; font-size: 0.78rem; }

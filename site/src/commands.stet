@@ -5,11 +5,13 @@ import ./hand { Tool }
 import ./play
 import ./rules/verdict { patience }
 
-type Action = pick_up(Tool) | pass_year | switch_plan | cancel | help
+type Action = pick_up(Tool) | pass_year | switch_plan | step(by: Int) | cancel | help
 
 live commands: List<Command<Action>> = Tool.all.map(tool_command) + [
   Command { id: Action.pass_year, label: "Let a year pass", keys: "n" },
   Command { id: Action.switch_plan, label: "Open or leave the plan", keys: "p" },
+  Command { id: Action.step(-1), label: "An earlier spring", keys: "[" },
+  Command { id: Action.step(1), label: "A later spring", keys: "]" },
   Command { id: Action.cancel, label: "Give up a drag", keys: "escape" },
   Command { id: Action.help, label: "Show this help", keys: "?" },
 ]
@@ -32,7 +34,8 @@ pub fn press(key: KeyEvent) {
       hand.cancel()
       play.pass_year()
     }
-    some(:switch_plan) => play.switch_plan()
+    some(:switch_plan) => hand.switch_plan()
+    some(:step(by)) => hand.step_plan(by)
     some(:cancel) => hand.cancel()
     some(:help) => show_help()
     none => {}

@@ -133,6 +133,18 @@ fn finish() {
 
 pub fn cancel() { @drag = none }
 
+// A drag that began in one spring mustn't end in another.
+pub fn step_plan(by: Int) {
+  if play.is_plan_open { cancel() }
+  play.step(by)
+}
+
+pub fn switch_plan() {
+  if play.is_looking_back { cancel() }
+  @lifted_at = none
+  play.switch_plan()
+}
+
 pub fn leave(event: PointerEvent) {
   if @drag is none {
     (@at, @lifted_at) = (none, if event.touch { @at } else { none })

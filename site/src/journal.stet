@@ -18,6 +18,7 @@ pub view Date() {
         "Year {@year}, {season_of(play.week)}"
       }
     </h2>
+    <p role="status">if play.is_looking_back { <b>"This is the past"</b> }</p>
     <div class="years" aria-hidden="true">
       for past in 0..years_in_game {
         weeks = (play.week - past * weeks_in_year).clamp(0, weeks_in_year)
@@ -70,7 +71,7 @@ pub view Mail() {
 pub view NextYear() {
   // These are two buttons, so a key that's been passing the years can't go on to end the game.
   if play.is_last_turn {
-    <button class="primary next" on.click={play.end_game()}>
+    <button class="primary next" disabled={play.is_looking_back} on.click={play.end_game()}>
       "Clear the soil"
       <Icon name={icons.eye}/>
     </button>

@@ -6,12 +6,13 @@ import widgets/toasts
 import ./rules/calendar { Week, start_of }
 import ./rules/chalk { Chalk, Guess }
 import ./rules/diary { Diary }
-import ./rules/game { Game, Refusal, TrenchKind }
+import ./rules/game { Game, TrenchKind }
 import ./rules/gardens { Garden }
 import ./rules/geometry { Line, Point }
 import ./rules/plan { Plan }
 import ./rules/verdict { Verdict }
-import ./wording { excuse, report }
+import ./rules/viewpoint { Viewpoint }
+import ./wording { excuse, no_digging_back, report }
 
 const weeks_a_second = 8.0
 const replay_weeks_a_second = 26.0
@@ -31,22 +32,27 @@ live diary = Diary(@game, @chalk, @has_ended)
 
 // The rules work out a whole year at once, and this date, which the page shows, then catches up.
 pub var date = F64(@game.now())
-pub live week = @date.floor().to_int_clamped()
+live present_week = @date.floor().to_int_clamped()
 pub live first_week = start_of(-@game.garden.head_start)
 var is_paused = false
 
-pub live is_players_turn = @week == @game.now() and not @has_ended
+// Everything that's shown is as of `week`, which is in the past while the player looks back.
+var viewpoint = Viewpoint.garden
+pub live is_plan_open = @viewpoint != :garden
+pub live is_looking_back = @viewpoint is :past(_)
+pub live week = if @viewpoint is :past(year) { start_of(year) } else { @present_week }
+pub live plan: Plan? = if @is_plan_open { Plan(@game, @week) } else { none }
+
+pub live is_players_turn = @present_week == @game.now() and not @has_ended
 pub live is_last_turn = @is_players_turn and @game.is_over()
-pub live can_pass_year = @is_players_turn and not @game.is_over()
+pub live can_pass_year = @is_players_turn and not @game.is_over() and not @is_looking_back
 
 pub var is_soil_clear = @has_ended
 pub var clarity = 0.0
 pub live verdict: Verdict? = if @has_ended { Verdict(@game, @chalk) } else { none }
 pub live guesses: List<Guess> = if @has_ended { @chalk.guesses(@game.grove.network) } else { [] }
 
-pub var is_plan_open = false
-pub live plan: Plan? = if @is_plan_open { Plan(@game, @week) } else { none }
-
+tested claim @is_players_turn or not @is_looking_back
 tested claim not (@has_ended and @is_plan_open)
 tested claim @has_ended or (@clarity == 0.0 and not @is_soil_clear)
 tested claim @game.is_over() or not @has_ended
@@ -121,17 +127,19 @@ action offer_new_game(garden: Garden, seed: u32) {
 
 fn start(garden: Garden, seed: u32) {
   (@game, @chalk) = (Game(garden, seed), Chalk())
-  (@date, @is_paused, @is_plan_open) = (0.0, false, false)
+  (@date, @is_paused, @viewpoint) = (0.0, false, :garden)
   (@has_ended, @is_soil_clear, @clarity) = (false, false, 0.0)
   Window.scroll("panel", 0, 0)
 }
 
 pub fn dig_trench(kind: TrenchKind, line: Line) {
-  toasts.show(report(@game.dig_trench(kind, line))) catch refusal { refuse(refusal) }
+  if @is_looking_back { return refuse(no_digging_back) }
+  toasts.show(report(@game.dig_trench(kind, line))) catch refusal { refuse(excuse(refusal)) }
 }
 
 pub fn dig_hole(at: Point) {
-  @game.dig_hole(at) catch refusal { refuse(refusal) }
+  if @is_looking_back { return refuse(no_digging_back) }
+  @game.dig_hole(at) catch refusal { refuse(excuse(refusal)) }
 }
 
 // Returns the place to go on from.
@@ -143,19 +151,23 @@ pub fn brush_off(sweep: Line) {
   if @is_players_turn { @chalk.brush_off(sweep) }
 }
 
-fn refuse(refusal: Refusal) { toasts.show(excuse(refusal), kind: :warning) }
+fn refuse(reason: Str) { toasts.show(reason, kind: :warning) }
 
 pub fn pass_year() {
   if @can_pass_year { @game.pass_year() }
 }
 
 pub fn end_game() {
-  if @is_last_turn {
-    (@has_ended, @is_soil_clear, @is_plan_open) = (true, true, false)
+  if @is_last_turn and not @is_looking_back {
+    (@has_ended, @is_soil_clear, @viewpoint) = (true, true, :garden)
   }
 }
 
-pub fn switch_plan() { @is_plan_open = not @is_plan_open and not @has_ended }
+pub fn switch_plan() { @viewpoint = if @is_plan_open or @has_ended { :garden } else { :plan } }
+
+pub fn step(by: Int) {
+  if @is_players_turn { @viewpoint = @viewpoint.stepped(by, @game.year) }
+}
 
 pub fn advance(seconds: F64) {
   pace = if @has_ended { replay_weeks_a_second } else { weeks_a_second }

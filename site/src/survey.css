@@ -9,6 +9,9 @@ text { fill: var(--ink); stroke: none; font: italic calc(var(--small) * 1.4) var
 .fence { stroke: #6b5232; stroke-width: 4; }
 .posts { stroke-width: 13; stroke-linecap: square; stroke-dasharray: 0 100; }
 .title { font-size: 50px; text-anchor: start; opacity: 0.75; }
+.stamp { fill: #7a3f14; font-weight: 700; opacity: 1; }
+.past { background: #e2cfa6; }
+.past .lawn { fill: #f7ecd2; }
 .north circle { stroke: var(--ink); stroke-width: 2; }
 .north path { fill: var(--ink); }
 
@@ -55,6 +58,7 @@ pattern path { stroke: var(--ink); stroke-opacity: 0.25; stroke-width: 1.5; }
 
 .plan-controls { display: flex; gap: 0.4rem; align-items: center; min-height: 2rem; }
 .plan-controls label { margin-right: auto; }
+.plan-controls button { min-height: 2rem; }
 
 .key { padding: 0.5rem 0.6rem; border: 1px solid #cfc4a4; border-radius: 8px; background: #fdfaef; font-size: 0.72rem; line-height: 1.25; }
 .key ul { display: grid; grid-template-columns: repeat(2, auto); gap: 0.05rem 0.3rem; margin-top: 0.3rem; padding: 0; list-style: none; }

@@ -1,5 +1,6 @@
 // The plan, which is laid over the garden. It's SVG, for the sake of its lettering, and its units
 // are the rules' centimeters.
+import icons { Icon }
 import ./hand
 import ./play
 import ./rules/chalk { brush_radius }
@@ -36,6 +37,7 @@ fn path_of(lines: [Line]) -> Text {
 pub view Survey(shown: Plan) {
   <svg
     class="plan drawing"
+    class.past={play.is_looking_back}
     role="img"
     aria-label="A plan of your garden"
     viewBox="{-margin} {-margin} {width + 2 * margin} {margin + depth + roof_in_sight}"
@@ -67,7 +69,8 @@ view Grounds(garden: Garden) {
   for k, obstacle in garden.obstacles() key k { <Footprint obstacle={obstacle}/> }
   <path class="fence" d={path_of(fences)}/>
   <path class="fence posts" d={path_of(fences)}/>
-  <text class="title" x="-150" y="-125">{garden.title}</text>
+  <text class="title" x="-170" y="-135">{garden.title}</text>
+  if play.is_looking_back { <text class="title stamp" x="-170" y="-65">"The past"</text> }
   <g class="north" transform="translate({width + 140} -95)">
     <circle r="32"/>
     <path d="M0 -46L13 20L0 10L-13 20Z"/>
@@ -216,9 +219,21 @@ pub view PlanControls() {
         type="checkbox"
         role="switch"
         checked={play.is_plan_open}
-        on.change={play.switch_plan()}
+        on.change={hand.switch_plan()}
       />
       "Plan"
     </label>
+    if play.is_plan_open {
+      <button
+        class="small"
+        disabled={not play.is_players_turn or play.week == 0}
+        on.click={hand.step_plan(-1)}
+      >
+        <Icon name={icons.chevron_left}/>"Earlier"
+      </button>
+      <button class="small" disabled={not play.is_looking_back} on.click={hand.step_plan(1)}>
+        "Later"<Icon name={icons.chevron_right}/>
+      </button>
+    }
   </div>
 }

@@ -2,7 +2,7 @@
 import icons { Icon }
 import ./hand { Tool }
 import ./play
-import ./wording { as_meters, excuse }
+import ./wording { as_meters, excuse, no_digging_back }
 
 table icon_of(tool: Tool) -> icons.Drawing {
   :barrier => icons.brick_wall
@@ -34,7 +34,10 @@ pub view Toolbox() {
 }
 
 fn advice() -> Text {
-  if hand.dragged_by is some(holder) and hand.cursor is some(:trench(kind, line)) {
+  is_for_digging = hand.tool is not :chalk | :brush
+  if play.is_looking_back and is_for_digging {
+    no_digging_back
+  } else if hand.dragged_by is some(holder) and hand.cursor is some(:trench(kind, line)) {
     play.game.check_trench(kind, line) catch refusal {
       if holder == :keyboard and refusal == :too_short {
         return "Mark out at least 25 cm of soil with the arrows."
@@ -46,7 +49,7 @@ fn advice() -> Text {
     "{as_meters(line.length())}. {if holder == :keyboard { "Press Enter" } else { "Let go" }} to dig."
   } else if hand.tool == :chalk and play.chalk.has_run_out() {
     "Your chalk has run out. Brush some off to use it again."
-  } else if play.is_last_turn and hand.tool is not :chalk | :brush {
+  } else if play.is_last_turn and is_for_digging {
     "The digging is over. Finish your chalk map, and then clear the soil."
   } else {
     hand.tool.hint

@@ -24,4 +24,6 @@ pub table excuse(refusal: Refusal) -> Str {
   :none_left       => "You haven't enough of that left."
 }
 
+pub const no_digging_back = "This is the past. You can chalk and brush here, but not dig."
+
 expect as_meters(1400) == "14.0 m" and as_meters(99) == "0.9 m"
