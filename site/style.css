@@ -86,6 +86,10 @@ aside header { display: flex; flex-wrap: wrap; gap: 0.4rem; }
 aside h1 { width: 100%; }
 .help, dialog.confirm { background: #f7f2e4; }
 .help { width: 40rem; max-width: calc(100vw - 2rem); }
+.help h3 { margin: 0 0 0.3rem; font-size: 0.95rem; }
+.help p { margin: 0 0 0.8rem; }
+/* This has the focus, and would scroll the help to its end if it were out of sight. */
+.help button { position: sticky; bottom: 0; width: 100%; box-shadow: 0 0.8rem 0 1.2rem #f7f2e4; }
 .help li { margin-bottom: 0.3rem; }
 .help ul { margin: 0 0 0.8rem; padding-left: 1.2rem; }
 .help .shortcuts { display: grid; grid-template-columns: 1fr 1fr; column-gap: 2rem; font-size: 0.85rem; }

@@ -122,6 +122,23 @@ test "the chalk's hint and the help both say to draw along the runners" {
   expect tab.has_text(css("dialog"), "along the runners")
 }
 
+test "the help explains the plan and the last turn, and opens at its top on a phone" {
+  set_time_limit(5m)
+  tab = open_tab("/")
+  tab.resize(390, 760)
+  tab.click("How bamboo runs")
+  for words in [
+    "48 cm of a peephole",
+    "30 cm of a spade cut",
+    "Earlier and Later",
+    "Clear the soil",
+  ] {
+    expect tab.has_text(css("dialog"), words)
+  }
+
+  expect tab.bounding_box(css("dialog h2")).y > tab.bounding_box(css("dialog")).y
+}
+
 test "on a phone, the whole garden fits above the tools, and outlasts a lost GPU" {
   set_time_limit(10m)
   tab = open_garden()

@@ -3,6 +3,7 @@ import widgets/dialog
 import widgets/shortcuts { Command }
 import ./hand { Tool }
 import ./play
+import ./rules/game { cut_radius, hole_radius }
 import ./rules/verdict { patience }
 
 type Action = pick_up(Tool) | pass_year | switch_plan | step(by: Int) | cancel | help
@@ -64,6 +65,25 @@ pub view Help() {
         <li>"Canes need room, so a tight ring won't make a grove."</li>
         <li>"Draw your chalk along the runners. A mark that only crosses one is a bad guess."</li>
       </ul>
+      <h3>"The plan"</h3>
+      <ul>
+        <li>
+          "The Plan switch swaps the garden for a drawing that keeps your clues. Every tool works on it."
+        </li>
+        <li>
+          "Each cane's number is the year in whose spring it came up, or 0 if it's older than year 1. New shoots are solid, dead canes dashed, and shoots next door square. Point at a mark to read it, or tap it with the chalk."
+        </li>
+        <li>
+          "Runners show within {hole_radius} cm of a peephole, as they are now, and within {cut_radius} cm of a spade cut, as they were when you dug it. Dead ones are dotted. Where clues overlap, the later sight wins. A barrier uncovers nothing."
+        </li>
+        <li>
+          "On your turn, Earlier and Later step through the springs. In the past you can chalk and brush, but not dig or let a year pass. Leave the plan to come back."
+        </li>
+      </ul>
+      <h3>"The last turn"</h3>
+      <p>
+        "After the tenth year the soil stays closed, and the new shoots are numbered 11. You can't dig, but you can look back and finish your chalk map. Then press Clear the soil, and your chalk is final."
+      </p>
       <shortcuts.Sheet commands={@commands} class="wide-only"/>
       <button class="primary" on.click={@is_help_open = false}>"Back to the garden"</button>
     </dialog.Dialog>
