@@ -18,7 +18,9 @@ pub view Date() {
         "Year {@year}, {season_of(play.week)}"
       }
     </h2>
-    <p role="status">if play.is_looking_back { <b>"This is the past"</b> }</p>
+    <p role="status">
+      if play.is_looking_back { <b>"This is the past"</b> }
+    </p>
     <div class="years" aria-hidden="true">
       for past in 0..years_in_game {
         weeks = (play.week - past * weeks_in_year).clamp(0, weeks_in_year)

@@ -133,39 +133,59 @@ fn start(garden: Garden, seed: u32) {
 }
 
 pub fn dig_trench(kind: TrenchKind, line: Line) {
+  claim if (old @viewpoint) is :past(_) { Game.dig_trench never called }
+
   if @is_looking_back { return refuse(no_digging_back) }
   toasts.show(report(@game.dig_trench(kind, line))) catch refusal { refuse(excuse(refusal)) }
 }
 
 pub fn dig_hole(at: Point) {
+  claim if (old @viewpoint) is :past(_) { Game.dig_hole never called }
+
   if @is_looking_back { return refuse(no_digging_back) }
   @game.dig_hole(at) catch refusal { refuse(excuse(refusal)) }
 }
 
 // Returns the place to go on from.
 pub fn draw_chalk(from: Point, to: Point) -> Point {
+  claim if @has_ended { @chalk == old @chalk }
+
   if @is_players_turn { @chalk.draw(from, to) } else { to }
 }
 
 pub fn brush_off(sweep: Line) {
+  claim if @has_ended { @chalk == old @chalk }
+
   if @is_players_turn { @chalk.brush_off(sweep) }
 }
 
 fn refuse(reason: Str) { toasts.show(reason, kind: :warning) }
 
 pub fn pass_year() {
+  claim if @viewpoint is :past(_) { identical(@game, old @game) }
+
   if @can_pass_year { @game.pass_year() }
 }
 
 pub fn end_game() {
+  claim if @has_ended and not old @has_ended {
+    @game.year == 10 and (old @viewpoint) is not :past(_)
+  }
+
   if @is_last_turn and not @is_looking_back {
     (@has_ended, @is_soil_clear, @viewpoint) = (true, true, :garden)
   }
 }
 
-pub fn switch_plan() { @viewpoint = if @is_plan_open or @has_ended { :garden } else { :plan } }
+pub fn switch_plan() {
+  claim identical(@game, old @game) and @chalk == old @chalk and @has_ended == old @has_ended
+
+  @viewpoint = if @is_plan_open or @has_ended { :garden } else { :plan }
+}
 
 pub fn step(by: Int) {
+  claim identical(@game, old @game) and @chalk == old @chalk and @has_ended == old @has_ended
+
   if @is_players_turn { @viewpoint = @viewpoint.stepped(by, @game.year) }
 }
 

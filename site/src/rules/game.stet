@@ -55,6 +55,14 @@ pub type Game {
   claim @holes.size <= holes_allowed
   // Each barrier that the player has buried is one of the walls that no runner crosses.
   claim every trench in @trenches { trench.kind == :cut or @grove.network.walls.has(trench.line) }
+  // A spade cut shows the ground within 30 cm of it, and a barrier shows none.
+  claim every trench in @trenches {
+    if trench.sight is some(sight) {
+      trench.kind == :cut and sight.opening == Opening { line: trench.line, reach: 30 }
+    } else {
+      trench.kind == :barrier
+    }
+  }
 
 fn barrier_used(trench: Trench) -> Int {
   if trench.kind == :barrier { trench.line.length() } else { 0 }

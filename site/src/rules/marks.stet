@@ -35,8 +35,26 @@ fn mark_of(cane: Cane, network: Network, week: Week) -> Mark {
   Mark { at: cane.at, year: max(years_passed + 1, 0), state }
 }
 
+// The mark tells just what could be seen of the cane by this week. Year 1 begins in week 0.
+pub spec fn Mark.is_true_of(self, cane: Cane, network: Network, week: Week) -> Bool {
+  (is_at_home, turn) = (neighbor_at(cane.at) is none, 52 * (@year - 1))
+  has_starved =
+    network.stores.pieces[network.joints[cane.joint].piece].starved is some(death) and death <= week
+  @at == cane.at
+    and cane.sprouted <= week
+    and @year >= 0
+    and cane.sprouted <= turn
+    and (@year == 0 or turn - 52 < cane.sprouted)
+    and (@state is :new_next_door | :mown) != is_at_home
+    and (@state == :dead) == (is_at_home and has_starved)
+}
+
 // The oldest comes first.
 pub fn marks_in(network: Network, week: Week) -> List<Mark> {
+  spec standing = network.canes.filter(cane => cane.sprouted <= week)
+  claim result.size == standing.size
+  claim every k, cane in standing { result[k].is_true_of(cane, network, week) }
+
   network.canes.filter(cane => cane.sprouted <= week).map(cane => mark_of(cane, network, week))
 }
 

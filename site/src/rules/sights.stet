@@ -24,6 +24,8 @@ pub fn Opening.covers(self, point: Point) -> Bool {
 pub type Sight { pub readonly opening: Opening, runners: List<Runner> }
 
 pub fn Sight.new(network: Network, opening: Opening, week: Week) -> Sight {
+  claim result.opening == opening
+
   var runners = List<Runner>()
   for id, joint in network.joints {
     // This only saves work, as most joints are nowhere near.
@@ -44,15 +46,40 @@ pub fn Sight.new(network: Network, opening: Opening, week: Week) -> Sight {
   Sight { opening, runners }
 }
 
+// Both of the line's ends are in this opening, and neither is in a later one.
+pub spec fn shows_in(line: Line, opening: Opening, later: [Sight]) -> Bool {
+  opening.covers(line.from) and opening.covers(line.to) and every sight in later {
+    not sight.opening.covers(line.from) and not sight.opening.covers(line.to)
+  }
+}
+
 // The sights come in the order that they were had, and each hides the earlier ones where it lies.
 pub fn piece_together(sights: [Sight]) -> List<Runner> {
+  claim every runner in result {
+    any k, sight in sights { shows_in(runner.line, sight.opening, sights[k + 1..]) }
+  }
+
   var shown = List<Runner>()
   for k, sight in sights {
-    for runner in sight.runners {
-      for line in parts_showing(runner.line, sight.opening, sights[k + 1..]) {
-        shown.push(Runner { ..runner, line })
-      }
+    invariant every runner in shown {
+      any j in 0..k { shows_in(runner.line, sights[j].opening, sights[j + 1..]) }
     }
+
+    shown.append(sight.runners_showing(sights[k + 1..]))
+  }
+
+  shown
+}
+
+fn Sight.runners_showing(self, later: [Sight]) -> List<Runner> {
+  claim every runner in result { shows_in(runner.line, @opening, later) }
+
+  var shown = List<Runner>()
+  for runner in @runners {
+    invariant every it in shown { shows_in(it.line, @opening, later) }
+
+    parts = parts_showing(runner.line, @opening, later)
+    shown.append(parts.map(line => Runner { ..runner, line }))
   }
 
   shown
@@ -60,9 +87,13 @@ pub fn piece_together(sights: [Sight]) -> List<Runner> {
 
 // This follows the line a centimeter at a time.
 fn parts_showing(line: Line, opening: Opening, later: [Sight]) -> List<Line> {
+  claim every part in result { shows_in(part, opening, later) }
+
   steps = line.length() + 1
   var parts = List<Line>(), was_showing = false
   for step in 0..=steps {
+    invariant every part in parts { shows_in(part, opening, later) }
+
     at = line.point_along(F64(step) / F64(steps))
     is_showing = opening.covers(at) and not later.any(sight => sight.opening.covers(at))
     if is_showing and was_showing {
