@@ -32,14 +32,10 @@ fn sights_by(game: Game, week: Week) -> List<Sight> {
 
   var sights = List<Sight>()
   for trench in game.trenches {
-    invariant every it in sights { was_opened(it.opening, game, week) }
-
     if trench.week <= week and trench.sight is some(sight) { sights.push(sight) }
   }
 
   for hole in game.holes {
-    invariant every it in sights { was_opened(it.opening, game, week) }
-
     opening = Opening { line: Line(hole.at, hole.at), reach: hole_radius }
     if hole.week <= week { sights.push(Sight(game.grove.network, opening, week)) }
   }

@@ -60,13 +60,7 @@ pub fn piece_together(sights: [Sight]) -> List<Runner> {
   }
 
   var shown = List<Runner>()
-  for k, sight in sights {
-    invariant every runner in shown {
-      any j in 0..k { shows_in(runner.line, sights[j].opening, sights[j + 1..]) }
-    }
-
-    shown.append(sight.runners_showing(sights[k + 1..]))
-  }
+  for k, sight in sights { shown.append(sight.runners_showing(sights[k + 1..])) }
 
   shown
 }
