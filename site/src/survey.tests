@@ -331,3 +331,36 @@ test "on a phone the numbers at home are clear, and the whole plan shows while s
 
   expect not tab.overflows_horizontally(css("aside"))
 }
+
+// Every cut and peephole is on a runner, and nearly all the chalk is down.
+fn fullest_game() -> (game.Game, chalk.Chalk) {
+  var played = game.Game(:lawn, 1), drawn = chalk.Chalk()
+  for _ in 0..8 { played.pass_year() }
+  for k in 0..10 {
+    at = Point(480 + 60 * k, 380 + 50 * k)
+    played.dig_trench(:cut, Line(at, Point(at.x + 150, at.y)))
+    played.dig_hole(Point(at.x + 120, at.y + 40))
+  }
+
+  for _ in 0..2 { played.pass_year() }
+  for k in 0..330 {
+    from = Point(10 + k % 11 * 2, 10 + k / 11 * 15)
+    drawn.draw(from, Point(from.x + 170, from.y))
+  }
+
+  (played, drawn)
+}
+
+test "the fullest plan can be chalked on and stepped through" {
+  set_time_limit(5m)
+  (played, drawn) = fullest_game()
+  tab = open_saved(played, drawn)
+  tab.press("p")
+  expect tab.count(css(".plan .mark")) == played.grove.network.canes.size
+  use_tool(tab, "Chalk", Point(700, 900), Point(1260, 900))
+  for _ in 0..10 { tab.press("[") }
+  expect tab.is_visible("Year 1, spring") and lines_in(tab, ".chalk").size == 4000
+  expect lines_in(tab, living).is_empty()
+  for _ in 0..10 { tab.press("]") }
+  expect tab.count(css(".plan .peephole")) == 10 and not lines_in(tab, living).is_empty()
+}
