@@ -7,7 +7,7 @@
 main { position: fixed; inset: 0; display: grid; grid-template: minmax(0, 1fr) / minmax(0, 1fr) 320px; background: #f7f2e4; }
 .garden { position: relative; container-type: size; background: #2b3323; }
 canvas { position: absolute; inset: 0; width: 100%; height: 100%; touch-action: none; cursor: crosshair; }
-.no-gpu { position: absolute; inset: 40% 1rem auto; text-align: center; background: #2b3323; color: white; pointer-events: none; }
+.no-gpu { position: absolute; inset: 40% 1rem auto; width: fit-content; margin: 0 auto; padding: 0.3rem 0.9rem; text-align: center; background: #2b3323; color: white; pointer-events: none; }
 
 aside { display: flex; flex-direction: column; gap: 0.9rem; padding: 1.1rem; overflow-y: auto; box-shadow: 0 0 18px #0005; z-index: 1; }
 aside > * { flex: none; }
@@ -27,7 +27,7 @@ h2 { font-size: 1.05rem; }
 .tally b { font: 700 1.5rem/1.1 var(--font-heading); color: var(--foreground); }
 .tally .met b { color: #35702a; }
 .tally .missed b { color: #b8301c; }
-.next { position: sticky; bottom: 0; margin-top: auto; min-height: 2.8rem; }
+.next { position: sticky; bottom: 0; margin-top: auto; min-height: 2.8rem; box-shadow: 0 0.6rem 0 0.9rem #f7f2e4; }
 .next:disabled { opacity: 1; background: #a3b494; }
 
 .tools { display: flex; gap: 0.25rem; }
@@ -99,6 +99,6 @@ aside h1 { width: 100%; }
   main { grid-template: min(88vw, 62%) minmax(0, 1fr) / minmax(0, 1fr); }
   aside { gap: 0.6rem; padding: 0.8rem; }
   .key, .mail { order: 1; }
-  .next { position: static; margin-top: 0; }
+  .next { position: static; margin-top: 0; box-shadow: none; }
   .hint { bottom: 0.25rem; padding: 0.15rem 0.6rem; font-size: 0.7rem; }
 }

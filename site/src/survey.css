@@ -42,7 +42,8 @@ pattern path { stroke: var(--ink); stroke-opacity: 0.25; stroke-width: 1.5; }
 .new_shoot { fill: #24501b; stroke: #fdfaef; }
 .new_next_door { fill: #b8301c; stroke: #fdfaef; }
 .numeral { fill: #10170a; stroke: none; font: 700 27px var(--font-sans); }
-.numeral:is(.new_shoot, .new_next_door) { fill: white; }
+.numeral:is(.new_shoot, .new_next_door) { fill: white; stroke: #24501b; stroke-width: 3; paint-order: stroke; }
+.numeral.new_next_door { stroke: #b8301c; }
 
 .cursor { stroke: #0f7fb0; stroke-width: 5; }
 .cursor .spade { stroke: #f26a00; }

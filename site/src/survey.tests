@@ -332,7 +332,7 @@ test "on a phone the numbers at home are clear, and the whole plan shows while s
   expect not tab.overflows_horizontally(css("aside"))
 }
 
-// Every cut and peephole is on a runner, and nearly all the chalk is down.
+// All ten cuts and peepholes are dug across the grove, and nearly all the chalk is down.
 fn fullest_game() -> (game.Game, chalk.Chalk) {
   var played = game.Game(:lawn, 1), drawn = chalk.Chalk()
   for _ in 0..8 { played.pass_year() }

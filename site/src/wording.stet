@@ -1,5 +1,6 @@
 // What the page says about the player's digging, and the plan's marks.
 import ./rules/game { Refusal, Trench }
+import ./rules/geometry { Point }
 import ./rules/marks { Mark }
 
 // This rounds down, so it never promises more barrier than there is.
@@ -27,3 +28,8 @@ pub table excuse(refusal: Refusal) -> Str {
 pub const no_digging_back = "This is the past. You can chalk and brush here, but not dig."
 
 expect as_meters(1400) == "14.0 m" and as_meters(99) == "0.9 m"
+
+expect describe([
+  Mark { at: Point(0, 0), year: 8, state: :new_shoot },
+  Mark { at: Point(0, 0), year: 2, state: :dead },
+]) == "Year 8, new shoot. Under it: Year 2, dead cane."
