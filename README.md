@@ -2,8 +2,7 @@
 
 A garden puzzle, seen from above. Each summer, bamboo runners creep underground, branch, and slide
 along whatever is in their way. Each spring a few shoots come up, and you work out the rest. After
-ten years you clear the soil, and can replay the whole network growing beside your
-guesses.
+ten years you clear the soil, and can replay the whole network growing beside your guesses.
 
     stet run    # serves it at http://127.0.0.1:8080, for a browser that has WebGPU
 
@@ -64,9 +63,9 @@ A store has no limit.
 works. It follows the date shown. A reload or a new game goes back to the garden.
 
 Each cane that has come up has a mark, numbered by the year in whose spring it was a new shoot, or 0 if
-it was standing before year 1. The newest is on top. A mark is solid until its first summer, dashed once
-its cane is dead, and square next door. A mown shoot is never called dead, since its stump doesn't show
-that. Pointing at a mark gives its year and state, and those of any under it.
+it was standing before year 1. The newest is on top. A mark is solid in the spring that it came up,
+dashed once its cane is dead, and square next door. A mown shoot is never called dead, since its stump
+doesn't show that. Pointing at a mark, or tapping it, gives its year and state, and those of any under it.
 
 The plan draws runners within 48 cm of a peephole, as they are at the date shown, and within 30 cm of a
 spade cut, as they were just after it was dug. Where those overlap the later sight wins, which is always
@@ -82,11 +81,11 @@ After the tenth year the soil stays closed. You may chalk, brush, use the plan a
 dig. "Clear the soil" works only in the present, and has no shortcut. It gives the ending, which has no
 plan, and from then on the chalk is final. If the browser can't save that, the saved game is dropped, so
 a reload can't reopen it. A game that was saved with ten years passed, before there was a last turn,
-opens at its ending.
+opens at its ending. Each tab has its own copy of a game, so clearing the soil in one doesn't end another's.
 
 ## The rules that it keeps
 These are **proved** of the code in site/src/rules, up to the calls that the page makes: `Game.new`,
-`dig_trench`, `dig_hole`, `pass_year` and the chalk's. The last is proved of the page itself.
+`dig_trench`, `dig_hole`, `pass_year`, `Plan.new` and the chalk's. The last three are proved of the page.
 
 - **No runner crosses a barrier.** No uncut stem touches a barrier that the player has buried, or
   any other wall that the network was given. The test for touching is proved to miss no point that
@@ -120,6 +119,16 @@ These are **proved** of the code in site/src/rules, up to the calls that the pag
 - **A mark is a good guess just when it finds a joint,** and the share found counts just those joints.
   Chalk that only crosses runners, at 45 degrees or more and away from a planted joint, scores nothing.
   Finding a mark's middle, the share of guesses that were right and drawing them are only tested.
+- **The plan has a mark for just the canes that had come up by its date,** at the foot of each and with
+  the right number. It's dead just when it's at home and had starved by then, and next door just when it
+  is. Which marks are new, and which is on top, are only tested.
+- **Each bit of runner on the plan begins and ends in ground that had been opened by its date,** within
+  48 cm of a peephole or 30 cm of a spade cut. Measuring that distance, and that the runners are the right
+  ones and all there, are only tested.
+- **Switching the plan or stepping it changes neither the game nor the chalk.** In the past, the page's
+  calls to dig or to pass a year do nothing to the game, and the soil can't be cleared.
+- **The chalk and the brush change nothing once the soil is cleared.** That a reload remembers the
+  clearing is only tested.
 - **A new game starts only if the player has agreed, or the page has found no game in progress.** What
   counts as one, the question's default and the keys while it shows are only tested.
 
@@ -128,10 +137,14 @@ wherever the compiler can't rule them out.
 
 These are **only tested**.
 
-- **Until the ten years are up, a runner shows only where the ground is open.** That's within 48 cm of
-  a peephole, or 30 cm of a spade cut, which narrows and is closed after twelve weeks. The openings
+- **Until the soil is cleared, the garden shows a runner only where the ground is open.** That's within
+  48 cm of a peephole, or 30 cm of a spade cut, which narrows and is closed after twelve weeks. The openings
   are tested all over the map and week by week, and what's drawn in and around them at a few pixels.
   Two `tested claim`s in play.stet check that the soil never clears early in any page test.
+- **The plan gives away nothing from after its date.** Random games check its runners each spring against
+  a slow model, and that no later digging or growth changes the plan of an earlier week.
+- What the plan draws, its key and its words, and that it fits a phone. Tests read these from the page.
+  Two more `tested claim`s check that the past shows only on the player's turn, and the ending has no plan.
 - That the replay shows each spring as it was at the time.
 - How runners steer, slide and branch, that they do grow back through a cut, and that obstacles are
   walled all the way round.
@@ -153,10 +166,13 @@ To check it all, run `stet prove --thorough` and `stet test --thorough --scripts
   keeps the rules, and grove.stet, which grows a year. accounts.stet says what a year may do.
   aiming.stet turns a drag into a trench, which game.stet then checks. diary.stet is what's saved. A
   game is grown again from its moves, so a change to growth or scoring changes saved games too.
+  plan.stet gathers what the plan may show, from marks.stet and sights.stet.
 - site/src/scene draws it, starting from scene.stet. Joints, cuts and canes all carry their dates, so
   the same code draws a passing year and the replay.
 - site/src has the page. play.stet holds the game, and hand.stet the tool that's in use.
+  survey.stet draws the plan, in SVG for the sake of its lettering, while the GPU rests.
 
 The page uses Stet's look, icons, dialog, menus, toasts and shortcuts. It leaves out tooltips, since
-the chosen tool's hint is always showing, even on a touch screen. It leaves out extra/undo, since
-digging reveals things and mustn't be taken back, and extra/zoomable, since a drag is for digging.
+the chosen tool's hint is always showing, even on a touch screen, and a mark's words go there too. It
+leaves out extra/undo, since digging reveals things and mustn't be taken back, and extra/zoomable, since a
+drag is for digging and the plan keeps the garden's scale.
