@@ -99,6 +99,6 @@ aside h1 { width: 100%; }
   main { grid-template: min(88vw, 62%) minmax(0, 1fr) / minmax(0, 1fr); }
   aside { gap: 0.6rem; padding: 0.8rem; }
   .key, .mail { order: 1; }
-  .next { position: static; margin-top: 0; box-shadow: none; }
+  .next { bottom: auto; margin-top: 0; box-shadow: none; }
   .hint { bottom: 0.25rem; padding: 0.15rem 0.6rem; font-size: 0.7rem; }
 }
