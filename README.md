@@ -76,6 +76,27 @@ drag. The canes, digging, runners, date, tallies and letters are as that turn en
 supplies are today's. You can chalk and brush there, but not dig or let a year pass. Leaving the plan
 returns to the present.
 
+The plan's title and "The past" are in the corners over the houses, or above the northern strip where the
+picture is tall enough, as on a phone. No cane's mark reaches either place.
+
+### Good and bad chalk
+The plan judges a chalk mark whose middle is in dug ground, which is within 48 cm of a peephole or 30 cm of
+a spade cut. A good guess is a broad, solid band, a bad one is hollow, and other chalk is a thin line. The
+key counts the good and the bad. Judging is free and isn't saved, and the garden's own chalk is all plain
+until the ending. A mark that the plan calls good is a good guess at the ending, unless it's brushed off.
+
+**The plan gives away nothing that the player couldn't have seen by the date shown.** That rule comes
+first, or free chalk could be used to feel for hidden runners. So marks are judged by the digging alone.
+
+- A mark is good if it finds a joint, living or dead, that the digging has shown. Such a joint counts with
+  the direction of its stem, even if that's mostly under closed ground or a trench has taken it.
+- A mark is bad if it finds none of those, and all the ground within 18 cm of its middle has been dug, by
+  one opening or several. Nearer the rim it stays plain, whether or not a hidden joint is in its reach.
+- A runner that grows into a peephole makes a bad guess good, in the week that its joint arrives. A spade
+  cut shows only what was there when it was dug, so a bad guess there stays bad until the ground is dug
+  again, and may yet be good at the ending.
+- An earlier spring judges today's chalk by what had been dug and seen then.
+
 ### The last turn
 After the tenth year the soil stays closed. You may chalk, brush, use the plan and look back, but not
 dig. "Clear the soil" works only in the present, and has no shortcut. It gives the ending, which has no
