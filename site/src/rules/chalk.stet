@@ -9,7 +9,7 @@ import ./network { Network }
 // These are in centimeters.
 const mark_length = 14
 pub const brush_radius = 40
-const near_enough = 18
+pub const near_enough = 18
 
 // This is enough to scribble over the whole garden.
 const most_marks = 4000
@@ -56,7 +56,7 @@ proof fn is_within_45_if_within_30(a: Line, b: Line) {
 }
 
 // The mark is within 18 cm of the joint, and within 30 degrees of any stem that leads to it.
-spec fn should_find(mark: Line, joint: Joint) -> Bool {
+pub spec fn should_find(mark: Line, joint: Joint) -> Bool {
   joint.at().distance_squared(mark.middle()) <= 18 * 18
     and (joint.link == :planted or are_aligned(mark, joint.stem, 3, 4))
 }
@@ -72,7 +72,7 @@ spec fn only_crosses(mark: Line, network: Network) -> Bool {
 
 // A runner counts whether it's alive or dead. The mark's middle is worked out once by the caller,
 // since a full map is compared with the joints millions of times.
-fn finds(mark: Line, middle: Point, joint: Joint) -> Bool {
+pub fn finds(mark: Line, middle: Point, joint: Joint) -> Bool {
   proved require middle == mark.middle()
   claim result == should_find(mark, joint)
   claim if result and joint.link != :planted { are_aligned(mark, joint.stem, 1, 2) }

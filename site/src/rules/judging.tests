@@ -1,0 +1,188 @@
+import random
+import ./calendar { start_of }
+import ./game { TrenchKind }
+import ./gardens { Garden }
+import ./network { Network }
+
+fn in_year(year: Int) -> Game {
+  var game = Game(:pond, 1)
+  while game.year < year - 1 { game.pass_year() }
+  game
+}
+
+fn chalked(strokes: [(Int, Int, Int, Int)]) -> Chalk {
+  var chalk = Chalk()
+  for (a, b, c, d) in strokes { chalk.draw(Point(a, b), Point(c, d)) }
+  chalk
+}
+
+fn shown_in(week: Week, chalk: Chalk, game: Game) -> Text {
+  judge(chalk, game, week).map(it => it.judgment.name).join(" ")
+}
+
+fn shown(chalk: Chalk, game: Game) -> Text { shown_in(game.now(), chalk, game) }
+
+fn truth(chalk: Chalk, game: Game) -> List<Bool> {
+  chalk.guesses(game.grove.network).map(guess => guess.is_right)
+}
+
+// In year 3 a runner ends at (1039, 375). That summer it grows on, to (1060, 369) in week 111.
+const along = (1012, 385, 1041, 375)
+const across = (1030, 360, 1030, 390)
+const ahead = (1056, 370, 1072, 366)
+
+test "a peephole judges its marks by the date shown, and a runner can make a bad one good" {
+  var game = in_year(3)
+  chalk = chalked([along, across, ahead])
+  game.dig_hole(Point(1040, 375))
+  expect shown(chalk, game) == "good good bad bad bad"
+
+  game.pass_year()
+  expect shown(chalk, game) == "good good bad bad good"
+  expect shown_in(111, chalk, game) == "good good bad bad good"
+  expect shown_in(110, chalk, game) == "good good bad bad bad"
+  expect shown_in(start_of(1), chalk, game) == "plain plain plain plain plain"
+}
+
+test "a spade cut judges the marks beside it, and a barrier doesn't" {
+  var game = in_year(1)
+  (kind, expected) =
+    each((TrenchKind.cut, "good good bad bad"), (TrenchKind.barrier, "plain plain plain plain"))
+  expect game.dig_trench(kind, Line(Point(730, 565), Point(830, 565))).struck.is_empty()
+  expect shown(chalked([(754, 554, 784, 554), (754, 576, 784, 576)]), game) == expected
+}
+
+test "a dead runner counts as a living one does" {
+  var game = in_year(2)
+  game.dig_trench(:barrier, Line(Point(750, 350), Point(950, 350)))
+  game.pass_year()
+  game.dig_hole(Point(846, 235))
+  id = game.grove.network.joints.find_where(it => it.at() == Point(846, 235)) else panic("no joint")
+  expect not game.grove.network.is_alive(id)
+  expect shown(chalked([(839, 248, 854, 222)]), game) == "good good"
+}
+
+test "a joint counts though the spade has taken its stem" {
+  var game = in_year(3)
+  expect game.dig_trench(:cut, Line(Point(1030, 330), Point(1030, 420))).struck.size == 1
+  expect shown(chalked([(1038, 375, 1052, 370)]), game) == "good"
+}
+
+test "a mark is judged only if its middle is in dug ground, even beside a joint that shows" {
+  var game = in_year(3)
+  game.dig_hole(Point(1000, 375))
+  chalk = chalked([(1041, 375, 1055, 375), (1042, 375, 1056, 375)])
+  expect truth(chalk, game) == [true, true] and shown(chalk, game) == "good plain"
+}
+
+test "a mark at the rim stays plain, whether or not a hidden joint is in its reach" {
+  var game = in_year(3)
+  game.dig_hole(Point(1090, 375))
+  chalk = chalked([(1043, 375, 1057, 375), (1123, 375, 1137, 375)])
+  expect truth(chalk, game) == [true, false] and shown(chalk, game) == "plain plain"
+
+  game.dig_hole(Point(1040, 375))
+  expect shown(chalk, game) == "good plain"
+}
+
+test "a mark is bad once all the ground in its reach is dug, by one opening or by two" {
+  var game = in_year(1)
+  game.dig_hole(Point(900, 850))
+  chalk = chalked([(923, 850, 937, 850), (924, 850, 938, 850), (933, 850, 947, 850)])
+  expect shown(chalk, game) == "bad plain plain"
+
+  game.dig_hole(Point(980, 850))
+  expect shown(chalk, game) == "bad bad bad"
+}
+
+test "a runner that grows through an old cut isn't given away, until it's dug up" {
+  var game = in_year(3)
+  (chalk, cut) = (chalked([ahead]), Line(Point(1060, 300), Point(1060, 440)))
+  game.dig_trench(:cut, cut)
+  game.pass_year()
+  for week in start_of(2)..=start_of(3) { expect shown_in(week, chalk, game) == "bad" }
+  expect truth(chalk, game) == [true]
+
+  if each(false, true) { game.dig_hole(Point(1060, 370)) } else { game.dig_trench(:cut, cut) }
+  expect shown(chalk, game) == "good" and shown_in(start_of(2), chalk, game) == "bad"
+}
+
+// A slow model, from README.md's words. It keeps the whole network as each clue found it, and goes
+// by no dates.
+data Clue { line: Line, reach: F64, network: Network }
+
+fn Clue.has(self, at: Point) -> Bool {
+  (east, south) = (F64(@line.to.x - @line.from.x), F64(@line.to.y - @line.from.y))
+  (x, y) = (F64(at.x - @line.from.x), F64(at.y - @line.from.y))
+  part = ((x * east + y * south) / max(east * east + south * south, 1.0)).clamp(0.0, 1.0)
+  (x - part * east).hypot(y - part * south) <= @reach + 1e-9
+}
+
+fn model(mark: Line, clues: [Clue]) -> Judgment {
+  middle = mark.middle()
+  if not clues.any(clue => clue.has(middle)) { return :plain }
+  for clue in clues {
+    for joint in clue.network.joints {
+      is_in_line = joint.link == :planted or mark.lies_along(joint.stem)
+      if joint.at().is_within(18, middle) and is_in_line and clue.has(joint.at()) { return :good }
+    }
+  }
+
+  for k in 0..41 * 41 {
+    at = Point(middle.x - 20 + k % 41, middle.y - 20 + k / 41)
+    if at.is_within(18, middle) and not clues.any(clue => clue.has(at)) { return :plain }
+  }
+
+  :bad
+}
+
+fn line_near(at: Point, edit rng: random.Rng) -> Line {
+  from = Point(at.x + rng.between(-70, 70), at.y + rng.between(-70, 70))
+  Line(from, Point(from.x + rng.between(-90, 90), from.y + rng.between(-90, 90)))
+}
+
+test "random games match a slow model, never change an earlier plan, and keep their good marks" (
+  seed: u32,
+) {
+  set_time_limit(5m)
+  var rng = random.new(seed), game = Game(Garden.all[seed % 4], seed), chalk = Chalk()
+  var cuts = List<Clue>(), plans = List<(Week, List<Judged>)>()
+
+  // All of it is crowded round one young runner, so that openings overlap and runners grow in.
+  near = game.grove.network.joints[50].at()
+  for _ in 0..12 {
+    stroke = line_near(near, edit rng)
+    chalk.draw(stroke.from, stroke.to)
+  }
+
+  for year in 0..5 {
+    for _ in 0..rng.below(3) {
+      line = line_near(near, edit rng)
+      match rng.below(3) {
+        0 => game.dig_hole(line.from) catch _ { continue }
+        1 => _ = game.dig_trench(:barrier, line) catch _ { continue }
+        else => {
+          _ = game.dig_trench(:cut, line) catch _ { continue }
+          cuts.push(Clue { line, reach: 30.0, network: game.grove.network })
+        }
+      }
+    }
+
+    clues = cuts + game.holes.map(hole => {
+      Clue { line: Line(hole.at, hole.at), reach: 48.0, network: game.grove.network }
+    })
+
+    today = judge(chalk, game, game.now())
+    expect today == chalk.marks.map(mark => Judged { mark, judgment: model(mark, clues) })
+    plans.push((game.now(), today))
+    game.pass_year()
+    week = start_of(year) + rng.below(52)
+    plans.push((week, judge(chalk, game, week)))
+  }
+
+  at_last = truth(chalk, game)
+  for (week, plan) in plans {
+    expect judge(chalk, game, week) == plan
+    for k, it in plan { expect it.judgment != :good or at_last[k] }
+  }
+}
