@@ -130,6 +130,7 @@ test "the help explains the plan and the last turn, and opens at its top on a ph
   for words in [
     "48 cm of a peephole",
     "30 cm of a spade cut",
+    "a good guess as a broad, solid band",
     "Earlier and Later",
     "Clear the soil",
   ] {

@@ -9,6 +9,7 @@ import ./rules/diary { Diary }
 import ./rules/game { Game, TrenchKind }
 import ./rules/gardens { Garden }
 import ./rules/geometry { Line, Point }
+import ./rules/judging { Judged, judge }
 import ./rules/plan { Plan }
 import ./rules/verdict { Verdict }
 import ./rules/viewpoint { Viewpoint }
@@ -42,6 +43,7 @@ pub live is_plan_open = @viewpoint != :garden
 pub live is_looking_back = @viewpoint is :past(_)
 pub live week = if @viewpoint is :past(year) { start_of(year) } else { @present_week }
 pub live plan: Plan? = if @is_plan_open { Plan(@game, @week) } else { none }
+pub live judged: List<Judged> = if @is_plan_open { judge(@chalk, @game, @week) } else { [] }
 
 pub live is_players_turn = @present_week == @game.now() and not @has_ended
 pub live is_last_turn = @is_players_turn and @game.is_over()

@@ -34,6 +34,10 @@ pattern path { stroke: var(--ink); stroke-opacity: 0.25; stroke-width: 1.5; }
 .buried { stroke: #1fa3d8; stroke-width: 10; }
 .struck { stroke: #f26a00; stroke-width: 5; }
 .chalk { stroke: #b48cec; stroke-width: 7; }
+.halo { stroke: #fdfaef; stroke-width: calc(26px * var(--size)); }
+.good-guess { stroke: #06402f; stroke-width: calc(22px * var(--size)); }
+.bad-guess { stroke: #c01243; stroke-width: calc(17px * var(--size)); }
+.hollow { stroke: white; stroke-width: calc(9px * var(--size)); }
 
 .mark { fill: #eef6dc; stroke: #3f6b35; stroke-width: 2.5; }
 .mark > *, .numeral { scale: var(--size); }
@@ -41,8 +45,8 @@ pattern path { stroke: var(--ink); stroke-opacity: 0.25; stroke-width: 1.5; }
 .mown { fill: #fde9e1; stroke: #b8301c; }
 .new_shoot { fill: #24501b; stroke: #fdfaef; }
 .new_next_door { fill: #b8301c; stroke: #fdfaef; }
-.numeral { fill: #10170a; stroke: none; font: 700 27px var(--font-sans); }
-.numeral:is(.new_shoot, .new_next_door) { fill: white; stroke: #24501b; stroke-width: 3; paint-order: stroke; }
+.numeral { fill: #10170a; stroke: #fdfaef; stroke-width: 3; paint-order: stroke; font: 700 27px var(--font-sans); }
+.numeral:is(.new_shoot, .new_next_door) { fill: white; stroke: #24501b; }
 .numeral.new_next_door { stroke: #b8301c; }
 
 .cursor { stroke: #0f7fb0; stroke-width: 5; }

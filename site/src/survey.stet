@@ -7,6 +7,7 @@ import ./rules/chalk { brush_radius }
 import ./rules/game { cut_radius, hole_radius }
 import ./rules/gardens { Garden, Obstacle, depth, fences, margin, width }
 import ./rules/geometry { Line, Point }
+import ./rules/judging { Judged, Judgment }
 import ./rules/marks { Mark, State, mark_radius, widest_mark_radius }
 import ./rules/plan { Plan }
 import ./rules/sights { Runner }
@@ -47,7 +48,7 @@ pub view Survey(shown: Plan) {
     for k, mark in shown.marks key k { <CaneMark mark={mark}/> }
 
     // A mark would hide a clue, so the lines go over it, and then its number is written again.
-    <path class="chalk" d={path_of(play.chalk.marks)}/>
+    <ChalkMarks marks={play.judged}/>
     <Runners runners={shown.runners}/>
     <path class="buried" d={path_of(shown.barriers)}/>
     for k, at in shown.crosses key k { <Cross at={at}/> }
@@ -118,6 +119,23 @@ view Openings(cuts: [Line], holes: [Point]) {
     <circle class="peephole" cx={at.x} cy={at.y} r={hole_radius}/>
   }
   <path class="cut" d={path_of(cuts)}/>
+}
+
+fn path_for(judgment: Judgment, marks: [Judged]) -> Text {
+  path_of(marks.filter(it => it.judgment == judgment).map(it => it.mark))
+}
+
+// The narrower kinds go over the broader, so that none is hidden. The halo sets a guess off from
+// the solid mark of a new shoot.
+view ChalkMarks(marks: [Judged]) {
+  live good = path_for(:good, marks)
+  live bad = path_for(:bad, marks)
+
+  <path class="halo" d={@good + @bad}/>
+  <path class="good-guess" d={@good}/>
+  <path class="bad-guess" d={@bad}/>
+  <path class="hollow" d={@bad}/>
+  <path class="chalk" d={path_for(:plain, marks)}/>
 }
 
 view Runners(runners: [Runner]) {
@@ -196,6 +214,11 @@ pub view Key() {
       <Entry label="peephole"><circle class="peephole" r="19"/></Entry>
       <Entry label="where you cut a runner"><Cross at={@at}/></Entry>
       <Entry label="chalk"><path class="chalk" d={path_of([@line])}/></Entry>
+      for judgment in [Judgment.good, Judgment.bad] {
+        <Entry label="{judgment.name} guess ({play.judged.count(it => it.judgment == judgment)})">
+          <ChalkMarks marks={[Judged { mark: Line(Point(-14, 0), Point(14, 0)), judgment }]}/>
+        </Entry>
+      }
       <Entry label="fence">
         <path class="fence" d={path_of([@line])}/>
         <path class="fence posts" d="M0 0H22"/>
