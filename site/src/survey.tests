@@ -501,3 +501,28 @@ test "an older save's chalk is judged, a dead runner counts, and the save is lef
   expect judged_on(tab) == (2, 0, 0) and is_drawn(tab, ".lifeless .joints", 846, 235)
   expect saved is not none and tab.stored(:tab, "game") == saved
 }
+
+// Ten cuts and ten peepholes overlap in empty ground, and nearly all the chalk is on them.
+fn most_judged_game() -> (game.Game, chalk.Chalk) {
+  var played = game.Game(:lawn, 1), drawn = chalk.Chalk()
+  for k in 0..10 {
+    played.dig_trench(:cut, Line(Point(100, 100 + 40 * k), Point(250, 100 + 40 * k)))
+    played.dig_hole(Point(290, 100 + 40 * k))
+  }
+
+  for _ in 0..10 { played.pass_year() }
+  for y in 100..430 { drawn.draw(Point(100, y), Point(270, y)) }
+  (played, drawn)
+}
+
+test "all the chalk can be judged at once" {
+  set_time_limit(5m)
+  (played, drawn) = most_judged_game()
+  tab = open_saved(played, drawn)
+  tab.press("p")
+  expect judged_on(tab) == (0, 3960, 0)
+  use_tool(tab, "Chalk", Point(700, 900), Point(1260, 900))
+  expect judged_on(tab) == (0, 3960, 40)
+  for _ in 0..10 { tab.press("[") }
+  expect tab.is_visible("Year 1, spring") and judged_on(tab) == (0, 3960, 40)
+}

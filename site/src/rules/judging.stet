@@ -33,14 +33,26 @@ fn Look.shows(self, joint: Joint) -> Bool {
 
 fn is_dug(point: Point, looks: [Look]) -> Bool { looks.any(look => look.opening.covers(point)) }
 
-// Joints are at whole centimeters, so this tries each place where a mark could find one.
+// An opening is convex, so if it covers both ends of a row then it covers all that's between.
+fn is_row_dug(west: Int, east: Int, y: Int, looks: [Look]) -> Bool {
+  if looks.any(it => it.opening.covers(Point(west, y)) and it.opening.covers(Point(east, y))) {
+    return true
+  }
+
+  half = west + (east - west) / 2
+  west < east and is_row_dug(west, half, y, looks) and is_row_dug(half + 1, east, y, looks)
+}
+
+// Whether every place where a mark could find a joint has been dug. Those are at whole centimeters.
 fn is_dug_all_round(middle: Point, looks: [Look]) -> Bool {
+  // This only saves work.
+  near = looks.filter(
+    it => Opening { ..it.opening, reach: it.opening.reach + near_enough }.covers(middle)
+  )
   for y in middle.y - near_enough..=middle.y + near_enough {
-    for x in middle.x - near_enough..=middle.x + near_enough {
-      if Point(x, y).is_within(near_enough, middle) and not is_dug(Point(x, y), looks) {
-        return false
-      }
-    }
+    var span = near_enough
+    while not Point(middle.x + span, y).is_within(near_enough, middle) { span -= 1 }
+    if not is_row_dug(middle.x - span, middle.x + span, y, near) { return false }
   }
 
   true
