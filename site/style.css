@@ -42,6 +42,17 @@ canvas:not(:focus-visible) ~ #keys { display: none; }
 canvas:focus-visible { outline: 3px solid #fffbe8; outline-offset: -3px; }
 canvas:focus-visible ~ .plan { outline: 3px solid #3f6b35; outline-offset: -3px; }
 
+/* The hints keep clear of the plan's title and stamp, which survey.css places. */
+@container (aspect-ratio >= 1.15) {
+  .plan ~ .hint { inset-inline: min(22cqw, 29cqh); }
+}
+@container (aspect-ratio >= 1.15) and (height < 550px) {
+  .plan ~ .hint { bottom: 0.1rem; padding: 0.1rem 0.6rem; font-size: 0.7rem; line-height: 1.25; }
+}
+@container (aspect-ratio < 1.15) {
+  .plan ~ #keys { top: 4cqw; }
+}
+
 /* Toasts mustn't get in the way of the next trench, so only the newest shows. */
 .toasts { --toasts-inset: 0.6rem auto auto 0.6rem; color-scheme: light; }
 .toasts, .toast { pointer-events: none; }

@@ -8,8 +8,6 @@ text { fill: var(--ink); stroke: none; font: italic calc(var(--small) * 1.4) var
 .grid text { fill: #4f625f; font: var(--small) var(--font-sans); paint-order: stroke; stroke: #e9e0c7; stroke-width: 6; }
 .fence { stroke: #6b5232; stroke-width: 4; }
 .posts { stroke-width: 13; stroke-linecap: square; stroke-dasharray: 0 100; }
-.title { font-size: 50px; text-anchor: start; opacity: 0.75; }
-.stamp { fill: #7a3f14; font-weight: 700; opacity: 1; }
 .past { background: #e2cfa6; }
 .past .lawn { fill: #f7ecd2; }
 .north circle { stroke: var(--ink); stroke-width: 2; }
@@ -59,6 +57,17 @@ pattern path { stroke: var(--ink); stroke-opacity: 0.25; stroke-width: 1.5; }
 @container (width < 720px) or (height < 550px) {
   .plan { --size: 1.45; --small: 30px; }
   .plan .numeral { font-size: 31px; }
+}
+
+/* A cane can stand anywhere in the frame but on the houses, so these go in the bottom corners, on either
+   side of the hint. Their type is 50 cm high at the plan's scale. */
+.captions { position: absolute; inset: auto 0.5em 0.3em; display: flex; justify-content: space-between; font: italic min(2.84cqw, 3.73cqh) / 1.1 var(--font-heading); pointer-events: none; user-select: none; }
+.title { color: #3b3526bf; }
+.stamp { color: #7a3f14; font-weight: 700; }
+
+/* On a phone the hint takes the whole width, but there's room above the frame. */
+@container (aspect-ratio < 1.15) {
+  .captions { inset: 0.15em 0.5em auto; }
 }
 
 .plan-controls { display: flex; gap: 0.4rem; align-items: center; min-height: 2rem; }

@@ -57,6 +57,10 @@ pub view Survey(shown: Plan) {
     }
     if hand.cursor is some(cursor) { <Outline cursor={cursor}/> }
   </svg>
+  <div class="captions" aria-hidden="true">
+    <span class="title">{play.game.garden.title}</span>
+    if play.is_looking_back { <span class="stamp">"The past"</span> }
+  </div>
   <p class="sr-only" role="status">{hand.reading else ""}</p>
 }
 
@@ -70,8 +74,6 @@ view Grounds(garden: Garden) {
   for k, obstacle in garden.obstacles() key k { <Footprint obstacle={obstacle}/> }
   <path class="fence" d={path_of(fences)}/>
   <path class="fence posts" d={path_of(fences)}/>
-  <text class="title" x="-170" y="-135">{garden.title}</text>
-  if play.is_looking_back { <text class="title stamp" x="-170" y="-65">"The past"</text> }
   <g class="north" transform="translate({width + 140} -95)">
     <circle r="32"/>
     <path d="M0 -46L13 20L0 10L-13 20Z"/>

@@ -526,3 +526,44 @@ test "all the chalk can be judged at once" {
   for _ in 0..10 { tab.press("[") }
   expect tab.is_visible("Year 1, spring") and judged_on(tab) == (0, 3960, 40)
 }
+
+fn open_overrun_plan() -> BrowserTab {
+  var played = game.Game(:pond, 42)
+  for _ in 0..10 { played.pass_year() }
+  tab = open_saved(played)
+  tab.press("p")
+  tab
+}
+
+test "no cane's mark can cover the title or the stamp, in a window of any shape" {
+  set_time_limit(5m)
+  tab = open_overrun_plan()
+  for (wide, high) in [(1280, 800), (1900, 500), (1239, 800), (800, 850), (844, 390), (390, 760)] {
+    tab.resize(wide, high)
+    (north, south) = (pixel_of(tab, Point(0, -230 - 28)).1, pixel_of(tab, Point(0, 1000 + 28)).1)
+    sheet = tab.bounding_box(css(".plan"))
+    for (key, words) in [("[", "The Lily Pond, The past"), ("]", "The Lily Pond")] {
+      tab.press(key)
+      expect tab.texts(css(".title, .stamp")).join(", ") == words
+      marks = tab.bounding_boxes(css(".plan .mark"))
+      for box in tab.bounding_boxes(css(".title, .stamp")) {
+        expect not marks.any(mark => mark.overlaps(box))
+        expect 0.0 <= box.y and box.y + box.height <= sheet.height
+        expect box.y + box.height <= north or south <= box.y
+      }
+    }
+  }
+}
+
+test "no hint covers the title or the stamp" {
+  set_time_limit(5m)
+  tab = open_overrun_plan()
+  (wide, high) = each((1280, 800), (844, 390), (390, 760))
+  tab.resize(wide, high)
+  for key in "tab 2 3 4 5 [ 4 1".split(' ') {
+    tab.press(key)
+    for hint in [tab.bounding_box(css(".hint")), tab.bounding_box(css("#keys"))] {
+      expect not tab.bounding_boxes(css(".title, .stamp")).any(box => box.overlaps(hint))
+    }
+  }
+}
