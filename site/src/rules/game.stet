@@ -6,7 +6,8 @@ import ./gardens { Garden, depth, keep_inside, width }
 import ./geometry { Line, Point }
 import ./grove { Grove }
 import ./joints { JointId }
-import ./sights { Opening, Sight }
+import ./openings { Opening }
+import ./sights { Sight }
 
 // These are in centimeters.
 pub const shortest_trench = 25

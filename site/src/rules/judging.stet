@@ -1,20 +1,72 @@
 // How the plan judges the chalk. Chalk is free, so if this went by a joint that the digging hasn't
 // shown, the player could feel for hidden runners with it.
+import ./accounts { only_adds }
 import ./calendar { Week, weeks_to_grow }
-import ./chalk { Chalk, finds, near_enough }
-import ./game { Game, cut_radius, hole_radius }
-import ./geometry { Line, Point }
+import ./chalk { Chalk, finds, near_enough, should_find }
+import ./game { Game, Trench, cut_radius, hole_radius }
+import ./geometry { Coordinate, Line, Point }
 import ./joints { Joint }
-import ./sights { Opening }
+import ./network { Network }
+import ./openings { Opening }
 
 pub type Judgment = plain | good | bad
 
 pub data Judged { mark: Line, judgment: Judgment }
 
+spec fn hole_covers(at: Point, point: Point) -> Bool {
+  Opening { line: Line(at, at), reach: 48 }.includes(point)
+}
+
+spec fn cut_covers(trench: Trench, point: Point) -> Bool {
+  trench.kind == :cut and Opening { line: trench.line, reach: 30 }.includes(point)
+}
+
+spec fn was_dug(point: Point, game: Game, week: Week) -> Bool {
+  (any hole in game.holes { hole.week <= week and hole_covers(hole.at, point) })
+    or any trench in game.trenches { trench.week <= week and cut_covers(trench, point) }
+}
+
+// The joint had arrived in a peephole by this week, or was already there when a cut was dug.
+spec fn was_seen(joint: Joint, game: Game, week: Week) -> Bool {
+  (any hole in game.holes {
+    hole.week <= week and joint.grown + 3 <= week and hole_covers(hole.at, joint.at())
+  })
+    or any trench in game.trenches {
+      joint.grown + 3 <= trench.week <= week and cut_covers(trench, joint.at())
+    }
+}
+
+// The hidden joints have no part in this.
+spec fn is_fair(judgment: Judgment, mark: Line, game: Game, week: Week) -> Bool {
+  is_found = any joint in game.grove.network.joints {
+    was_seen(joint, game, week) and should_find(mark, joint)
+  }
+
+  is_all_dug = every point: Point {
+    if point.is_within(18, mark.middle()) { was_dug(point, game, week) }
+  }
+
+  (judgment == :good) == (was_dug(mark.middle(), game, week) and is_found)
+    and (judgment == :bad) == (is_all_dug and not is_found)
+}
+
 // Some dug ground, and the week that the plan shows it in.
-data Look { opening: Opening, week: Week }
+data Look { opening: Opening, week: Week } where opening.reach > 0
+
+spec fn is_among(point: Point, looks: [Look]) -> Bool {
+  any look in looks { look.opening.includes(point) }
+}
+
+spec fn is_shown(joint: Joint, looks: [Look]) -> Bool {
+  any look in looks {
+    joint.grown + 3 <= look.week and look.opening.includes(joint.at())
+  }
+}
 
 fn looks_by(game: Game, week: Week) -> List<Look> {
+  claim every point: Point { is_among(point, result) == was_dug(point, game, week) }
+  claim every joint: Joint { is_shown(joint, result) == was_seen(joint, game, week) }
+
   holes = game.holes.filter(hole => hole.week <= week)
   cuts = game.trenches.filter(trench => trench.kind == :cut and trench.week <= week)
   holes.map(hole => Look {
@@ -33,32 +85,79 @@ fn Look.shows(self, joint: Joint) -> Bool {
 
 fn is_dug(point: Point, looks: [Look]) -> Bool { looks.any(look => look.opening.covers(point)) }
 
-// An opening is convex, so if it covers both ends of a row then it covers all that's between.
-fn is_row_dug(west: Int, east: Int, y: Int, looks: [Look]) -> Bool {
-  if looks.any(it => it.opening.covers(Point(west, y)) and it.opening.covers(Point(east, y))) {
-    return true
+// A row that no one opening covers may be shared between several, so it's tried in halves.
+fn is_row_dug(west: Coordinate, east: Coordinate, y: Coordinate, looks: [Look]) -> Bool {
+  require west <= east
+  claim result == every point: Point {
+    if point.y == y and west <= point.x <= east { is_among(point, looks) }
+  }
+
+  if looks.any(look => look.opening.covers_row(west, east, y)) { return true }
+  if west == east {
+    prove not is_among(Point(west, y), looks)
+    return false
   }
 
   half = west + (east - west) / 2
-  west < east and is_row_dug(west, half, y, looks) and is_row_dug(half + 1, east, y, looks)
+  is_row_dug(west, half, y, looks) and is_row_dug(half + 1, east, y, looks)
 }
 
 // Whether every place where a mark could find a joint has been dug. Those are at whole centimeters.
 fn is_dug_all_round(middle: Point, looks: [Look]) -> Bool {
+  claim result == every point: Point {
+    if point.is_within(18, middle) { is_among(point, looks) }
+  }
+
   // This only saves work.
-  near = looks.filter(
-    it => Opening { ..it.opening, reach: it.opening.reach + near_enough }.covers(middle)
-  )
+  near = looks.filter(look => look.opening.is_near(near_enough, middle))
+  prove every point: Point {
+    if point.is_within(18, middle) { is_among(point, near) == is_among(point, looks) }
+  }
+
   for y in middle.y - near_enough..=middle.y + near_enough {
-    var span = near_enough
-    while not Point(middle.x + span, y).is_within(near_enough, middle) { span -= 1 }
+    invariant every point: Point {
+      if point.y < y and point.is_within(18, middle) { is_among(point, looks) }
+    }
+
+    span = half_row(y - middle.y)
+    prove every point: Point {
+      if point.y == y {
+        point.is_within(18, middle) == ((point.x - middle.x).abs() <= span)
+      }
+    }
+
     if not is_row_dug(middle.x - span, middle.x + span, y, near) { return false }
   }
 
   true
 }
 
+// How far east or west a mark reaches, this far south of its middle.
+fn half_row(south: Int) -> Int {
+  require -near_enough <= south <= near_enough
+  claim 0 <= result <= 18
+  claim every east: Int {
+    (east * east + south * south <= 18 * 18) == (east.abs() <= result)
+  }
+
+  var span = near_enough
+  while span * span + south * south > near_enough * near_enough {
+    invariant 0 <= span <= 18 and (span + 1) * (span + 1) + south * south > 18 * 18
+
+    span -= 1
+  }
+
+  span
+}
+
 fn judgment_of(mark: Line, seen: [Joint], looks: [Look]) -> Judgment {
+  spec is_found = any joint in seen { should_find(mark, joint) }
+  claim (result == :good) == (is_among(mark.middle(), looks) and is_found)
+  claim (result == :bad)
+    == (not is_found and every point: Point {
+      if point.is_within(18, mark.middle()) { is_among(point, looks) }
+    })
+
   middle = mark.middle()
   if not is_dug(middle, looks) { return :plain }
   if seen.any(joint => finds(mark, middle, joint)) { return :good }
@@ -66,7 +165,30 @@ fn judgment_of(mark: Line, seen: [Joint], looks: [Look]) -> Judgment {
 }
 
 pub fn judge(chalk: Chalk, game: Game, week: Week) -> List<Judged> {
+  claim result.size == chalk.marks.size
+  claim every k, mark in chalk.marks {
+    result[k].mark == mark and is_fair(result[k].judgment, mark, game, week)
+  }
+
+  // The plan never praises a mark that the score would count against the player.
+  claim every k, guess in chalk.guesses(game.grove.network) {
+    result[k].judgment != :good or guess.is_right
+  }
+
   looks = looks_by(game, week)
   seen = game.grove.network.joints.filter(joint => looks.any(look => look.shows(joint)))
   chalk.marks.map(mark => Judged { mark, judgment: judgment_of(mark, seen, looks) })
+}
+
+// Only a trench or a year changes the bamboo, and neither can spoil a good guess.
+pub proof fn a_good_guess_stays_good(
+  mark: Line,
+  before: Network,
+  after: Network,
+  line: Line,
+  week: Week,
+) {
+  require after.is_cut_from(before, line, week) or only_adds(before, after)
+  require any joint in before.joints { should_find(mark, joint) }
+  claim any joint in after.joints { should_find(mark, joint) }
 }

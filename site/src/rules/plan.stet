@@ -3,7 +3,8 @@ import ./calendar { Week }
 import ./game { Game, hole_radius }
 import ./geometry { Line, Point }
 import ./marks { Mark, marks_in }
-import ./sights { Opening, Runner, Sight, piece_together }
+import ./openings { Opening }
+import ./sights { Runner, Sight, piece_together }
 
 pub data Plan {
   marks: List<Mark>,
@@ -47,8 +48,8 @@ pub fn Plan.new(game: Game, week: Week) -> Plan {
   claim every runner in result.runners {
     any opening: Opening {
       was_opened(opening, game, week)
-        and opening.covers(runner.line.from)
-        and opening.covers(runner.line.to)
+        and opening.includes(runner.line.from)
+        and opening.includes(runner.line.to)
     }
   }
 

@@ -2,22 +2,10 @@
 import ./calendar { Week, weeks_to_grow }
 import ./geometry { Line, Point }
 import ./network { Network }
+import ./openings { Opening }
 
 // A length of stem, or else a joint, whose line has no length. It doesn't say if it's been severed.
 pub data Runner { line: Line, is_joint: Bool, is_dead: Bool }
-
-// The ground that's within `reach` of a line.
-pub data Opening { line: Line, reach: Int }
-
-// Unlike `Line.passes_within`, this doesn't round.
-pub fn Opening.covers(self, point: Point) -> Bool {
-  (from, to) = (@line.from, @line.to)
-  along = (point.x - from.x) * (to.x - from.x) + (point.y - from.y) * (to.y - from.y)
-  if along <= 0 { return from.is_within(@reach, point) }
-  if along >= from.distance_squared(to) { return to.is_within(@reach, point) }
-  across = @line.side_of(point)
-  across * across <= @reach * @reach * from.distance_squared(to)
-}
 
 // What an opening showed at one time. A runner that crosses its rim is kept whole, so the runners
 // can only be had from `piece_together`.
@@ -48,8 +36,8 @@ pub fn Sight.new(network: Network, opening: Opening, week: Week) -> Sight {
 
 // Both of the line's ends are in this opening, and neither is in a later one.
 pub spec fn shows_in(line: Line, opening: Opening, later: [Sight]) -> Bool {
-  opening.covers(line.from) and opening.covers(line.to) and every sight in later {
-    not sight.opening.covers(line.from) and not sight.opening.covers(line.to)
+  opening.includes(line.from) and opening.includes(line.to) and every sight in later {
+    not sight.opening.includes(line.from) and not sight.opening.includes(line.to)
   }
 }
 
