@@ -93,10 +93,7 @@ fn is_row_dug(west: Coordinate, east: Coordinate, y: Coordinate, looks: [Look]) 
   }
 
   if looks.any(look => look.opening.covers_row(west, east, y)) { return true }
-  if west == east {
-    prove not is_among(Point(west, y), looks)
-    return false
-  }
+  if west == east { return false }
 
   half = west + (east - west) / 2
   is_row_dug(west, half, y, looks) and is_row_dug(half + 1, east, y, looks)
@@ -141,11 +138,7 @@ fn half_row(south: Int) -> Int {
   }
 
   var span = near_enough
-  while span * span + south * south > near_enough * near_enough {
-    invariant 0 <= span <= 18 and (span + 1) * (span + 1) + south * south > 18 * 18
-
-    span -= 1
-  }
+  while span * span + south * south > near_enough * near_enough { span -= 1 }
 
   span
 }

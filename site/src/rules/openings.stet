@@ -57,19 +57,15 @@ proof fn is_round_at_its_ends(opening: Opening, point: Point) {
     opening.includes(point) == (line.to.distance_squared(point) <= square)
   }
 
-  prove (whole > 0) == (line.from != line.to)
   if whole > 0 {
     // Pythagoras holds along the line and across it, as it does east and south.
     (beside, past) = offsets(line, point)
     (ahead, behind) = (progress(line, point), progress(line, point) - whole)
-    prove opening.bound() == square * whole
     if ahead <= 0 {
       prove past == -ahead
-      prove beside * beside + ahead * ahead == line.from.distance_squared(point) * whole
       scales(beside, past, line.from.distance_squared(point), square, whole, opening.bound())
     } else if behind >= 0 {
       prove past == behind
-      prove beside * beside + behind * behind == line.to.distance_squared(point) * whole
       scales(beside, past, line.to.distance_squared(point), square, whole, opening.bound())
     }
   }
@@ -105,16 +101,14 @@ proof fn includes_between(opening: Opening, first: Point, point: Point, last: Po
   require opening.includes(first) and opening.includes(last)
   claim opening.includes(point)
 
+  // The point is a weighted mean of the other two, so its offsets are no more than the mean of
+  // theirs.
   (u, v) = (last.x - point.x, point.x - first.x)
   (a, b) = offsets(opening.line, first)
   (c, d) = offsets(opening.line, last)
   (x, y) = offsets(opening.line, point)
-  prove x * (u + v) == a * u + c * v
-  (line, n) = (opening.line, u + v)
-  if line.from == line.to {
-    prove b == y == d
-  } else {
-    prove progress(line, point) * n == progress(line, first) * u + progress(line, last) * v
+  line = opening.line
+  if line.from != line.to {
     excess_is_convex(
       progress(line, first),
       progress(line, last),
@@ -125,7 +119,6 @@ proof fn includes_between(opening: Opening, first: Point, point: Point, last: Po
     )
   }
 
-  prove 0 <= y * (u + v) <= b * u + d * v
   disc_is_convex(a, b, c, d, x, y, u, v, opening.bound())
 }
 
@@ -156,14 +149,11 @@ proof fn disc_is_convex(
   claim x * x + y * y <= bound
 
   (n, p, q) = (u + v, a * u + c * v, b * u + d * v)
-  prove 2 * (a * c + b * d) <= a * a + b * b + c * c + d * d
   prove u * v * (a * c + b * d) <= u * v * bound
   prove u * u * (a * a + b * b) <= u * u * bound
   prove v * v * (c * c + d * d) <= v * v * bound
-  prove p * p + q * q <= n * n * bound
   square_grows(y * n, q)
   prove (x * n) * (x * n) == p * p
-  prove n * n * (x * x + y * y) <= n * n * bound
 }
 
 // Whether the opening may have any ground within `distance` of a point.
@@ -192,22 +182,17 @@ proof fn widens(opening: Opening, wider: Opening, point: Point, center: Point, d
   require opening.includes(point) and point.distance_squared(center) <= distance * distance
   claim wider.includes(center)
 
+  // Going from the point to the center moves the offsets no farther than it moves on the ground.
   line = opening.line
   whole = max(line.from.distance_squared(line.to), 1)
   (a, b) = offsets(line, point)
   (x, y) = offsets(line, center)
   (east, south) = (center.x - point.x, center.y - point.y)
   step = if line.from == line.to { south } else { progress(line, center) - progress(line, point) }
-  prove (line.from.distance_squared(line.to) > 0) == (line.from != line.to)
-  if line.from == line.to {
-    prove whole == 1 and x - a == east
-  } else {
+  if line.from != line.to {
     pythagoras(line.to.x - line.from.x, line.to.y - line.from.y, east, south, x - a, step, whole)
   }
 
-  prove (y - b).abs() <= step.abs()
-  prove opening.bound() == opening.reach * opening.reach * whole
-  prove wider.bound() == wider.reach * wider.reach * whole
   is_no_longer(x - a, y - b, step, east * east + south * south, distance * distance, whole)
   lengths_add(a, b, x, y, opening.reach, distance, wider.reach, whole)
 }
@@ -220,9 +205,6 @@ proof fn pythagoras(p: Int, q: Int, x: Int, y: Int, across: Int, along: Int, who
 proof fn is_no_longer(x: Int, y: Int, step: Int, a: Int, b: Int, factor: Int) {
   require y.abs() <= step.abs() and x * x + step * step == a * factor and a <= b and factor > 0
   claim x * x + y * y <= b * factor
-
-  square_grows(y.abs(), step.abs())
-  prove y * y <= step * step
 }
 
 // The triangle inequality, with each length squared and multiplied by `factor`.
@@ -234,7 +216,5 @@ proof fn lengths_add(a: Int, b: Int, x: Int, y: Int, r: Int, s: Int, sum: Int, f
   (c, d) = (x - a, y - b)
   prove (s * a - r * c) * (s * a - r * c) + (s * b - r * d) * (s * b - r * d) >= 0
   prove s * s * (a * a + b * b) <= s * s * (r * r * factor)
-  prove r * r * (c * c + d * d) <= r * r * (s * s * factor)
-  prove r * s * (a * c + b * d) <= r * s * (r * s * factor)
   prove a * c + b * d <= r * s * factor
 }

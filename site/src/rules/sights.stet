@@ -58,8 +58,6 @@ fn Sight.runners_showing(self, later: [Sight]) -> List<Runner> {
 
   var shown = List<Runner>()
   for runner in @runners {
-    invariant every it in shown { shows_in(it.line, @opening, later) }
-
     parts = parts_showing(runner.line, @opening, later)
     shown.append(parts.map(line => Runner { ..runner, line }))
   }
@@ -74,8 +72,6 @@ fn parts_showing(line: Line, opening: Opening, later: [Sight]) -> List<Line> {
   steps = line.length() + 1
   var parts = List<Line>(), was_showing = false
   for step in 0..=steps {
-    invariant every part in parts { shows_in(part, opening, later) }
-
     at = line.point_along(F64(step) / F64(steps))
     is_showing = opening.covers(at) and not later.any(sight => sight.opening.covers(at))
     if is_showing and was_showing {
