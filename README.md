@@ -77,7 +77,7 @@ supplies are today's. You can chalk and brush there, but not dig or let a year p
 returns to the present.
 
 The plan's title and "The past" are in the corners over the houses, or above the northern strip where the
-picture is tall enough, as on a phone. No cane's mark reaches either place.
+picture is tall enough, as on a phone. No cane's mark reaches either place, and the hint keeps clear.
 
 ### Good and bad chalk
 The plan judges a chalk mark whose middle is in dug ground, which is within 48 cm of a peephole or 30 cm of
@@ -106,7 +106,7 @@ opens at its ending. Each tab has its own copy of a game, so clearing the soil i
 
 ## The rules that it keeps
 These are **proved** of the code in site/src/rules, up to the calls that the page makes: `Game.new`,
-`dig_trench`, `dig_hole`, `pass_year`, `Plan.new` and the chalk's. The last three are proved of the page.
+`dig_trench`, `dig_hole`, `pass_year`, `Plan.new`, `judge` and the chalk's. The last three are proved of the page.
 
 - **No runner crosses a barrier.** No uncut stem touches a barrier that the player has buried, or
   any other wall that the network was given. The test for touching is proved to miss no point that
@@ -146,6 +146,12 @@ These are **proved** of the code in site/src/rules, up to the calls that the pag
 - **Each bit of runner on the plan begins and ends in ground that had been opened by its date,** within
   48 cm of a peephole or 30 cm of a spade cut. Measuring that distance, and that the runners are the right
   ones and all there, are only tested.
+- **The plan judges chalk by the digging alone.** A mark is good just when its middle is in dug ground and
+  it finds a joint that the digging had shown by that date. It's bad just when it finds none of those and all
+  the ground within 18 cm has been dug. No hidden joint has a say. That the page passes the date shown, and
+  that those joints are the ones that the plan draws, are only tested.
+- **A mark that the plan calls good is a good guess by the score,** and no later trench or year spoils it.
+  Judging only reads the game and the chalk, so it can't change them or the score.
 - **Switching the plan or stepping it changes neither the game nor the chalk.** In the past, the page's
   calls to dig or to pass a year do nothing to the game, and the soil can't be cleared.
 - **The chalk and the brush change nothing once the soil is cleared.** That a reload remembers the
@@ -163,8 +169,11 @@ These are **only tested**.
   are tested all over the map and week by week, and what's drawn in and around them at a few pixels.
   Two `tested claim`s in play.stet check that the soil never clears early in any page test.
 - **The plan gives away nothing from after its date.** Random games check its runners each spring against
-  a slow model, and that no later digging or growth changes the plan of an earlier week.
-- What the plan draws, its key and its words, and that it fits a phone. Tests read these from the page.
+  a slow model, its chalk against another, and that no later digging or growth changes the plan of an
+  earlier week.
+- What the plan draws, its key and its words, and that it fits a phone. Tests read these from the page,
+  with the counts of good and bad chalk and the title's place. The chalk's widths are read from the styles,
+  and that its three kinds can be told apart was checked by eye.
   Two more `tested claim`s check that the past shows only on the player's turn, and the ending has no plan.
 - That the replay shows each spring as it was at the time.
 - How runners steer, slide and branch, that they do grow back through a cut, and that obstacles are
@@ -187,7 +196,8 @@ To check it all, run `stet prove --thorough` and `stet test --thorough --scripts
   keeps the rules, and grove.stet, which grows a year. accounts.stet says what a year may do.
   aiming.stet turns a drag into a trench, which game.stet then checks. diary.stet is what's saved. A
   game is grown again from its moves, so a change to growth or scoring changes saved games too.
-  plan.stet gathers what the plan may show, from marks.stet and sights.stet.
+  plan.stet gathers what the plan may show, from marks.stet and sights.stet, and judging.stet judges its
+  chalk. openings.stet has the shape of dug ground.
 - site/src/scene draws it, starting from scene.stet. Joints, cuts and canes all carry their dates, so
   the same code draws a passing year and the replay.
 - site/src has the page. play.stet holds the game, and hand.stet the tool that's in use.

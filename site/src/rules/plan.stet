@@ -1,4 +1,5 @@
-// All that the plan shows of a game at one date. The drawing is given nothing else of the bamboo.
+// All that the plan shows of a game at one date. The drawing is given nothing else of the bamboo,
+// apart from how judging.stet rates the chalk.
 import ./calendar { Week }
 import ./game { Game, hole_radius }
 import ./geometry { Line, Point }
