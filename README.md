@@ -105,21 +105,22 @@ a reload can't reopen it. A game that was saved with ten years passed, before th
 opens at its ending. Each tab has its own copy of a game, so clearing the soil in one doesn't end another's.
 
 ## The rules that it keeps
-These are **proved** of the code in site/src/rules, up to the calls that the page makes: `Game.new`,
-`dig_trench`, `dig_hole`, `pass_year`, `Plan.new`, `judge` and the chalk's. The last three are proved of the page.
+These rules are **proved**. The last three are proved of the page, and the others of the game's rules in
+site/src/rules. What lies between those rules and the player is only tested: turning a drag into a trench
+or chalk marks, measuring lengths, giving the plan the date shown, drawing, and saving. So no proof says
+that a barrier goes where it was dragged, or that a game survives a reload. REVIEWS.md has the known bugs.
 
 - **No runner crosses a barrier.** No uncut stem touches a barrier that the player has buried, or
-  any other wall that the network was given. The test for touching is proved to miss no point that
-  two lines share. That it finds no others is only tested.
+  one of the garden's own walls. That a trench never cuts a stem which it just misses is only tested.
 - **Only a barrier makes a wall.** A game starts with the garden's walls, and a cut, a hole or a year
-  adds none. Asked to grow a joint, the network does so just when the way is clear and that piece can
-  pay. Whether a runner asks is only tested.
+  adds none. A joint that a runner tries to grow is refused just when a wall is in the way or its piece
+  can't pay. When and where it tries is only tested.
 - **Every cane stands on a real runner,** at a joint that grew before it came up.
-- **A trench divides the starch exactly,** in however many places it cuts. Each severed piece takes
-  its share of the old piece's store, in proportion to its joints and rounded down. The shares never
-  come to more than the store. The rest stays with the part that has the oldest joint, and no other
-  piece's store changes. A trench cuts just the stems that it touches, and two joints are in one piece
-  just when they're still connected.
+- **A trench divides the starch exactly,** in however many places it cuts. It cuts the stems that it
+  touches, and the joints that are still connected make a piece. Each severed piece takes its share of
+  the old piece's store, in proportion to its joints and rounded down. The rest stays with the part that
+  has the oldest joint, and no other piece's store changes. The runners and grams that a trench reports
+  are only tested.
 - **Pieces fend for themselves.** In a year, a piece's store changes by just what its own joints and
   canes cost and earn, at the figures above. It starves just when it can't cover its upkeep at
   midwinter, and then it never grows or shoots again.
@@ -127,37 +128,35 @@ These are **proved** of the code in site/src/rules, up to the calls that the pag
   of their digging. A year's joints are dated in its summer, its deaths at midwinter and its canes in
   its spring, and it changes no older joint or cane.
 - **Looking changes nothing.** A peephole leaves the bamboo as it was, and a year's growth depends
-  only on the bamboo, its walls and the date.
+  only on the bamboo, its walls, the seed and the date.
 - **The player gets just what the garden allows.** Digging is refused just when the years are up, or
-  it's outside the garden, wholly in one obstacle, a new trench that one obstructs, too short, too long
-  or more than is left. Then nothing changes. Measuring a trench, what an obstacle covers and the
-  limits' figures are only tested.
-- **No new trench goes more than 3 cm into an obstacle.** No point of it is in the ellipse or rectangle
-  that's left when 3 cm are taken off each side. That a shallower one isn't refused is only tested.
-  A saved game's trenches aren't held to this.
-- **No chalk mark is out of sight,** on a roof or more than 2.3 m past the fence. That the picture
-  shows all the ground within those bounds is only tested.
+  it's outside the garden, blocked by an obstacle, too short, too long or more than is left. Then nothing
+  changes. The figures for those limits, and that an obstacle blocks no more than it should, are only tested.
+- **No new trench goes more than 3 cm into an obstacle.** A saved game's trenches aren't held to this.
+- **No chalk mark is out of sight.** What's proved is that no mark's middle is on the houses, or more than
+  2.3 m past the fence. That doesn't keep chalk off a shed, pond, boulder or patio.
 - **A mark is a good guess just when it finds a joint,** and the share found counts just those joints.
   Chalk that only crosses runners, at 45 degrees or more and away from a planted joint, scores nothing.
-  Finding a mark's middle, the share of guesses that were right and drawing them are only tested.
+  The share of guesses that were good is only tested, and so are the final score and the goals.
 - **The plan has a mark for just the canes that had come up by its date,** at the foot of each and with
-  the right number. It's dead just when it's at home and had starved by then, and next door just when it
-  is. Which marks are new, and which is on top, are only tested.
-- **Each bit of runner on the plan begins and ends in ground that had been opened by its date,** within
-  48 cm of a peephole or 30 cm of a spade cut. Measuring that distance, and that the runners are the right
-  ones and all there, are only tested.
+  the right number. A mark says "next door" just when its cane is there, and "dead" just when it's at home
+  and had starved by then. Which marks are new, and which is on top, are only tested.
+- **Each bit of runner on the plan begins and ends in ground that had been dug by its date,** within
+  48 cm of a peephole or 30 cm of a spade cut. That the runners are the right ones, and all there, is
+  only tested.
 - **The plan judges chalk by the digging alone.** A mark is good just when its middle is in dug ground and
   it finds a joint that the digging had shown by that date. It's bad just when it finds none of those and all
-  the ground within 18 cm has been dug. No hidden joint has a say. That the page passes the date shown, and
-  that those joints are the ones that the plan draws, are only tested.
-- **A mark that the plan calls good is a good guess by the score,** and no later trench or year spoils it.
-  Judging only reads the game and the chalk, so it can't change them or the score.
-- **Switching the plan or stepping it changes neither the game nor the chalk.** In the past, the page's
-  calls to dig or to pass a year do nothing to the game, and the soil can't be cleared.
-- **The chalk and the brush change nothing once the soil is cleared.** That a reload remembers the
-  clearing is only tested.
-- **A new game starts only if the player has agreed, or the page has found no game in progress.** What
-  counts as one, the question's default and the keys while it shows are only tested.
+  the ground within 18 cm has been dug. No hidden joint has a say, though the hidden stem of a shown joint
+  does. That the plan draws those same joints is only tested.
+- **A mark that the plan calls good is a good guess at the ending,** whatever is dug or grows later. One that
+  it calls bad may be good by then. Judging changes neither the game, the chalk nor the score.
+- **Switching the plan or stepping it changes neither the game nor the chalk.** In the past, the player
+  can't dig, let a year pass or clear the soil.
+- **The chalk and the brush change nothing once the soil is cleared,** in that tab.
+- **The menu and the buttons start a new game only if the player agrees, or none is in progress.** What
+  counts as in progress, the question's default and the keys while it shows are only tested. Opening another
+  puzzle's address never asks. It replaces that tab's saved game, and its first move replaces the one that
+  a new tab would take up.
 
 The proofs cover the calls that return. Indexes, overflow and `require` lines are **checked as it runs**
 wherever the compiler can't rule them out.
