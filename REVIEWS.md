@@ -59,3 +59,65 @@ seed 1, with the digging done in year 3.
 - In Chromium with a software GPU: the counts in the ticket's cases 1 and 2, case 1 by touch on a phone, the
   title and the hint in six small windows, looking back, N under the help and the menu, letting go over the
   panel, chalking after the ending and a reload, the replay and starting again. I had no real GPU.
+
+## 2027-01-08, a second review, of 83863ee
+The code is the same, so the three bugs above still stand. Each case here was seen in Chromium, with seed 1.
+
+### Bugs, worst first
+**4. A drag that's wholly on the house's roof buries barrier, where it can stop nothing.**
+- Input: in the Lily Pond, drag a barrier from (620, 1080) to (1280, 1080), which is 80 cm up the roof.
+- Right: it's refused and costs nothing, as a drag on the shed's roof is, and the trowel on this one. README.md
+  says that a drag "digs only its first stretch of soil", and this one has none.
+- Seen: the hint says "6.6 m. Let go to dig", and it's buried from (620, 1000) to (1280, 1000), on the
+  foundation, which stops runners already. That leaves 7.4 of the 14 m, and can't be taken back. The spade,
+  from (700, 1080) to (850, 1080), spends a cut in the same way.
+
+**5. On a phone held sideways, the hint hides new shoots.**
+- Input: in a touch window of 844 by 390, let six years pass in the Lily Pond, and pick the chalk or the spade.
+- Right: all the new shoots show, since they're what the player reasons from. The hint keeps to the roof at
+  390 by 760 and at 1280 by 800.
+- Seen: the hint, which is nearly opaque and can't be put away, covers the southern 1.1 m of the garden, where
+  runners slide along the house. Five new shoots are under it, and two of those, at (-38, 988) and (1368, 921),
+  are next door. At 740 by 360 it covers 78 cm, with the barrier too. The plan does show them.
+
+**6. A barrier that's dragged through soil beside a pond can be refused.** This one is small, and costs nothing.
+- Input: in the Open Lawn, drag a barrier from (1024, 149) to (932, 186). All 99 cm are in soil.
+- Right: it's buried. README.md says that an end doesn't jump if that would only take the barrier through the
+  obstacle that its other end is on. The spade digs the same drag just as it's drawn.
+- Seen: "There's no digging through that." So is (164, 584) to (89, 502), in the Lily Pond.
+
+**Bug 1 doesn't need the house.** A mend should be tried on these too.
+- Between two obstacles: in the Lily Pond, (1050, 641) to (1275, 101) is buried from (1070, 641) to (1070, 260).
+  The drag meets the shed 1.4 m east of there.
+- From the player's own barrier: in the Open Lawn, bury (604, 608) to (775, 745), and drag from (588, 599) to
+  (1162, 329). It's buried from (775, 745), the first barrier's other end, 2.4 m from where the drag began.
+
+### For the owner to decide
+Each of these may be meant, but loses something that a player can't get back.
+
+- **Should a pinch dig?** At 390 by 760, with the barrier in hand as it is at the start, spread two fingers on
+  the garden to zoom in. Nothing zooms, and the first finger buries 3.3 m. A test has it that a second finger
+  doesn't disturb a drag.
+- **Should "Next garden" appear just where "Clear the soil" was?** At 1280 by 800 or 1180 by 820, press the right
+  half of "Clear the soil", and again 0.6 s later. The soil takes 3 s to clear, but it's year 1 in the Rockery, and
+  the ending is gone unseen. README.md lets a finished game go unasked. A true double click or tap is safe.
+- **Should a double click with the trowel spend two holes?** At (900, 500) it digs the same peephole twice, and
+  leaves 8. The second can show nothing new.
+- **Should a drag stop at the fence, as it does at an obstacle?** In the Lily Pond, (300, 100) to (1200, -200)
+  leaves the garden after 3.2 m, but buries 9.0 m, to (1200, 0). One that's wholly next door, from (-180, 100) to
+  (-180, 900), buries 8 m under the fence. A test expects that, but README.md doesn't give the rule.
+- **Should an address that isn't understood say so?** `/?garden=lawn&seed=4294967296` and `seed=7.` each open a
+  random seed, and `/?garden=Lawn&seed=7` opens the Lily Pond, all without a word.
+
+### What else I tried, and found nothing wrong in
+- The page's proved rules, by 2,430 random presses, drags, keys and reloads in 27 games. Nothing was dug in the
+  past, nothing changed after the ending or under the question, and no game in progress was replaced unasked.
+- Thousands of drags near obstacles and earlier barriers. No barrier left a gap at a wall beside its end, and no
+  spade cut strayed from its drag.
+- Blind hatching in two or three directions scored 22 at most over four won groves, and joining each cane to its
+  nearest elder 24 to 28. Hatching reached 30 once, inside a ring too tight to grow a grove.
+- Storage that's full or blocked, which the page warns of. Refused moves in another puzzle, which leave the last
+  game saved. Clicks that close the menu or the help, shortcuts after the focus is lost, and dark mode.
+- 3,900 chalk marks with every hole and cut used. A move of the chalk took the page's own thread under 60 ms, but
+  painting the plan took up to 2 s on the software GPU, so try that on a real one. I had none, and no real context
+  menu to open in the middle of a drag.
