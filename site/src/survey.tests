@@ -83,6 +83,24 @@ test "every tool does on the plan just what it does on the garden, and is drawn 
   expect on_plan.count(css(".plan .struck")) == 2 and on_plan.count(css(".cursor .rim")) == 1
 }
 
+test "a barrier that jumps to a wall is previewed along its drag, and buried as previewed" {
+  set_time_limit(5m)
+  (garden, drag) = each(
+    (Garden.lawn, Line(Point(470, 1000), Point(1180, 290))),
+    (Garden.pond, Line(Point(1050, 641), Point(1275, 101))),
+  )
+
+  tab = open_saved(game.Game(garden, 1))
+  tab.press("p")
+  point_at(tab, drag.from)
+  tab.pointer_down()
+  point_at(tab, drag.to)
+  preview = lines_in(tab, ".cursor path")
+  expect preview[0].from.is_within(30, drag.from) and drag.passes_within(30, preview[0].to)
+  tab.pointer_up()
+  expect lines_in(tab, ".buried") == preview
+}
+
 test "an older save has its clues on the plan, and keeps them through a reload" {
   set_time_limit(5m)
   tab = open_blank_tab()

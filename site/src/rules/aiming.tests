@@ -39,6 +39,42 @@ test "a barrier that sets off at a glancing angle from a boulder is joined to it
   expect boulder.any(side => side.touches(aim(played, :barrier, drag)))
 }
 
+test "a barrier from the house to beside the pond follows its drag, and ends on the pond's edge" {
+  var played = Game(:lawn, 1)
+  drag = Line(Point(470, 1000), Point(1180, 290))
+  line = played.dig_trench(:barrier, aim(played, :barrier, drag)).line
+  expect line.from.is_within(30, drag.from) and drag.passes_within(30, line.to)
+  expect stops_at_edge(line, line.to, :lawn) and line.to.is_within(130, Point(1040, 260))
+}
+
+test "a barrier from beside a boulder follows its drag to the shed" {
+  var played = Game(:pond, 1)
+  drag = Line(Point(1050, 641), Point(1275, 101))
+  line = played.dig_trench(:barrier, aim(played, :barrier, drag)).line
+  expect line.from.is_within(30, drag.from)
+  expect line.to.y == 260 and line.to.is_within(3, Point(1209, 260))
+}
+
+test "a barrier from beside an earlier one joins it there, and not at its other end" {
+  var played = Game(:lawn, 1)
+  earlier = aim(played, :barrier, Line(Point(604, 608), Point(775, 745)))
+  played.dig_trench(:barrier, earlier)
+  drag = Line(Point(588, 599), Point(1162, 329))
+  line = played.dig_trench(:barrier, aim(played, :barrier, drag)).line
+  expect line.from.is_within(30, drag.from) and line.touches(earlier)
+}
+
+test "a drag that's all in the soil beside a pond is buried" {
+  (garden, drag) = each(
+    (Garden.lawn, Line(Point(1024, 149), Point(932, 186))),
+    (Garden.pond, Line(Point(164, 584), Point(89, 502))),
+  )
+
+  var played = Game(garden, 1)
+  line = played.dig_trench(:barrier, aim(played, :barrier, drag)).line
+  expect line.from.is_within(30, drag.from) and drag.passes_within(30, line.to)
+}
+
 fn anywhere(edit rng: random.Rng) -> Point { Point(rng.below(1301), rng.below(1001)) }
 
 fn somewhere_near(wall: Line, edit rng: random.Rng) -> Point {
