@@ -2,6 +2,7 @@
 import ./game { Game, TrenchKind }
 import ./gardens { Garden, Obstacle, keep_inside }
 import ./geometry { Line, Point }
+import ./openings { Opening }
 
 // The end of a barrier jumps this many centimeters to meet a wall.
 const snap_reach = 24
@@ -15,6 +16,10 @@ fn at_edge(obstacle: Obstacle, at: Point) -> End { End { at, walls: obstacle.sid
 
 // A drag that crosses no soil gives just the place where the tool is, which the rules refuse.
 pub fn aim(game: Game, kind: TrenchKind, drag: Line) -> Line {
+  // A trench is straight, so no part of it is farther from the drag than an end is.
+  spec nearby = Opening { line: Line(keep_inside(drag.from), keep_inside(drag.to)), reach: 30 }
+  claim result.from == result.to or (nearby.includes(result.from) and nearby.includes(result.to))
+
   line = Line(keep_inside(drag.from), keep_inside(drag.to))
   if first_stretch(End { at: line.from }, End { at: line.to }, game.garden) is some((from, to)) {
     walls: List<Line> = if kind == :barrier { game.grove.network.walls } else { [] }

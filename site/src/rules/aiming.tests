@@ -323,3 +323,49 @@ test "a drag digs its first stretch of soil, and meets the edges" (seed: u32, ki
     }
   }
 }
+
+fn distance_from(drag: Line, at: Point) -> F64 {
+  (east, south) = (F64(drag.to.x - drag.from.x), F64(drag.to.y - drag.from.y))
+  (x, y) = (F64(at.x - drag.from.x), F64(at.y - drag.from.y))
+  part = ((x * east + y * south) / max(east * east + south * south, 1.0)).clamp(0.0, 1.0)
+  (x - part * east).hypot(y - part * south)
+}
+
+// This has a few short barriers, which are walls to jump to.
+fn game_with_barriers(edit rng: random.Rng) -> Game {
+  var played = Game(Garden.all[rng.below(Garden.all.size)], 1)
+  for _ in 0..3 {
+    line = shorten(drag_in(played.garden, edit rng), 250)
+    _ = played.dig_trench(:barrier, line) catch _ { continue }
+  }
+
+  played
+}
+
+test "whatever walls are near, a barrier follows its drag and isn't refused for a jump" (
+  seed: u32,
+) {
+  var rng = random.new(seed)
+  played = game_with_barriers(edit rng)
+  walls = played.grove.network.walls
+  for _ in 0..100 {
+    near = drag_in(played.garden, edit rng)
+    barrier = somewhere_near(walls[walls.size - 1], edit rng)
+    drag = [near, Line(barrier, near.to), Line(near.from, barrier)][rng.below(3)]
+    line = aim(played, :barrier, drag)
+    (first, last) = first_soil(drag, played.garden) else continue
+    if (last.part - first.part) * true_length(drag) < 28.0 { continue }
+
+    expect played.check_trench(:barrier, line) succeeds
+    expect [line.from, line.to].all(end => distance_from(drag, end) <= 30.0)
+  }
+}
+
+test "a press with no drag buries nothing, however near a wall" (seed: u32) {
+  var rng = random.new(seed)
+  played = game_with_barriers(edit rng)
+  for wall in played.grove.network.walls {
+    at = somewhere_near(wall, edit rng)
+    expect played.check_trench(:barrier, aim(played, :barrier, Line(at, at))) fails _
+  }
+}
