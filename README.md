@@ -33,7 +33,8 @@ refused. A saved game keeps its trenches as they were dug, even an old one throu
 
 An end of a barrier that's in the soil jumps to a wall within 24 cm of it, and the trench is measured
 after that. If the jump swings it into an obstacle, it's cut short there. It doesn't jump if that would
-only take the barrier through the obstacle that its other end is on.
+take the barrier over 30 cm from the drag, get it refused, or only take it through the obstacle that its
+other end is on. A drag that's too short in itself keeps its jumps, so a mere press buries nothing.
 
 Digging pays for its clues. A trench tells the grams of starch that it severed, an orange cross marks
 each place where it cut a living runner, and a peephole shows which runners are dead.
@@ -106,9 +107,9 @@ opens at its ending. Each tab has its own copy of a game, so clearing the soil i
 
 ## The rules that it keeps
 These rules are **proved**. The last three are proved of the page, and the others of the game's rules in
-site/src/rules. What lies between those rules and the player is only tested: turning a drag into a trench
+site/src/rules. What lies between those rules and the player is only tested: turning the pointer into a drag
 or chalk marks, measuring lengths, giving the plan the date shown, drawing, and saving. So no proof says
-that a barrier goes where it was dragged, or that a game survives a reload. REVIEWS.md has the known bugs.
+that a game survives a reload. REVIEWS.md has the known bugs.
 
 - **No runner crosses a barrier.** No uncut stem touches a barrier that the player has buried, or
   one of the garden's own walls. That a trench never cuts a stem which it just misses is only tested.
@@ -133,6 +134,9 @@ that a barrier goes where it was dragged, or that a game survives a reload. REVI
   it's outside the garden, blocked by an obstacle, too short, too long or more than is left. Then nothing
   changes. The figures for those limits, and that an obstacle blocks no more than it should, are only tested.
 - **No new trench goes more than 3 cm into an obstacle.** A saved game's trenches aren't held to this.
+- **Both ends of a new trench, which is straight, are within 30 cm of its drag.**
+  This is checked for each trench that a drag might give, and any other is passed over. That one is
+  found, and how much of the drag it covers, are only tested.
 - **No chalk mark is out of sight.** What's proved is that no mark's middle is on the houses, or more than
   2.3 m past the fence. That doesn't keep chalk off a shed, pond, boulder or patio.
 - **A mark is a good guess just when it finds a joint,** and the share found counts just those joints.

@@ -96,7 +96,7 @@ test "a barrier that jumps to a wall is previewed along its drag, and buried as 
   tab.pointer_down()
   point_at(tab, drag.to)
   preview = lines_in(tab, ".cursor path")
-  expect preview[0].from.is_within(30, drag.from) and drag.passes_within(30, preview[0].to)
+  expect drag.passes_within(30, preview[0].from) and drag.passes_within(30, preview[0].to)
   tab.pointer_up()
   expect lines_in(tab, ".buried") == preview
 }

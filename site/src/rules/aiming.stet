@@ -7,6 +7,9 @@ import ./openings { Opening }
 // The end of a barrier jumps this many centimeters to meet a wall.
 const snap_reach = 24
 
+// No part of a trench is more than this many centimeters from its drag.
+const farthest_stray = 30
+
 // An end of a trench should be near `at`. If it has `walls`, it has to meet one of them, and may
 // land `leeway` centimeters each way from the nearest point of them to do so.
 data End { at: Point, walls: List<Line> = [], leeway: Int = 1 }
@@ -23,18 +26,26 @@ pub fn aim(game: Game, kind: TrenchKind, drag: Line) -> Line {
   line = Line(keep_inside(drag.from), keep_inside(drag.to))
   if first_stretch(End { at: line.from }, End { at: line.to }, game.garden) is some((from, to)) {
     walls: List<Line> = if kind == :barrier { game.grove.network.walls } else { [] }
+    bounds = Opening { line, reach: farthest_stray }
 
-    // Two ends that jumped to the same obstacle might have no soil between them, so one may stay.
+    // An end stays where it is if its jump leaves no trench, or is what gets the trench refused.
     firsts = [from.joined_to(walls.filter(wall => not to.walls.has(wall))), from]
     lasts = [to.joined_to(walls.filter(wall => not from.walls.has(wall))), to]
     for first in firsts {
       for last in lasts {
-        if lay(game, kind, first, last) is some(trench) { return trench }
+        trench = lay(game, kind, first, last, bounds) else continue
+        if is_allowed(game, kind, trench) { return trench }
+        if not is_allowed(game, kind, lay(game, kind, from, to, bounds)) { return trench }
       }
     }
   }
 
   Line(line.to, line.to)
+}
+
+fn is_allowed(game: Game, kind: TrenchKind, trench: Line?) -> Bool {
+  game.check_trench(kind, trench else return false) catch _ { return false }
+  true
 }
 
 // The ends of the first stretch of soil on the way from one end to the other.
@@ -61,39 +72,49 @@ fn End.joined_to(self, walls: [Line]) -> End {
   End { at: @at, walls: [nearest] }
 }
 
-// The trench between two ends, or none if an obstacle leaves no room for one.
-fn lay(game: Game, kind: TrenchKind, first: End, last: End) -> Line? {
+// The trench between two ends, or none if there's no room for one within the bounds.
+fn lay(game: Game, kind: TrenchKind, first: End, last: End, bounds: Opening) -> Line? {
+  claim if result is some(trench) { bounds.includes(trench.from) and bounds.includes(trench.to) }
+
   (garden, reach) = (game.garden, game.reach_of(kind))
-  if clear_line(first, last, garden, reach) is some(trench) { return trench }
+  if clear_line(first, last, garden, reach, bounds) is some(trench) { return trench }
 
   // A jump has swung the trench into an obstacle, so it's cut short there, as a drag would be.
   swung = try lines_between(first, last).first()
   (from, to) =
     try first_stretch(End { ..first, at: swung.from }, End { ..last, at: swung.to }, garden)
-  trench = try clear_line(from, to, garden, reach)
-  game.check_trench(kind, trench) catch _ { return none }
-  trench
+  trench = try clear_line(from, to, garden, reach, bounds)
+  if is_allowed(game, kind, trench) { trench } else { none }
 }
 
 // If the tool can't reach from one end to the other, the trench is joined where it begins.
-fn clear_line(first: End, last: End, garden: Garden, reach: Int) -> Line? {
+fn clear_line(first: End, last: End, garden: Garden, reach: Int, bounds: Opening) -> Line? {
+  claim if result is some(trench) { bounds.includes(trench.from) and bounds.includes(trench.to) }
+
   lines_between(first, last)
     .map(choice => shorten(choice, reach))
+    .filter(choice => bounds.covers(choice.from) and bounds.covers(choice.to))
     .first_where(choice => first.is_met_by(choice) and not garden.obstructs(choice))
 }
 
 // Runners find any gap. Moving one end can swing the other off its wall, so the two are chosen
 // together. The best choice comes first.
 fn lines_between(first: End, last: End) -> List<Line> {
-  first.landings(last.at)
+  choices = first.landings(last.at)
     .flat_map(from => last.landings(from).map(to => Line(from, to)))
     .filter(choice => first.is_met_by(choice) and last.is_met_by(choice))
     .sorted_by(it => it.from.distance_squared(first.at) + it.to.distance_squared(last.at))
+
+  // A wall's corner may be meters along the drag, so it's used only if nothing nearer meets it.
+  near = choices.filter(it => first.is_near(it.from) and last.is_near(it.to))
+  if near.is_empty() { choices } else { near }
 }
 
 fn shorten(line: Line, reach: Int) -> Line {
   if line.length() > reach { Line(line.from, line.point_at(reach, line.length())) } else { line }
 }
+
+fn End.is_near(self, landing: Point) -> Bool { landing.is_within(farthest_stray, @at) }
 
 fn End.is_met_by(self, line: Line) -> Bool {
   @walls.is_empty() or @walls.any(wall => wall.touches(line))

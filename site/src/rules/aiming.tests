@@ -51,7 +51,7 @@ test "a barrier from beside a boulder follows its drag to the shed" {
   var played = Game(:pond, 1)
   drag = Line(Point(1050, 641), Point(1275, 101))
   line = played.dig_trench(:barrier, aim(played, :barrier, drag)).line
-  expect line.from.is_within(30, drag.from)
+  expect drag.passes_within(30, line.from) and stops_at_edge(line, line.from, :pond)
   expect line.to.y == 260 and line.to.is_within(3, Point(1209, 260))
 }
 
@@ -62,6 +62,13 @@ test "a barrier from beside an earlier one joins it there, and not at its other 
   drag = Line(Point(588, 599), Point(1162, 329))
   line = played.dig_trench(:barrier, aim(played, :barrier, drag)).line
   expect line.from.is_within(30, drag.from) and line.touches(earlier)
+}
+
+test "a barrier doesn't jump along an earlier one that runs beside its drag" {
+  var played = Game(:lawn, 1)
+  played.dig_trench(:barrier, Line(Point(1148, 318), Point(936, 450)))
+  drag = Line(Point(1140, 336), Point(600, 569))
+  expect aim(played, :barrier, drag) == drag
 }
 
 test "a drag that's all in the soil beside a pond is buried" {
