@@ -245,3 +245,29 @@ test "a long drag with too little soil before a boulder says so, and costs nothi
   expect tab.has_text(css(".toasts"), "at least 25 cm of soil")
   expect tab.texts(css(".tools small"))[..2] == ["11.0 m", "6 cuts"]
 }
+
+test "a drag on the roof or next door is refused with the reason, and costs nothing" {
+  set_time_limit(5m)
+  tab = open_tab("/?garden=pond&seed=1")
+  (label, from, to, reason) = each(
+    ("Barrier", Point(620, 1080), Point(1280, 1080), "There's no digging through that."),
+    ("Spade", Point(700, 1080), Point(850, 1080), "There's no digging through that."),
+    ("Barrier", Point(-180, 100), Point(-180, 900), "only dig on your own side of the fence."),
+  )
+
+  use_tool(tab, label, from, to)
+  expect tab.texts(css(".tools small"))[..2] == ["14.0 m", "6 cuts"]
+  expect tab.has_text(css(".toasts"), reason)
+}
+
+test "a drag over the fence pays only as far as that, and one just past it is dug under it" {
+  set_time_limit(5m)
+  tab = open_tab("/?garden=pond&seed=1")
+  (from, to, left) = each(
+    (Point(300, 100), Point(1200, -200), "10.8 m"),
+    (Point(-40, 100), Point(-40, 900), "6.0 m"),
+  )
+
+  use_tool(tab, "Barrier", from, to)
+  expect tab.texts(css(".tools small"))[0] == left
+}

@@ -82,6 +82,34 @@ test "a drag that's all in the soil beside a pond is buried" {
   expect line.from.is_within(30, drag.from) and drag.passes_within(30, line.to)
 }
 
+test "a barrier stops where its drag leaves the garden" {
+  var played = Game(:pond, 1)
+  line = aim(played, :barrier, Line(Point(300, 100), Point(1200, -200)))
+  played.dig_trench(:barrier, line)
+  expect line == Line(Point(300, 100), Point(600, 0)) and played.barrier_left() == 1400 - 316
+}
+
+test "an end up to 50 cm past a fence is pulled back to it, and no other" {
+  (near, far, under) = each(
+    (Line(Point(-40, 100), Point(-50, 900)), Point(-51, 900), Line(Point(0, 100), Point(0, 900))),
+    (Line(Point(100, -1), Point(900, -50)), Point(900, -51), Line(Point(100, 0), Point(900, 0))),
+    (
+      Line(Point(1340, 100), Point(1350, 900)),
+      Point(1351, 900),
+      Line(Point(1300, 100), Point(1300, 900)),
+    ),
+  )
+
+  played = Game(:pond, 1)
+  expect aim(played, :barrier, near) == under
+  expect played.check_trench(:barrier, aim(played, :barrier, Line(near.from, far))) fails _
+}
+
+test "a drag along a fence may overshoot onto the house and past the corner" {
+  line = aim(Game(:pond, 1), :barrier, Line(Point(-30, 1080), Point(-20, -200)))
+  expect line == Line(Point(0, 1000), Point(0, 0))
+}
+
 fn anywhere(edit rng: random.Rng) -> Point { Point(rng.below(1301), rng.below(1001)) }
 
 fn somewhere_near(wall: Line, edit rng: random.Rng) -> Point {
