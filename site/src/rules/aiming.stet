@@ -17,10 +17,18 @@ data End { at: Point, walls: List<Line> = [], leeway: Int = 1 }
 // A big pond's edge is nearly 3 cm into it already, so few points past that are shallow enough.
 fn at_edge(obstacle: Obstacle, at: Point) -> End { End { at, walls: obstacle.sides(), leeway: 2 } }
 
+// An end up to 50 cm past the line of a fence is pulled straight back to it. None leaves the house.
+spec fn as_pulled(end: Point) -> Point {
+  Point {
+    x: if -50 <= end.x < 0 { 0 } else if 1300 < end.x <= 1350 { 1300 } else { end.x },
+    y: if -50 <= end.y < 0 { 0 } else { end.y },
+  }
+}
+
 // A drag that crosses no soil gives just the place where the tool is, which the rules refuse.
 pub fn aim(game: Game, kind: TrenchKind, drag: Line) -> Line {
   // A trench is straight, so no part of it is farther from the drag than an end is.
-  spec nearby = Opening { line: Line(keep_inside(drag.from), keep_inside(drag.to)), reach: 30 }
+  spec nearby = Opening { line: Line(as_pulled(drag.from), as_pulled(drag.to)), reach: 30 }
   claim result.from == result.to or (nearby.includes(result.from) and nearby.includes(result.to))
 
   line = Line(keep_inside(drag.from), keep_inside(drag.to))

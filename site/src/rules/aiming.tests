@@ -272,12 +272,19 @@ data Limit { part: F64, walls: List<Line> = [] }
 // A pond or a boulder bulges a little past its walls, and a drag may start in that rim.
 fn holds(obstacle: Obstacle, end: Point) -> Bool { is_in(obstacle, F64(end.x), F64(end.y)) }
 
-// This parts the drag wherever it's in line with a wall, and looks at the middle of each part.
+// If a place is outside the garden, this has the walls between them. A fence isn't a wall.
+fn walls_beyond(place: (F64, F64), garden: Garden) -> List<Line>? {
+  if place.1 > 1000.0 { return garden.walls()[..1] }
+  if 0.0 <= place.0 <= 1300.0 and place.1 >= 0.0 { none } else { some([]) }
+}
+
+// This parts the drag where it's in line with a wall or a fence, and looks at the middle of each
+// part.
 fn first_soil(drag: Line, garden: Garden) -> (Limit, Limit)? {
   if garden.obstacles().any(it => holds(it, drag.from) and holds(it, drag.to)) { return none }
   outlines = garden.obstacles().map(obstacle => (obstacle, walls_round(obstacle, garden)))
   var parts: List<F64> = [0.0, 1.0]
-  for wall in garden.walls() {
+  for wall in garden.walls() + gardens.fences {
     (a, b) = (right_of(wall, place_along(drag, 0.0)), right_of(wall, place_along(drag, 1.0)))
     if a * b < 0.0 { parts.push(a / (a - b)) }
   }
@@ -288,7 +295,10 @@ fn first_soil(drag: Line, garden: Garden) -> (Limit, Limit)? {
   for k in 1..parts.size {
     middle = place_along(drag, (parts[k - 1] + parts[k]) / 2.0)
     inside = outlines.first_where(it => it.1.all(wall => right_of(wall, middle) > 1e-7))
-    if inside is some((obstacle, walls)) {
+    if walls_beyond(middle, garden) is some(walls) {
+      if start is some(first) { return (first, Limit { part: parts[k - 1], walls }) }
+      left = walls
+    } else if inside is some((obstacle, walls)) {
       if start is some(first) and not holds(obstacle, drag.from) {
         return (first, Limit { part: parts[k - 1], walls })
       }
@@ -316,6 +326,23 @@ fn drag_in(garden: Garden, edit rng: random.Rng) -> Line {
   Line(ends[0], ends[1])
 }
 
+// Each end is in the garden, or near its boundary on either side, or far outside.
+fn drag_anywhere(garden: Garden, edit rng: random.Rng) -> Line {
+  inside = drag_in(garden, edit rng)
+  ends = [inside.from, inside.to].map(end => {
+    past = [rng.between(-20, 70), rng.between(0, 400)][rng.below(2)]
+    x = [end.x, end.x, -past, 1300 + past][rng.below(4)]
+    Point(x, [end.y, end.y, -rng.between(-20, 90), 1000 + past][rng.below(4)])
+  })
+
+  Line(ends[0], ends[1])
+}
+
+fn pulled_to_fence(end: Point) -> Point {
+  x = if -50 <= end.x <= 1350 { end.x.clamp(0, 1300) } else { end.x }
+  Point(x, if end.y >= -50 { max(end.y, 0) } else { end.y })
+}
+
 test "no drag gives a trench that's more than 3 cm into an obstacle" (seed: u32, kind: TrenchKind) {
   var rng = random.new(seed)
   played = Game(Garden.all[rng.below(Garden.all.size)], 1)
@@ -329,16 +356,23 @@ test "no drag gives a trench that's more than 3 cm into an obstacle" (seed: u32,
 test "a drag digs its first stretch of soil, and meets the edges" (seed: u32, kind: TrenchKind) {
   var rng = random.new(seed)
   played = Game(Garden.all[rng.below(Garden.all.size)], 1)
-  for _ in 0..50 {
-    drag = drag_in(played.garden, edit rng)
-    line = aim(played, kind, drag)
+  for k in 0..100 {
+    raw = if k < 50 {
+      drag_in(played.garden, edit rng)
+    } else {
+      drag_anywhere(played.garden, edit rng)
+    }
+
+    line = aim(played, kind, raw)
+    drag = Line(pulled_to_fence(raw.from), pulled_to_fence(raw.to))
     (first, last) = first_soil(drag, played.garden) else {
       expect played.check_trench(kind, line) fails _
       continue
     }
 
     // An end of a barrier that's in the soil may jump to a wall, as another test checks.
-    may_jump = [(first, drag.from), (last, drag.to)].any(((limit, end)) => {
+    may_jump = [first, last].any(limit => {
+      end = drag.point_along(limit.part)
       limit.walls.is_empty() and played.garden.walls().any(wall => wall.passes_within(24, end))
     })
 
