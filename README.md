@@ -31,7 +31,11 @@ Brushing a corner, or running exactly along a side, doesn't stop it. A barrier j
 no gap. Only what's dug is paid for, or counts toward the spade's 1.5 m, and a trench under 25 cm is
 refused. A saved game keeps its trenches as they were dug, even an old one through a pond.
 
-An end of a barrier that's in the soil jumps to a wall within 24 cm of it, and the trench is measured
+The house and the neighbors' ground stop a drag in the same way, and one with none of your soil is refused
+at no cost. But first, an end that's up to 50 cm past a fence is pulled straight back to it. That goes by
+the fence's whole line, so a drag along a fence may overshoot the corner or the house.
+
+An end of a barrier that's in the soil, or at a fence, jumps to a wall within 24 cm of it, and the trench is measured
 after that. If the jump swings it into an obstacle, it's cut short there. It doesn't jump if that would
 take the barrier over 30 cm from the drag, get it refused, or only take it through the obstacle that its
 other end is on. A drag that's too short in itself keeps its jumps, so a mere press buries nothing.
@@ -134,8 +138,8 @@ that a game survives a reload. REVIEWS.md has the known bugs.
   it's outside the garden, blocked by an obstacle, too short, too long or more than is left. Then nothing
   changes. The figures for those limits, and that an obstacle blocks no more than it should, are only tested.
 - **No new trench goes more than 3 cm into an obstacle.** A saved game's trenches aren't held to this.
-- **Both ends of a new trench, which is straight, are within 30 cm of its drag.**
-  This is checked for each trench that a drag might give, and any other is passed over. That one is
+- **Both ends of a new trench, which is straight, are within 30 cm of its drag,** after any pull back to
+  a fence. This is checked for each trench that a drag might give, and any other is passed over. That one is
   found, and how much of the drag it covers, are only tested.
 - **No chalk mark is out of sight.** What's proved is that no mark's middle is on the houses, or more than
   2.3 m past the fence. That doesn't keep chalk off a shed, pond, boulder or patio.
@@ -181,7 +185,7 @@ These are **only tested**.
 - That the replay shows each spring as it was at the time.
 - How runners steer, slide and branch, that they do grow back through a cut, and that obstacles are
   walled all the way round.
-- That a drag digs its first stretch of soil, against a slow model. That a barrier leaves no gap at
+- That a drag digs its first stretch of your soil, or is refused if it has none, against a slow model. That a barrier leaves no gap at
   the edge where it stopped or at a wall beside its end, and the count of runners that a trench cut.
 - The scores, that only finding more runner raises a map's, the hints and the neighbors' letters.
 - That a saved game comes back just as it was, even with a barrier through a pond, and that the

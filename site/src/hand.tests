@@ -24,8 +24,8 @@ test "a barrier is marked out, buried and paid for where it's dragged" {
   expect tab.texts(css(".tools small"))[..3] == ["10.9 m", "6 cuts", "10 holes"]
   expect tab.has_text(css(".toasts"), "You struck no living runners.")
 
-  // A drag beyond the fence buries it under the fence, where it still shows.
-  use_tool(tab, "Barrier", Point(750, -80), Point(950, -60))
+  // A drag just beyond the fence buries it under the fence, where it still shows.
+  use_tool(tab, "Barrier", Point(750, -45), Point(950, -25))
   look(tab)
   expect is_blue(color(tab, Point(850, 0)))
 }

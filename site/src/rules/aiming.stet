@@ -1,11 +1,14 @@
 // Turns a drag of the pointer into the trench that it would dig.
 import ./game { Game, TrenchKind }
-import ./gardens { Garden, Obstacle, keep_inside }
+import ./gardens { Garden, Obstacle, keep_inside, passage_through_garden }
 import ./geometry { Line, Point }
 import ./openings { Opening }
 
 // The end of a barrier jumps this many centimeters to meet a wall.
 const snap_reach = 24
+
+// An end this many centimeters past a fence is pulled back, so that it's easy to dig along one.
+const fence_reach = 50
 
 // No part of a trench is more than this many centimeters from its drag.
 const farthest_stray = 30
@@ -25,13 +28,24 @@ spec fn as_pulled(end: Point) -> Point {
   }
 }
 
-// A drag that crosses no soil gives just the place where the tool is, which the rules refuse.
+fn pull_back(end: Point) -> Point {
+  claim result == as_pulled(end)
+
+  inside = keep_inside(end)
+  Point(
+    if (inside.x - end.x).abs() <= fence_reach { inside.x } else { end.x },
+    if 0 < inside.y - end.y <= fence_reach { inside.y } else { end.y },
+  )
+}
+
+// A drag that crosses none of the player's soil gives just the place where the tool is, which the
+// rules refuse.
 pub fn aim(game: Game, kind: TrenchKind, drag: Line) -> Line {
   // A trench is straight, so no part of it is farther from the drag than an end is.
   spec nearby = Opening { line: Line(as_pulled(drag.from), as_pulled(drag.to)), reach: 30 }
   claim result.from == result.to or (nearby.includes(result.from) and nearby.includes(result.to))
 
-  line = Line(keep_inside(drag.from), keep_inside(drag.to))
+  line = Line(pull_back(drag.from), pull_back(drag.to))
   if first_stretch(End { at: line.from }, End { at: line.to }, game.garden) is some((from, to)) {
     walls: List<Line> = if kind == :barrier { game.grove.network.walls } else { [] }
     bounds = Opening { line, reach: farthest_stray }
@@ -56,20 +70,22 @@ fn is_allowed(game: Game, kind: TrenchKind, trench: Line?) -> Bool {
   true
 }
 
-// The ends of the first stretch of soil on the way from one end to the other.
+// The ends of the first stretch of the player's soil on the way from one end to the other.
 fn first_stretch(from: End, to: End, garden: Garden) -> (End, End)? {
   line = Line(from.at, to.at)
+  (enters, leaves) = try passage_through_garden(line)
   passages = garden.obstacles().filter_map(obstacle => (obstacle, try obstacle.passage_of(line)))
-  var first = from
+  var first = End { ..from, at: line.point_along(enters) }
   for (obstacle, (goes_in, comes_out)) in passages.sorted_by(((_, passage)) => passage.0) {
     sides = obstacle.sides()
-    starts_here = goes_in == 0.0 or obstacle.covers(from.at) or from.walls.any(it => sides.has(it))
+    starts_here =
+      goes_in == enters or obstacle.covers(from.at) or from.walls.any(it => sides.has(it))
     if not starts_here { return (first, at_edge(obstacle, line.point_along(goes_in))) }
-    if comes_out == 1.0 { return none }
+    if comes_out == leaves { return none }
     first = at_edge(obstacle, line.point_along(comes_out))
   }
 
-  (first, to)
+  (first, End { ..to, at: line.point_along(leaves) })
 }
 
 // An end that's in the soil jumps to the nearest wall, if that's within reach.

@@ -3,13 +3,13 @@ import ./gardens { Garden, Obstacle }
 
 type Wild = Int where -13_000 <= it <= 13_000
 
-test "any drag gives a trench that's in the garden and within reach" (
+test "any drag gives a trench that's in the garden and within reach, or else just a point" (
   kind: TrenchKind,
   ends: (Wild, Wild, Wild, Wild),
 ) {
   played = Game(:rockery, 1)
   line = aim(played, kind, Line(Point(ends.0, ends.1), Point(ends.2, ends.3)))
-  expect line == Line(keep_inside(line.from), keep_inside(line.to))
+  expect line.from == line.to or line == Line(keep_inside(line.from), keep_inside(line.to))
   expect line.length() <= played.reach_of(kind)
 }
 
@@ -293,6 +293,8 @@ fn first_soil(drag: Line, garden: Garden) -> (Limit, Limit)? {
   var start: Limit? = none
   var left: List<Line> = []
   for k in 1..parts.size {
+    // A patio's south side is in line with the house, and there's no soil between them.
+    if parts[k - 1] == parts[k] { continue }
     middle = place_along(drag, (parts[k - 1] + parts[k]) / 2.0)
     inside = outlines.first_where(it => it.1.all(wall => right_of(wall, middle) > 1e-7))
     if walls_beyond(middle, garden) is some(walls) {

@@ -32,6 +32,23 @@ pub fn keep_inside(point: Point) -> Point {
   Point(point.x.clamp(0, width), point.y.clamp(0, depth))
 }
 
+// How far along a line it enters the player's own garden and leaves it, from 0 to 1. A line that
+// runs along a fence, or along the house, is in the garden.
+pub fn passage_through_garden(line: Line) -> (F64, F64)? {
+  var enters = 0.0, leaves = 1.0
+  for side, from in depths_inside(line.from) {
+    to = depths_inside(line.to)[side]
+    if from < 0 and to < 0 { return none }
+    if from < 0 { enters = max(enters, F64(from) / F64(from - to)) }
+    if to < 0 { leaves = min(leaves, F64(from) / F64(from - to)) }
+  }
+
+  if enters < leaves { (enters, leaves) } else { none }
+}
+
+// How far a point is inside each of the garden's four sides.
+fn depths_inside(point: Point) -> [Int; 4] { [point.x, width - point.x, point.y, depth - point.y] }
+
 pub const fences: List<Line> = [
   Line(Point(0, 0), Point(0, depth)),
   Line(Point(width, 0), Point(width, depth)),
