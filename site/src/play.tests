@@ -89,6 +89,66 @@ test "two tabs keep their own games, even of one puzzle, and starting over is ke
   expect one.is_visible("Year 3, spring") and other.is_visible("Year 1, spring")
 }
 
+const lily_pond = "/?garden=pond&seed=1"
+const open_lawn = "/?garden=lawn&seed=7"
+
+// With no GPU a year never finishes passing, so this reloads after each.
+fn skip_years(tab: BrowserTab, years: Int) {
+  for _ in 0..years {
+    tab.press("n")
+    tab.reload()
+  }
+}
+
+fn chalk_a_stroke(tab: BrowserTab) {
+  tab.focus(css("canvas"))
+  press_all(tab, "4 up enter right right enter")
+}
+
+fn give_up_for(tab: BrowserTab, item: Str) {
+  tab.click(css("header [aria-haspopup]"))
+  tab.click(item)
+  tab.click("Give it up")
+}
+
+test "after Back or Forward, a reload keeps the game that's on the screen" {
+  set_time_limit(5m)
+  tab = open_tab(lily_pond)
+  use_tool(tab, "Barrier", Point(700, 50), Point(900, 50))
+  skip_years(tab, 2)
+  tab.visit(open_lawn)
+  chalk_a_stroke(tab)
+
+  tab.back()
+  tab.reload()
+  expect tab.is_visible("The Lily Pond") and tab.is_visible("Year 3, spring")
+  expect tab.texts(css(".tools small"))[0] == "12.0 m"
+
+  tab.forward()
+  tab.reload()
+  expect tab.is_visible("The Open Lawn") and saved_chalk(tab).marks.size == 1
+}
+
+test "a closed tab's game outlasts play in another puzzle, until it's given up" {
+  first = open_tab(lily_pond)
+  skip_years(first, 7)
+  first.close()
+  second = open_tab(open_lawn)
+  chalk_a_stroke(second)
+  second.close()
+
+  third = open_tab("/")
+  expect third.address() == open_lawn and saved_chalk(third).marks.size == 1
+  third.visit(lily_pond)
+  expect third.is_visible("Year 8, spring")
+
+  give_up_for(third, each("Start this one over", "New game: The Rockery"))
+  third.visit(open_lawn)
+  expect saved_chalk(third).marks.size == 1
+  third.visit(lily_pond)
+  expect third.is_visible("Year 1, spring") and open_tab(lily_pond).is_visible("Year 1, spring")
+}
+
 test "a saved game that's damaged, or that breaks the rules, gives a new one" {
   (hole, heading) = each(
     (`{"x":500,"y":500}`, "Year 4, spring"),
