@@ -18,12 +18,19 @@ Each spring, use any of the tools, and then let a year pass.
 
 There are three goals: at most five shoots next door, a grove of 80 or 90 canes at home, and a good
 chalk map. There are four gardens. A new game takes any seed, with no promise that it can be won. An
-address such as `/?garden=lawn&seed=7` always gives the same puzzle. Each tab keeps its game through a
-reload, and a new tab takes up the one that was last played, unless its address names another puzzle.
+address such as `/?garden=lawn&seed=7` always gives the same puzzle.
+
+A reload gives back the game on the screen, after Back or Forward too. A new tab takes up the game that was
+last played, unless its address names another puzzle. The browser keeps the latest game and five before it,
+one for each puzzle, and a puzzle's whole address opens its game, even a finished one. Only a move or a new
+game counts as playing. Each tab has its own copies, which it opens first, so Back to an older page of a
+puzzle shows the tab's later game. If two tabs play one puzzle, the browser keeps the one that moved last.
+If there's no room to save a game, the page says so, and the browser keeps the other puzzles' games.
 
 "New game" and "Start this one over" ask first if you've dug, have chalk on the ground or have let a year
 pass, until you've cleared the soil. Keeping the game is the default, and Escape keeps it too. No
-shortcut works while the question shows.
+shortcut works while the question shows. A game that's given up is no longer kept, though "New game"
+leaves a different one that another tab has since saved of that puzzle.
 
 A drag with the barrier or the spade digs only its first stretch of soil. If it starts in a pond,
 boulder, shed or patio, the trench starts where it comes out, and it stops where it next runs into one.
@@ -163,8 +170,7 @@ that a game survives a reload. REVIEWS.md has the known bugs.
 - **The chalk and the brush change nothing once the soil is cleared,** in that tab.
 - **The menu and the buttons start a new game only if the player agrees, or none is in progress.** What
   counts as in progress, the question's default and the keys while it shows are only tested. Opening another
-  puzzle's address never asks. It replaces that tab's saved game, and its first move replaces the one that
-  a new tab would take up.
+  puzzle's address never asks, and that the first puzzle's game is then kept is only tested.
 
 The proofs cover the calls that return. Indexes, overflow and `require` lines are **checked as it runs**
 wherever the compiler can't rule them out.
@@ -175,6 +181,8 @@ These are **only tested**.
   48 cm of a peephole, or 30 cm of a spade cut, which narrows and is closed after twelve weeks. The openings
   are tested all over the map and week by week, and what's drawn in and around them at a few pixels.
   Two `tested claim`s in play.stet check that the soil never clears early in any page test.
+- **A reload gives back the game on the screen, and the five puzzles last played keep their games.** Two
+  tabs chalk, open other puzzles, go Back and Forward, close and give up games at random, in Chromium too.
 - **The plan gives away nothing from after its date.** Random games check its runners each spring against
   a slow model, its chalk against another, and that no later digging or growth changes the plan of an
   earlier week.
@@ -207,7 +215,7 @@ To check it all, run `stet prove --thorough` and `stet test --thorough --scripts
   chalk. openings.stet has the shape of dug ground.
 - site/src/scene draws it, starting from scene.stet. Joints, cuts and canes all carry their dates, so
   the same code draws a passing year and the replay.
-- site/src has the page. play.stet holds the game, and hand.stet the tool that's in use.
+- site/src has the page. play.stet holds the game, saves.stet saves it, and hand.stet has the tool in use.
   survey.stet draws the plan, in SVG for the sake of its lettering, while the GPU rests.
 
 The page uses Stet's look, icons, dialog, menus, toasts and shortcuts. It leaves out tooltips, since

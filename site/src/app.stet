@@ -10,6 +10,7 @@ import ./heading { Heading }
 import ./journal { Date, Mail, NextYear, Tally }
 import ./play
 import ./reckoning { Reckoning }
+import ./saves
 import ./scene/scene { Outlook }
 import ./survey { Key, PlanControls, Survey }
 import ./toolbox { Hint, Toolbox }
@@ -18,6 +19,8 @@ import ./toolbox { Hint, Toolbox }
 claim before play.start(_, _) {
   play.is_in_progress returned false or dialog.confirm returned true
 }
+
+claim before saves.give_up(_) { dialog.confirm returned true }
 
 var screen: HTMLCanvasElement? = none
 var has_gpu: Bool? = none

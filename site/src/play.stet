@@ -1,6 +1,5 @@
 // The game that's being played on the page.
 import router
-import storage
 import widgets/dialog
 import widgets/toasts
 import ./rules/calendar { Week, start_of }
@@ -13,15 +12,12 @@ import ./rules/judging { Judged, judge }
 import ./rules/plan { Plan }
 import ./rules/verdict { Verdict }
 import ./rules/viewpoint { Viewpoint }
+import ./saves
 import ./wording { excuse, no_digging_back, report }
 
 const weeks_a_second = 8.0
 const replay_weeks_a_second = 26.0
 const seconds_to_clear = 3.0
-
-// Each tab keeps its own game, and a new tab takes up the one that was last played in any.
-live in_this_tab = storage.slot<Diary?>("game", none, area: :tab)
-live last_played = storage.slot<Diary?>("last-played", none)
 
 var opening = first_game()
 pub var game = @opening.0
@@ -64,48 +60,58 @@ tested claim @game.is_over() or not @has_ended
 fn first_game() -> (Game, Chalk, Bool) {
   garden = Garden.from_name(router.query("garden") else "")
   seed = u32.of((router.query("seed") else "").to_int() else -1)
-  for slot in [@in_this_tab.value, @last_played.value] {
-    saved = slot else continue
-    if (garden else saved.garden) == saved.garden and (seed else saved.seed) == saved.seed {
-      return (saved.play_back() catch _ { continue }, saved.chalk, saved.has_ended())
-    }
+  for saved in saves.find(garden, seed) {
+    return (saved.play_back() catch _ { continue }, saved.chalk, saved.has_ended())
   }
 
-  (Game(garden else :pond, seed else new_seed()), Chalk(), false)
+  (Game(garden else :pond, seed else new_seed(garden else :pond)), Chalk(), false)
 }
 
-// Merely opening a page mustn't replace the game that was last played.
+// Merely opening a page, or coming back to it, mustn't replace the game that was last played.
 var has_opened = false
+var times_shown = 0
 
 task save {
-  restart on @diary
+  restart on @diary, @times_shown
 
-  @in_this_tab.set(@diary)
-  if @has_opened { @last_played.set(@diary) }
+  saves.keep_in_tab(@diary)
+  if @has_opened { saves.keep_as_last_played(@diary) }
   @has_opened = true
-
-  // An older save would give back the chalk to a player who has seen the runners.
-  if @has_ended and @in_this_tab.has_failed { _ = Storage.set(:tab, "game", none) }
-  if @has_ended and @last_played.has_failed { _ = Storage.set(:local, "last-played", none) }
 }
 
+// Back or Forward may show this page just as it was left, though the tab has since played others,
+// or has played on in this puzzle.
+task come_back {
+  loop {
+    await Window.wait_for(["pageshow"])
+    (@has_opened, @times_shown) = (false, @times_shown + 1)
+    if saves.copy_in_tab(@diary.puzzle()) is some(saved) and saved != @diary {
+      show(saved.play_back() catch _ { continue }, saved.chalk, saved.has_ended())
+    }
+  }
+}
+
+// A reload goes by the address, which Back can change without leaving the page.
 task show_address {
-  restart on @game.garden, @game.seed
+  restart on @game.garden, @game.seed, router.url
 
   router.replace("?garden={@game.garden.name}&seed={@game.seed}")
 }
 
-fn new_seed() -> u32 { u32(Random.below(100_000)) }
+// A new game mustn't take the place of one that's saved.
+fn new_seed(garden: Garden) -> u32 {
+  loop {
+    seed = u32(Random.below(100_000))
+    if saves.find(garden, seed).is_empty() { return seed }
+  }
+}
 
-pub fn move_to(garden: Garden) { offer_new_game(garden, new_seed()) }
+pub fn move_to(garden: Garden) { offer_new_game(garden, new_seed(garden)) }
 
 pub fn start_over() { offer_new_game(@game.garden, @game.seed) }
 
 // A game isn't finished until the player has been shown how it ends.
-fn is_in_progress() -> Bool {
-  has_dug = not (@game.trenches.is_empty() and @game.holes.is_empty())
-  not @has_ended and (has_dug or not @chalk.marks.is_empty() or @game.year > 0)
-}
+fn is_in_progress() -> Bool { not (@has_ended or @diary.is_untouched()) }
 
 pub live is_asking = offer_new_game.running
 
@@ -122,15 +128,18 @@ action offer_new_game(garden: Garden, seed: u32) {
     )
 
     if not agrees { return }
+    saves.give_up(@diary)
   }
 
   start(garden, seed)
 }
 
-fn start(garden: Garden, seed: u32) {
-  (@game, @chalk) = (Game(garden, seed), Chalk())
-  (@date, @is_paused, @viewpoint) = (0.0, false, :garden)
-  (@has_ended, @is_soil_clear, @clarity) = (false, false, 0.0)
+fn start(garden: Garden, seed: u32) { show(Game(garden, seed), Chalk(), false) }
+
+fn show(take played: Game, take drawn: Chalk, is_cleared: Bool) {
+  (@game, @chalk) = (played, drawn)
+  (@date, @is_paused, @viewpoint) = (F64(@game.now()), false, :garden)
+  (@has_ended, @is_soil_clear, @clarity) = (is_cleared, is_cleared, 0.0)
   Window.scroll("panel", 0, 0)
 }
 

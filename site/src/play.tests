@@ -149,6 +149,78 @@ test "a closed tab's game outlasts play in another puzzle, until it's given up" 
   expect third.is_visible("Year 1, spring") and open_tab(lily_pond).is_visible("Year 1, spring")
 }
 
+test "Back to an older page of the same puzzle shows the tab's later game, and isn't a move" {
+  set_time_limit(5m)
+  tab = open_tab(lily_pond)
+  use_tool(tab, "Barrier", Point(700, 50), Point(900, 50))
+  tab.visit("/")
+  use_tool(tab, "Barrier", Point(700, 900), Point(1005, 900))
+  chalk_a_stroke(open_tab(open_lawn))
+
+  tab.back()
+  expect tab.texts(css(".tools small"))[0] == "8.9 m" and open_tab("/").address() == open_lawn
+  tab.reload()
+  expect tab.texts(css(".tools small"))[0] == "8.9 m"
+}
+
+test "a reload keeps the screen's game after a Back that doesn't leave the page" {
+  set_time_limit(5m)
+  tab = open_tab(lily_pond)
+  use_tool(tab, "Barrier", Point(700, 50), Point(900, 50))
+  tab.visit("{lily_pond}#panel")
+  give_up_for(tab, "New game: The Rockery")
+  tab.back()
+  tab.reload()
+  expect tab.is_visible("The Rockery")
+}
+
+test "the six puzzles last played are kept, with an older save among them, and looking costs none" {
+  set_time_limit(5m)
+  tab = test_tabs.open_blank_tab()
+  save_idle_game(tab, 7)
+  for seed in 2..=12 {
+    tab.visit("/?garden=twins&seed={seed}")
+    if seed <= 6 { chalk_a_stroke(tab) }
+  }
+
+  expect open_tab(lily_pond).is_visible("Year 8, spring")
+  chalk_a_stroke(tab)
+  expect open_tab(lily_pond).is_visible("Year 1, spring")
+  for seed in [2, 3, 4, 5, 6, 12] {
+    expect saved_chalk(open_tab("/?garden=twins&seed={seed}")).marks.size == 1
+  }
+
+  expect tab.stored_keys(:local).count(key => key.starts_with("aside/")) == 5
+}
+
+test "an ending is kept when the next garden begins" {
+  tab = open_saved(idle_game(10))
+  tab.click("Clear the soil")
+  tab.click("Next garden")
+  expect open_tab(lily_pond).is_visible("Replay")
+}
+
+test "giving up a game doesn't lose another tab's later one" {
+  one = open_saved(idle_game(2))
+  other = open_tab(lily_pond)
+  other.press("n")
+  other.close()
+  give_up_for(one, "New game: The Rockery")
+  expect open_tab(lily_pond).is_visible("Year 4, spring")
+}
+
+test "a game that can't be saved says so, and costs no other puzzle its game" {
+  tab = open_saved(idle_game(10))
+  chalk_a_stroke(open_tab(open_lawn))
+  tab.set_storage_full(true)
+  tab.click("Clear the soil")
+  expect tab.has_text(css(".toasts"), "no room to save this game")
+
+  tab.set_storage_full(false)
+  expect saved_chalk(open_tab(open_lawn)).marks.size == 1
+  expect open_tab(lily_pond).is_visible("Year 1, spring")
+}
+
 // A game that has only been chalked is known by its address and its chalk.
 data Seen { address: Text, chalk: Text }
 

@@ -7,6 +7,9 @@ import ./game { Game, Hole, TrenchKind, Year }
 import ./gardens { Garden }
 import ./geometry { Line }
 
+// This can be read from a diary's JSON, without the work of reading the rest.
+pub data Puzzle is Json { garden: Garden, seed: u32 }
+
 pub data Dig is Json { kind: TrenchKind, line: Line, week: Week }
 
 // A diary from before there was a last turn doesn't have `is_cleared`, and its soil cleared by
@@ -34,6 +37,12 @@ pub fn Diary.new(game: Game, take chalk: Chalk, is_cleared: Bool) -> Diary {
     holes: game.holes,
     chalk,
   }
+}
+
+pub fn Diary.puzzle(self) -> Puzzle { Puzzle { garden: @garden, seed: @seed } }
+
+pub fn Diary.is_untouched(self) -> Bool {
+  @year == 0 and @digs.is_empty() and @holes.is_empty() and @chalk.marks.is_empty()
 }
 
 pub fn Diary.has_ended(self) -> Bool { @year == years_in_game and @is_cleared }
