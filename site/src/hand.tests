@@ -1,8 +1,8 @@
 import random
-import test_tabs { css, open_tab }
+import test_tabs { BrowserTab, css, open_blank_tab, open_tab }
 import ./helpers {
   brightness, color, idle_game, is_blue, is_brown, is_green, is_pale, is_red, look, open_garden,
-  point_at, use_tool,
+  pixel_of, point_at, use_tool,
 }
 
 with test_tabs
@@ -78,16 +78,47 @@ test "nothing is dug by a drag that's given up, or while a year is passing" {
   expect tab.texts(css(".tools small"))[0] == "14.0 m"
 }
 
-test "a second finger doesn't disturb a drag" {
+fn open_on_phone() -> BrowserTab {
+  tab = open_blank_tab()
+  tab.add_touch_screen()
+  tab.resize(390, 760)
+  tab.visit("/?garden=pond&seed=1")
+  tab
+}
+
+fn touch(tab: BrowserTab, finger: Int, at: Point) {
+  (x, y) = pixel_of(tab, at)
+  tab.finger_down(css("canvas"), x, y, finger: finger)
+}
+
+fn slide(tab: BrowserTab, finger: Int, to: Point) {
+  (x, y) = pixel_of(tab, to)
+  tab.finger_move(css("canvas"), x, y, finger: finger)
+}
+
+test "a pinch digs nothing, whichever finger is lifted first, and then one finger digs as usual" {
   set_time_limit(5m)
-  tab = open_tab("/?garden=pond&seed=1")
-  tab.finger_down(css("canvas"), 500.0, 650.0)
-  tab.finger_move(css("canvas"), 612.0, 650.0)
-  tab.finger_down(css("canvas"), 700.0, 400.0, finger: 2)
-  tab.finger_move(css("canvas"), 650.0, 350.0, finger: 2)
-  tab.finger_up(finger: 2)
+  tab = open_on_phone()
+  (label, after) = each(
+    ("Barrier", "10.9 m, 6 cuts, 10 holes"),
+    ("Spade", "14.0 m, 5 cuts, 10 holes"),
+    ("Trowel", "14.0 m, 6 cuts, 9 holes"),
+  )
+
+  tab.tap(css(".tools button", showing: label))
+  for order in [[1, 2], [2, 1]] {
+    touch(tab, 1, Point(700, 500))
+    touch(tab, 2, Point(800, 600))
+    slide(tab, 1, Point(500, 300))
+    slide(tab, 2, Point(950, 850))
+    for finger in order { tab.finger_up(finger: finger) }
+    expect tab.texts(css(".tools small"))[..3] == ["14.0 m", "6 cuts", "10 holes"]
+  }
+
+  touch(tab, 1, Point(700, 900))
+  slide(tab, 1, Point(1005, 900))
   tab.finger_up()
-  expect tab.texts(css(".tools small"))[0] == "11.9 m"
+  expect tab.texts(css(".tools small"))[..3].join(", ") == after
 }
 
 test "the hint doesn't offer to dig in the pond, or when the pointer is only resting beside it" {
