@@ -2,7 +2,7 @@ import random
 import test_tabs { BrowserTab, css, open_blank_tab, open_tab }
 import ./helpers {
   brightness, color, idle_game, is_blue, is_brown, is_green, is_pale, is_red, look, open_garden,
-  pixel_of, point_at, use_tool,
+  pixel_of, point_at, press_all, use_tool,
 }
 
 with test_tabs
@@ -119,6 +119,53 @@ test "a pinch digs nothing, whichever finger is lifted first, and then one finge
   slide(tab, 1, Point(1005, 900))
   tab.finger_up()
   expect tab.texts(css(".tools small"))[..3].join(", ") == after
+}
+
+fn in_soil(edit rng: random.Rng) -> Point { Point(rng.between(650, 950), rng.between(300, 900)) }
+
+test "from a second finger until the last is lifted, nothing changes the game, with any tool" {
+  set_time_limit(10m)
+  tab = open_on_phone()
+  tab.focus(css("canvas"))
+  var rng = random.new(1)
+  for round in 0..15 {
+    // There's always chalk for the brush to find, and one finger can always draw it.
+    unchalked = tab.stored(:tab, "game")
+    tab.press("4")
+    touch(tab, 1, Point(650, rng.between(300, 900)))
+    slide(tab, 1, Point(950, rng.between(300, 900)))
+    tab.finger_up()
+    expect tab.stored(:tab, "game") != unchalked
+
+    tab.press("{round % 5 + 1}")
+    touch(tab, 1, in_soil(edit rng))
+    slide(tab, 1, in_soil(edit rng))
+    if rng.chance(0.3) { tab.press("escape") }
+    saved = tab.stored(:tab, "game")
+    touch(tab, 2, in_soil(edit rng))
+    var down: List<Int> = [1, 2]
+    while not down.is_empty() {
+      finger = 1 + rng.below(3)
+      if rng.chance(0.15) {
+        press_all(tab, "{1 + rng.below(5)} up enter shift+right enter")
+      } else if not down.has(finger) {
+        touch(tab, finger, in_soil(edit rng))
+        down.push(finger)
+      } else if rng.chance(0.1) {
+        tab.cancel_touch()
+        down.clear()
+      } else {
+        // A finger may slide off the garden, and be lifted over the panel.
+        slide(tab, finger, if rng.chance(0.2) { Point(650, 1500) } else { in_soil(edit rng) })
+        if rng.chance(0.75) {
+          tab.finger_up(finger: finger)
+          down.retain(it => it != finger)
+        }
+      }
+
+      expect tab.stored(:tab, "game") == saved
+    }
+  }
 }
 
 test "the hint doesn't offer to dig in the pond, or when the pointer is only resting beside it" {
