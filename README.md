@@ -59,6 +59,9 @@ the goal is 30. Each joint that's found is one good guess, and each 14 cm patch 
 bad one, however often it's chalked. There's 560 m of chalk, and it takes only where runners can grow,
 which is up to 2.3 m past the fence.
 
+A second finger on the garden gives up the first one's drag, and no tool works until all the fingers are
+lifted. What was already chalked or brushed stays so. Nothing zooms.
+
 To play by keyboard, tab to the garden. The arrows move the tool by 10 cm, or 50 with Shift, and
 Enter or Space starts a stroke and then finishes it. Press ? for the other keys.
 
@@ -197,7 +200,7 @@ These are **only tested**.
   the edge where it stopped or at a wall beside its end, and the count of runners that a trench cut.
 - The scores, that only finding more runner raises a map's, the hints and the neighbors' letters.
 - That a saved game comes back just as it was, even with a barrier through a pond, and that the
-  keyboard does what the pointer does.
+  keyboard does what the pointer does. That nothing changes during a pinch, with random fingers and keys.
 - That each garden is lost by doing nothing, for five seeds, and that its first two goals can be met
   by watching the canes alone, for one.
 - The rest of the picture and the page. Tests play it on a software GPU, and look for shoots, canes,

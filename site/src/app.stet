@@ -75,7 +75,7 @@ view Page() {
         on.pointerdown={hand.press(event)}
         on.pointermove={hand.move(event)}
         on.pointerup={hand.release(event)}
-        on.pointercancel={hand.cancel()}
+        on.pointercancel={hand.interrupt(event)}
         on.pointerleave={hand.leave(event)}
         on.keydown={hand.press_key(event)}
         on.blur={hand.lose_focus()}

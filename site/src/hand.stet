@@ -22,7 +22,7 @@ pub table Tool | label: Str | hint: Str {
 const short_step = 10
 const long_step = 50
 
-// A drag belongs to whatever began it, so a second finger can't disturb it.
+// A drag belongs to whatever began it, so no other pointer can move or finish it.
 pub type Holder = pointer(id: Int) | keyboard
 data Drag { holder: Holder, from: Point }
 
@@ -30,6 +30,10 @@ pub var tool = Tool.barrier
 pub var at: Point? = none
 var drag: Drag? = none
 pub live dragged_by = @drag?.holder
+
+// Once two fingers are on the garden, the tool is out of sight and idle until all are lifted.
+var fingers = Set<Int>()
+var is_pinching = false
 
 // A finger hides what it's on, so the place where it was lifted is still read out.
 var lifted_at: Point? = none
@@ -61,6 +65,8 @@ fn cursor_at(point: Point) -> Cursor {
 pub fn pick_up(chosen: Tool) { (@tool, @drag, @lifted_at) = (chosen, none, none) }
 
 pub fn press(event: PointerEvent) {
+  if event.touch { @fingers.add(event.id) }
+  if @fingers.size > 1 { (@is_pinching, @drag, @at) = (true, none, none) }
   if event.button != 0 or @dragged_by is some(:pointer(_)) { return }
   begin(:pointer(event.id), ground_under(event))
 }
@@ -69,6 +75,17 @@ pub fn move(event: PointerEvent) { move_to(:pointer(event.id), ground_under(even
 
 pub fn release(event: PointerEvent) {
   if @dragged_by == :pointer(event.id) { finish() }
+  lift(event)
+}
+
+pub fn interrupt(event: PointerEvent) {
+  cancel()
+  lift(event)
+}
+
+fn lift(event: PointerEvent) {
+  _ = @fingers.swap_remove(event.id)
+  if @fingers.is_empty() { @is_pinching = false }
 }
 
 // The arrows move the tool, and Enter or Space stands for pressing and then for letting go.
@@ -100,13 +117,13 @@ fn begin_or_finish() {
 }
 
 fn begin(holder: Holder, point: Point) {
-  if not play.is_players_turn { return }
+  if @is_pinching or not play.is_players_turn { return }
   @drag = Drag { holder, from: point }
   move_to(holder, point)
 }
 
 fn move_to(holder: Holder, point: Point) {
-  if @drag is some(held) and held.holder != holder { return }
+  if @is_pinching or (@drag is some(held) and held.holder != holder) { return }
   @at = point
 
   // The chalk and the brush work as they go, and the other tools when they're let go.
@@ -146,6 +163,8 @@ pub fn switch_plan() {
 }
 
 pub fn leave(event: PointerEvent) {
+  // The garden holds on to a finger, so if one leaves, its lifting might never be heard.
+  lift(event)
   if @drag is none {
     (@at, @lifted_at) = (none, if event.touch { @at } else { none })
   }

@@ -168,6 +168,36 @@ test "from a second finger until the last is lifted, nothing changes the game, w
   }
 }
 
+test "a finger that has slid off the garden still counts as being down" {
+  set_time_limit(5m)
+  tab = open_on_phone()
+  touch(tab, 1, Point(700, 500))
+  slide(tab, 1, Point(650, 1500))
+  for _ in 0..2 {
+    touch(tab, 2, Point(700, 900))
+    slide(tab, 2, Point(1005, 900))
+    tab.finger_up(finger: 2)
+  }
+
+  tab.finger_up()
+  expect tab.texts(css(".tools small"))[0] == "14.0 m"
+}
+
+test "a finger that's lifted under the help isn't counted as still being down" {
+  set_time_limit(5m)
+  tab = open_on_phone()
+  touch(tab, 1, Point(700, 500))
+  touch(tab, 2, Point(800, 600))
+  tab.press("?")
+  for finger in [1, 2] { tab.finger_up(finger: finger) }
+  tab.press("escape")
+
+  touch(tab, 1, Point(700, 900))
+  slide(tab, 1, Point(1005, 900))
+  tab.finger_up()
+  expect tab.texts(css(".tools small"))[0] == "10.9 m"
+}
+
 test "the hint doesn't offer to dig in the pond, or when the pointer is only resting beside it" {
   set_time_limit(5m)
   tab = open_tab("/?garden=pond&seed=1")
