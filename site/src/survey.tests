@@ -423,6 +423,15 @@ test "chalk in a peephole is judged as it's drawn, on a phone too" {
   expect lines_in(tab, ".hollow") == lines_in(tab, ".bad-guess")
 }
 
+test "chalk can't feel for the stem of a joint at a peephole's rim" {
+  set_time_limit(5m)
+  tab = open_plan(2)
+  use_tool(tab, "Trowel", Point(1087, 375), Point(1087, 375))
+  use_tool(tab, "Chalk", Point(1036, 377), Point(1050, 372))
+  use_tool(tab, "Chalk", Point(1038, 370), Point(1049, 380))
+  expect is_drawn(tab, living, 1039, 375) and judged_on(tab) == (0, 0, 2)
+}
+
 // A test can't read the plan's pixels, so this goes by its styles.
 const styles: [u8] = embed "survey.css"
 

@@ -62,10 +62,34 @@ test "a dead runner counts as a living one does" {
   expect shown(chalked([(839, 248, 854, 222)]), game) == "good good"
 }
 
-test "a joint counts though the spade has taken its stem" {
+test "chalk is plain round a joint that shows only as a dot, whichever way it lies" {
   var game = in_year(3)
-  expect game.dig_trench(:cut, Line(Point(1030, 330), Point(1030, 420))).struck.size == 1
-  expect shown(chalked([(1038, 375, 1052, 370)]), game) == "good"
+  game.dig_hole(Point(1087, 375))
+  chalk = chalked([(1036, 377, 1050, 372), (1038, 370, 1049, 380)])
+  expect truth(chalk, game) == [true, false] and shown(chalk, game) == "plain plain"
+}
+
+test "chalk is plain round a joint whose stem a trench has taken, though all that ground is dug" {
+  var game = in_year(3)
+  kind = each(TrenchKind.cut, TrenchKind.barrier)
+  expect game.dig_trench(kind, Line(Point(1030, 330), Point(1030, 420))).struck.size == 1
+  if kind == :barrier { game.dig_hole(Point(1040, 375)) }
+  chalk = chalked([(1034, 377, 1048, 372), (1041, 368, 1041, 382)])
+  expect truth(chalk, game) == [true, false] and shown(chalk, game) == "plain plain"
+}
+
+test "a joint makes a mark good once the plan draws 3 cm of its stem" {
+  var game = in_year(3)
+  (x, expected) = each((1085, "plain"), (1084, "good"))
+  game.dig_hole(Point(x, 375))
+  expect shown(chalked([(1036, 377, 1050, 372)]), game) == expected
+}
+
+test "a planted joint has no stem, and still makes a mark good whichever way it lies" {
+  var game = in_year(1)
+  game.dig_hole(Point(680, 560))
+  chalk = chalked([(673, 560, 687, 560), (680, 553, 680, 567)])
+  expect shown(chalk, game) == "good good"
 }
 
 test "a mark is judged only if its middle is in dug ground, even beside a joint that shows" {
