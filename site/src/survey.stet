@@ -205,8 +205,8 @@ pub view Key() {
         <Entry label={if is_dead { "dead runner" } else { "living runner" }}>
           <Runners
             runners={[
-              Runner { line: @line, is_joint: false, is_dead },
-              Runner { line: Line(@at, @at), is_joint: true, is_dead },
+              Runner { joint: 0, line: @line, is_joint: false, is_dead },
+              Runner { joint: 0, line: Line(@at, @at), is_joint: true, is_dead },
             ]}
           />
         </Entry>

@@ -8,6 +8,7 @@ import ./geometry { Coordinate, Line, Point }
 import ./joints { Joint }
 import ./network { Network }
 import ./openings { Opening }
+import ./sights { Runner }
 
 pub type Judgment = plain | good | bad
 
@@ -36,10 +37,21 @@ spec fn was_seen(joint: Joint, game: Game, week: Week) -> Bool {
     }
 }
 
-// The hidden joints have no part in this.
-spec fn is_fair(judgment: Judgment, mark: Line, game: Game, week: Week) -> Bool {
-  is_found = any joint in game.grove.network.joints {
-    was_seen(joint, game, week) and should_find(mark, joint)
+// The plan draws at least 3 cm of the joint's stem, or else it was planted and has none.
+spec fn is_traced(id: Int, joint: Joint, drawn: [Runner]) -> Bool {
+  joint.link == :planted or drawn.filter(it => it.joint == id).sum(it => it.line.length()) >= 3
+}
+
+// The hidden joints have no part in this, and nor has the direction of a hidden stem.
+spec fn is_fair(judgment: Judgment, mark: Line, game: Game, week: Week, drawn: [Runner]) -> Bool {
+  is_found = any id, joint in game.grove.network.joints {
+    was_seen(joint, game, week) and is_traced(id, joint, drawn) and should_find(mark, joint)
+  }
+
+  is_in_doubt = any id, joint in game.grove.network.joints {
+    was_seen(joint, game, week)
+      and not is_traced(id, joint, drawn)
+      and joint.at().is_within(18, mark.middle())
   }
 
   is_all_dug = every point: Point {
@@ -47,7 +59,7 @@ spec fn is_fair(judgment: Judgment, mark: Line, game: Game, week: Week) -> Bool 
   }
 
   (judgment == :good) == (was_dug(mark.middle(), game, week) and is_found)
-    and (judgment == :bad) == (is_all_dug and not is_found)
+    and (judgment == :bad) == (is_all_dug and not is_found and not is_in_doubt)
 }
 
 // Some dug ground, and the week that the plan shows it in.
@@ -157,10 +169,22 @@ fn judgment_of(mark: Line, seen: [Joint], looks: [Look]) -> Judgment {
   if is_dug_all_round(middle, looks) { :bad } else { :plain }
 }
 
-pub fn judge(chalk: Chalk, game: Game, week: Week) -> List<Judged> {
+// `drawn` has the runners that the plan draws for this week.
+pub fn judge(chalk: Chalk, game: Game, week: Week, drawn: [Runner]) -> List<Judged> {
   claim result.size == chalk.marks.size
   claim every k, mark in chalk.marks {
-    result[k].mark == mark and is_fair(result[k].judgment, mark, game, week)
+    result[k].mark == mark and is_fair(result[k].judgment, mark, game, week, drawn)
+  }
+
+  // Turning a mark where it lies tells nothing, unless the plan draws the stem of a joint there.
+  claim every one in result {
+    every turned in result {
+      turned.mark.middle() != one.mark.middle()
+        or turned.judgment == one.judgment
+        or any id, joint in game.grove.network.joints {
+          joint.at().is_within(18, one.mark.middle()) and is_traced(id, joint, drawn)
+        }
+    }
   }
 
   // The plan never praises a mark that the score would count against the player.

@@ -3,6 +3,7 @@ import ./calendar { start_of }
 import ./game { TrenchKind }
 import ./gardens { Garden }
 import ./network { Network }
+import ./plan { Plan }
 
 fn in_year(year: Int) -> Game {
   var game = Game(:pond, 1)
@@ -16,8 +17,12 @@ fn chalked(strokes: [(Int, Int, Int, Int)]) -> Chalk {
   chalk
 }
 
+fn on_plan(chalk: Chalk, game: Game, week: Week) -> List<Judged> {
+  judge(chalk, game, week, Plan(game, week).runners)
+}
+
 fn shown_in(week: Week, chalk: Chalk, game: Game) -> Text {
-  judge(chalk, game, week).map(it => it.judgment.name).join(" ")
+  on_plan(chalk, game, week).map(it => it.judgment.name).join(" ")
 }
 
 fn shown(chalk: Chalk, game: Game) -> Text { shown_in(game.now(), chalk, game) }
@@ -142,16 +147,26 @@ fn Clue.has(self, at: Point) -> Bool {
   (x - part * east).hypot(y - part * south) <= @reach + 1e-9
 }
 
-fn model(mark: Line, clues: [Clue]) -> Judgment {
+fn model(mark: Line, clues: [Clue], drawn: [Runner]) -> Judgment {
   middle = mark.middle()
   if not clues.any(clue => clue.has(middle)) { return :plain }
+  var is_near_a_dot = false
   for clue in clues {
-    for joint in clue.network.joints {
-      is_in_line = joint.link == :planted or mark.lies_along(joint.stem)
-      if joint.at().is_within(18, middle) and is_in_line and clue.has(joint.at()) { return :good }
+    for id, joint in clue.network.joints {
+      if not (joint.at().is_within(18, middle) and clue.has(joint.at())) { continue }
+      if joint.link == :planted { return :good }
+      var length = 0.0
+      for it in drawn {
+        if it.joint == id {
+          length += F64(it.line.from.distance_squared(it.line.to)).sqrt()
+        }
+      }
+
+      if length < 3.0 { is_near_a_dot = true } else if mark.lies_along(joint.stem) { return :good }
     }
   }
 
+  if is_near_a_dot { return :plain }
   for k in 0..41 * 41 {
     at = Point(middle.x - 20 + k % 41, middle.y - 20 + k / 41)
     if at.is_within(18, middle) and not clues.any(clue => clue.has(at)) { return :plain }
@@ -196,17 +211,59 @@ test "random games match a slow model, never change an earlier plan, and keep th
       Clue { line: Line(hole.at, hole.at), reach: 48.0, network: game.grove.network }
     })
 
-    today = judge(chalk, game, game.now())
-    expect today == chalk.marks.map(mark => Judged { mark, judgment: model(mark, clues) })
+    drawn = Plan(game, game.now()).runners
+    today = on_plan(chalk, game, game.now())
+    expect today == chalk.marks.map(mark => Judged { mark, judgment: model(mark, clues, drawn) })
     plans.push((game.now(), today))
     game.pass_year()
     week = start_of(year) + rng.below(52)
-    plans.push((week, judge(chalk, game, week)))
+    plans.push((week, on_plan(chalk, game, week)))
   }
 
   at_last = truth(chalk, game)
   for (week, plan) in plans {
-    expect judge(chalk, game, week) == plan
+    expect on_plan(chalk, game, week) == plan
     for k, it in plan { expect it.judgment != :good or at_last[k] }
+  }
+}
+
+// This goes only by what a player sees: the lines on the plan, and the chalk.
+test "a star of chalk is all of one kind, unless the plan draws a stem that could reach it" (
+  seed: u32,
+) {
+  set_time_limit(5m)
+  var rng = random.new(seed), game = Game(Garden.all[seed % 4], seed)
+  for _ in 0..4 {
+    // Each clue has a joint near its rim, or takes out a stem.
+    at = game.grove.network.joints[rng.below(game.grove.network.joints.size)].at()
+    line = line_near(at, edit rng)
+    {
+      if rng.chance(0.5) {
+        game.dig_hole(
+          Line(at, line.from).point_at(rng.between(44, 49), Line(at, line.from).length())
+        )
+      } else {
+        game.dig_trench(if rng.chance(0.7) { :cut } else { :barrier }, Line(at, line.from))
+      }
+    } catch _ {
+      continue
+    }
+
+    if rng.chance(0.3) { game.pass_year() }
+  }
+
+  drawn = Plan(game, game.now()).runners
+  for dot in drawn.filter(it => it.is_joint) {
+    at = Point(dot.line.to.x + rng.between(-9, 9), dot.line.to.y + rng.between(-9, 9))
+
+    // A stem is under 24 cm long, and a mark reaches 18.
+    near = drawn.filter(it => it.line.from.is_within(18 + 24, at))
+    if near.sum(it => it.line.length()) >= 3 { continue }
+    star = chalked([(14, 0), (10, 10), (0, 14), (-10, 10)].map(((east, south)) => {
+      (at.x - east / 2, at.y - south / 2, at.x + east / 2, at.y + south / 2)
+    }))
+
+    kinds = judge(star, game, game.now(), drawn).map(it => it.judgment)
+    expect kinds.all(kind => kind == kinds[0])
   }
 }

@@ -111,9 +111,9 @@ fn runners_of(network: Network) -> List<Runner> {
   var all = List<Runner>()
   for id, joint in network.joints {
     is_dead = not network.is_alive(id)
-    all.push(Runner { line: Line(joint.at(), joint.at()), is_joint: true, is_dead })
+    all.push(Runner { joint: id, line: Line(joint.at(), joint.at()), is_joint: true, is_dead })
     if joint.link is :joined(_) {
-      all.push(Runner { line: joint.stem, is_joint: false, is_dead })
+      all.push(Runner { joint: id, line: joint.stem, is_joint: false, is_dead })
     }
   }
 
@@ -123,7 +123,7 @@ fn runners_of(network: Network) -> List<Runner> {
 // The plan has whole centimeters, so a point of a stem may be a little off the true line.
 fn has_like(runners: [Runner], like: Runner, at: Point) -> Bool {
   runners.any(it => {
-    (it.is_joint, it.is_dead) == (like.is_joint, like.is_dead) and distance(it.line, at) < 1.5
+    it == Runner { ..like, line: it.line } and distance(it.line, at) < 1.5
   })
 }
 

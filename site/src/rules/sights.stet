@@ -1,11 +1,13 @@
 // What digging shows of the runners, and how the plan pieces it together.
 import ./calendar { Week, weeks_to_grow }
 import ./geometry { Line, Point }
+import ./joints { JointId }
 import ./network { Network }
 import ./openings { Opening }
 
 // A length of stem, or else a joint, whose line has no length. It doesn't say if it's been severed.
-pub data Runner { line: Line, is_joint: Bool, is_dead: Bool }
+// `joint` is the one that it is, or leads to.
+pub data Runner { joint: JointId, line: Line, is_joint: Bool, is_dead: Bool }
 
 // What an opening showed at one time. A runner that crosses its rim is kept whole, so the runners
 // can only be had from `piece_together`.
@@ -25,10 +27,10 @@ pub fn Sight.new(network: Network, opening: Opening, week: Week) -> Sight {
     is_dead = network.has_starved_by(id, week)
     is_cut = joint.link is :cut(_, date) and date <= week
     if joint.link != :planted and not is_cut {
-      runners.push(Runner { line: Line(joint.stem.from, tip), is_joint: false, is_dead })
+      runners.push(Runner { joint: id, line: Line(joint.stem.from, tip), is_joint: false, is_dead })
     }
 
-    runners.push(Runner { line: Line(tip, tip), is_joint: true, is_dead })
+    runners.push(Runner { joint: id, line: Line(tip, tip), is_joint: true, is_dead })
   }
 
   Sight { opening, runners }
