@@ -103,9 +103,11 @@ until the ending. A mark that the plan calls good is a good guess at the ending,
 **The plan gives away nothing that the player couldn't have seen by the date shown.** That rule comes
 first, or free chalk could be used to feel for hidden runners. So marks are judged by the digging alone.
 
-- A mark is good if it finds a joint, living or dead, that the digging has shown. Such a joint counts with
-  the direction of its stem, even if that's mostly under closed ground or a trench has taken it.
-- A mark is bad if it finds none of those, and all the ground within 18 cm of its middle has been dug, by
+- A mark is good if it finds a joint, living or dead, that the digging has shown, and the plan draws at
+  least 3 cm of that joint's stem in all. A planted joint needs no stem.
+- A shown joint with less stem than that, as at a rim or where a trench has taken it, makes no mark good.
+  A mark within 18 cm of it is never bad, whichever way it lies. The ending scores that joint like any other.
+- Any other mark is bad if all the ground within 18 cm of its middle has been dug, by
   one opening or several. Nearer the rim it stays plain, whether or not a hidden joint is in its reach.
 - A runner that grows into a peephole makes a bad guess good, in the week that its joint arrives. A spade
   cut shows only what was there when it was dug, so a bad guess there stays bad until the ground is dug
@@ -163,9 +165,10 @@ that a game survives a reload. REVIEWS.md has the known bugs.
   48 cm of a peephole or 30 cm of a spade cut. That the runners are the right ones, and all there, is
   only tested.
 - **The plan judges chalk by the digging alone.** A mark is good just when its middle is in dug ground and
-  it finds a joint that the digging had shown by that date. It's bad just when it finds none of those and all
-  the ground within 18 cm has been dug. No hidden joint has a say, though the hidden stem of a shown joint
-  does. That the plan draws those same joints is only tested.
+  it finds a joint that the digging had shown by that date, which is planted or has 3 cm of its stem drawn.
+  It's bad just when it finds none of those, no other kind of shown joint is within 18 cm, and all the ground
+  within 18 cm has been dug. No hidden joint has a say, and with no planted joint or drawn stem's joint in
+  reach, turning a mark changes nothing. That the plan draws those same joints and stems is only tested.
 - **A mark that the plan calls good is a good guess at the ending,** whatever is dug or grows later. One that
   it calls bad may be good by then. Judging changes neither the game, the chalk nor the score.
 - **Switching the plan or stepping it changes neither the game nor the chalk.** In the past, the player

@@ -77,7 +77,7 @@ pub view Help() {
           "Runners show within {hole_radius} cm of a peephole, as they are now, and within {cut_radius} cm of a spade cut, as they were when you dug it. Dead ones are dotted. Where clues overlap, the later sight wins. A barrier uncovers nothing."
         </li>
         <li>
-          "Where you've dug, the plan shows a good guess as a broad, solid band, and a bad one as a hollow one. It goes only by the runners that you've seen, so chalk near the edge may stay plain, and a spade cut knows nothing of later growth."
+          "Where you've dug, the plan shows a good guess as a broad, solid band, and a bad one as a hollow one. It goes only by the runners that you've seen, so chalk may stay plain near the edge or round a joint with no stem showing, and a spade cut knows nothing of later growth."
         </li>
         <li>
           "On your turn, Earlier and Later step through the springs. In the past you can chalk and brush, but not dig or let a year pass. Leave the plan to come back."

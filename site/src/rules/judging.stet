@@ -10,6 +10,9 @@ import ./network { Network }
 import ./openings { Opening }
 import ./sights { Runner }
 
+// With fewer centimeters of a stem than this, the plan doesn't show which way it runs.
+const shortest_trace = 3
+
 pub type Judgment = plain | good | bad
 
 pub data Judged { mark: Line, judgment: Judgment }
@@ -155,17 +158,49 @@ fn half_row(south: Int) -> Int {
   span
 }
 
-fn judgment_of(mark: Line, seen: [Joint], looks: [Look]) -> Judgment {
-  spec is_found = any joint in seen { should_find(mark, joint) }
+// A joint that the digging has shown. One that isn't traced is only a dot on the plan.
+data Seen { joint: Joint, is_traced: Bool }
+
+fn seen_in(joints: [Joint], looks: [Look], drawn: [Runner]) -> List<Seen> {
+  claim every it in result {
+    any id, joint in joints {
+      is_shown(joint, looks) and it == Seen { joint, is_traced: is_traced(id, joint, drawn) }
+    }
+  }
+
+  claim every id, joint in joints {
+    not is_shown(joint, looks) or result.has(Seen { joint, is_traced: is_traced(id, joint, drawn) })
+  }
+
+  var seen = List<Seen>()
+  for id, joint in joints {
+    if not looks.any(look => look.shows(joint)) { continue }
+    length = drawn.filter(it => it.joint == id).sum(it => it.line.length())
+    seen.push(Seen { joint, is_traced: joint.link == :planted or length >= shortest_trace })
+  }
+
+  seen
+}
+
+fn judgment_of(mark: Line, seen: [Seen], looks: [Look]) -> Judgment {
+  spec is_found = any it in seen { it.is_traced and should_find(mark, it.joint) }
+  spec is_in_doubt = any it in seen {
+    not it.is_traced and it.joint.at().is_within(18, mark.middle())
+  }
+
   claim (result == :good) == (is_among(mark.middle(), looks) and is_found)
   claim (result == :bad)
-    == (not is_found and every point: Point {
+    == (not is_found and not is_in_doubt and every point: Point {
       if point.is_within(18, mark.middle()) { is_among(point, looks) }
     })
 
   middle = mark.middle()
   if not is_dug(middle, looks) { return :plain }
-  if seen.any(joint => finds(mark, middle, joint)) { return :good }
+  if seen.any(it => it.is_traced and finds(mark, middle, it.joint)) { return :good }
+  if seen.any(it => not it.is_traced and it.joint.at().is_within(near_enough, middle)) {
+    return :plain
+  }
+
   if is_dug_all_round(middle, looks) { :bad } else { :plain }
 }
 
@@ -176,25 +211,32 @@ pub fn judge(chalk: Chalk, game: Game, week: Week, drawn: [Runner]) -> List<Judg
     result[k].mark == mark and is_fair(result[k].judgment, mark, game, week, drawn)
   }
 
-  // Turning a mark where it lies tells nothing, unless the plan draws the stem of a joint there.
-  claim every one in result {
-    every turned in result {
-      turned.mark.middle() != one.mark.middle()
-        or turned.judgment == one.judgment
-        or any id, joint in game.grove.network.joints {
-          joint.at().is_within(18, one.mark.middle()) and is_traced(id, joint, drawn)
-        }
-    }
-  }
-
   // The plan never praises a mark that the score would count against the player.
   claim every k, guess in chalk.guesses(game.grove.network) {
     result[k].judgment != :good or guess.is_right
   }
 
   looks = looks_by(game, week)
-  seen = game.grove.network.joints.filter(joint => looks.any(look => look.shows(joint)))
+  seen = seen_in(game.grove.network.joints, looks, drawn)
   chalk.marks.map(mark => Judged { mark, judgment: judgment_of(mark, seen, looks) })
+}
+
+// Turning a mark where it lies changes nothing, unless the plan draws the stem of a joint there.
+pub proof fn turning_a_mark_tells_nothing(
+  one: Judged,
+  turned: Judged,
+  game: Game,
+  week: Week,
+  drawn: [Runner],
+) {
+  require is_fair(one.judgment, one.mark, game, week, drawn)
+  require is_fair(turned.judgment, turned.mark, game, week, drawn)
+  require turned.mark.middle() == one.mark.middle()
+  require every id, joint in game.grove.network.joints {
+    not (joint.at().is_within(18, one.mark.middle()) and is_traced(id, joint, drawn))
+  }
+
+  claim turned.judgment == one.judgment and one.judgment != :good
 }
 
 // Only a trench or a year changes the bamboo, and neither can spoil a good guess.

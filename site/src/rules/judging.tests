@@ -85,8 +85,9 @@ test "chalk is plain round a joint whose stem a trench has taken, though all tha
 
 test "a joint makes a mark good once the plan draws 3 cm of its stem" {
   var game = in_year(3)
-  (x, expected) = each((1085, "plain"), (1084, "good"))
+  (x, length, expected) = each((1084, 2, "plain"), (1083, 3, "good"))
   game.dig_hole(Point(x, 375))
+  expect Plan(game, game.now()).runners.sum(it => it.line.length()) == length
   expect shown(chalked([(1036, 377, 1050, 372)]), game) == expected
 }
 
@@ -132,8 +133,13 @@ test "a runner that grows through an old cut isn't given away, until it's dug up
   for week in start_of(2)..=start_of(3) { expect shown_in(week, chalk, game) == "bad" }
   expect truth(chalk, game) == [true]
 
-  if each(false, true) { game.dig_hole(Point(1060, 370)) } else { game.dig_trench(:cut, cut) }
+  beside = Line(Point(1070, 300), Point(1070, 440))
+  if each(false, true) { game.dig_hole(Point(1060, 370)) } else { game.dig_trench(:cut, beside) }
   expect shown(chalk, game) == "good" and shown_in(start_of(2), chalk, game) == "bad"
+
+  // A cut in the old place takes out the runner's stem, and leaves only a dot.
+  game.dig_trench(:cut, cut)
+  expect shown(chalk, game) == "plain"
 }
 
 // A slow model, from README.md's words. It keeps the whole network as each clue found it, and goes
