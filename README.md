@@ -56,8 +56,8 @@ planted joint. A mark that finds no joint is a bad guess, even on top of a runne
 
 A map scores the share of the joints that it found, times the share of its guesses that were good, and
 the goal is 30. Each joint that's found is one good guess, and each 14 cm patch with a bad mark is one
-bad one, however often it's chalked. There's 560 m of chalk, and it takes only where runners can grow,
-which is up to 2.3 m past the fence.
+bad one, however often it's chalked. There's 560 m of chalk, and it takes up to 2.3 m past the fence, but
+not on the houses.
 
 A second finger on the garden gives up the first one's drag, and no tool works until all the fingers are
 lifted. What was already chalked or brushed stays so. Nothing zooms.
@@ -121,11 +121,15 @@ plan, and from then on the chalk is final. If the browser can't save that, the s
 a reload can't reopen it. A game that was saved with ten years passed, before there was a last turn,
 opens at its ending. Each tab has its own copy of a game, so clearing the soil in one doesn't end another's.
 
+### Known limits
+- Chalk takes on a shed, pond, boulder or patio. No runner grows there, so it's a bad guess.
+- On a phone held sideways, the hint can cover shoots at the garden's southern edge.
+
 ## The rules that it keeps
 These rules are **proved**. The last three are proved of the page, and the others of the game's rules in
 site/src/rules. What lies between those rules and the player is only tested: turning the pointer into a drag
-or chalk marks, measuring lengths, giving the plan the date shown, drawing, and saving. So no proof says
-that a game survives a reload. REVIEWS.md has the known bugs.
+or chalk marks, measuring lengths, giving the plan the date shown and its judge the runners drawn, drawing,
+and saving. So no proof says that a game survives a reload.
 
 - **No runner crosses a barrier.** No uncut stem touches a barrier that the player has buried, or
   one of the garden's own walls. That a trench never cuts a stem which it just misses is only tested.

@@ -1,4 +1,7 @@
 # Reviews
+Each review describes the commit that it names. Bugs 1, 2, 4 and 6 have since been fixed, and so have the
+questions about a link, a hidden stem, a pinch and the fence. README.md gives bugs 3 and 5 as known limits.
+The owner has left the other questions' behavior as it is.
 
 ## 2027-01-08, of e6793c0
 Places are in centimeters east and south of the garden's northwest corner.
