@@ -39,7 +39,12 @@ pub live is_plan_open = @viewpoint != :garden
 pub live is_looking_back = @viewpoint is :past(_)
 pub live week = if @viewpoint is :past(year) { start_of(year) } else { @present_week }
 pub live plan: Plan? = if @is_plan_open { Plan(@game, @week) } else { none }
-pub live judged: List<Judged> = if @plan is some(shown) { judge(@chalk, @game, @week, shown.runners) } else { [] }
+
+pub live judged: List<Judged> = if @plan is some(shown) {
+  judge(@chalk, @game, @week, shown.runners)
+} else {
+  []
+}
 
 pub live is_players_turn = @present_week == @game.now() and not @has_ended
 pub live is_last_turn = @is_players_turn and @game.is_over()
