@@ -36,12 +36,18 @@ fn Shelf.set_aside_of(self, puzzle: Puzzle) -> List<Text> {
 
 fn Shelf.diary_at(self, key: Str) -> Diary? { json.try_decode<Diary>(try Storage.get(@area, key)) }
 
-fn Shelf.latest_puzzle(self) -> Puzzle? { json.try_decode<Puzzle>(try Storage.get(@area, @latest)) }
+fn Shelf.is_latest(self, puzzle: Puzzle) -> Bool {
+  // This only saves work, since it's asked at each mark of chalk and a full diary is slow to read.
+  start = json.encode(puzzle).replace("}", ",")
+  if Storage.get(@area, @latest) is some(text) and text.starts_with(start) { return true }
+
+  @diary_at(@latest)?.puzzle() == puzzle
+}
 
 // The keys that have a game of this puzzle, with the newest first.
 fn Shelf.keys_of(self, puzzle: Puzzle) -> List<Text> {
   var keys = @set_aside_of(puzzle)
-  if @latest_puzzle() == puzzle { keys.push(@latest) }
+  if @is_latest(puzzle) { keys.push(@latest) }
   keys.reversed()
 }
 
@@ -53,7 +59,7 @@ fn Shelf.remove(self, keys: [Text]) {
 
 // Sets the latest game aside if it's another puzzle's. Returns false if there's no room for that.
 fn Shelf.make_way_for(self, puzzle: Puzzle) -> Bool {
-  if @latest_puzzle() == puzzle { return true }
+  if @is_latest(puzzle) { return true }
   earlier = @diary_at(@latest) else return true
   outdated = @set_aside_of(earlier.puzzle())
   if not earlier.is_untouched() {
