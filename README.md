@@ -21,11 +21,11 @@ chalk map. There are four gardens. A new game takes any seed, with no promise th
 address such as `/?garden=lawn&seed=7` always gives the same puzzle.
 
 A reload gives back the game on the screen, after Back or Forward too. A new tab takes up the game that was
-last played, unless its address names another puzzle. The browser keeps the latest game and five before it,
-one for each puzzle, and a puzzle's whole address opens its game, even a finished one. Only a move or a new
-game counts as playing. Each tab has its own copies, which it opens first, so Back to an older page of a
-puzzle shows the tab's later game. If two tabs play one puzzle, the browser keeps the one that moved last.
-If there's no room to save a game, the page says so, and the browser keeps the other puzzles' games.
+last played, unless its address names another puzzle. The browser, and each tab, keeps its latest game and
+five before it, one for each puzzle. A puzzle's whole address opens its game, even a finished one. Only a
+move or a new game counts as playing. A tab opens its own copy first, so Back to an older page of a puzzle
+shows the tab's later game. If two tabs play one puzzle, the browser keeps the game that moved last. If
+there's no room to save a game, the page says so, and the browser keeps the other puzzles' games.
 
 "New game" and "Start this one over" ask first if you've dug, have chalk on the ground or have let a year
 pass, until you've cleared the soil. Keeping the game is the default, and Escape keeps it too. No
@@ -42,10 +42,10 @@ The house and the neighbors' ground stop a drag in the same way, and one with no
 at no cost. But first, an end that's up to 50 cm past a fence is pulled straight back to it. That goes by
 the fence's whole line, so a drag along a fence may overshoot the corner or the house.
 
-An end of a barrier that's in the soil, or at a fence, jumps to a wall within 24 cm of it, and the trench is measured
-after that. If the jump swings it into an obstacle, it's cut short there. It doesn't jump if that would
-take the barrier over 30 cm from the drag, get it refused, or only take it through the obstacle that its
-other end is on. A drag that's too short in itself keeps its jumps, so a mere press buries nothing.
+An end of a barrier that's in the soil, or at a fence, jumps to a wall within 24 cm of it, and the trench
+is measured after that. If the jump swings it into an obstacle, it's cut short there. It doesn't jump if
+that would take the barrier over 30 cm from the drag, get it refused, or only take it through the obstacle
+that its other end is on. A drag that's too short in itself keeps its jumps, so a mere press buries nothing.
 
 Digging pays for its clues. A trench tells the grams of starch that it severed, an orange cross marks
 each place where it cut a living runner, and a peephole shows which runners are dead.
@@ -107,8 +107,8 @@ first, or free chalk could be used to feel for hidden runners. So marks are judg
   least 3 cm of that joint's stem in all. A planted joint needs no stem.
 - A shown joint with less stem than that, as at a rim or where a trench has taken it, makes no mark good.
   A mark within 18 cm of it is never bad, whichever way it lies. The ending scores that joint like any other.
-- Any other mark is bad if all the ground within 18 cm of its middle has been dug, by
-  one opening or several. Nearer the rim it stays plain, whether or not a hidden joint is in its reach.
+- Any other mark is bad if all the ground within 18 cm of its middle has been dug, by one opening or
+  several. Nearer the rim it stays plain, whether or not a hidden joint is in its reach.
 - A runner that grows into a peephole makes a bad guess good, in the week that its joint arrives. A spade
   cut shows only what was there when it was dug, so a bad guess there stays bad until the ground is dug
   again, and may yet be good at the ending.
@@ -155,8 +155,8 @@ and saving. So no proof says that a game survives a reload.
   changes. The figures for those limits, and that an obstacle blocks no more than it should, are only tested.
 - **No new trench goes more than 3 cm into an obstacle.** A saved game's trenches aren't held to this.
 - **Both ends of a new trench, which is straight, are within 30 cm of its drag,** after any pull back to
-  a fence. This is checked for each trench that a drag might give, and any other is passed over. That one is
-  found, and how much of the drag it covers, are only tested.
+  a fence. This is checked for each trench that a drag might give, and one that strays is passed over.
+  That a trench is found, and how much of the drag it covers, are only tested.
 - **No chalk mark is out of sight.** What's proved is that no mark's middle is on the houses, or more than
   2.3 m past the fence. That doesn't keep chalk off a shed, pond, boulder or patio.
 - **A mark is a good guess just when it finds a joint,** and the share found counts just those joints.
@@ -203,8 +203,9 @@ These are **only tested**.
 - That the replay shows each spring as it was at the time.
 - How runners steer, slide and branch, that they do grow back through a cut, and that obstacles are
   walled all the way round.
-- That a drag digs its first stretch of your soil, or is refused if it has none, against a slow model. That a barrier leaves no gap at
-  the edge where it stopped or at a wall beside its end, and the count of runners that a trench cut.
+- That a drag digs its first stretch of your soil, or is refused if it has none, against a slow model.
+  That no jump gets a barrier refused, that a barrier leaves no gap at the edge where it stopped or at a
+  wall beside its end, and the count of runners that a trench cut.
 - The scores, that only finding more runner raises a map's, the hints and the neighbors' letters.
 - That a saved game comes back just as it was, even with a barrier through a pond, and that the
   keyboard does what the pointer does. That nothing changes during a pinch, with random fingers and keys.
