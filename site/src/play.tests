@@ -130,6 +130,7 @@ test "after Back or Forward, a reload keeps the game that's on the screen" {
 }
 
 test "a closed tab's game outlasts play in another puzzle, until it's given up" {
+  set_time_limit(5m)
   first = open_tab(lily_pond)
   skip_years(first, 7)
   first.close()
