@@ -124,6 +124,11 @@ opens at its ending. Each tab has its own copy of a game, so clearing the soil i
 ### Known limits
 - Chalk takes on a shed, pond, boulder or patio. No runner grows there, so it's a bad guess.
 - On a phone held sideways, the hint can cover shoots at the garden's southern edge.
+- A double click with the trowel spends two holes.
+- "Next garden" appears where "Clear the soil" was, so a second press can leave the ending unseen.
+- A mistyped address opens another puzzle without a word.
+- An address with only a seed can begin a kept Lily Pond puzzle afresh, and a move there then replaces
+  the kept game.
 
 ## The rules that it keeps
 These rules are **proved**. The last three are proved of the page, and the others of the game's rules in
