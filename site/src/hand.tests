@@ -2,7 +2,7 @@ import random
 import test_tabs { BrowserTab, css, open_blank_tab, open_tab }
 import ./helpers {
   brightness, color, idle_game, is_blue, is_brown, is_green, is_pale, is_red, look, open_garden,
-  pixel_of, point_at, press_all, use_tool,
+  open_saved, pixel_of, point_at, press_all, saved_diary, use_tool,
 }
 
 with test_tabs
@@ -378,4 +378,52 @@ test "a drag over the fence pays only as far as that, and one just past it is du
 
   use_tool(tab, "Barrier", from, to)
   expect tab.texts(css(".tools small"))[0] == left
+}
+
+test "on the roof, the trowel and the barrier each have their own excuse, until the years are up" {
+  set_time_limit(5m)
+  (years, label, to, reason) = each(
+    (0, "Trowel", Point(700, 1080), "You can only dig on your own side of the fence."),
+    (0, "Barrier", Point(1000, 1080), "There's no digging through that."),
+    (10, "Barrier", Point(1000, 1080), "The ten years are up."),
+  )
+
+  tab = open_saved(idle_game(years))
+  use_tool(tab, label, Point(700, 1080), to)
+  expect tab.has_text(css(".toasts"), reason)
+  expect tab.texts(css(".tools small"))[..3] == ["14.0 m", "6 cuts", "10 holes"]
+}
+
+fn lines_dug(tab: BrowserTab) -> List<Line> { saved_diary(tab).digs.map(dig => dig.line) }
+
+test "a drag into the garden or out of it digs only the part that's inside" {
+  set_time_limit(5m)
+  tab = open_tab("/?garden=pond&seed=1")
+  use_tool(tab, "Spade", Point(-200, 700), Point(300, 700))
+  use_tool(tab, "Spade", Point(800, 100), Point(800, -200))
+  use_tool(tab, "Barrier", Point(900, 1080), Point(900, 800))
+  expect tab.texts(css(".tools small"))[0] == "12.0 m"
+  expect lines_dug(tab) == [
+    Line(Point(0, 700), Point(150, 700)),
+    Line(Point(800, 100), Point(800, 0)),
+    Line(Point(900, 1000), Point(900, 800)),
+  ]
+}
+
+test "the last of the barrier goes as far as it can, and then no more is buried" {
+  set_time_limit(5m)
+  tab = open_tab("/?garden=pond&seed=1")
+  use_tool(tab, "Barrier", Point(10, 30), Point(1290, 30))
+  use_tool(tab, "Barrier", Point(700, 800), Point(1000, 800))
+  expect tab.texts(css(".tools small"))[0] == "0.0 m"
+  use_tool(tab, "Barrier", Point(700, 900), Point(1000, 900))
+  expect tab.has_text(css(".toasts"), "You haven't enough of that left.")
+  expect lines_dug(tab)[1..] == [Line(Point(700, 800), Point(820, 800))]
+}
+
+test "an arrow with Ctrl doesn't move the tool" {
+  tab = open_tab("/?garden=pond&seed=1")
+  press_all(tab, "tab up enter ctrl+right ctrl+right ctrl+right ctrl+right shift+right enter")
+  expect lines_dug(tab) == [Line(Point(650, 490), Point(700, 490))]
+  expect tab.texts(css(".tools small"))[0] == "13.5 m"
 }

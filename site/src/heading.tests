@@ -1,6 +1,7 @@
 import test_tabs { BrowserTab, css, open_tab }
-import ./helpers { open_garden, pass_years, press_all, save_idle_game }
+import ./helpers { open_garden, pass_years, press_all, save_idle_game, use_tool }
 import ./rules/gardens { Garden }
+import ./rules/geometry { Point }
 
 with test_tabs
 
@@ -102,4 +103,14 @@ test "a game isn't finished until its last year has been shown" {
   tab.press("n")
   choose(tab, "Start this one over")
   expect is_asking(tab)
+}
+
+test "chalk that has all been brushed off needs no question, but a peephole does" {
+  set_time_limit(5m)
+  tab = open_tab("/?garden=pond&seed=1")
+  has_dug = each(false, true)
+  if has_dug { use_tool(tab, "Trowel", Point(1040, 375), Point(1040, 375)) }
+  for tool in ["Chalk", "Brush"] { use_tool(tab, tool, Point(700, 800), Point(800, 800)) }
+  choose(tab, "Start this one over")
+  expect is_asking(tab) == has_dug
 }

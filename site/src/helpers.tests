@@ -88,3 +88,8 @@ pub fn open_saved(game: Game, drawn: Chalk = Chalk()) -> BrowserTab {
   tab.visit("/")
   tab
 }
+
+// The tab's own copy of the game that it's showing.
+pub fn saved_diary(tab: BrowserTab) -> Diary {
+  json.decode<Diary>(tab.stored(:tab, "game") else panic("nothing is saved"))
+}

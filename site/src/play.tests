@@ -1,7 +1,6 @@
-import json
 import random
 import test_tabs { BrowserTab, css, open_tab }
-import ./helpers { idle_game, open_saved, press_all, save_idle_game, use_tool }
+import ./helpers { idle_game, open_saved, press_all, save_idle_game, saved_diary, use_tool }
 import ./rules/aiming { aim }
 import ./wording { as_meters }
 
@@ -126,7 +125,7 @@ test "after Back or Forward, a reload keeps the game that's on the screen" {
 
   tab.forward()
   tab.reload()
-  expect tab.is_visible("The Open Lawn") and saved_chalk(tab).marks.size == 1
+  expect tab.is_visible("The Open Lawn") and saved_diary(tab).chalk.marks.size == 1
 }
 
 test "a closed tab's game outlasts play in another puzzle, until it's given up" {
@@ -139,13 +138,13 @@ test "a closed tab's game outlasts play in another puzzle, until it's given up" 
   second.close()
 
   third = open_tab("/")
-  expect third.address() == open_lawn and saved_chalk(third).marks.size == 1
+  expect third.address() == open_lawn and saved_diary(third).chalk.marks.size == 1
   third.visit(lily_pond)
   expect third.is_visible("Year 8, spring")
 
   give_up_for(third, each("Start this one over", "New game: The Rockery"))
   third.visit(open_lawn)
-  expect saved_chalk(third).marks.size == 1
+  expect saved_diary(third).chalk.marks.size == 1
   third.visit(lily_pond)
   expect third.is_visible("Year 1, spring") and open_tab(lily_pond).is_visible("Year 1, spring")
 }
@@ -188,7 +187,7 @@ test "the six puzzles last played are kept, with an older save among them, and l
   chalk_a_stroke(tab)
   expect open_tab(lily_pond).is_visible("Year 1, spring")
   for seed in [2, 3, 4, 5, 6, 12] {
-    expect saved_chalk(open_tab("/?garden=twins&seed={seed}")).marks.size == 1
+    expect saved_diary(open_tab("/?garden=twins&seed={seed}")).chalk.marks.size == 1
   }
 
   expect tab.stored_keys(:local).count(key => key.starts_with("aside/")) == 5
@@ -218,7 +217,7 @@ test "a game that can't be saved says so, and costs no other puzzle its game" {
   expect tab.has_text(css(".toasts"), "no room to save this game")
 
   tab.set_storage_full(false)
-  expect saved_chalk(open_tab(open_lawn)).marks.size == 1
+  expect saved_diary(open_tab(open_lawn)).chalk.marks.size == 1
   expect open_tab(lily_pond).is_visible("Year 1, spring")
 }
 
@@ -359,10 +358,6 @@ test "the game goes on when it can't be saved" {
   expect tab.is_disabled("Let a year pass") and tab.screen().contains("save")
 }
 
-fn saved_chalk(tab: BrowserTab) -> Chalk {
-  json.decode<Diary>(tab.stored(:tab, "game") else panic("nothing is saved")).chalk
-}
-
 test "the last turn allows no digging and no year, and is still a game in progress" {
   tab = open_saved(idle_game(9))
   tab.press("n")
@@ -388,9 +383,9 @@ test "chalk and brush work in the last turn, and never once the soil is cleared"
 
   // N doesn't even give up the stroke.
   press_all(tab, "tab 4 up enter n shift+right shift+right enter")
-  expect saved_chalk(tab).marks.size == 7
+  expect saved_diary(tab).chalk.marks.size == 7
   press_all(tab, "5 enter enter")
-  final = saved_chalk(tab)
+  final = saved_diary(tab).chalk
   expect final.marks.size == 4
 
   tab.click("Clear the soil")
@@ -399,7 +394,7 @@ test "chalk and brush work in the last turn, and never once the soil is cleared"
   expect goals.size == 3
   tab.focus(css("canvas"))
   press_all(tab, "{each(4, 5)} up enter shift+left shift+left enter")
-  expect saved_chalk(tab) == final and tab.texts(css(".goals li")) == goals
+  expect saved_diary(tab).chalk == final and tab.texts(css(".goals li")) == goals
   expect open_tab("/").texts(css(".goals li")) == goals
 }
 
@@ -409,11 +404,11 @@ test "a stroke that's still held when the soil is cleared lays no more chalk" {
   tab.press("4")
   tab.finger_down(css("canvas"), 500.0, 400.0)
   tab.finger_move(css("canvas"), 550.0, 400.0)
-  final = saved_chalk(tab)
+  final = saved_diary(tab).chalk
   tab.press_in("Clear the soil", "enter")
   tab.finger_move(css("canvas"), 650.0, 400.0)
   tab.finger_up()
-  expect not final.marks.is_empty() and saved_chalk(tab) == final
+  expect not final.marks.is_empty() and saved_diary(tab).chalk == final
 }
 
 test "tracing every stem in the last turn scores 100" {

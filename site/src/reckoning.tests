@@ -3,7 +3,7 @@ import json
 import test_tabs { BrowserTab, TestColor, css, wait }
 import ./helpers {
   brightness, color, idle_game, is_blue, is_green, is_red, look, open_garden, pass_years,
-  save_idle_game, use_tool,
+  open_saved, save_idle_game, use_tool,
 }
 import ./rules/chalk { Chalk }
 import ./rules/diary { Diary }
@@ -116,6 +116,15 @@ test "on a phone, the next game begins unasked, with the whole title showing" {
   tab.click(each("Next garden", "Try it again"))
   expect tab.count(css("dialog")) == 0 and tab.is_visible("Year 1, spring")
   expect tab.bounding_box(css("h1")) == title
+}
+
+test "after the last garden's ending, the next is the first" {
+  var played = Game(:lawn, 7)
+  while not played.is_over() { played.pass_year() }
+  tab = open_saved(played)
+  tab.click("Clear the soil")
+  tab.click("Next garden")
+  expect tab.is_visible("The Lily Pond") and tab.is_visible("Year 1, spring")
 }
 
 test "the shoots next door read sensibly, under the limit and over it" {
