@@ -4,7 +4,7 @@ import widgets/dialog
 import widgets/toasts
 import ./rules/calendar { Week, start_of }
 import ./rules/chalk { Chalk, Guess }
-import ./rules/diary { Diary }
+import ./rules/diary { Diary, Playthrough }
 import ./rules/game { Game, TrenchKind }
 import ./rules/gardens { Garden }
 import ./rules/geometry { Line, Point }
@@ -19,12 +19,12 @@ const weeks_a_second = 8.0
 const replay_weeks_a_second = 26.0
 const seconds_to_clear = 3.0
 
-var opening = first_game()
-pub var game = @opening.0
-pub var chalk = @opening.1
+var taken_up = first_game()
+pub var game = @taken_up.game
+pub var chalk = @taken_up.chalk
 
 // Nothing is given away until the player clears the soil, which ends the last turn.
-var has_ended = @opening.2
+var has_ended = @taken_up.has_ended
 live diary = Diary(@game, @chalk, @has_ended)
 
 // The rules work out a whole year at once, and this date, which the page shows, then catches up.
@@ -62,14 +62,14 @@ tested claim @game.is_over() or not @has_ended
 
 // An address such as /?garden=lawn&seed=7 always gives the same puzzle, so a saved game is only
 // taken up if it fits the address.
-fn first_game() -> (Game, Chalk, Bool) {
+fn first_game() -> Playthrough {
   garden = Garden.from_name(router.query("garden") else "")
   seed = u32.of((router.query("seed") else "").to_int() else -1)
   for saved in saves.find(garden, seed) {
-    return (saved.play_back() catch _ { continue }, saved.chalk, saved.has_ended())
+    return saved.play_back() catch _ { continue }
   }
 
-  (Game(garden else :pond, seed else new_seed(garden else :pond)), Chalk(), false)
+  Playthrough { game: Game(garden else :pond, seed else new_seed(garden else :pond)) }
 }
 
 // Merely opening a page, or coming back to it, mustn't replace the game that was last played.
@@ -91,7 +91,7 @@ task come_back {
     await Window.wait_for(["pageshow"])
     (@has_opened, @times_shown) = (false, @times_shown + 1)
     if saves.copy_in_tab(@diary.puzzle()) is some(saved) and saved != @diary {
-      show(saved.play_back() catch _ { continue }, saved.chalk, saved.has_ended())
+      show(saved.play_back() catch _ { continue })
     }
   }
 }
@@ -139,12 +139,12 @@ action offer_new_game(garden: Garden, seed: u32) {
   start(garden, seed)
 }
 
-fn start(garden: Garden, seed: u32) { show(Game(garden, seed), Chalk(), false) }
+fn start(garden: Garden, seed: u32) { show(Playthrough { game: Game(garden, seed) }) }
 
-fn show(take played: Game, take drawn: Chalk, is_cleared: Bool) {
-  (@game, @chalk) = (played, drawn)
+fn show(take played: Playthrough) {
+  (@game, @chalk, @has_ended) = (played.game, played.chalk, played.has_ended)
   (@date, @is_paused, @viewpoint) = (F64(@game.now()), false, :garden)
-  (@has_ended, @is_soil_clear, @clarity) = (is_cleared, is_cleared, 0.0)
+  (@is_soil_clear, @clarity) = (@has_ended, 0.0)
   Window.scroll("panel", 0, 0)
 }
 

@@ -109,9 +109,7 @@ pub fn give_up(diary: Diary) {
   puzzle = diary.puzzle()
   Shelf.tab.remove(Shelf.tab.keys_of(puzzle))
   saved = Shelf.browser.game_of(puzzle) else return
-  if Diary { ..saved, is_cleared: saved.has_ended() } == diary {
-    Shelf.browser.remove(Shelf.browser.keys_of(puzzle))
-  }
+  if saved.tells_same_as(diary) { Shelf.browser.remove(Shelf.browser.keys_of(puzzle)) }
 }
 
 // The games that fit an address, with this tab's first. Only a whole puzzle finds one set aside.

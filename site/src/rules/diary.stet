@@ -47,8 +47,16 @@ pub fn Diary.is_untouched(self) -> Bool {
 
 pub fn Diary.has_ended(self) -> Bool { @year == years_in_game and @is_cleared }
 
+// An older diary says that the soil is cleared whatever its year, so `==` won't do.
+pub fn Diary.tells_same_as(self, other: Diary) -> Bool {
+  Diary { ..self, is_cleared: @has_ended() } == Diary { ..other, is_cleared: other.has_ended() }
+}
+
+// A game as far as it has been played, which is all that a page needs to take it up.
+pub data Playthrough { game: Game, chalk: Chalk = Chalk(), has_ended: Bool = false }
+
 // Fails if the rules refuse any of the digging.
-pub fn Diary.play_back(self) -> Game {
+pub fn Diary.play_back(self) -> Playthrough {
   var played = Game(@garden, @seed)
   loop {
     for dig in @digs {
@@ -59,7 +67,10 @@ pub fn Diary.play_back(self) -> Game {
       if hole.week == played.now() { played.dig_hole(hole.at) }
     }
 
-    if played.year == @year { return played }
+    if played.year == @year {
+      return Playthrough { game: played, chalk: @chalk, has_ended: @has_ended() }
+    }
+
     played.pass_year()
   }
 }

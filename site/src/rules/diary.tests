@@ -21,8 +21,8 @@ test "any game comes back from its diary just as it was" (seed: u32, moves: [Mov
   }
 
   diary = json.decode<Diary>(json.encode(Diary(played, drawn, false)))
-  back = diary.play_back()
+  Playthrough { game: back, chalk, has_ended } = diary.play_back()
   expect (back.year, back.trenches, back.holes) == (played.year, played.trenches, played.holes)
-  expect back.grove.network == played.grove.network and diary.chalk == drawn
+  expect back.grove.network == played.grove.network and chalk == drawn and not has_ended
   expect back.grove.after(back.year).network == played.grove.after(played.year).network
 }
