@@ -4,6 +4,7 @@ import gpu
 import graphics
 import widgets/dialog
 import widgets/toasts
+import ./autosave
 import ./commands { Help }
 import ./hand
 import ./heading { Heading }
@@ -21,6 +22,9 @@ claim before play.start(_, _) {
 }
 
 claim before saves.give_up(_) { dialog.confirm returned true }
+
+// A page that Back brings back may only catch up with what its own tab has played.
+claim before play.take_up(saved) { saves.copy_in_tab returned some(saved) }
 
 var screen: HTMLCanvasElement? = none
 var has_gpu: Bool? = none

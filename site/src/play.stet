@@ -1,7 +1,7 @@
 // The game that's being played on the page.
-import router
 import widgets/dialog
 import widgets/toasts
+import ./address
 import ./rules/calendar { Week, start_of }
 import ./rules/chalk { Chalk, Guess }
 import ./rules/diary { Diary, Playthrough }
@@ -19,13 +19,12 @@ const weeks_a_second = 8.0
 const replay_weeks_a_second = 26.0
 const seconds_to_clear = 3.0
 
-var taken_up = first_game()
-pub var game = @taken_up.game
-pub var chalk = @taken_up.chalk
+pub var game = address.first_game.game
+pub var chalk = address.first_game.chalk
 
 // Nothing is given away until the player clears the soil, which ends the last turn.
-var has_ended = @taken_up.has_ended
-live diary = Diary(@game, @chalk, @has_ended)
+var has_ended = address.first_game.has_ended
+pub live diary = Diary(@game, @chalk, @has_ended)
 
 // The rules work out a whole year at once, and this date, which the page shows, then catches up.
 pub var date = F64(@game.now())
@@ -60,58 +59,7 @@ tested claim not (@has_ended and @is_plan_open)
 tested claim @has_ended or (@clarity == 0.0 and not @is_soil_clear)
 tested claim @game.is_over() or not @has_ended
 
-// An address such as /?garden=lawn&seed=7 always gives the same puzzle, so a saved game is only
-// taken up if it fits the address.
-fn first_game() -> Playthrough {
-  garden = Garden.from_name(router.query("garden") else "")
-  seed = u32.of((router.query("seed") else "").to_int() else -1)
-  for saved in saves.find(garden, seed) {
-    return saved.play_back() catch _ { continue }
-  }
-
-  Playthrough { game: Game(garden else :pond, seed else new_seed(garden else :pond)) }
-}
-
-// Merely opening a page, or coming back to it, mustn't replace the game that was last played.
-var has_opened = false
-var times_shown = 0
-
-task save {
-  restart on @diary, @times_shown
-
-  saves.keep_in_tab(@diary)
-  if @has_opened { saves.keep_as_last_played(@diary) }
-  @has_opened = true
-}
-
-// Back or Forward may show this page just as it was left, though the tab has since played others,
-// or has played on in this puzzle.
-task come_back {
-  loop {
-    await Window.wait_for(["pageshow"])
-    (@has_opened, @times_shown) = (false, @times_shown + 1)
-    if saves.copy_in_tab(@diary.puzzle()) is some(saved) and saved != @diary {
-      show(saved.play_back() catch _ { continue })
-    }
-  }
-}
-
-// A reload goes by the address, which Back can change without leaving the page.
-task show_address {
-  restart on @game.garden, @game.seed, router.url
-
-  router.replace("?garden={@game.garden.name}&seed={@game.seed}")
-}
-
-// A new game mustn't take the place of one that's saved.
-fn new_seed(garden: Garden) -> u32 {
-  loop {
-    seed = u32(Random.below(100_000))
-    if saves.find(garden, seed).is_empty() { return seed }
-  }
-}
-
-pub fn move_to(garden: Garden) { offer_new_game(garden, new_seed(garden)) }
+pub fn move_to(garden: Garden) { offer_new_game(garden, saves.unused_seed(garden)) }
 
 pub fn start_over() { offer_new_game(@game.garden, @game.seed) }
 
@@ -140,6 +88,9 @@ action offer_new_game(garden: Garden, seed: u32) {
 }
 
 fn start(garden: Garden, seed: u32) { show(Playthrough { game: Game(garden, seed) }) }
+
+// Fails, and changes nothing, if the rules refuse any of the digging.
+pub fn take_up(saved: Diary) { show(saved.play_back()) }
 
 fn show(take played: Playthrough) {
   (@game, @chalk, @has_ended) = (played.game, played.chalk, played.has_ended)

@@ -123,6 +123,14 @@ pub fn find(garden: Garden?, seed: u32?) -> List<Diary> {
     .filter(it => (garden else it.garden) == it.garden and (seed else it.seed) == it.seed)
 }
 
+// A new game mustn't take the place of one that's saved.
+pub fn unused_seed(garden: Garden) -> u32 {
+  loop {
+    seed = u32(Random.below(100_000))
+    if find(garden, seed).is_empty() { return seed }
+  }
+}
+
 // This is none if the last save failed, since the copy would be older than what's on the screen.
 pub fn copy_in_tab(puzzle: Puzzle) -> Diary? {
   if @in_this_tab.has_failed { none } else { Shelf.tab.game_of(puzzle) }
