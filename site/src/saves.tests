@@ -73,3 +73,15 @@ test "giving up a game from before there was a last turn drops its save" {
   tab.click("Give it up")
   expect open_tab("/?garden=pond&seed=1").is_visible("Year 1, spring")
 }
+
+test "a game that another tab has just saved is set aside, even after a save has failed" {
+  tab = open_tab("/?garden=pond&seed=1")
+  press_all(tab, "tab 3 up enter")
+  tab.set_storage_full(each(false, true))
+  tab.press("enter")
+  tab.set_storage_full(false)
+  tab.store(:local, "last-played", lawn_last_played)
+  tab.press("enter")
+  expect open_tab("/?garden=lawn&seed=7").is_visible("Year 2, spring")
+  expect open_tab("/").texts(css(".tools small"))[2] == "7 holes"
+}

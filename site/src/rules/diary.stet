@@ -7,8 +7,7 @@ import ./game { Game, Hole, TrenchKind, Year }
 import ./gardens { Garden }
 import ./geometry { Line }
 
-// A diary's JSON begins with the same fields.
-pub data Puzzle is Json { garden: Garden, seed: u32 }
+pub data Puzzle { garden: Garden, seed: u32 }
 
 pub data Dig is Json { kind: TrenchKind, line: Line, week: Week }
 
