@@ -5,20 +5,23 @@ import graphics
 import widgets/dialog
 import widgets/toasts
 import ./autosave
+import ./clock
 import ./commands { Help }
 import ./hand
 import ./heading { Heading }
 import ./journal { Date, Mail, NextYear, Tally }
+import ./new_game
 import ./play
 import ./reckoning { Reckoning }
 import ./saves
 import ./scene/scene { Outlook }
 import ./survey { Key, PlanControls, Survey }
 import ./toolbox { Hint, Toolbox }
+import ./viewing
 
 // Nothing on the page replaces a game in progress unless the player agrees.
 claim before play.start(_, _) {
-  play.is_in_progress returned false or dialog.confirm returned true
+  new_game.is_in_progress returned false or dialog.confirm returned true
 }
 
 claim before saves.give_up(_) { dialog.confirm returned true }
@@ -52,13 +55,14 @@ task animate {
     // A hidden tab gets no frames, so the gap is limited.
     seconds = min((now - last_frame) / 1000.0, 0.25)
     (last_frame, time) = (now, time + seconds)
-    play.advance(seconds)
-    if play.is_plan_open { continue }
+    clock.advance(seconds)
+    viewing.fade_soil(seconds)
+    if viewing.is_plan_open { continue }
     graphics.resize_to_display(canvas)
     scene.draw(canvas, play.game, Outlook {
       time: F32(time),
-      date: F32(play.date),
-      clarity: F32(play.clarity),
+      date: F32(clock.date),
+      clarity: F32(viewing.clarity),
       chalk: play.chalk,
       guesses: play.guesses,
       pointer: hand.at,
@@ -84,7 +88,7 @@ view Page() {
         on.keydown={hand.press_key(event)}
         on.blur={hand.lose_focus()}
       ></canvas>
-      if play.plan is some(plan) { <Survey shown={plan}/> }
+      if viewing.plan is some(plan) { <Survey shown={plan}/> }
       <p id="keys" hidden={not play.is_players_turn}>
         "Arrows move the tool, and Shift hurries it. Enter starts and finishes."
       </p>
@@ -100,7 +104,7 @@ view Page() {
         <PlanControls/>
         <Tally/>
         <Toolbox/>
-        if play.is_plan_open { <Key/> }
+        if viewing.is_plan_open { <Key/> }
         <Mail/>
         <NextYear/>
       }

@@ -2,6 +2,7 @@
 import widgets/dialog
 import widgets/shortcuts { Command }
 import ./hand { Tool }
+import ./new_game
 import ./play
 import ./rules/game { cut_radius, hole_radius }
 import ./rules/verdict { patience }
@@ -27,7 +28,7 @@ var is_help_open = false
 pub fn show_help() { @is_help_open = true }
 
 pub fn press(key: KeyEvent) {
-  if play.is_asking { return }
+  if new_game.is_asking { return }
   match @listener.press(key, @commands) {
     some(:pick_up(tool)) => hand.pick_up(tool)
     some(:pass_year) => {

@@ -8,6 +8,7 @@ import ./rules/geometry { Line, Point }
 import ./rules/marks { marks_under }
 import ./scene/cursor { Cursor }
 import ./scene/framing { ground_at }
+import ./viewing
 import ./wording { describe }
 
 pub table Tool | label: Str | hint: Str {
@@ -38,7 +39,7 @@ var is_pinching = false
 // A finger hides what it's on, so the place where it was lifted is still read out.
 var lifted_at: Point? = none
 
-pub live reading: Text? = if play.plan is some(plan) and (@at else @lifted_at) is some(point) {
+pub live reading: Text? = if viewing.plan is some(plan) and (@at else @lifted_at) is some(point) {
   describe(marks_under(plan.marks, point))
 } else {
   none
@@ -152,14 +153,14 @@ pub fn cancel() { @drag = none }
 
 // A drag that began in one spring mustn't end in another.
 pub fn step_plan(by: Int) {
-  if play.is_plan_open { cancel() }
-  play.step(by)
+  if viewing.is_plan_open { cancel() }
+  viewing.step(by)
 }
 
 pub fn switch_plan() {
-  if play.is_looking_back { cancel() }
+  if viewing.is_looking_back { cancel() }
   @lifted_at = none
-  play.switch_plan()
+  viewing.switch_plan()
 }
 
 pub fn leave(event: PointerEvent) {

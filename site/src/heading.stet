@@ -2,6 +2,7 @@
 import icons { Icon }
 import widgets/menus
 import ./commands { show_help }
+import ./new_game
 import ./play
 import ./rules/gardens { Garden }
 
@@ -13,9 +14,11 @@ pub view Heading() {
         {play.game.garden.title} <Icon name={icons.chevron_down}/>
       }
       for garden in Garden.all {
-        <menus.MenuItem on.click={play.move_to(garden)}>"New game: {garden.title}"</menus.MenuItem>
+        <menus.MenuItem on.click={new_game.move_to(garden)}>
+          "New game: {garden.title}"
+        </menus.MenuItem>
       }
-      <menus.MenuItem on.click={play.start_over()}>"Start this one over"</menus.MenuItem>
+      <menus.MenuItem on.click={new_game.start_over()}>"Start this one over"</menus.MenuItem>
     </menus.Menu>
     <button class="small ghost" on.click={show_help()}>
       <Icon name={icons.sprout}/>"How bamboo runs"

@@ -4,9 +4,10 @@ import ./letters { letters_in, name_of }
 import ./play
 import ./rules/calendar { season_of, start_of, weeks_in_year, years_in_game }
 import ./rules/verdict { canes_at_home, escapes, patience }
+import ./viewing
 
 pub view Date() {
-  live year = play.week.floor_div(weeks_in_year) + 1
+  live year = viewing.week.floor_div(weeks_in_year) + 1
 
   <section class="date">
     <h2>
@@ -15,15 +16,15 @@ pub view Date() {
       } else if @year > years_in_game {
         "Ten years on"
       } else {
-        "Year {@year}, {season_of(play.week)}"
+        "Year {@year}, {season_of(viewing.week)}"
       }
     </h2>
     <p role="status">
-      if play.is_looking_back { <b>"This is the past"</b> }
+      if viewing.is_looking_back { <b>"This is the past"</b> }
     </p>
     <div class="years" aria-hidden="true">
       for past in 0..years_in_game {
-        weeks = (play.week - past * weeks_in_year).clamp(0, weeks_in_year)
+        weeks = (viewing.week - past * weeks_in_year).clamp(0, weeks_in_year)
         <span style.background-size="{100 * weeks / weeks_in_year}% 100%"></span>
       }
     </div>
@@ -32,8 +33,8 @@ pub view Date() {
 
 // These follow the picture, so they never give away a year that's still passing.
 pub view Tally() {
-  live canes = canes_at_home(play.game.grove.network, play.week)
-  live escaped = escapes(play.game.grove.network, play.week)
+  live canes = canes_at_home(play.game.grove.network, viewing.week)
+  live escaped = escapes(play.game.grove.network, viewing.week)
 
   <dl class="tally">
     <div class.met={@canes >= play.game.garden.canes_wanted}>
@@ -48,7 +49,7 @@ pub view Tally() {
 }
 
 pub view Mail() {
-  live spring = start_of(play.week.floor_div(weeks_in_year))
+  live spring = start_of(viewing.week.floor_div(weeks_in_year))
   live delivered = letters_in(play.game.grove.network, @spring)
 
   <section class="mail" aria-label="From the neighbors" aria-live="polite">
@@ -73,7 +74,7 @@ pub view Mail() {
 pub view NextYear() {
   // These are two buttons, so a key that's been passing the years can't go on to end the game.
   if play.is_last_turn {
-    <button class="primary next" disabled={play.is_looking_back} on.click={play.end_game()}>
+    <button class="primary next" disabled={viewing.is_looking_back} on.click={play.end_game()}>
       "Clear the soil"
       <Icon name={icons.eye}/>
     </button>

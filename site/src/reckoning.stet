@@ -1,8 +1,11 @@
 // What the panel shows once the soil has been cleared.
 import icons { Icon }
+import ./clock
+import ./new_game
 import ./play
 import ./rules/gardens { Garden }
 import ./rules/verdict { Verdict, map_points_wanted, patience }
+import ./viewing
 
 pub view Reckoning(outcome: Verdict) {
   <ul class="goals">
@@ -45,22 +48,22 @@ view Goal(title: Str, is_met: Bool, children: view()) {
 
 view Replay() {
   <div class="replay">
-    <button on.click={play.replay()}><Icon name={icons.play}/>"Replay"</button>
+    <button on.click={clock.replay()}><Icon name={icons.play}/>"Replay"</button>
     <input
       type="range"
       aria-label="Week"
-      min={play.first_week}
+      min={clock.first_week}
       max={play.game.now()}
-      value={play.week}
-      on.input={play.seek(value)}
+      value={viewing.week}
+      on.input={clock.seek(value)}
     />
   </div>
   <label>
     <input
       type="checkbox"
       role="switch"
-      checked={play.is_soil_clear}
-      on.change={play.clear_soil(checked)}
+      checked={viewing.is_soil_clear}
+      on.change={viewing.clear_soil(checked)}
     />
     "See through the soil"
   </label>
@@ -70,7 +73,7 @@ view PlayAgain() {
   live next = Garden.all[(Int(play.game.garden) + 1) % Garden.all.size]
 
   <div class="again">
-    <button on.click={play.start_over()}>"Try it again"</button>
-    <button class="primary" on.click={play.move_to(@next)}>"Next garden"</button>
+    <button on.click={new_game.start_over()}>"Try it again"</button>
+    <button class="primary" on.click={new_game.move_to(@next)}>"Next garden"</button>
   </div>
 }

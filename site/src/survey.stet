@@ -13,6 +13,7 @@ import ./rules/plan { Plan }
 import ./rules/sights { Runner }
 import ./scene/cursor { Cursor }
 import ./scene/framing { roof_in_sight }
+import ./viewing
 
 // This is far enough to leave any window.
 const beyond = 10 * width
@@ -38,7 +39,7 @@ fn path_of(lines: [Line]) -> Text {
 pub view Survey(shown: Plan) {
   <svg
     class="plan drawing"
-    class.past={play.is_looking_back}
+    class.past={viewing.is_looking_back}
     role="img"
     aria-label="A plan of your garden"
     viewBox="{-margin} {-margin} {width + 2 * margin} {margin + depth + roof_in_sight}"
@@ -48,7 +49,7 @@ pub view Survey(shown: Plan) {
     for k, mark in shown.marks key k { <CaneMark mark={mark}/> }
 
     // A mark would hide a clue, so the lines go over it, and then its number is written again.
-    <ChalkMarks marks={play.judged}/>
+    <ChalkMarks marks={viewing.judged}/>
     <Runners runners={shown.runners}/>
     <path class="buried" d={path_of(shown.barriers)}/>
     for k, at in shown.crosses key k { <Cross at={at}/> }
@@ -59,7 +60,7 @@ pub view Survey(shown: Plan) {
   </svg>
   <div class="captions" aria-hidden="true">
     <span class="title">{play.game.garden.title}</span>
-    if play.is_looking_back { <span class="stamp">"The past"</span> }
+    if viewing.is_looking_back { <span class="stamp">"The past"</span> }
   </div>
   <p class="sr-only" role="status">{hand.reading else ""}</p>
 }
@@ -217,7 +218,7 @@ pub view Key() {
       <Entry label="where you cut a runner"><Cross at={@at}/></Entry>
       <Entry label="chalk"><path class="chalk" d={path_of([@line])}/></Entry>
       for judgment in [Judgment.good, Judgment.bad] {
-        <Entry label="{judgment.name} guess ({play.judged.count(it => it.judgment == judgment)})">
+        <Entry label="{judgment.name} guess ({viewing.judged.count(it => it.judgment == judgment)})">
           <ChalkMarks marks={[Judged { mark: Line(Point(-14, 0), Point(14, 0)), judgment }]}/>
         </Entry>
       }
@@ -243,20 +244,20 @@ pub view PlanControls() {
       <input
         type="checkbox"
         role="switch"
-        checked={play.is_plan_open}
+        checked={viewing.is_plan_open}
         on.change={hand.switch_plan()}
       />
       "Plan"
     </label>
-    if play.is_plan_open {
+    if viewing.is_plan_open {
       <button
         class="small"
-        disabled={not play.is_players_turn or play.week == 0}
+        disabled={not play.is_players_turn or viewing.week == 0}
         on.click={hand.step_plan(-1)}
       >
         <Icon name={icons.chevron_left}/>"Earlier"
       </button>
-      <button class="small" disabled={not play.is_looking_back} on.click={hand.step_plan(1)}>
+      <button class="small" disabled={not viewing.is_looking_back} on.click={hand.step_plan(1)}>
         "Later"<Icon name={icons.chevron_right}/>
       </button>
     }

@@ -2,6 +2,7 @@
 import icons { Icon }
 import ./hand { Tool }
 import ./play
+import ./viewing
 import ./wording { as_meters, excuse, no_digging_back }
 
 table icon_of(tool: Tool) -> icons.Drawing {
@@ -35,7 +36,7 @@ pub view Toolbox() {
 
 fn advice() -> Text {
   is_for_digging = hand.tool is not :chalk | :brush
-  if play.is_looking_back and is_for_digging {
+  if viewing.is_looking_back and is_for_digging {
     no_digging_back
   } else if hand.dragged_by is some(holder) and hand.cursor is some(:trench(kind, line)) {
     play.game.check_trench(kind, line) catch refusal {
