@@ -1,8 +1,8 @@
 // Turns a drag of the pointer into the trench that it would dig.
+import ./bands { Band }
 import ./game { Game, TrenchKind }
 import ./gardens { Garden, Obstacle, keep_inside, passage_through_garden }
 import ./geometry { Line, Point }
-import ./openings { Opening }
 
 // The end of a barrier jumps this many centimeters to meet a wall.
 const snap_reach = 24
@@ -42,13 +42,13 @@ fn pull_back(end: Point) -> Point {
 // rules refuse.
 pub fn aim(game: Game, kind: TrenchKind, drag: Line) -> Line {
   // A trench is straight, so no part of it is farther from the drag than an end is.
-  spec nearby = Opening { line: Line(as_pulled(drag.from), as_pulled(drag.to)), reach: 30 }
+  spec nearby = Band { line: Line(as_pulled(drag.from), as_pulled(drag.to)), reach: 30 }
   claim result.from == result.to or (nearby.includes(result.from) and nearby.includes(result.to))
 
   line = Line(pull_back(drag.from), pull_back(drag.to))
   if first_stretch(End { at: line.from }, End { at: line.to }, game.garden) is some((from, to)) {
     walls: List<Line> = if kind == :barrier { game.grove.network.walls } else { [] }
-    bounds = Opening { line, reach: farthest_stray }
+    bounds = Band { line, reach: farthest_stray }
 
     // An end stays where it is if its jump leaves no trench, or is what gets the trench refused.
     firsts = [from.joined_to(walls.filter(wall => not to.walls.has(wall))), from]
@@ -97,7 +97,7 @@ fn End.joined_to(self, walls: [Line]) -> End {
 }
 
 // The trench between two ends, or none if there's no room for one within the bounds.
-fn lay(game: Game, kind: TrenchKind, first: End, last: End, bounds: Opening) -> Line? {
+fn lay(game: Game, kind: TrenchKind, first: End, last: End, bounds: Band) -> Line? {
   claim if result is some(trench) { bounds.includes(trench.from) and bounds.includes(trench.to) }
 
   (garden, reach) = (game.garden, game.reach_of(kind))
@@ -112,7 +112,7 @@ fn lay(game: Game, kind: TrenchKind, first: End, last: End, bounds: Opening) -> 
 }
 
 // If the tool can't reach from one end to the other, the trench is joined where it begins.
-fn clear_line(first: End, last: End, garden: Garden, reach: Int, bounds: Opening) -> Line? {
+fn clear_line(first: End, last: End, garden: Garden, reach: Int, bounds: Band) -> Line? {
   claim if result is some(trench) { bounds.includes(trench.from) and bounds.includes(trench.to) }
 
   lines_between(first, last)

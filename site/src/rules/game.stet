@@ -1,12 +1,12 @@
 // One game: ten springs in which the player may dig, with a year of growth after each.
 import json { Json }
 import ./accounts { each_pays_its_way, is_in_season }
+import ./bands { Band }
 import ./calendar { Week, start_of, years_in_game }
 import ./gardens { Garden, depth, keep_inside, width }
 import ./geometry { Line, Point }
 import ./grove { Grove }
 import ./joints { JointId }
-import ./openings { Opening }
 import ./sights { Sight }
 
 // These are in centimeters.
@@ -59,7 +59,7 @@ pub type Game {
   // A spade cut shows the ground within 30 cm of it, and a barrier shows none.
   claim every trench in @trenches {
     if trench.sight is some(sight) {
-      trench.kind == :cut and sight.opening == Opening { line: trench.line, reach: 30 }
+      trench.kind == :cut and sight.opening == Band { line: trench.line, reach: 30 }
     } else {
       trench.kind == :barrier
     }
@@ -173,7 +173,7 @@ pub fn Game.dig_trench(
   }
 
   grams_severed = @grove.network.stores.pieces[pieces_before..].sum(store => Int(store.grams))
-  opening = Opening { line, reach: cut_radius }
+  opening = Band { line, reach: cut_radius }
   sight: Sight? = if kind == :cut { Sight(@grove.network, opening, @now()) } else { none }
   trench = Trench { kind, line, week: @now(), struck, grams_severed, sight }
   @trenches.push(trench)

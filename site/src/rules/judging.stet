@@ -1,13 +1,13 @@
 // How the plan judges the chalk. Chalk is free, so if this went by a joint that the digging hasn't
 // shown, the player could feel for hidden runners with it.
 import ./accounts { only_adds }
+import ./bands { Band }
 import ./calendar { Week, weeks_to_grow }
 import ./chalk { Chalk, finds, near_enough, should_find }
 import ./game { Game, Trench, cut_radius, hole_radius }
 import ./geometry { Coordinate, Line, Point }
 import ./joints { Joint }
 import ./network { Network }
-import ./openings { Opening }
 import ./sights { Runner }
 
 // With fewer centimeters of a stem than this, the plan doesn't show which way it runs.
@@ -18,11 +18,11 @@ pub type Judgment = plain | good | bad
 pub data Judged { mark: Line, judgment: Judgment }
 
 spec fn hole_covers(at: Point, point: Point) -> Bool {
-  Opening { line: Line(at, at), reach: 48 }.includes(point)
+  Band { line: Line(at, at), reach: 48 }.includes(point)
 }
 
 spec fn cut_covers(trench: Trench, point: Point) -> Bool {
-  trench.kind == :cut and Opening { line: trench.line, reach: 30 }.includes(point)
+  trench.kind == :cut and Band { line: trench.line, reach: 30 }.includes(point)
 }
 
 spec fn was_dug(point: Point, game: Game, week: Week) -> Bool {
@@ -66,7 +66,7 @@ spec fn is_fair(judgment: Judgment, mark: Line, game: Game, week: Week, drawn: [
 }
 
 // Some dug ground, and the week that the plan shows it in.
-data Look { opening: Opening, week: Week } where opening.reach > 0
+data Look { opening: Band, week: Week } where opening.reach > 0
 
 spec fn is_among(point: Point, looks: [Look]) -> Bool {
   any look in looks { look.opening.includes(point) }
@@ -85,13 +85,9 @@ fn looks_by(game: Game, week: Week) -> List<Look> {
   holes = game.holes.filter(hole => hole.week <= week)
   cuts = game.trenches.filter(trench => trench.kind == :cut and trench.week <= week)
   holes.map(hole => Look {
-    opening: Opening { line: Line(hole.at, hole.at), reach: hole_radius },
+    opening: Band { line: Line(hole.at, hole.at), reach: hole_radius },
     week,
-  })
-    + cuts.map(cut => Look {
-      opening: Opening { line: cut.line, reach: cut_radius },
-      week: cut.week,
-    })
+  }) + cuts.map(cut => Look { opening: Band { line: cut.line, reach: cut_radius }, week: cut.week })
 }
 
 fn Look.shows(self, joint: Joint) -> Bool {

@@ -1,10 +1,10 @@
 // All that the plan shows of a game at one date. The drawing is given nothing else of the bamboo,
 // apart from how judging.stet rates the chalk.
+import ./bands { Band }
 import ./calendar { Week }
 import ./game { Game, hole_radius }
 import ./geometry { Line, Point }
 import ./marks { Mark, marks_in }
-import ./openings { Opening }
 import ./sights { Runner, Sight, piece_together }
 
 pub data Plan {
@@ -17,14 +17,14 @@ pub data Plan {
 }
 
 // It's the ground within 48 cm of a peephole, or 30 cm of a spade cut, that was dug by this week.
-spec fn was_opened(opening: Opening, game: Game, week: Week) -> Bool {
+spec fn was_opened(opening: Band, game: Game, week: Week) -> Bool {
   (any hole in game.holes {
-    hole.week <= week and opening == Opening { line: Line(hole.at, hole.at), reach: 48 }
+    hole.week <= week and opening == Band { line: Line(hole.at, hole.at), reach: 48 }
   })
     or any trench in game.trenches {
       trench.kind == :cut
         and trench.week <= week
-        and opening == Opening { line: trench.line, reach: 30 }
+        and opening == Band { line: trench.line, reach: 30 }
     }
 }
 
@@ -38,7 +38,7 @@ fn sights_by(game: Game, week: Week) -> List<Sight> {
   }
 
   for hole in game.holes {
-    opening = Opening { line: Line(hole.at, hole.at), reach: hole_radius }
+    opening = Band { line: Line(hole.at, hole.at), reach: hole_radius }
     if hole.week <= week { sights.push(Sight(game.grove.network, opening, week)) }
   }
 
@@ -47,7 +47,7 @@ fn sights_by(game: Game, week: Week) -> List<Sight> {
 
 pub fn Plan.new(game: Game, week: Week) -> Plan {
   claim every runner in result.runners {
-    any opening: Opening {
+    any opening: Band {
       was_opened(opening, game, week)
         and opening.includes(runner.line.from)
         and opening.includes(runner.line.to)

@@ -1,9 +1,9 @@
 // What digging shows of the runners, and how the plan pieces it together.
+import ./bands { Band }
 import ./calendar { Week, weeks_to_grow }
 import ./geometry { Line, Point }
 import ./joints { JointId }
 import ./network { Network }
-import ./openings { Opening }
 
 // A length of stem, or else a joint, whose line has no length. It doesn't say if it's been severed.
 // `joint` is the one that it is, or leads to.
@@ -11,16 +11,15 @@ pub data Runner { joint: JointId, line: Line, is_joint: Bool, is_dead: Bool }
 
 // What an opening showed at one time. A runner that crosses its rim is kept whole, so the runners
 // can only be had from `piece_together`.
-pub type Sight { pub readonly opening: Opening, runners: List<Runner> }
+pub type Sight { pub readonly opening: Band, runners: List<Runner> }
 
-pub fn Sight.new(network: Network, opening: Opening, week: Week) -> Sight {
+pub fn Sight.new(network: Network, opening: Band, week: Week) -> Sight {
   claim result.opening == opening
 
   var runners = List<Runner>()
   for id, joint in network.joints {
     // This only saves work, as most joints are nowhere near.
-    is_near =
-      Opening { ..opening, reach: opening.reach + joint.stem.length() + 2 }.covers(joint.at())
+    is_near = Band { ..opening, reach: opening.reach + joint.stem.length() + 2 }.covers(joint.at())
     if week <= joint.grown or not is_near { continue }
 
     tip = joint.stem.point_at(min(week - joint.grown, weeks_to_grow), weeks_to_grow)
@@ -37,7 +36,7 @@ pub fn Sight.new(network: Network, opening: Opening, week: Week) -> Sight {
 }
 
 // Both of the line's ends are in this opening, and neither is in a later one.
-pub spec fn shows_in(line: Line, opening: Opening, later: [Sight]) -> Bool {
+pub spec fn shows_in(line: Line, opening: Band, later: [Sight]) -> Bool {
   opening.includes(line.from) and opening.includes(line.to) and every sight in later {
     not sight.opening.includes(line.from) and not sight.opening.includes(line.to)
   }
@@ -68,7 +67,7 @@ fn Sight.runners_showing(self, later: [Sight]) -> List<Runner> {
 }
 
 // This follows the line a centimeter at a time.
-fn parts_showing(line: Line, opening: Opening, later: [Sight]) -> List<Line> {
+fn parts_showing(line: Line, opening: Band, later: [Sight]) -> List<Line> {
   claim every part in result { shows_in(part, opening, later) }
 
   steps = line.length() + 1

@@ -1,8 +1,9 @@
-// The shape of the ground that a peephole or a spade cut opens.
+// A straight band of ground with round ends, which is the shape of a peephole, of a spade cut and
+// of the ground near a drag.
 import ./geometry { Coordinate, Line, Point }
 
 // The ground that's within `reach` of a line.
-pub data Opening { line: Line, reach: Int }
+pub data Band { line: Line, reach: Int }
 
 // How far a point is beside the line, and how far past its nearer end, both times the line's
 // length. A peephole's line has no length or direction, so there they're just how far east and
@@ -21,17 +22,17 @@ spec fn progress(line: Line, point: Point) -> Int {
 
 spec fn excess(part: Int, whole: Int) -> Int { max(0, max(-part, part - whole)) }
 
-spec fn Opening.bound(self) -> Int {
+spec fn Band.bound(self) -> Int {
   @reach * @reach * max(@line.from.distance_squared(@line.to), 1)
 }
 
-pub spec fn Opening.includes(self, point: Point) -> Bool {
+pub spec fn Band.includes(self, point: Point) -> Bool {
   (beside, past) = offsets(@line, point)
   beside * beside + past * past <= @bound()
 }
 
 // Unlike `Line.passes_within`, this doesn't round.
-pub fn Opening.covers(self, point: Point) -> Bool {
+pub fn Band.covers(self, point: Point) -> Bool {
   claim result == @includes(point)
 
   (from, to) = (@line.from, @line.to)
@@ -44,17 +45,17 @@ pub fn Opening.covers(self, point: Point) -> Bool {
   across * across <= @reach * @reach * from.distance_squared(to)
 }
 
-proof fn is_round_at_its_ends(opening: Opening, point: Point) {
-  spec line = opening.line
+proof fn is_round_at_its_ends(band: Band, point: Point) {
+  spec line = band.line
   spec whole = line.from.distance_squared(line.to)
-  spec square = opening.reach * opening.reach
+  spec square = band.reach * band.reach
   claim (whole > 0) == (line.from != line.to)
   claim if progress(line, point) <= 0 {
-    opening.includes(point) == (line.from.distance_squared(point) <= square)
+    band.includes(point) == (line.from.distance_squared(point) <= square)
   }
 
   claim if progress(line, point) >= whole {
-    opening.includes(point) == (line.to.distance_squared(point) <= square)
+    band.includes(point) == (line.to.distance_squared(point) <= square)
   }
 
   if whole > 0 {
@@ -63,10 +64,10 @@ proof fn is_round_at_its_ends(opening: Opening, point: Point) {
     (ahead, behind) = (progress(line, point), progress(line, point) - whole)
     if ahead <= 0 {
       prove past == -ahead
-      scales(beside, past, line.from.distance_squared(point), square, whole, opening.bound())
+      scales(beside, past, line.from.distance_squared(point), square, whole, band.bound())
     } else if behind >= 0 {
       prove past == behind
-      scales(beside, past, line.to.distance_squared(point), square, whole, opening.bound())
+      scales(beside, past, line.to.distance_squared(point), square, whole, band.bound())
     }
   }
 }
@@ -76,8 +77,8 @@ proof fn scales(x: Int, y: Int, a: Int, b: Int, factor: Int, bound: Int) {
   claim (x * x + y * y <= bound) == (a <= b)
 }
 
-// An opening is convex, so it's enough to try the row's two ends.
-pub fn Opening.covers_row(self, west: Coordinate, east: Coordinate, y: Coordinate) -> Bool {
+// A band is convex, so it's enough to try the row's two ends.
+pub fn Band.covers_row(self, west: Coordinate, east: Coordinate, y: Coordinate) -> Bool {
   claim every point: Point {
     if result and point.y == y and west <= point.x <= east { @includes(point) }
   }
@@ -96,18 +97,18 @@ pub fn Opening.covers_row(self, west: Coordinate, east: Coordinate, y: Coordinat
   @covers(first) and @covers(last)
 }
 
-proof fn includes_between(opening: Opening, first: Point, point: Point, last: Point) {
+proof fn includes_between(band: Band, first: Point, point: Point, last: Point) {
   require first.y == point.y == last.y and first.x < point.x < last.x
-  require opening.includes(first) and opening.includes(last)
-  claim opening.includes(point)
+  require band.includes(first) and band.includes(last)
+  claim band.includes(point)
 
   // The point is a weighted mean of the other two, so its offsets are no more than the mean of
   // theirs.
   (u, v) = (last.x - point.x, point.x - first.x)
-  (a, b) = offsets(opening.line, first)
-  (c, d) = offsets(opening.line, last)
-  (x, y) = offsets(opening.line, point)
-  line = opening.line
+  (a, b) = offsets(band.line, first)
+  (c, d) = offsets(band.line, last)
+  (x, y) = offsets(band.line, point)
+  line = band.line
   if line.from != line.to {
     excess_is_convex(
       progress(line, first),
@@ -119,7 +120,7 @@ proof fn includes_between(opening: Opening, first: Point, point: Point, last: Po
     )
   }
 
-  disc_is_convex(a, b, c, d, x, y, u, v, opening.bound())
+  disc_is_convex(a, b, c, d, x, y, u, v, band.bound())
 }
 
 proof fn excess_is_convex(a: Int, b: Int, x: Int, u: Int, v: Int, whole: Int) {
@@ -156,13 +157,13 @@ proof fn disc_is_convex(
   prove (x * n) * (x * n) == p * p
 }
 
-// Whether the opening may have any ground within `distance` of a point.
-pub fn Opening.is_near(self, distance: Int, center: Point) -> Bool {
+// Whether the band may have any ground within `distance` of a point.
+pub fn Band.is_near(self, distance: Int, center: Point) -> Bool {
   require @reach > 0 and distance > 0
   claim result
     or every point: Point { not (point.is_within(distance, center) and @includes(point)) }
 
-  wider = Opening { ..self, reach: @reach + distance }
+  wider = Band { ..self, reach: @reach + distance }
   prove every point: Point {
     if point.is_within(distance, center) and @includes(point) { wider.includes(center) }
   } by {
@@ -174,16 +175,16 @@ pub fn Opening.is_near(self, distance: Int, center: Point) -> Bool {
   wider.covers(center)
 }
 
-proof fn widens(opening: Opening, wider: Opening, point: Point, center: Point, distance: Int) {
-  require opening.reach > 0
+proof fn widens(band: Band, wider: Band, point: Point, center: Point, distance: Int) {
+  require band.reach > 0
     and distance > 0
-    and wider.line == opening.line
-    and wider.reach == opening.reach + distance
-  require opening.includes(point) and point.distance_squared(center) <= distance * distance
+    and wider.line == band.line
+    and wider.reach == band.reach + distance
+  require band.includes(point) and point.distance_squared(center) <= distance * distance
   claim wider.includes(center)
 
   // Going from the point to the center moves the offsets no farther than it moves on the ground.
-  line = opening.line
+  line = band.line
   whole = max(line.from.distance_squared(line.to), 1)
   (a, b) = offsets(line, point)
   (x, y) = offsets(line, center)
@@ -194,7 +195,7 @@ proof fn widens(opening: Opening, wider: Opening, point: Point, center: Point, d
   }
 
   is_no_longer(x - a, y - b, step, east * east + south * south, distance * distance, whole)
-  lengths_add(a, b, x, y, opening.reach, distance, wider.reach, whole)
+  lengths_add(a, b, x, y, band.reach, distance, wider.reach, whole)
 }
 
 proof fn pythagoras(p: Int, q: Int, x: Int, y: Int, across: Int, along: Int, whole: Int) {
