@@ -141,7 +141,7 @@ fn move_to(holder: Holder, point: Point) {
 
 fn finish() {
   match @cursor {
-    some(:trench(kind, line)) => play.dig_trench(kind, line)
+    some(:trench(kind, aimed)) => play.dig_trench(kind, aimed)
     some(:hole(point)) => play.dig_hole(point)
     else => {}
   }

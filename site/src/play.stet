@@ -2,6 +2,7 @@
 import widgets/toasts
 import ./address
 import ./clock
+import ./rules/aiming { Aim }
 import ./rules/chalk { Guess }
 import ./rules/diary { Diary, Playthrough }
 import ./rules/game { Game, TrenchKind }
@@ -39,11 +40,13 @@ fn show(take played: Playthrough) {
   Window.scroll("panel", 0, 0)
 }
 
-pub fn dig_trench(kind: TrenchKind, line: Line) {
+pub fn dig_trench(kind: TrenchKind, aim: Aim) {
   claim if (old viewing.viewpoint) is :past(_) { Game.dig_trench never called }
 
   if viewing.is_looking_back { return refuse(no_digging_back) }
-  toasts.show(report(@game.dig_trench(kind, line))) catch refusal { refuse(excuse(refusal)) }
+  toasts.show(report(@game.dig_trench(kind, aim.trench()))) catch refusal {
+    refuse(excuse(refusal))
+  }
 }
 
 pub fn dig_hole(at: Point) {

@@ -33,7 +33,7 @@ test "a game that's reloaded every year goes just as the rules say, down to its 
 
       use_tool(tab, tool, drag.from, drag.to)
       match tool {
-        "Barrier" => _ = played.dig_trench(:barrier, aim(played, :barrier, drag))
+        "Barrier" => _ = played.dig_trench(:barrier, aim(played, :barrier, drag).trench())
         "Spade" => _ = played.dig_trench(:cut, drag)
         "Trowel" => played.dig_hole(drag.to)
         "Chalk" => _ = drawn.draw(drag.from, drag.to)

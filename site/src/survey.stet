@@ -179,7 +179,8 @@ view Numeral(mark: Mark) {
 view Outline(cursor: Cursor) {
   <g class="cursor">
     match cursor {
-      :trench(kind, line) => {
+      :trench(kind, aim) => {
+        line = aim.outline()
         <path class.spade={kind == :cut} d={path_of([line])}/>
         for k, end in [line.from, line.to] key k {
           <circle class="peg" class.spade={kind == :cut} cx={end.x} cy={end.y} r="6"/>

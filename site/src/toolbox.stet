@@ -38,8 +38,8 @@ fn advice() -> Text {
   is_for_digging = hand.tool is not :chalk | :brush
   if viewing.is_looking_back and is_for_digging {
     no_digging_back
-  } else if hand.dragged_by is some(holder) and hand.cursor is some(:trench(kind, line)) {
-    play.game.check_trench(kind, line) catch refusal {
+  } else if hand.dragged_by is some(holder) and hand.cursor is some(:trench(kind, aim)) {
+    play.game.check_trench(kind, aim.trench()) catch refusal {
       if holder == :keyboard and refusal == :too_short {
         return "Mark out at least 25 cm of soil with the arrows."
       }
@@ -47,7 +47,7 @@ fn advice() -> Text {
       return excuse(refusal)
     }
 
-    "{as_meters(line.length())}. {if holder == :keyboard { "Press Enter" } else { "Let go" }} to dig."
+    "{as_meters(aim.outline().length())}. {if holder == :keyboard { "Press Enter" } else { "Let go" }} to dig."
   } else if hand.tool == :chalk and play.chalk.has_run_out() {
     "Your chalk has run out. Brush some off to use it again."
   } else if play.is_last_turn and is_for_digging {

@@ -1,24 +1,41 @@
 // Turns a drag of the pointer into the trench that it would dig.
+//
+// The drag is pulled back to the fences, and cut down to its first stretch of soil. Then these are
+// tried in order, and the first that gives a trench is used:
+//
+// 1. Both ends of a barrier jump to any wall that's near, then only the first, then only the last,
+//    and then neither (`best_trench`).
+// 2. For each of those, the trench runs from end to end (`lay_whole`), or else stops at an obstacle
+//    that's in the way (`lay_cut_short`).
+// 3. Either way, the ends meet their walls close by, or else at a wall's corner (`lines_between`).
+//    The line that moves them least comes first, and it stops short if the tool can't reach.
 import ./bands { Band }
-import ./game { Game, TrenchKind }
-import ./gardens { Garden, Obstacle, keep_inside, passage_through_garden }
+import ./ends { End, farthest_stray, first_stretch, lines_between }
+import ./game { Game, Refusal, TrenchKind, shortest_trench }
+import ./gardens { depth, keep_inside, neighbor_at }
 import ./geometry { Line, Point }
-
-// The end of a barrier jumps this many centimeters to meet a wall.
-const snap_reach = 24
 
 // An end this many centimeters past a fence is pulled back, so that it's easy to dig along one.
 const fence_reach = 50
 
-// No part of a trench is more than this many centimeters from its drag.
-const farthest_stray = 30
+// The rules may still refuse a trench. If there's none to dig, the tool is only shown at a point.
+pub type Aim = along(trench: Line) | nowhere(at: Point, reason: Refusal)
 
-// An end of a trench should be near `at`. If it has `walls`, it has to meet one of them, and may
-// land `leeway` centimeters each way from the nearest point of them to do so.
-data End { at: Point, walls: List<Line> = [], leeway: Int = 1 }
+// Fails with the reason if there's none.
+pub fn Aim.trench(self) -> Line {
+  match self {
+    :along(trench) => trench
+    :nowhere(_, reason) => fail reason
+  }
+}
 
-// A big pond's edge is nearly 3 cm into it already, so few points past that are shallow enough.
-fn at_edge(obstacle: Obstacle, at: Point) -> End { End { at, walls: obstacle.sides(), leeway: 2 } }
+// What's drawn until the player lets go.
+pub fn Aim.outline(self) -> Line {
+  match self {
+    :along(trench) => trench
+    :nowhere(at, _) => Line(at, at)
+  }
+}
 
 // An end up to 50 cm past the line of a fence is pulled straight back to it. None leaves the house.
 spec fn as_pulled(end: Point) -> Point {
@@ -38,31 +55,54 @@ fn pull_back(end: Point) -> Point {
   )
 }
 
-// A drag that crosses none of the player's soil gives just the place where the tool is, which the
-// rules refuse.
-pub fn aim(game: Game, kind: TrenchKind, drag: Line) -> Line {
+pub fn aim(game: Game, kind: TrenchKind, drag: Line) -> Aim {
   // A trench is straight, so no part of it is farther from the drag than an end is.
   spec nearby = Band { line: Line(as_pulled(drag.from), as_pulled(drag.to)), reach: 30 }
-  claim result.from == result.to or (nearby.includes(result.from) and nearby.includes(result.to))
+  claim if result is :along(trench) { nearby.includes(trench.from) and nearby.includes(trench.to) }
 
   line = Line(pull_back(drag.from), pull_back(drag.to))
-  if first_stretch(End { at: line.from }, End { at: line.to }, game.garden) is some((from, to)) {
-    walls: List<Line> = if kind == :barrier { game.grove.network.walls } else { [] }
-    bounds = Band { line, reach: farthest_stray }
+  match best_trench(game, kind, Band { line, reach: farthest_stray }) {
+    some(trench) => :along(trench)
+    none => :nowhere(line.to, reason_for_none(game, kind, line.to))
+  }
+}
 
-    // An end stays where it is if its jump leaves no trench, or is what gets the trench refused.
-    firsts = [from.joined_to(walls.filter(wall => not to.walls.has(wall))), from]
-    lasts = [to.joined_to(walls.filter(wall => not from.walls.has(wall))), to]
-    for first in firsts {
-      for last in lasts {
-        trench = lay(game, kind, first, last, bounds) else continue
-        if is_allowed(game, kind, trench) { return trench }
-        if not is_allowed(game, kind, lay(game, kind, from, to, bounds)) { return trench }
-      }
-    }
+// This goes by where the tool is. The house stops a trench as an obstacle does.
+fn reason_for_none(game: Game, kind: TrenchKind, at: Point) -> Refusal {
+  if game.is_over() { return :game_over }
+  if at.y > depth or game.garden.obstacles().any(it => it.covers(at)) { return :hard_ground }
+  if neighbor_at(at) is not none { return :not_your_garden }
+  if game.reach_of(kind) < shortest_trench { :none_left } else { :too_short }
+}
+
+spec fn keeps_to(bounds: Band, trench: Line?) -> Bool {
+  if trench is some(line) { bounds.includes(line.from) and bounds.includes(line.to) } else { true }
+}
+
+// `bounds` is the ground that's near enough to the drag.
+fn best_trench(game: Game, kind: TrenchKind, bounds: Band) -> Line? {
+  claim keeps_to(bounds, result)
+
+  (from, to) =
+    try first_stretch(End { at: bounds.line.from }, End { at: bounds.line.to }, game.garden)
+  walls: List<Line> = if kind == :barrier { game.grove.network.walls } else { [] }
+  jumped_from = from.joined_to(walls.filter(wall => not to.walls.has(wall)))
+  jumped_to = to.joined_to(walls.filter(wall => not from.walls.has(wall)))
+  for (first, last) in [
+    (jumped_from, jumped_to),
+    (jumped_from, to),
+    (from, jumped_to),
+    (from, to),
+  ] {
+    trench = lay(game, kind, first, last, bounds) else continue
+
+    // A drag that's refused even without its jumps keeps them, so a mere press buries nothing.
+    is_spoiled_by_jump = not is_allowed(game, kind, trench)
+      and is_allowed(game, kind, lay(game, kind, from, to, bounds))
+    if not is_spoiled_by_jump { return trench }
   }
 
-  Line(line.to, line.to)
+  none
 }
 
 fn is_allowed(game: Game, kind: TrenchKind, trench: Line?) -> Bool {
@@ -70,88 +110,35 @@ fn is_allowed(game: Game, kind: TrenchKind, trench: Line?) -> Bool {
   true
 }
 
-// The ends of the first stretch of the player's soil on the way from one end to the other.
-fn first_stretch(from: End, to: End, garden: Garden) -> (End, End)? {
-  line = Line(from.at, to.at)
-  (enters, leaves) = try passage_through_garden(line)
-  passages = garden.obstacles().filter_map(obstacle => (obstacle, try obstacle.passage_of(line)))
-  var first = End { ..from, at: line.point_along(enters) }
-  for (obstacle, (goes_in, comes_out)) in passages.sorted_by(((_, passage)) => passage.0) {
-    sides = obstacle.sides()
-    starts_here =
-      goes_in == enters or obstacle.covers(from.at) or from.walls.any(it => sides.has(it))
-    if not starts_here { return (first, at_edge(obstacle, line.point_along(goes_in))) }
-    if comes_out == leaves { return none }
-    first = at_edge(obstacle, line.point_along(comes_out))
-  }
-
-  (first, End { ..to, at: line.point_along(leaves) })
-}
-
-// An end that's in the soil jumps to the nearest wall, if that's within reach.
-fn End.joined_to(self, walls: [Line]) -> End {
-  if not @walls.is_empty() { return self }
-  near = walls.filter(wall => wall.passes_within(snap_reach, @at))
-  nearest = near.min_by(wall => wall.nearest_to(@at).distance_squared(@at)) else return self
-  End { at: @at, walls: [nearest] }
-}
-
 // The trench between two ends, or none if there's no room for one within the bounds.
 fn lay(game: Game, kind: TrenchKind, first: End, last: End, bounds: Band) -> Line? {
-  claim if result is some(trench) { bounds.includes(trench.from) and bounds.includes(trench.to) }
+  claim keeps_to(bounds, result)
 
-  (garden, reach) = (game.garden, game.reach_of(kind))
-  if clear_line(first, last, garden, reach, bounds) is some(trench) { return trench }
-
-  // A jump has swung the trench into an obstacle, so it's cut short there, as a drag would be.
-  swung = try lines_between(first, last).first()
-  (from, to) =
-    try first_stretch(End { ..first, at: swung.from }, End { ..last, at: swung.to }, garden)
-  trench = try clear_line(from, to, garden, reach, bounds)
-  if is_allowed(game, kind, trench) { trench } else { none }
+  lay_whole(game, kind, first, last, bounds) else lay_cut_short(game, kind, first, last, bounds)
 }
 
 // If the tool can't reach from one end to the other, the trench is joined where it begins.
-fn clear_line(first: End, last: End, garden: Garden, reach: Int, bounds: Band) -> Line? {
-  claim if result is some(trench) { bounds.includes(trench.from) and bounds.includes(trench.to) }
+fn lay_whole(game: Game, kind: TrenchKind, first: End, last: End, bounds: Band) -> Line? {
+  claim keeps_to(bounds, result)
 
+  reach = game.reach_of(kind)
   lines_between(first, last)
     .map(choice => shorten(choice, reach))
     .filter(choice => bounds.covers(choice.from) and bounds.covers(choice.to))
-    .first_where(choice => first.is_met_by(choice) and not garden.obstructs(choice))
+    .first_where(choice => first.is_met_by(choice) and not game.garden.obstructs(choice))
 }
 
-// Runners find any gap. Moving one end can swing the other off its wall, so the two are chosen
-// together. The best choice comes first.
-fn lines_between(first: End, last: End) -> List<Line> {
-  choices = first.landings(last.at)
-    .flat_map(from => last.landings(from).map(to => Line(from, to)))
-    .filter(choice => first.is_met_by(choice) and last.is_met_by(choice))
-    .sorted_by(it => it.from.distance_squared(first.at) + it.to.distance_squared(last.at))
+// A jump has swung the trench into an obstacle, so it's cut short there, as a drag would be.
+fn lay_cut_short(game: Game, kind: TrenchKind, first: End, last: End, bounds: Band) -> Line? {
+  claim keeps_to(bounds, result)
 
-  // A wall's corner may be meters along the drag, so it's used only if nothing nearer meets it.
-  near = choices.filter(it => first.is_near(it.from) and last.is_near(it.to))
-  if near.is_empty() { choices } else { near }
+  swung = try lines_between(first, last).first()
+  (from, to) =
+    try first_stretch(End { ..first, at: swung.from }, End { ..last, at: swung.to }, game.garden)
+  trench = lay_whole(game, kind, from, to, bounds)
+  if is_allowed(game, kind, trench) { trench } else { none }
 }
 
 fn shorten(line: Line, reach: Int) -> Line {
   if line.length() > reach { Line(line.from, line.point_at(reach, line.length())) } else { line }
-}
-
-fn End.is_near(self, landing: Point) -> Bool { landing.is_within(farthest_stray, @at) }
-
-fn End.is_met_by(self, line: Line) -> Bool {
-  @walls.is_empty() or @walls.any(wall => wall.touches(line))
-}
-
-// Where an end might go to meet its wall. Rounding can leave the nearest point just short, so the
-// points around it are tried too. At a glancing angle they can all miss, and the corner is needed.
-fn End.landings(self, other_end: Point) -> List<Point> {
-  wall = @walls.min_by(it => it.nearest_to(@at).distance_squared(@at)) else return [@at]
-  (nearest, across) = (wall.nearest_to(@at), 2 * @leeway + 1)
-  around = List.filled_by(across * across, k => {
-    Point(nearest.x + k % across - @leeway, nearest.y + k / across - @leeway)
-  })
-
-  (around + [wall.nearest_to(other_end)]).map(keep_inside)
 }

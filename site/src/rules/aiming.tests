@@ -1,6 +1,12 @@
 import random
 import ./gardens { Garden, Obstacle }
 
+// What the player is told on letting go, if nothing is dug.
+fn refusal_of(played: Game, kind: TrenchKind, drag: Line) -> Refusal? {
+  played.check_trench(kind, aim(played, kind, drag).trench()) catch refusal { return refusal }
+  none
+}
+
 type Wild = Int where -13_000 <= it <= 13_000
 
 test "any drag gives a trench that's in the garden and within reach, or else just a point" (
@@ -8,41 +14,42 @@ test "any drag gives a trench that's in the garden and within reach, or else jus
   ends: (Wild, Wild, Wild, Wild),
 ) {
   played = Game(:rockery, 1)
-  line = aim(played, kind, Line(Point(ends.0, ends.1), Point(ends.2, ends.3)))
+  line = aim(played, kind, Line(Point(ends.0, ends.1), Point(ends.2, ends.3))).outline()
   expect line.from == line.to or line == Line(keep_inside(line.from), keep_inside(line.to))
   expect line.length() <= played.reach_of(kind)
 }
 
 test "a long drag makes the longest cut, from where it began" {
   drag = Line(Point(500, 500), Point(900, 500))
-  expect aim(Game(:pond, 1), :cut, drag) == Line(Point(500, 500), Point(650, 500))
+  expect aim(Game(:pond, 1), :cut, drag).trench() == Line(Point(500, 500), Point(650, 500))
 }
 
 test "a barrier that stops just short of the pond is joined to it" {
   played = Game(:pond, 1)
   drag = Line(Point(600, 400), Point(398, each(340..460)))
   expect not played.grove.network.walls.any(wall => wall.touches(drag))
-  line = aim(played, :barrier, drag)
+  line = aim(played, :barrier, drag).trench()
   expect played.grove.network.walls.any(wall => wall.touches(line))
 }
 
 test "a barrier goes on from the end of the last one" {
   var played = Game(:pond, 1)
   played.dig_trench(:barrier, Line(Point(500, 300), Point(700, 300)))
-  expect aim(played, :barrier, Line(Point(712, 309), Point(900, 350))).from == Point(700, 300)
+  expect aim(played, :barrier, Line(Point(712, 309), Point(900, 350))).trench().from
+    == Point(700, 300)
 }
 
 test "a barrier that sets off at a glancing angle from a boulder is joined to it" {
   played = Game(:pond, 1)
   drag = Line(Point(1202, 628), Point(1233, 985))
   boulder = played.grove.network.walls.filter(wall => wall.passes_within(24, drag.from))
-  expect boulder.any(side => side.touches(aim(played, :barrier, drag)))
+  expect boulder.any(side => side.touches(aim(played, :barrier, drag).trench()))
 }
 
 test "a barrier from the house to beside the pond follows its drag, and ends on the pond's edge" {
   var played = Game(:lawn, 1)
   drag = Line(Point(470, 1000), Point(1180, 290))
-  line = played.dig_trench(:barrier, aim(played, :barrier, drag)).line
+  line = played.dig_trench(:barrier, aim(played, :barrier, drag).trench()).line
   expect line.from.is_within(30, drag.from) and drag.passes_within(30, line.to)
   expect stops_at_edge(line, line.to, :lawn) and line.to.is_within(130, Point(1040, 260))
 }
@@ -50,17 +57,17 @@ test "a barrier from the house to beside the pond follows its drag, and ends on 
 test "a barrier from beside a boulder follows its drag to the shed" {
   var played = Game(:pond, 1)
   drag = Line(Point(1050, 641), Point(1275, 101))
-  line = played.dig_trench(:barrier, aim(played, :barrier, drag)).line
+  line = played.dig_trench(:barrier, aim(played, :barrier, drag).trench()).line
   expect drag.passes_within(30, line.from) and stops_at_edge(line, line.from, :pond)
   expect line.to.y == 260 and line.to.is_within(3, Point(1209, 260))
 }
 
 test "a barrier from beside an earlier one joins it there, and not at its other end" {
   var played = Game(:lawn, 1)
-  earlier = aim(played, :barrier, Line(Point(604, 608), Point(775, 745)))
+  earlier = aim(played, :barrier, Line(Point(604, 608), Point(775, 745))).trench()
   played.dig_trench(:barrier, earlier)
   drag = Line(Point(588, 599), Point(1162, 329))
-  line = played.dig_trench(:barrier, aim(played, :barrier, drag)).line
+  line = played.dig_trench(:barrier, aim(played, :barrier, drag).trench()).line
   expect line.from.is_within(30, drag.from) and line.touches(earlier)
 }
 
@@ -68,7 +75,7 @@ test "a barrier doesn't jump along an earlier one that runs beside its drag" {
   var played = Game(:lawn, 1)
   played.dig_trench(:barrier, Line(Point(1148, 318), Point(936, 450)))
   drag = Line(Point(1140, 336), Point(600, 569))
-  expect aim(played, :barrier, drag) == drag
+  expect aim(played, :barrier, drag).trench() == drag
 }
 
 test "a drag that's all in the soil beside a pond is buried" {
@@ -78,13 +85,13 @@ test "a drag that's all in the soil beside a pond is buried" {
   )
 
   var played = Game(garden, 1)
-  line = played.dig_trench(:barrier, aim(played, :barrier, drag)).line
+  line = played.dig_trench(:barrier, aim(played, :barrier, drag).trench()).line
   expect line.from.is_within(30, drag.from) and drag.passes_within(30, line.to)
 }
 
 test "a barrier stops where its drag leaves the garden" {
   var played = Game(:pond, 1)
-  line = aim(played, :barrier, Line(Point(300, 100), Point(1200, -200)))
+  line = aim(played, :barrier, Line(Point(300, 100), Point(1200, -200))).trench()
   played.dig_trench(:barrier, line)
   expect line == Line(Point(300, 100), Point(600, 0)) and played.barrier_left() == 1400 - 316
 }
@@ -101,13 +108,36 @@ test "an end up to 50 cm past a fence is pulled back to it, and no other" {
   )
 
   played = Game(:pond, 1)
-  expect aim(played, :barrier, near) == under
-  expect played.check_trench(:barrier, aim(played, :barrier, Line(near.from, far))) fails _
+  expect aim(played, :barrier, near).trench() == under
+  expect refusal_of(played, :barrier, Line(near.from, far)) is not none
 }
 
 test "a drag along a fence may overshoot onto the house and past the corner" {
-  line = aim(Game(:pond, 1), :barrier, Line(Point(-30, 1080), Point(-20, -200)))
+  line = aim(Game(:pond, 1), :barrier, Line(Point(-30, 1080), Point(-20, -200))).trench()
   expect line == Line(Point(0, 1000), Point(0, 0))
+}
+
+test "a drag with no soil gives no trench, and its reason goes by where the tool is" {
+  (from, at, reason) = each(
+    (Point(700, 1080), Point(1000, 1080), Refusal.hard_ground),
+    (Point(-180, 900), Point(-180, 1080), Refusal.hard_ground),
+    (Point(200, 400), Point(300, 400), Refusal.hard_ground),
+    (Point(-180, 1080), Point(-180, 900), Refusal.not_your_garden),
+    (Point(-180, 500), Point(0, 500), Refusal.too_short),
+  )
+
+  var played = Game(:pond, 1)
+  expect aim(played, :cut, Line(from, at)) == :nowhere(at, reason)
+
+  for _ in 0..6 {
+    played.dig_trench(:cut, Line(Point(100, 20), Point(200, 20)))
+  }
+
+  expect refusal_of(played, :cut, Line(from, at))
+    == if reason == :too_short { Refusal.none_left } else { reason }
+
+  while not played.is_over() { played.pass_year() }
+  expect refusal_of(played, :cut, Line(from, at)) == Refusal.game_over
 }
 
 fn anywhere(edit rng: random.Rng) -> Point { Point(rng.below(1301), rng.below(1001)) }
@@ -151,7 +181,7 @@ test "a barrier leaves no gap at a wall near either end, at any angle, while it 
     )
 
     for drag in [Line(ends[0], ends[1]), Line(ends[1], ends[0])] {
-      line = aim(played, :barrier, drag)
+      line = aim(played, :barrier, drag).outline()
 
       // Joining the ends costs little more than the two gaps.
       expect line.length() <= min(drag.length() + 2 * 26, played.barrier_left())
@@ -176,14 +206,14 @@ test "a barrier leaves no gap at a wall near either end, at any angle, while it 
 
 test "a barrier stops at the pond, and only what's dug is paid for" {
   var played = Game(:pond, 1)
-  line = aim(played, :barrier, Line(Point(240, 100), Point(240, 700)))
+  line = aim(played, :barrier, Line(Point(240, 100), Point(240, 700))).trench()
   played.dig_trench(:barrier, line)
   expect line == Line(Point(240, 100), Point(240, 190)) and played.barrier_left() == 1400 - 90
 }
 
 test "a barrier from inside a boulder to inside the shed runs from edge to edge" {
   var played = Game(:pond, 1)
-  line = aim(played, :barrier, Line(Point(620, 130), Point(1130, 130)))
+  line = aim(played, :barrier, Line(Point(620, 130), Point(1130, 130))).trench()
   played.dig_trench(:barrier, line)
   expect line == Line(Point(695, 130), Point(1000, 130)) and played.barrier_left() == 1400 - 305
 }
@@ -191,7 +221,7 @@ test "a barrier from inside a boulder to inside the shed runs from edge to edge"
 test "the spade cuts up to a boulder, unless that leaves it under 25 cm" {
   var played = Game(:rockery, 1)
   from = Point(each(720, 730, 731, 740), 430)
-  line = aim(played, :cut, Line(from, Point(865, 430)))
+  line = aim(played, :cut, Line(from, Point(865, 430))).trench()
   if from.x <= 730 {
     expect played.dig_trench(:cut, line).line == Line(from, Point(755, 430))
   } else {
@@ -202,12 +232,12 @@ test "the spade cuts up to a boulder, unless that leaves it under 25 cm" {
 
 test "the spade's 1.5 m is counted from where it comes out of the pond" {
   drag = Line(Point(240, 400), Point(900, 400))
-  expect aim(Game(:pond, 1), :cut, drag) == Line(Point(390, 400), Point(540, 400))
+  expect aim(Game(:pond, 1), :cut, drag).trench() == Line(Point(390, 400), Point(540, 400))
 }
 
 test "a barrier that's moved round a boulder to join it still runs as far as it can" {
   played = Game(:rockery, 1)
-  line = aim(played, :barrier, Line(Point(1164, 543), Point(0, 524)))
+  line = aim(played, :barrier, Line(Point(1164, 543), Point(0, 524))).trench()
   expect stops_at_edge(line, line.from, :rockery) and line.length() >= 1098
 }
 
@@ -219,7 +249,7 @@ test "no runner gets out of a ring of barriers dragged from obstacle to obstacle
 
   for k in [0, 2, 3, 4, 5] {
     drag = if rng.chance(0.5) { Line(posts[k], posts[k + 1]) } else { Line(posts[k + 1], posts[k]) }
-    played.dig_trench(:barrier, aim(played, :barrier, drag))
+    played.dig_trench(:barrier, aim(played, :barrier, drag).trench())
   }
 
   while not played.is_over() { played.pass_year() }
@@ -349,7 +379,7 @@ test "no drag gives a trench that's more than 3 cm into an obstacle" (seed: u32,
   var rng = random.new(seed)
   played = Game(Garden.all[rng.below(Garden.all.size)], 1)
   for _ in 0..30 {
-    line = aim(played, kind, drag_in(played.garden, edit rng))
+    line = aim(played, kind, drag_in(played.garden, edit rng)).outline()
     played.check_trench(kind, line) catch _ { continue }
     expect not played.garden.obstacles().any(obstacle => goes_deep(line, obstacle))
   }
@@ -365,10 +395,10 @@ test "a drag digs its first stretch of soil, and meets the edges" (seed: u32, ki
       drag_anywhere(played.garden, edit rng)
     }
 
-    line = aim(played, kind, raw)
+    line = aim(played, kind, raw).outline()
     drag = Line(pulled_to_fence(raw.from), pulled_to_fence(raw.to))
     (first, last) = first_soil(drag, played.garden) else {
-      expect played.check_trench(kind, line) fails _
+      expect refusal_of(played, kind, raw) is not none
       continue
     }
 
@@ -380,10 +410,10 @@ test "a drag digs its first stretch of soil, and meets the edges" (seed: u32, ki
 
     if kind == :barrier and may_jump { continue }
     soil = (last.part - first.part) * true_length(drag)
-    if soil < 22.0 { expect played.check_trench(kind, line) fails _ }
+    if soil < 22.0 { expect refusal_of(played, kind, raw) is not none }
     if soil < 28.0 { continue }
 
-    expect played.check_trench(kind, line) succeeds
+    expect refusal_of(played, kind, raw) is none
     for (limit, end) in [(first, line.from), (last, line.to)] {
       if end == line.to and soil > F64(played.reach_of(kind) - 3) {
         expect line.length() >= played.reach_of(kind) - 6
@@ -423,10 +453,10 @@ test "whatever walls are near, a barrier follows its drag and isn't refused for 
     near = drag_in(played.garden, edit rng)
     barrier = somewhere_near(walls[walls.size - 1], edit rng)
     drag = [near, Line(barrier, near.to), Line(near.from, barrier)][rng.below(3)]
-    line = aim(played, :barrier, drag)
     (first, last) = first_soil(drag, played.garden) else continue
     if (last.part - first.part) * true_length(drag) < 28.0 { continue }
 
+    line = aim(played, :barrier, drag).trench()
     expect played.check_trench(:barrier, line) succeeds
     expect [line.from, line.to].all(end => distance_from(drag, end) <= 30.0)
   }
@@ -437,6 +467,6 @@ test "a press with no drag buries nothing, however near a wall" (seed: u32) {
   played = game_with_barriers(edit rng)
   for wall in played.grove.network.walls {
     at = somewhere_near(wall, edit rng)
-    expect played.check_trench(:barrier, aim(played, :barrier, Line(at, at))) fails _
+    expect refusal_of(played, :barrier, Line(at, at)) is not none
   }
 }

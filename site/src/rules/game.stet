@@ -118,8 +118,6 @@ fn Game.check_ground(self, line: Line) {
 }
 
 pub fn Game.check_trench(self, kind: TrenchKind, line: Line, is_new: Bool = true) {
-  // The house stops a trench as an obstacle does.
-  if not @is_over() and line.to.y > depth { fail Refusal.hard_ground }
   @check_ground(line)
   if is_new and @garden.obstructs(line) { fail Refusal.hard_ground }
   if @reach_of(kind) < max(line.length(), shortest_trench) { fail Refusal.none_left }

@@ -38,11 +38,11 @@ fn play_carefully(garden: Garden, seed: u32) -> Game {
       if closed.has(stretch) { continue }
       if played.barrier_left() >= stretch.length() {
         if shoots.any(cane => stretch.passes_within(170, cane.at)) {
-          played.dig_trench(:barrier, aim(played, :barrier, stretch))
+          played.dig_trench(:barrier, aim(played, :barrier, stretch).trench())
           closed.push(stretch)
         }
       } else if played.cuts_left() > 0 and shoots.any(cane => stretch.passes_within(40, cane.at)) {
-        played.dig_trench(:cut, aim(played, :cut, stretch))
+        played.dig_trench(:cut, aim(played, :cut, stretch).trench())
       }
     }
 

@@ -1,6 +1,7 @@
 // The outline of what the player is about to do.
 import math { tau }
 import shading { Rgb, Vec2, direction, srgb }
+import ../rules/aiming { Aim }
 import ../rules/chalk { brush_radius }
 import ../rules/game { TrenchKind, hole_radius }
 import ../rules/geometry { Line, Point }
@@ -11,15 +12,15 @@ import ./framing { in_meters }
 const twine = srgb(0xfffbe8)
 
 pub type Cursor =
-  | trench(kind: TrenchKind, line: Line)
+  | trench(kind: TrenchKind, aim: Aim)
   | hole(at: Point)
   | chalk(at: Point)
   | brush(at: Point)
 
 pub fn Cursor.dabs(self) -> List<Dab> {
   match self {
-    :trench(kind, line) =>
-      string_line(line, if kind == :barrier { barrier_blue } else { peg_orange })
+    :trench(kind, aim) =>
+      string_line(aim.outline(), if kind == :barrier { barrier_blue } else { peg_orange })
     :hole(at) => dotted_ring(in_meters(at), F32(hole_radius) / 100)
     :chalk(at) => [dot(in_meters(at), 0.05, twine)]
     :brush(at) => dotted_ring(in_meters(at), F32(brush_radius) / 100)
