@@ -3,7 +3,7 @@
 import ./geometry { Coordinate, Line, Point }
 
 // The ground that's within `reach` of a line.
-pub data Band { line: Line, reach: Int }
+pub data Band { line: Line, reach: Int } where reach > 0
 
 // How far a point is beside the line, and how far past its nearer end, both times the line's
 // length. A peephole's line has no length or direction, so there they're just how far east and
@@ -159,7 +159,7 @@ proof fn disc_is_convex(
 
 // Whether the band may have any ground within `distance` of a point.
 pub fn Band.is_near(self, distance: Int, center: Point) -> Bool {
-  require @reach > 0 and distance > 0
+  require distance > 0
   claim result
     or every point: Point { not (point.is_within(distance, center) and @includes(point)) }
 
@@ -176,10 +176,7 @@ pub fn Band.is_near(self, distance: Int, center: Point) -> Bool {
 }
 
 proof fn widens(band: Band, wider: Band, point: Point, center: Point, distance: Int) {
-  require band.reach > 0
-    and distance > 0
-    and wider.line == band.line
-    and wider.reach == band.reach + distance
+  require distance > 0 and wider.line == band.line and wider.reach == band.reach + distance
   require band.includes(point) and point.distance_squared(center) <= distance * distance
   claim wider.includes(center)
 

@@ -4,8 +4,9 @@ import ./accounts { only_adds }
 import ./bands { Band }
 import ./calendar { Week, weeks_to_grow }
 import ./chalk { Chalk, finds, near_enough, should_find }
+import ./coverage { covers_disc, is_among }
 import ./game { Game, Trench, cut_radius, hole_radius }
-import ./geometry { Coordinate, Line, Point }
+import ./geometry { Line, Point }
 import ./joints { Joint }
 import ./network { Network }
 import ./sights { Runner }
@@ -66,11 +67,7 @@ spec fn is_fair(judgment: Judgment, mark: Line, game: Game, week: Week, drawn: [
 }
 
 // Some dug ground, and the week that the plan shows it in.
-data Look { opening: Band, week: Week } where opening.reach > 0
-
-spec fn is_among(point: Point, looks: [Look]) -> Bool {
-  any look in looks { look.opening.includes(point) }
-}
+data Look { opening: Band, week: Week }
 
 spec fn is_shown(joint: Joint, looks: [Look]) -> Bool {
   any look in looks {
@@ -79,7 +76,10 @@ spec fn is_shown(joint: Joint, looks: [Look]) -> Bool {
 }
 
 fn looks_by(game: Game, week: Week) -> List<Look> {
-  claim every point: Point { is_among(point, result) == was_dug(point, game, week) }
+  claim every point: Point {
+    is_among(point, result.map(look => look.opening)) == was_dug(point, game, week)
+  }
+
   claim every joint: Joint { is_shown(joint, result) == was_seen(joint, game, week) }
 
   holes = game.holes.filter(hole => hole.week <= week)
@@ -92,66 +92,6 @@ fn looks_by(game: Game, week: Week) -> List<Look> {
 
 fn Look.shows(self, joint: Joint) -> Bool {
   joint.grown + weeks_to_grow <= @week and @opening.covers(joint.at())
-}
-
-fn is_dug(point: Point, looks: [Look]) -> Bool { looks.any(look => look.opening.covers(point)) }
-
-// A row that no one opening covers may be shared between several, so it's tried in halves.
-fn is_row_dug(west: Coordinate, east: Coordinate, y: Coordinate, looks: [Look]) -> Bool {
-  require west <= east
-  claim result == every point: Point {
-    if point.y == y and west <= point.x <= east { is_among(point, looks) }
-  }
-
-  if looks.any(look => look.opening.covers_row(west, east, y)) { return true }
-  if west == east { return false }
-
-  half = west + (east - west) / 2
-  is_row_dug(west, half, y, looks) and is_row_dug(half + 1, east, y, looks)
-}
-
-// Whether every place where a mark could find a joint has been dug. Those are at whole centimeters.
-fn is_dug_all_round(middle: Point, looks: [Look]) -> Bool {
-  claim result == every point: Point {
-    if point.is_within(18, middle) { is_among(point, looks) }
-  }
-
-  // This only saves work.
-  near = looks.filter(look => look.opening.is_near(near_enough, middle))
-  prove every point: Point {
-    if point.is_within(18, middle) { is_among(point, near) == is_among(point, looks) }
-  }
-
-  for y in middle.y - near_enough..=middle.y + near_enough {
-    invariant every point: Point {
-      if point.y < y and point.is_within(18, middle) { is_among(point, looks) }
-    }
-
-    span = half_row(y - middle.y)
-    prove every point: Point {
-      if point.y == y {
-        point.is_within(18, middle) == ((point.x - middle.x).abs() <= span)
-      }
-    }
-
-    if not is_row_dug(middle.x - span, middle.x + span, y, near) { return false }
-  }
-
-  true
-}
-
-// How far east or west a mark reaches, this far south of its middle.
-fn half_row(south: Int) -> Int {
-  require -near_enough <= south <= near_enough
-  claim 0 <= result <= 18
-  claim every east: Int {
-    (east * east + south * south <= 18 * 18) == (east.abs() <= result)
-  }
-
-  var span = near_enough
-  while span * span + south * south > near_enough * near_enough { span -= 1 }
-
-  span
 }
 
 // A joint that the digging has shown. One that isn't traced is only a dot on the plan.
@@ -178,26 +118,26 @@ fn seen_in(joints: [Joint], looks: [Look], drawn: [Runner]) -> List<Seen> {
   seen
 }
 
-fn judgment_of(mark: Line, seen: [Seen], looks: [Look]) -> Judgment {
+fn judgment_of(mark: Line, seen: [Seen], dug: [Band]) -> Judgment {
   spec is_found = any it in seen { it.is_traced and should_find(mark, it.joint) }
   spec is_in_doubt = any it in seen {
     not it.is_traced and it.joint.at().is_within(18, mark.middle())
   }
 
-  claim (result == :good) == (is_among(mark.middle(), looks) and is_found)
+  claim (result == :good) == (is_among(mark.middle(), dug) and is_found)
   claim (result == :bad)
     == (not is_found and not is_in_doubt and every point: Point {
-      if point.is_within(18, mark.middle()) { is_among(point, looks) }
+      if point.is_within(18, mark.middle()) { is_among(point, dug) }
     })
 
   middle = mark.middle()
-  if not is_dug(middle, looks) { return :plain }
+  if not dug.any(opening => opening.covers(middle)) { return :plain }
   if seen.any(it => it.is_traced and finds(mark, middle, it.joint)) { return :good }
   if seen.any(it => not it.is_traced and it.joint.at().is_within(near_enough, middle)) {
     return :plain
   }
 
-  if is_dug_all_round(middle, looks) { :bad } else { :plain }
+  if covers_disc(dug, middle, near_enough) { :bad } else { :plain }
 }
 
 // `drawn` has the runners that the plan draws for this week.
@@ -214,7 +154,8 @@ pub fn judge(chalk: Chalk, game: Game, week: Week, drawn: [Runner]) -> List<Judg
 
   looks = looks_by(game, week)
   seen = seen_in(game.grove.network.joints, looks, drawn)
-  chalk.marks.map(mark => Judged { mark, judgment: judgment_of(mark, seen, looks) })
+  dug = looks.map(look => look.opening)
+  chalk.marks.map(mark => Judged { mark, judgment: judgment_of(mark, seen, dug) })
 }
 
 // Turning a mark where it lies changes nothing, unless the plan draws the stem of a joint there.
