@@ -16,11 +16,7 @@ pub live is_looking_back = @viewpoint is :past(_)
 pub live week = if @viewpoint is :past(year) { start_of(year) } else { clock.week }
 pub live plan: Plan? = if @is_plan_open { Plan(play.game, @week) } else { none }
 
-pub live judged: List<Judged> = if @plan is some(shown) {
-  judge(play.chalk, play.game, @week, shown.runners)
-} else {
-  []
-}
+pub live judged: List<Judged> = if @plan is some(shown) { judge(play.chalk, shown) } else { [] }
 
 pub var is_soil_clear = address.first_game.has_ended
 pub var clarity = 0.0

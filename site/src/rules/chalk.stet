@@ -46,7 +46,7 @@ spec fn dot(a: Line, b: Line) -> Int {
 }
 
 // The squared cosine of the angle between two lines is more than `part` out of `whole`.
-spec fn are_aligned(a: Line, b: Line, part: Int, whole: Int) -> Bool {
+pub spec fn are_aligned(a: Line, b: Line, part: Int, whole: Int) -> Bool {
   whole * dot(a, b) * dot(a, b)
     > part * a.from.distance_squared(a.to) * b.from.distance_squared(b.to)
 }
@@ -72,7 +72,7 @@ spec fn only_crosses(mark: Line, network: Network) -> Bool {
 
 // A runner counts whether it's alive or dead. The mark's middle is worked out once by the caller,
 // since a full map is compared with the joints millions of times.
-pub fn finds(mark: Line, middle: Point, joint: Joint) -> Bool {
+fn finds(mark: Line, middle: Point, joint: Joint) -> Bool {
   proved require middle == mark.middle()
   claim result == should_find(mark, joint)
   claim if result and joint.link != :planted { are_aligned(mark, joint.stem, 1, 2) }

@@ -1,14 +1,15 @@
 // What ground several bands cover between them. Only points at whole centimeters count.
 import ./bands { Band }
-import ./geometry { Coordinate, Point }
+import ./geometry { Coordinate, Point, farthest }
+
+pub type Radius = Int where 0 < it <= farthest
 
 pub spec fn is_among(point: Point, bands: [Band]) -> Bool {
   any band in bands { band.includes(point) }
 }
 
 // Whether all the ground within `radius` of a point is covered.
-pub fn covers_disc(bands: [Band], center: Point, radius: Int) -> Bool {
-  require radius > 0
+pub fn covers_disc(bands: [Band], center: Point, radius: Radius) -> Bool {
   claim result == every point: Point {
     if point.is_within(radius, center) { is_among(point, bands) }
   }
@@ -52,7 +53,7 @@ fn covers_row(bands: [Band], west: Coordinate, east: Coordinate, y: Coordinate) 
 }
 
 // How far east or west a disc reaches, this far south of its center.
-fn half_row(radius: Int, south: Int) -> Int {
+fn half_row(radius: Radius, south: Int) -> Int {
   require -radius <= south <= radius
   claim 0 <= result <= radius
   claim every east: Int {

@@ -56,10 +56,12 @@ pub type Game {
   claim @holes.size <= holes_allowed
   // Each barrier that the player has buried is one of the walls that no runner crosses.
   claim every trench in @trenches { trench.kind == :cut or @grove.network.walls.has(trench.line) }
-  // A spade cut shows the ground within 30 cm of it, and a barrier shows none.
+  // A spade cut shows the ground within 30 cm of it as it was then, and a barrier shows none.
   claim every trench in @trenches {
     if trench.sight is some(sight) {
-      trench.kind == :cut and sight.opening == Band { line: trench.line, reach: 30 }
+      trench.kind == :cut
+        and sight.opening == Band { line: trench.line, reach: 30 }
+        and sight.week == trench.week
     } else {
       trench.kind == :barrier
     }

@@ -2,8 +2,6 @@ import random
 import ./calendar { start_of }
 import ./game { TrenchKind }
 import ./gardens { Garden }
-import ./network { Network }
-import ./plan { Plan }
 
 fn in_year(year: Int) -> Game {
   var game = Game(:pond, 1)
@@ -17,9 +15,7 @@ fn chalked(strokes: [(Int, Int, Int, Int)]) -> Chalk {
   chalk
 }
 
-fn on_plan(chalk: Chalk, game: Game, week: Week) -> List<Judged> {
-  judge(chalk, game, week, Plan(game, week).runners)
-}
+fn on_plan(chalk: Chalk, game: Game, week: Week) -> List<Judged> { judge(chalk, Plan(game, week)) }
 
 fn shown_in(week: Week, chalk: Chalk, game: Game) -> Text {
   on_plan(chalk, game, week).map(it => it.judgment.name).join(" ")
@@ -258,7 +254,8 @@ test "a star of chalk is all of one kind, unless the plan draws a stem that coul
     if rng.chance(0.3) { game.pass_year() }
   }
 
-  drawn = Plan(game, game.now()).runners
+  today = Plan(game, game.now())
+  drawn = today.runners
   for dot in drawn.filter(it => it.is_joint) {
     at = Point(dot.line.to.x + rng.between(-9, 9), dot.line.to.y + rng.between(-9, 9))
 
@@ -269,7 +266,7 @@ test "a star of chalk is all of one kind, unless the plan draws a stem that coul
       (at.x - east / 2, at.y - south / 2, at.x + east / 2, at.y + south / 2)
     }))
 
-    kinds = judge(star, game, game.now(), drawn).map(it => it.judgment)
+    kinds = judge(star, today).map(it => it.judgment)
     expect kinds.all(kind => kind == kinds[0])
   }
 }

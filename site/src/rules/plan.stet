@@ -1,11 +1,13 @@
-// All that the plan shows of a game at one date. The drawing is given nothing else of the bamboo,
-// apart from how judging.stet rates the chalk.
+// All that the plan shows of a game at one date. Neither the drawing nor the judging of chalk is
+// given anything else of the bamboo.
 import ./bands { Band }
 import ./calendar { Week }
-import ./game { Game, hole_radius }
+import ./clues { Seen, as_seen, seen_in, sights_by, was_dug, was_opened, was_seen }
+import ./coverage { is_among }
+import ./game { Game }
 import ./geometry { Line, Point }
 import ./marks { Mark, marks_in }
-import ./sights { Runner, Sight, piece_together }
+import ./sights { Runner, piece_together }
 
 pub data Plan {
   marks: List<Mark>,
@@ -14,35 +16,21 @@ pub data Plan {
   cuts: List<Line>,
   holes: List<Point>,
   crosses: List<Point>,
+  openings: List<Band>,
+  seen: List<Seen>,
 }
 
-// It's the ground within 48 cm of a peephole, or 30 cm of a spade cut, that was dug by this week.
-spec fn was_opened(opening: Band, game: Game, week: Week) -> Bool {
-  (any hole in game.holes {
-    hole.week <= week and opening == Band { line: Line(hole.at, hole.at), reach: 48 }
-  })
-    or any trench in game.trenches {
-      trench.kind == :cut
-        and trench.week <= week
-        and opening == Band { line: trench.line, reach: 30 }
+// It has just the ground that had been dug by this week, and just the joints that had been seen.
+pub spec fn Plan.has_clues_of(self, game: Game, week: Week) -> Bool {
+  (every point: Point { is_among(point, @openings) == was_dug(point, game, week) })
+    and (every it in @seen {
+      any id, joint in game.grove.network.joints {
+        was_seen(joint, game, week) and it == as_seen(id, joint, @runners)
+      }
+    })
+    and every id, joint in game.grove.network.joints {
+      not was_seen(joint, game, week) or @seen.has(as_seen(id, joint, @runners))
     }
-}
-
-// A peephole stays open, so its sight is later than any cut's, whichever was dug first.
-fn sights_by(game: Game, week: Week) -> List<Sight> {
-  claim every sight in result { was_opened(sight.opening, game, week) }
-
-  var sights = List<Sight>()
-  for trench in game.trenches {
-    if trench.week <= week and trench.sight is some(sight) { sights.push(sight) }
-  }
-
-  for hole in game.holes {
-    opening = Band { line: Line(hole.at, hole.at), reach: hole_radius }
-    if hole.week <= week { sights.push(Sight(game.grove.network, opening, week)) }
-  }
-
-  sights
 }
 
 pub fn Plan.new(game: Game, week: Week) -> Plan {
@@ -55,14 +43,20 @@ pub fn Plan.new(game: Game, week: Week) -> Plan {
   }
 
   claim result.marks == marks_in(game.grove.network, week)
+  claim result.has_clues_of(game, week)
 
+  sights = sights_by(game, week)
+  runners = piece_together(sights)
   trenches = game.trenches.filter(trench => trench.week <= week)
   Plan {
     marks: marks_in(game.grove.network, week),
-    runners: piece_together(sights_by(game, week)),
+    runners,
     barriers: trenches.filter(trench => trench.kind == :barrier).map(trench => trench.line),
     cuts: trenches.filter(trench => trench.kind == :cut).map(trench => trench.line),
     holes: game.holes.filter(hole => hole.week <= week).map(hole => hole.at),
     crosses: trenches.flat_map(trench => trench.struck),
+    // Chalk is judged a little sooner with the peepholes first.
+    openings: sights.map(sight => sight.opening).reversed(),
+    seen: seen_in(game.grove.network.joints, sights, runners),
   }
 }

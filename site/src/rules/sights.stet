@@ -2,7 +2,7 @@
 import ./bands { Band }
 import ./calendar { Week, weeks_to_grow }
 import ./geometry { Line, Point }
-import ./joints { JointId }
+import ./joints { Joint, JointId }
 import ./network { Network }
 
 // A length of stem, or else a joint, whose line has no length. It doesn't say if it's been severed.
@@ -11,10 +11,10 @@ pub data Runner { joint: JointId, line: Line, is_joint: Bool, is_dead: Bool }
 
 // What an opening showed at one time. A runner that crosses its rim is kept whole, so the runners
 // can only be had from `piece_together`.
-pub type Sight { pub readonly opening: Band, runners: List<Runner> }
+pub type Sight { pub readonly opening: Band, pub readonly week: Week, runners: List<Runner> }
 
 pub fn Sight.new(network: Network, opening: Band, week: Week) -> Sight {
-  claim result.opening == opening
+  claim result.opening == opening and result.week == week
 
   var runners = List<Runner>()
   for id, joint in network.joints {
@@ -32,7 +32,12 @@ pub fn Sight.new(network: Network, opening: Band, week: Week) -> Sight {
     runners.push(Runner { joint: id, line: Line(tip, tip), is_joint: true, is_dead })
   }
 
-  Sight { opening, runners }
+  Sight { opening, week, runners }
+}
+
+// Whether the joint had arrived in the opening by then.
+pub fn Sight.shows(self, joint: Joint) -> Bool {
+  joint.grown + weeks_to_grow <= @week and @opening.covers(joint.at())
 }
 
 // Both of the line's ends are in this opening, and neither is in a later one.
