@@ -73,13 +73,13 @@ canvas:focus-visible ~ .plan { outline: 3px solid #3f6b35; outline-offset: -3px;
 .severed { --swatch: #3fd9b0; }
 .starved { --swatch: #7b6a80; }
 .barrier { --swatch: #2bb3e6; }
-.right { --swatch: #2e7030; }
-.wrong { --swatch: #f0506a; }
+.good { --swatch: #2e7030; }
+.bad { --swatch: #f0506a; }
 .at-home { --swatch: #86c440; }
 .dead { --swatch: #877050; }
 .next-door { --swatch: #f03a24; }
 .cross { --swatch: #ff7a1a; }
-.legend :is(.right, .ring, .cross)::before { box-sizing: border-box; height: 12px; margin-bottom: -2px; }
+.legend :is(.good, .ring, .cross)::before { box-sizing: border-box; height: 12px; margin-bottom: -2px; }
 .legend .ring::before { border: 3px solid var(--swatch); border-radius: 50%; background: none; }
 .legend .cross::before { clip-path: polygon(18% 0, 50% 32%, 82% 0, 100% 18%, 68% 50%, 100% 82%, 82% 100%, 50% 68%, 18% 100%, 0 82%, 32% 50%, 0 18%); }
 

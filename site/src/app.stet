@@ -9,9 +9,9 @@ import ./clock
 import ./commands { Help }
 import ./hand
 import ./heading { Heading }
-import ./journal { Date, Mail, NextYear, Tally }
 import ./new_game
 import ./play
+import ./progress { Date, Mail, NextYear, Tally }
 import ./reckoning { Reckoning }
 import ./saves
 import ./scene/scene { Outlook }

@@ -2,10 +2,10 @@
 import shading { vec2 }
 import ./play
 import ./rules/aiming { aim }
+import ./rules/cane_marks { marks_under }
 import ./rules/game { TrenchKind }
 import ./rules/gardens { depth, margin, width }
 import ./rules/geometry { Line, Point }
-import ./rules/marks { marks_under }
 import ./scene/cursor { Cursor }
 import ./scene/framing { ground_at }
 import ./viewing
@@ -40,7 +40,7 @@ var is_pinching = false
 var lifted_at: Point? = none
 
 pub live reading: Text? = if viewing.plan is some(plan) and (@at else @lifted_at) is some(point) {
-  describe(marks_under(plan.marks, point))
+  describe(marks_under(plan.cane_marks, point))
 } else {
   none
 }

@@ -77,7 +77,7 @@ pub fn pass_year() {
   if @can_pass_year { @game.pass_year() }
 }
 
-pub fn end_game() {
+pub fn clear_soil() {
   claim if @has_ended and not old @has_ended {
     @game.year == 10 and (old viewing.viewpoint) is not :past(_)
   }

@@ -25,8 +25,8 @@ pub view Reckoning(outcome: Verdict) {
     <li class="severed">"Cut off, alive"</li>
     <li class="starved">"Starved"</li>
     <li class="barrier">"Barrier"</li>
-    <li class="right">"Good guess"</li>
-    <li class="wrong">"Bad guess"</li>
+    <li class="good">"Good guess"</li>
+    <li class="bad">"Bad guess"</li>
     <li class="ring at-home">"Your cane"</li>
     <li class="ring dead">"Dead cane"</li>
     <li class="ring next-door">"Shoot next door"</li>
@@ -62,8 +62,8 @@ view Replay() {
     <input
       type="checkbox"
       role="switch"
-      checked={viewing.is_soil_clear}
-      on.change={viewing.clear_soil(checked)}
+      checked={viewing.is_seeing_through}
+      on.change={viewing.see_through_soil(checked)}
     />
     "See through the soil"
   </label>

@@ -179,10 +179,10 @@ test "a barrier is blue and a good guess green, in the picture and in the legend
   tab = open_ending(played, drawn)
   expect is_blue(color(tab, Point(605, 520))) and is_green(color(tab, Point(770, 564)))
 
-  bars = ["joined", "severed", "starved", "barrier", "right", "wrong"]
+  bars = ["joined", "severed", "starved", "barrier", "good", "bad"]
   expect bars.filter(class => is_blue(swatch(class))) == ["barrier"]
-  expect is_green(swatch("right"))
-  expect brightness(swatch("right")) < brightness(swatch("severed")) - 50
+  expect is_green(swatch("good"))
+  expect brightness(swatch("good")) < brightness(swatch("severed")) - 50
 }
 
 test "a bad guess shows on top of a runner, a cane, a barrier or a good guess" {
@@ -198,6 +198,6 @@ test "a bad guess shows on top of a runner, a cane, a barrier or a good guess" {
   drawn.draw(Point(700, 560), Point(830, 555))
   tab = open_ending(played, drawn)
   for at in places {
-    expect color(tab, at) == TestColor { ..swatch("wrong"), a: 255 }
+    expect color(tab, at) == TestColor { ..swatch("bad"), a: 255 }
   }
 }

@@ -3,12 +3,12 @@
 import icons { Icon }
 import ./hand
 import ./play
+import ./rules/cane_marks { CaneMark, State, mark_radius, widest_mark_radius }
 import ./rules/chalk { brush_radius }
 import ./rules/game { cut_radius, hole_radius }
 import ./rules/gardens { Garden, Obstacle, depth, fences, margin, width }
 import ./rules/geometry { Line, Point }
 import ./rules/judging { Judged, Judgment }
-import ./rules/marks { Mark, State, mark_radius, widest_mark_radius }
 import ./rules/plan { Plan }
 import ./rules/sights { Runner }
 import ./scene/cursor { Cursor }
@@ -19,8 +19,8 @@ import ./viewing
 const beyond = 10 * width
 
 // The marks that no newer one overlaps.
-fn on_top(marks: [Mark]) -> List<Mark> {
-  var clear = List<Mark>()
+fn on_top(marks: [CaneMark]) -> List<CaneMark> {
+  var clear = List<CaneMark>()
   for k, mark in marks {
     if not marks[k + 1..].any(it => it.at.is_within(2 * widest_mark_radius, mark.at)) {
       clear.push(mark)
@@ -46,14 +46,14 @@ pub view Survey(shown: Plan) {
   >
     <Grounds garden={play.game.garden}/>
     <Openings cuts={shown.cuts} holes={shown.holes}/>
-    for k, mark in shown.marks key k { <CaneMark mark={mark}/> }
+    for k, mark in shown.cane_marks key k { <CaneSymbol mark={mark}/> }
 
     // A mark would hide a clue, so the lines go over it, and then its number is written again.
     <ChalkMarks marks={viewing.judged}/>
     <Runners runners={shown.runners}/>
     <path class="buried" d={path_of(shown.barriers)}/>
     for k, at in shown.crosses key k { <Cross at={at}/> }
-    for k, mark in on_top(shown.marks) key k {
+    for k, mark in on_top(shown.cane_marks) key k {
       <g transform={moved_to(mark.at)}><Numeral mark={mark}/></g>
     }
     if hand.cursor is some(cursor) { <Outline cursor={cursor}/> }
@@ -155,7 +155,7 @@ view Cross(at: Point) {
   <path class="struck" transform={moved_to(at)} d="M-7 -7L7 7M-7 7L7 -7"/>
 }
 
-view CaneMark(mark: Mark) {
+view CaneSymbol(mark: CaneMark) {
   <g class="mark {mark.state.name}" transform={moved_to(mark.at)}>
     if mark.state is :new_next_door | :mown {
       <rect x="-17" y="-17" width="34" height="34"/>
@@ -166,7 +166,7 @@ view CaneMark(mark: Mark) {
   </g>
 }
 
-view Numeral(mark: Mark) {
+view Numeral(mark: CaneMark) {
   <text
     class="numeral {mark.state.name}"
     textLength={if mark.year < 10 { none } else { some(29) }}
@@ -201,7 +201,7 @@ pub view Key() {
     <p>"A number is the year that its cane came up. Each square of the grid is 1 m."</p>
     <ul>
       for state in State.all {
-        <Entry label={state.label}><CaneMark mark={Mark { at: @at, year: 3, state }}/></Entry>
+        <Entry label={state.label}><CaneSymbol mark={CaneMark { at: @at, year: 3, state }}/></Entry>
       }
       for is_dead in [false, true] {
         <Entry label={if is_dead { "dead runner" } else { "living runner" }}>

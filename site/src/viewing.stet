@@ -18,16 +18,16 @@ pub live plan: Plan? = if @is_plan_open { Plan(play.game, @week) } else { none }
 
 pub live judged: List<Judged> = if @plan is some(shown) { judge(play.chalk, shown) } else { [] }
 
-pub var is_soil_clear = address.first_game.has_ended
+pub var is_seeing_through = address.first_game.has_ended
 pub var clarity = 0.0
 
 tested claim play.is_players_turn or not @is_looking_back
 tested claim not (play.has_ended and @is_plan_open)
-tested claim play.has_ended or (@clarity == 0.0 and not @is_soil_clear)
+tested claim play.has_ended or (@clarity == 0.0 and not @is_seeing_through)
 
 // Goes back to the garden, whose soil then begins to clear if the game has ended.
 pub fn reset() {
-  (@viewpoint, @is_soil_clear, @clarity) = (:garden, play.has_ended, 0.0)
+  (@viewpoint, @is_seeing_through, @clarity) = (:garden, play.has_ended, 0.0)
 }
 
 pub fn switch_plan() {
@@ -46,9 +46,10 @@ pub fn step(by: Int) {
   if play.is_players_turn { @viewpoint = @viewpoint.stepped(by, play.game.year) }
 }
 
-pub fn clear_soil(is_clear: Bool) { @is_soil_clear = is_clear and play.has_ended }
+pub fn see_through_soil(is_on: Bool) { @is_seeing_through = is_on and play.has_ended }
 
 pub fn fade_soil(seconds: F64) {
   change = seconds / seconds_to_clear
-  @clarity = (if @is_soil_clear { @clarity + change } else { @clarity - change }).clamp(0.0, 1.0)
+  @clarity =
+    (if @is_seeing_through { @clarity + change } else { @clarity - change }).clamp(0.0, 1.0)
 }

@@ -1,7 +1,7 @@
 // What the page says about the player's digging, and the plan's marks.
+import ./rules/cane_marks { CaneMark }
 import ./rules/game { Refusal, Trench }
 import ./rules/geometry { Point }
-import ./rules/marks { Mark }
 
 // This rounds down, so it never promises more barrier than there is.
 pub fn as_meters(centimeters: Int) -> Text { "{centimeters / 100}.{centimeters / 10 % 10} m" }
@@ -12,7 +12,7 @@ pub fn report(trench: Trench) -> Text {
 }
 
 // The first of these marks is on top.
-pub fn describe(marks: [Mark]) -> Text? {
+pub fn describe(marks: [CaneMark]) -> Text? {
   if marks.is_empty() { return none }
   marks.map(mark => "Year {mark.year}, {mark.state.label}.").join(" Under it: ")
 }
@@ -30,6 +30,6 @@ pub const no_digging_back = "This is the past. You can chalk and brush here, but
 expect as_meters(1400) == "14.0 m" and as_meters(99) == "0.9 m"
 
 expect describe([
-  Mark { at: Point(0, 0), year: 8, state: :new_shoot },
-  Mark { at: Point(0, 0), year: 2, state: :dead },
+  CaneMark { at: Point(0, 0), year: 8, state: :new_shoot },
+  CaneMark { at: Point(0, 0), year: 2, state: :dead },
 ]) == "Year 8, new shoot. Under it: Year 2, dead cane."

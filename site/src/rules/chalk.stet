@@ -82,20 +82,20 @@ fn finds(mark: Line, middle: Point, joint: Joint) -> Bool {
     and (joint.link == :planted or mark.lies_along(joint.stem))
 }
 
-pub data Guess { mark: Line, is_right: Bool }
+pub data Guess { mark: Line, is_good: Bool }
 
 pub fn Chalk.guesses(self, network: Network) -> List<Guess> {
   claim result.size == @marks.size
   claim every k, mark in @marks {
     result[k].mark == mark
-      and result[k].is_right == (any joint in network.joints { should_find(mark, joint) })
+      and result[k].is_good == (any joint in network.joints { should_find(mark, joint) })
   }
 
-  claim every guess in result { not (guess.is_right and only_crosses(guess.mark, network)) }
+  claim every guess in result { not (guess.is_good and only_crosses(guess.mark, network)) }
 
   @marks.map(mark => {
     middle = mark.middle()
-    Guess { mark, is_right: network.joints.any(joint => finds(mark, middle, joint)) }
+    Guess { mark, is_good: network.joints.any(joint => finds(mark, middle, joint)) }
   })
 }
 
@@ -116,9 +116,9 @@ pub fn Chalk.score(self, network: Network) -> MapScore {
 
   placed = @marks.map(mark => (mark, mark.middle()))
   found = network.joints.count(joint => placed.any(((mark, middle)) => finds(mark, middle, joint)))
-  bad_guesses = @guesses(network).filter(guess => not guess.is_right)
-  wrong = Set.of(bad_guesses.map(guess => patch_under(guess.mark))).size
-  MapScore { found: percent(found, network.joints.size), right: percent(found, found + wrong) }
+  bad_guesses = @guesses(network).filter(guess => not guess.is_good)
+  bad = Set.of(bad_guesses.map(guess => patch_under(guess.mark))).size
+  MapScore { found: percent(found, network.joints.size), right: percent(found, found + bad) }
 }
 
 fn patch_under(mark: Line) -> (Int, Int) {

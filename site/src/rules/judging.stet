@@ -93,7 +93,7 @@ pub proof fn the_plan_judges_by_the_digging(chalk: Chalk, game: Game, week: Week
   // The plan never praises a mark that the score would count against the player.
   claim if Plan(game, week) returns plan and judge(chalk, plan) returns judged {
     every k, guess in chalk.guesses(game.grove.network) {
-      judged[k].judgment != :good or guess.is_right
+      judged[k].judgment != :good or guess.is_good
     }
   }
 

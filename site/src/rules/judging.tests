@@ -24,7 +24,7 @@ fn shown_in(week: Week, chalk: Chalk, game: Game) -> Text {
 fn shown(chalk: Chalk, game: Game) -> Text { shown_in(game.now(), chalk, game) }
 
 fn truth(chalk: Chalk, game: Game) -> List<Bool> {
-  chalk.guesses(game.grove.network).map(guess => guess.is_right)
+  chalk.guesses(game.grove.network).map(guess => guess.is_good)
 }
 
 // In year 3 a runner ends at (1039, 375). That summer it grows on, to (1060, 369) in week 111.

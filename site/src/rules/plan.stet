@@ -2,15 +2,15 @@
 // given anything else of the bamboo.
 import ./bands { Band }
 import ./calendar { Week }
+import ./cane_marks { CaneMark, marks_in }
 import ./clues { Seen, as_seen, seen_in, sights_by, was_dug, was_opened, was_seen }
 import ./coverage { is_among }
 import ./game { Game }
 import ./geometry { Line, Point }
-import ./marks { Mark, marks_in }
 import ./sights { Runner, piece_together }
 
 pub data Plan {
-  marks: List<Mark>,
+  cane_marks: List<CaneMark>,
   runners: List<Runner>,
   barriers: List<Line>,
   cuts: List<Line>,
@@ -42,14 +42,14 @@ pub fn Plan.new(game: Game, week: Week) -> Plan {
     }
   }
 
-  claim result.marks == marks_in(game.grove.network, week)
+  claim result.cane_marks == marks_in(game.grove.network, week)
   claim result.has_clues_of(game, week)
 
   sights = sights_by(game, week)
   runners = piece_together(sights)
   trenches = game.trenches.filter(trench => trench.week <= week)
   Plan {
-    marks: marks_in(game.grove.network, week),
+    cane_marks: marks_in(game.grove.network, week),
     runners,
     barriers: trenches.filter(trench => trench.kind == :barrier).map(trench => trench.line),
     cuts: trenches.filter(trench => trench.kind == :cut).map(trench => trench.line),

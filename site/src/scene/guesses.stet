@@ -6,8 +6,8 @@ import ./framing { in_meters }
 import ./leaves { quirk }
 
 const chalk_white = srgb(0xffffff)
-const right = srgb(0x2e7030)
-const wrong = srgb(0xf0506a)
+const good_green = srgb(0x2e7030)
+const bad_red = srgb(0xf0506a)
 
 pub fn on_grass(chalk: Chalk) -> List<Dab> {
   chalk.marks.map(mark => {
@@ -16,13 +16,13 @@ pub fn on_grass(chalk: Chalk) -> List<Dab> {
   })
 }
 
-// A right guess is a band that's wide enough to show on both sides of its runner.
+// A good guess is a band that's wide enough to show on both sides of its runner.
 pub fn good(guesses: [Guess]) -> List<Dab> {
-  guesses.filter(guess => guess.is_right).map(guess => band(guess, 0.1, right))
+  guesses.filter(guess => guess.is_good).map(guess => band(guess, 0.1, good_green))
 }
 
 pub fn bad(guesses: [Guess]) -> List<Dab> {
-  guesses.filter(guess => not guess.is_right).map(guess => band(guess, 0.03, wrong))
+  guesses.filter(guess => not guess.is_good).map(guess => band(guess, 0.03, bad_red))
 }
 
 fn band(guess: Guess, radius: F32, color: Rgb) -> Dab {

@@ -19,9 +19,9 @@ pub table State | label: Str {
 }
 
 // `year` is the one in whose spring it was a new shoot, or 0 if that was before the first.
-pub data Mark { at: Point, year: Int, state: State }
+pub data CaneMark { at: Point, year: Int, state: State }
 
-fn mark_of(cane: Cane, network: Network, week: Week) -> Mark {
+fn mark_of(cane: Cane, network: Network, week: Week) -> CaneMark {
   years_passed = cane.sprouted.ceil_div(weeks_in_year)
   is_new = week < start_of(years_passed) + first_summer_week
   state: State = if neighbor_at(cane.at) is not none {
@@ -32,11 +32,11 @@ fn mark_of(cane: Cane, network: Network, week: Week) -> Mark {
     if is_new { :new_shoot } else { :living }
   }
 
-  Mark { at: cane.at, year: max(years_passed + 1, 0), state }
+  CaneMark { at: cane.at, year: max(years_passed + 1, 0), state }
 }
 
 // The mark tells just what could be seen of the cane by this week. Year 1 begins in week 0.
-pub spec fn Mark.is_true_of(self, cane: Cane, network: Network, week: Week) -> Bool {
+pub spec fn CaneMark.is_true_of(self, cane: Cane, network: Network, week: Week) -> Bool {
   (is_at_home, turn) = (neighbor_at(cane.at) is none, 52 * (@year - 1))
   has_starved =
     network.stores.pieces[network.joints[cane.joint].piece].starved is some(death) and death <= week
@@ -50,7 +50,7 @@ pub spec fn Mark.is_true_of(self, cane: Cane, network: Network, week: Week) -> B
 }
 
 // The oldest comes first.
-pub fn marks_in(network: Network, week: Week) -> List<Mark> {
+pub fn marks_in(network: Network, week: Week) -> List<CaneMark> {
   spec standing = network.canes.filter(cane => cane.sprouted <= week)
   claim result.size == standing.size
   claim every k, cane in standing { result[k].is_true_of(cane, network, week) }
@@ -59,7 +59,7 @@ pub fn marks_in(network: Network, week: Week) -> List<Mark> {
 }
 
 // The marks that a point is on, from the top down.
-pub fn marks_under(marks: [Mark], at: Point) -> List<Mark> {
+pub fn marks_under(marks: [CaneMark], at: Point) -> List<CaneMark> {
   is_on_one = marks.any(mark => mark.at.is_within(mark_radius, at))
   reach = if is_on_one { mark_radius } else { widest_mark_radius }
   marks.filter(mark => mark.at.is_within(reach, at)).reversed()

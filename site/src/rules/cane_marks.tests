@@ -7,7 +7,7 @@ fn after(years: Int) -> Game {
   game
 }
 
-fn marks_at(marks: [Mark], x: Int, y: Int) -> List<(Int, State)> {
+fn marks_at(marks: [CaneMark], x: Int, y: Int) -> List<(Int, State)> {
   marks.filter(mark => mark.at == Point(x, y)).map(mark => (mark.year, mark.state))
 }
 
@@ -58,8 +58,8 @@ test "a mown shoot doesn't tell that its runner has starved" {
 
 test "pointing finds the marks that are there, with the newest first" {
   marks = [
-    Mark { at: Point(0, 0), year: 2, state: :dead },
-    Mark { at: Point(10, 0), year: 5, state: :living },
+    CaneMark { at: Point(0, 0), year: 2, state: :dead },
+    CaneMark { at: Point(10, 0), year: 5, state: :living },
   ]
 
   years = [5, -15, 38, 39].map(x => marks_under(marks, Point(x, 0)).map(mark => mark.year))

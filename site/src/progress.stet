@@ -1,4 +1,5 @@
-// The panel beside the garden, with the date, the goals and the controls.
+// The parts of the panel that follow the years: the date, the tallies, the letters and the button
+// that moves the game on.
 import icons { Icon }
 import ./letters { letters_in, name_of }
 import ./play
@@ -74,7 +75,7 @@ pub view Mail() {
 pub view NextYear() {
   // These are two buttons, so a key that's been passing the years can't go on to end the game.
   if play.is_last_turn {
-    <button class="primary next" disabled={viewing.is_looking_back} on.click={play.end_game()}>
+    <button class="primary next" disabled={viewing.is_looking_back} on.click={play.clear_soil()}>
       "Clear the soil"
       <Icon name={icons.eye}/>
     </button>
