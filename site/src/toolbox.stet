@@ -3,7 +3,7 @@ import icons { Icon }
 import ./hand { Tool }
 import ./play
 import ./viewing
-import ./wording { as_meters, excuse, no_digging_back }
+import ./wording { as_meters, excuse, no_digging_back, too_short_by_keys }
 
 table icon_of(tool: Tool) -> icons.Drawing {
   :barrier => icons.brick_wall
@@ -40,10 +40,7 @@ fn advice() -> Text {
     no_digging_back
   } else if hand.dragged_by is some(holder) and hand.cursor is some(:trench(kind, aim)) {
     play.game.check_trench(kind, aim.trench()) catch refusal {
-      if holder == :keyboard and refusal == :too_short {
-        return "Mark out at least 25 cm of soil with the arrows."
-      }
-
+      if holder == :keyboard and refusal == :too_short { return too_short_by_keys }
       return excuse(refusal)
     }
 

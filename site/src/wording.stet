@@ -1,6 +1,6 @@
 // What the page says about the player's digging, and the plan's marks.
 import ./rules/cane_marks { CaneMark }
-import ./rules/game { Refusal, Trench }
+import ./rules/game { Refusal, Trench, shortest_trench }
 import ./rules/geometry { Point }
 
 // This rounds down, so it never promises more barrier than there is.
@@ -17,14 +17,15 @@ pub fn describe(marks: [CaneMark]) -> Text? {
   marks.map(mark => "Year {mark.year}, {mark.state.label}.").join(" Under it: ")
 }
 
-pub table excuse(refusal: Refusal) -> Str {
+pub table excuse(refusal: Refusal) -> Text {
   :game_over       => "The ten years are up."
   :not_your_garden => "You can only dig on your own side of the fence."
   :hard_ground     => "There's no digging through that."
-  :too_short       => "Hold and drag to mark out at least 25 cm of soil."
+  :too_short       => "Hold and drag to mark out at least {shortest_trench} cm of soil."
   :none_left       => "You haven't enough of that left."
 }
 
+pub const too_short_by_keys = "Mark out at least {shortest_trench} cm of soil with the arrows."
 pub const no_digging_back = "This is the past. You can chalk and brush here, but not dig."
 
 expect as_meters(1400) == "14.0 m" and as_meters(99) == "0.9 m"

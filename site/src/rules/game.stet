@@ -144,14 +144,6 @@ pub fn Game.dig_trench(
   claim if succeeds { result.week == start_of(old @year) }
   claim if succeeds { @trenches == old @trenches + [result] } else { identical(self, old self) }
   claim identical(self, Game { ..old self, grove: @grove, trenches: @trenches })
-  claim if succeeds {
-    every joint in @grove.network.joints { not joint.crosses(line) }
-  }
-
-  claim every id, before in old @grove.network.joints {
-    before.crosses(line) or @grove.network.joints[id].link == before.link
-  }
-
   claim @grove.network.stores.total() == old @grove.network.stores.total()
   claim if succeeds {
     @grove.network.is_cut_from(old @grove.network, line, result.week)

@@ -97,7 +97,7 @@ test "where clues overlap the later sight wins, and a peephole's is always the l
   expect shown_at(Plan(game, start_of(2)), 720, 314) == "living"
 }
 
-// A slow model, from the ticket's words. It keeps the whole network as each clue found it.
+// A slow model, from README.md's words. It keeps the whole network as each clue found it.
 data Look { line: Line, reach: F64, network: Network }
 
 fn distance(line: Line, at: Point) -> F64 {

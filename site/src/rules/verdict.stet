@@ -21,7 +21,7 @@ pub fn escapes(network: Network, week: Week) -> Int {
 // The living canes in the player's own garden in this week.
 pub fn canes_at_home(network: Network, week: Week) -> Int {
   network.canes.count(cane => {
-    is_dead = network.death_of(cane.joint) is some(death) and death <= week
+    is_dead = network.has_starved_by(cane.joint, week)
     cane.sprouted <= week and neighbor_at(cane.at) is none and not is_dead
   })
 }
