@@ -1,11 +1,12 @@
 import test_tabs { css, open_tab, wait }
 import ./helpers {
   brightness, color, is_blue, is_brown, is_gray, is_green, is_pale, is_red, look, open_garden,
-  idle_game, pass_years, use_tool,
+  pass_years, use_tool,
 }
 import ./rules/game { Game }
 import ./rules/gardens { neighbor_at }
 import ./rules/geometry { Point }
+import ./rules/samples { idle_game }
 
 with test_tabs
 

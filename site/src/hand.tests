@@ -1,9 +1,10 @@
 import random
 import test_tabs { BrowserTab, css, open_blank_tab, open_tab }
 import ./helpers {
-  brightness, color, idle_game, is_blue, is_brown, is_green, is_pale, is_red, look, open_garden,
-  open_saved, pixel_of, point_at, press_all, saved_diary, use_tool,
+  brightness, color, is_blue, is_brown, is_green, is_pale, is_red, look, open_garden, open_saved,
+  pixel_of, point_at, press_all, saved_diary, use_tool,
 }
+import ./rules/samples { idle_for, idle_game }
 
 with test_tabs
 
@@ -247,7 +248,7 @@ test "a well-fed runner runs on after a cut past its last shoot, as the spade's 
   bamboo = copy played.grove.network
   expect bamboo.size_of(2) == 7 and bamboo.canes.all(cane => bamboo.joints[cane.joint].piece != 2)
 
-  for _ in 0..3 { played.pass_year() }
+  idle_for(edit played, 3)
   expect played.grove.network.size_of(2) == 13
   expect played.grove.network.stores.pieces[2].starved is none
   expect Tool.spade.hint.contains("until its starch runs out")

@@ -67,15 +67,8 @@ pub fn pass_years(tab: BrowserTab, years: Int) {
   }
 }
 
-// What the page's game should be after this many years with nothing done.
-pub fn idle_game(years: Int) -> Game {
-  var game = Game(:pond, 1)
-  for _ in 0..years { game.pass_year() }
-  game
-}
-
-// Leaves that game for the page to take up when it's next opened, as it was saved before there was
-// a last turn.
+// Leaves an idle game for the page to take up when it's next opened, as it was saved before there
+// was a last turn.
 pub fn save_idle_game(tab: BrowserTab, years: Int) {
   start = `{"garden":"pond","seed":1,"digs":[],"holes":[],"chalk":{"marks":[]},"year":`
   tab.store(:local, "last-played", "{start}{years}}")

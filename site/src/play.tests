@@ -1,8 +1,9 @@
 import random
 import test_tabs { BrowserTab, css, open_tab }
-import ./helpers { idle_game, open_saved, press_all, save_idle_game, saved_diary, use_tool }
+import ./helpers { open_saved, press_all, save_idle_game, saved_diary, use_tool }
 import ./rules/aiming { aim }
 import ./rules/chalk { Chalk }
+import ./rules/samples { idle_game }
 import ./wording { as_meters }
 
 with test_tabs

@@ -2,8 +2,8 @@ import codec
 import json
 import test_tabs { BrowserTab, TestColor, css, wait }
 import ./helpers {
-  brightness, color, idle_game, is_blue, is_green, is_red, look, open_garden, pass_years,
-  open_saved, save_idle_game, use_tool,
+  brightness, color, is_blue, is_green, is_red, look, open_garden, pass_years, open_saved,
+  save_idle_game, use_tool,
 }
 import ./rules/chalk { Chalk }
 import ./rules/diary { Diary }
@@ -11,6 +11,7 @@ import ./rules/game { Game }
 import ./rules/gardens { neighbor_at }
 import ./rules/geometry { Line, Point }
 import ./rules/network { Network }
+import ./rules/samples { idle_for, idle_game, idle_to_the_end }
 import ./rules/verdict { escapes }
 
 with test_tabs
@@ -38,7 +39,7 @@ test "after ten years the soil clears, and shows the network beside the guesses"
   )
   var played = idle_game(0)
   played.dig_trench(:barrier, barrier)
-  for _ in 0..10 { played.pass_year() }
+  idle_for(edit played, 10)
   bamboo = played.grove.network
 
   tab = open_garden()
@@ -119,9 +120,7 @@ test "on a phone, the next game begins unasked, with the whole title showing" {
 }
 
 test "after the last garden's ending, the next is the first" {
-  var played = Game(:lawn, 7)
-  while not played.is_over() { played.pass_year() }
-  tab = open_saved(played)
+  tab = open_saved(idle_game(10, garden: :lawn, seed: 7))
   tab.click("Clear the soil")
   tab.click("Next garden")
   expect tab.is_visible("The Lily Pond") and tab.is_visible("Year 1, spring")
@@ -154,7 +153,7 @@ test "the legend explains each kind of ring, and the crosses" {
 
 // The ending of this game, once the soil has cleared.
 fn open_ending(take played: Game, drawn: Chalk) -> BrowserTab {
-  while not played.is_over() { played.pass_year() }
+  idle_to_the_end(edit played)
   test_tabs.open_blank_tab().store(:local, "last-played", json.encode(Diary(played, drawn, true)))
   tab = open_garden()
   wait(4s)
@@ -189,7 +188,7 @@ test "a bad guess shows on top of a runner, a cane, a barrier or a good guess" {
   set_time_limit(10m)
   var played = idle_game(0), drawn = Chalk()
   played.dig_trench(:barrier, Line(Point(600, 520), Point(760, 520)))
-  while not played.is_over() { played.pass_year() }
+  idle_to_the_end(edit played)
   cane = played.grove.network.canes.first_where(it => it.at.is_within(20, Point(812, 550)))
   places = [Point(770, 559), (cane else panic("no cane is there")).at, Point(750, 520)]
 

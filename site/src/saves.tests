@@ -1,5 +1,6 @@
 import test_tabs { BrowserTab, css, open_blank_tab, open_tab }
-import ./helpers { idle_game, open_saved, press_all, save_idle_game }
+import ./helpers { open_saved, press_all, save_idle_game }
+import ./rules/samples { idle_game }
 
 with test_tabs
 

@@ -1,8 +1,9 @@
 import test_tabs { BrowserTab, css, open_blank_tab, open_tab, wait }
 import ./helpers {
-  color, idle_game, is_blue, is_green, is_pale, is_red, look, open_garden, open_saved, pixel_of,
-  point_at, press_all, use_tool,
+  color, is_blue, is_green, is_pale, is_red, look, open_garden, open_saved, pixel_of, point_at,
+  press_all, use_tool,
 }
+import ./rules/samples { idle_for, idle_game }
 
 with test_tabs
 
@@ -160,7 +161,7 @@ test "pointing at a mark gives its year and state" {
   set_time_limit(5m)
   var played = idle_game(1)
   played.dig_trench(:barrier, Line(Point(750, 350), Point(950, 350)))
-  for _ in 0..6 { played.pass_year() }
+  idle_for(edit played, 6)
   tab = open_saved(played)
   point_at(tab, Point(680, 560))
   expect tab.texts(css(".hint")) == [hand.Tool.barrier.hint]
@@ -353,15 +354,14 @@ test "on a phone the numbers at home are clear, and the whole plan shows while s
 
 // All ten cuts and peepholes are dug across the grove, and nearly all the chalk is down.
 fn fullest_game() -> (game.Game, chalk.Chalk) {
-  var played = game.Game(:lawn, 1), drawn = chalk.Chalk()
-  for _ in 0..8 { played.pass_year() }
+  var played = idle_game(8, garden: :lawn), drawn = chalk.Chalk()
   for k in 0..10 {
     at = Point(480 + 60 * k, 380 + 50 * k)
     played.dig_trench(:cut, Line(at, Point(at.x + 150, at.y)))
     played.dig_hole(Point(at.x + 120, at.y + 40))
   }
 
-  for _ in 0..2 { played.pass_year() }
+  idle_for(edit played, 2)
   for k in 0..330 {
     from = Point(10 + k % 11 * 2, 10 + k / 11 * 15)
     drawn.draw(from, Point(from.x + 170, from.y))
@@ -537,7 +537,7 @@ fn most_judged_game() -> (game.Game, chalk.Chalk) {
     played.dig_hole(Point(290, 100 + 40 * k))
   }
 
-  for _ in 0..10 { played.pass_year() }
+  idle_for(edit played, 10)
   for y in 100..430 { drawn.draw(Point(100, y), Point(270, y)) }
   (played, drawn)
 }
@@ -555,9 +555,7 @@ test "all the chalk can be judged at once" {
 }
 
 fn open_overrun_plan() -> BrowserTab {
-  var played = game.Game(:pond, 42)
-  for _ in 0..10 { played.pass_year() }
-  tab = open_saved(played)
+  tab = open_saved(idle_game(10, seed: 42))
   tab.press("p")
   tab
 }

@@ -1,5 +1,7 @@
 import random
 import ./gardens { Garden, Obstacle }
+import ./samples { idle_to_the_end }
+import ./slow_models { distance }
 
 // What the player is told on letting go, if nothing is dug.
 fn refusal_of(played: Game, kind: TrenchKind, drag: Line) -> Refusal? {
@@ -136,7 +138,7 @@ test "a drag with no soil gives no trench, and its reason goes by where the tool
   expect refusal_of(played, :cut, Line(from, at))
     == if reason == :too_short { Refusal.none_left } else { reason }
 
-  while not played.is_over() { played.pass_year() }
+  idle_to_the_end(edit played)
   expect refusal_of(played, :cut, Line(from, at)) == Refusal.game_over
 }
 
@@ -252,7 +254,7 @@ test "no runner gets out of a ring of barriers dragged from obstacle to obstacle
     played.dig_trench(:barrier, aim(played, :barrier, drag).trench())
   }
 
-  while not played.is_over() { played.pass_year() }
+  idle_to_the_end(edit played)
   expect played.grove.network.joints.all(joint => 220 < joint.at().x < 1150 and joint.at().y > 110)
 }
 
@@ -425,13 +427,6 @@ test "a drag digs its first stretch of soil, and meets the edges" (seed: u32, ki
   }
 }
 
-fn distance_from(drag: Line, at: Point) -> F64 {
-  (east, south) = (F64(drag.to.x - drag.from.x), F64(drag.to.y - drag.from.y))
-  (x, y) = (F64(at.x - drag.from.x), F64(at.y - drag.from.y))
-  part = ((x * east + y * south) / max(east * east + south * south, 1.0)).clamp(0.0, 1.0)
-  (x - part * east).hypot(y - part * south)
-}
-
 // This has a few short barriers, which are walls to jump to.
 fn game_with_barriers(edit rng: random.Rng) -> Game {
   var played = Game(Garden.all[rng.below(Garden.all.size)], 1)
@@ -458,7 +453,7 @@ test "whatever walls are near, a barrier follows its drag and isn't refused for 
 
     line = aim(played, :barrier, drag).trench()
     expect played.check_trench(:barrier, line) succeeds
-    expect [line.from, line.to].all(end => distance_from(drag, end) <= 30.0)
+    expect [line.from, line.to].all(end => distance(drag, end) <= 30.0)
   }
 }
 

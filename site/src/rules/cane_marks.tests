@@ -1,18 +1,12 @@
-import ./game { Game }
 import ./geometry { Line }
-
-fn after(years: Int) -> Game {
-  var game = Game(:pond, 1)
-  for _ in 0..years { game.pass_year() }
-  game
-}
+import ./samples { idle_game }
 
 fn marks_at(marks: [CaneMark], x: Int, y: Int) -> List<(Int, State)> {
   marks.filter(mark => mark.at == Point(x, y)).map(mark => (mark.year, mark.state))
 }
 
 test "in year 8 every cane is numbered by its spring, even a mown one" {
-  marks = marks_in(after(each(7, 10)).grove.network, start_of(7))
+  marks = marks_in(idle_game(each(7, 10)).grove.network, start_of(7))
   expect marks.size == 114 and marks.count(mark => mark.state is :mown | :new_next_door) == 26
   expect List.filled_by(9, year => marks.count(mark => mark.year == year))
     == [5, 7, 11, 7, 11, 15, 19, 20, 19]
@@ -23,7 +17,7 @@ test "in year 8 every cane is numbered by its spring, even a mown one" {
 }
 
 test "a shoot is marked from the week it comes up, and is new until summer" {
-  bamboo = after(10).grove.network
+  bamboo = idle_game(10).grove.network
   cane = bamboo.canes.first_where(it => it.at == Point(526, 133)) else panic("no cane is there")
   expect marks_at(marks_in(bamboo, cane.sprouted - 1), 526, 133).is_empty()
   for week in cane.sprouted..=106 {
@@ -34,14 +28,14 @@ test "a shoot is marked from the week it comes up, and is new until summer" {
 }
 
 test "the last turn's shoots are numbered 11, and the newest always come last" {
-  marks = marks_in(after(10).grove.network, start_of(10))
+  marks = marks_in(idle_game(10).grove.network, start_of(10))
   expect marks.size == 194 and marks.count(mark => mark.year == 11) == 30
   expect marks_at(marks, 1150, 345) == [(11, :new_shoot)]
   expect marks == marks.sorted_by(mark => mark.year)
 }
 
 test "a cane is marked dead from the midwinter in which it starves" {
-  var game = after(1)
+  var game = idle_game(1)
   game.dig_trench(:barrier, Line(Point(750, 350), Point(950, 350)))
   game.pass_year()
   (week, state) =

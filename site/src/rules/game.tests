@@ -1,4 +1,5 @@
 import random
+import ./samples { idle_for, idle_game }
 
 fn across(y: Int, from: Int, to: Int) -> Line { Line(Point(from, y), Point(to, y)) }
 
@@ -26,7 +27,7 @@ test "there's no digging next door, in the pond, by a slip of the hand or after 
   expect game.dig_trench(:barrier, across(20, -1, 100)) fails Refusal.not_your_garden
   expect game.dig_hole(Point(240, 400)) fails Refusal.hard_ground
   expect game.dig_trench(:cut, across(20, 0, 24)) fails Refusal.too_short
-  for _ in 0..11 { game.pass_year() }
+  idle_for(edit game, 11)
   expect game.year == 10
   expect game.dig_hole(Point(500, 500)) fails Refusal.game_over
 }
@@ -69,27 +70,24 @@ test "runners grow back through a spade cut, but not through a barrier in the sa
   line = across(440, 605, 755)
   expect not game.dig_trench(kind, line).struck.is_empty()
   expect not game.grove.network.joints.any(joint => joint.crosses(line))
-  for _ in 0..10 { game.pass_year() }
+  idle_for(edit game, 10)
   expect game.grove.network.joints.any(joint => joint.crosses(line)) == (kind == :cut)
 }
 
 test "a spade cut in the runners' way, before they get there, makes no difference to them" {
-  var dug = Game(:pond, 1), idle = Game(:pond, 1)
+  var dug = Game(:pond, 1)
   line = across(250, 605, 755)
   expect dug.dig_trench(:cut, line).struck.is_empty()
-  for _ in 0..10 {
-    dug.pass_year()
-    idle.pass_year()
-  }
+  idle_for(edit dug, 10)
 
+  idle = idle_game(10)
   expect idle.grove.network.joints.any(joint => joint.crosses(line))
   expect dug.grove.network == idle.grove.network
 }
 
 test "digging is dated by the spring that it's done in, and so are the stems that it cuts" {
   (year, week) = each((0, 0), (1, 52), (9, 468))
-  var game = Game(:pond, 1)
-  for _ in 0..year { game.pass_year() }
+  var game = idle_game(year)
   game.dig_trench(each(TrenchKind.cut, TrenchKind.barrier), across(520, 605, 755))
   game.dig_hole(Point(500, 500))
   game.pass_year()

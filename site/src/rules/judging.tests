@@ -2,12 +2,8 @@ import random
 import ./calendar { start_of }
 import ./game { TrenchKind }
 import ./gardens { Garden }
-
-fn in_year(year: Int) -> Game {
-  var game = Game(:pond, 1)
-  while game.year < year - 1 { game.pass_year() }
-  game
-}
+import ./samples { idle_game, line_near }
+import ./slow_models { Clue, clue_of_cut, clues_of_holes }
 
 fn chalked(strokes: [(Int, Int, Int, Int)]) -> Chalk {
   var chalk = Chalk()
@@ -33,7 +29,7 @@ const across = (1030, 360, 1030, 390)
 const ahead = (1056, 370, 1072, 366)
 
 test "a peephole judges its marks by the date shown, and a runner can make a bad one good" {
-  var game = in_year(3)
+  var game = idle_game(2)
   chalk = chalked([along, across, ahead])
   game.dig_hole(Point(1040, 375))
   expect shown(chalk, game) == "good good bad bad bad"
@@ -46,7 +42,7 @@ test "a peephole judges its marks by the date shown, and a runner can make a bad
 }
 
 test "a spade cut judges the marks beside it, and a barrier doesn't" {
-  var game = in_year(1)
+  var game = idle_game(0)
   (kind, expected) =
     each((TrenchKind.cut, "good good bad bad"), (TrenchKind.barrier, "plain plain plain plain"))
   expect game.dig_trench(kind, Line(Point(730, 565), Point(830, 565))).struck.is_empty()
@@ -54,7 +50,7 @@ test "a spade cut judges the marks beside it, and a barrier doesn't" {
 }
 
 test "a dead runner counts as a living one does" {
-  var game = in_year(2)
+  var game = idle_game(1)
   game.dig_trench(:barrier, Line(Point(750, 350), Point(950, 350)))
   game.pass_year()
   game.dig_hole(Point(846, 235))
@@ -64,14 +60,14 @@ test "a dead runner counts as a living one does" {
 }
 
 test "chalk is plain round a joint that shows only as a dot, whichever way it lies" {
-  var game = in_year(3)
+  var game = idle_game(2)
   game.dig_hole(Point(1087, 375))
   chalk = chalked([(1036, 377, 1050, 372), (1038, 370, 1049, 380)])
   expect truth(chalk, game) == [true, false] and shown(chalk, game) == "plain plain"
 }
 
 test "chalk is plain round a joint whose stem a trench has taken, though all that ground is dug" {
-  var game = in_year(3)
+  var game = idle_game(2)
   kind = each(TrenchKind.cut, TrenchKind.barrier)
   expect game.dig_trench(kind, Line(Point(1030, 330), Point(1030, 420))).struck.size == 1
   if kind == :barrier { game.dig_hole(Point(1040, 375)) }
@@ -80,7 +76,7 @@ test "chalk is plain round a joint whose stem a trench has taken, though all tha
 }
 
 test "a joint makes a mark good once the plan draws 3 cm of its stem" {
-  var game = in_year(3)
+  var game = idle_game(2)
   (x, length, expected) = each((1084, 2, "plain"), (1083, 3, "good"))
   game.dig_hole(Point(x, 375))
   expect Plan(game, game.now()).runners.sum(it => it.line.length()) == length
@@ -88,21 +84,21 @@ test "a joint makes a mark good once the plan draws 3 cm of its stem" {
 }
 
 test "a planted joint has no stem, and still makes a mark good whichever way it lies" {
-  var game = in_year(1)
+  var game = idle_game(0)
   game.dig_hole(Point(680, 560))
   chalk = chalked([(673, 560, 687, 560), (680, 553, 680, 567)])
   expect shown(chalk, game) == "good good"
 }
 
 test "a mark is judged only if its middle is in dug ground, even beside a joint that shows" {
-  var game = in_year(3)
+  var game = idle_game(2)
   game.dig_hole(Point(1000, 375))
   chalk = chalked([(1041, 375, 1055, 375), (1042, 375, 1056, 375)])
   expect truth(chalk, game) == [true, true] and shown(chalk, game) == "good plain"
 }
 
 test "a mark at the rim stays plain, whether or not a hidden joint is in its reach" {
-  var game = in_year(3)
+  var game = idle_game(2)
   game.dig_hole(Point(1090, 375))
   chalk = chalked([(1043, 375, 1057, 375), (1123, 375, 1137, 375)])
   expect truth(chalk, game) == [true, false] and shown(chalk, game) == "plain plain"
@@ -112,7 +108,7 @@ test "a mark at the rim stays plain, whether or not a hidden joint is in its rea
 }
 
 test "a mark is bad once all the ground in its reach is dug, by one opening or by two" {
-  var game = in_year(1)
+  var game = idle_game(0)
   game.dig_hole(Point(900, 850))
   chalk = chalked([(923, 850, 937, 850), (924, 850, 938, 850), (933, 850, 947, 850)])
   expect shown(chalk, game) == "bad plain plain"
@@ -122,7 +118,7 @@ test "a mark is bad once all the ground in its reach is dug, by one opening or b
 }
 
 test "a runner that grows through an old cut isn't given away, until it's dug up" {
-  var game = in_year(3)
+  var game = idle_game(2)
   (chalk, cut) = (chalked([ahead]), Line(Point(1060, 300), Point(1060, 440)))
   game.dig_trench(:cut, cut)
   game.pass_year()
@@ -138,17 +134,7 @@ test "a runner that grows through an old cut isn't given away, until it's dug up
   expect shown(chalk, game) == "plain"
 }
 
-// A slow model, from README.md's words. It keeps the whole network as each clue found it, and goes
-// by no dates.
-data Clue { line: Line, reach: F64, network: Network }
-
-fn Clue.has(self, at: Point) -> Bool {
-  (east, south) = (F64(@line.to.x - @line.from.x), F64(@line.to.y - @line.from.y))
-  (x, y) = (F64(at.x - @line.from.x), F64(at.y - @line.from.y))
-  part = ((x * east + y * south) / max(east * east + south * south, 1.0)).clamp(0.0, 1.0)
-  (x - part * east).hypot(y - part * south) <= @reach + 1e-9
-}
-
+// A slow model, from README.md's words. It goes by no dates.
 fn model(mark: Line, clues: [Clue], drawn: [Runner]) -> Judgment {
   middle = mark.middle()
   if not clues.any(clue => clue.has(middle)) { return :plain }
@@ -177,11 +163,6 @@ fn model(mark: Line, clues: [Clue], drawn: [Runner]) -> Judgment {
   :bad
 }
 
-fn line_near(at: Point, edit rng: random.Rng) -> Line {
-  from = Point(at.x + rng.between(-70, 70), at.y + rng.between(-70, 70))
-  Line(from, Point(from.x + rng.between(-90, 90), from.y + rng.between(-90, 90)))
-}
-
 test "random games match a slow model, never change an earlier plan, and keep their good marks" (
   seed: u32,
 ) {
@@ -204,15 +185,12 @@ test "random games match a slow model, never change an earlier plan, and keep th
         1 => _ = game.dig_trench(:barrier, line) catch _ { continue }
         else => {
           _ = game.dig_trench(:cut, line) catch _ { continue }
-          cuts.push(Clue { line, reach: 30.0, network: game.grove.network })
+          cuts.push(clue_of_cut(line, game))
         }
       }
     }
 
-    clues = cuts + game.holes.map(hole => {
-      Clue { line: Line(hole.at, hole.at), reach: 48.0, network: game.grove.network }
-    })
-
+    clues = cuts + clues_of_holes(game)
     drawn = Plan(game, game.now()).runners
     today = on_plan(chalk, game, game.now())
     expect today == chalk.marks.map(mark => Judged { mark, judgment: model(mark, clues, drawn) })

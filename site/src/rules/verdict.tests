@@ -1,6 +1,7 @@
 import ./aiming { aim }
 import ./gardens { Garden }
 import ./geometry { Line, Point }
+import ./samples { idle_game, idle_to_the_end }
 
 fn gap(a: Int, b: Int, c: Int, d: Int) -> Line { Line(Point(a, b), Point(c, d)) }
 
@@ -60,7 +61,7 @@ test "each garden can be won by watching the canes, and is lost by doing nothing
 }
 
 fn after_idling(take played: Game) -> Verdict {
-  while not played.is_over() { played.pass_year() }
+  idle_to_the_end(edit played)
   Verdict(played, Chalk())
 }
 
@@ -99,8 +100,7 @@ test "a scribble over the whole garden isn't a good map, however long one cane i
 }
 
 test "a cross on every cane misses Second sight, and tracing the stems wins it" {
-  var played = Game(:pond, 1), crosses = Chalk(), tracing = Chalk()
-  for _ in 0..9 { played.pass_year() }
+  var played = idle_game(9), crosses = Chalk(), tracing = Chalk()
   for cane in played.grove.network.canes {
     Point { x, y } = cane.at
     crosses.draw(Point(x - 21, y), Point(x + 21, y))

@@ -1,6 +1,7 @@
 import test_tabs { BrowserTab }
-import ../helpers { color, idle_game, look, open_garden, pass_years, point_at, use_tool }
+import ../helpers { color, look, open_garden, pass_years, point_at, use_tool }
 import ../rules/geometry { Line, Point }
+import ../rules/samples { idle_game }
 
 with test_tabs
 

@@ -1,13 +1,13 @@
 import ../rules/geometry { Point }
+import ../rules/samples { idle_game, idle_to_the_end }
 
 // In the third spring, which is week 104, the player digs a hole, a cut and a barrier.
 fn dug_garden() -> Game {
-  var played = Game(:pond, 1)
-  for _ in 0..2 { played.pass_year() }
+  var played = idle_game(2)
   played.dig_hole(Point(900, 800))
   played.dig_trench(:cut, Line(Point(605, 520), Point(755, 520)))
   played.dig_trench(:barrier, Line(Point(605, 640), Point(755, 640)))
-  for _ in 2..10 { played.pass_year() }
+  idle_to_the_end(edit played)
   played
 }
 

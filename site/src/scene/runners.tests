@@ -1,7 +1,8 @@
 import test_tabs { TestColor }
-import ../helpers { color, idle_game, is_green, is_pale, look, open_garden, pass_years, use_tool }
+import ../helpers { color, is_green, is_pale, look, open_garden, pass_years, use_tool }
 import ../rules/game { Game, TrenchKind }
 import ../rules/geometry { Line, Point }
+import ../rules/samples { idle_game }
 import ./canes { stalks_of }
 import ./earthworks { barriers, crosses, turned_earth }
 
