@@ -1,7 +1,7 @@
 import test_tabs { css, open_tab, wait }
 import ./helpers {
-  brightness, color, is_blue, is_brown, is_gray, is_green, is_pale, is_red, look, open_garden,
-  pass_years, use_tool,
+  brightness, choose, color, is_blue, is_brown, is_gray, is_green, is_pale, is_red, look,
+  open_garden, pass_years, use_tool,
 }
 import ./rules/game { Game }
 import ./rules/gardens { neighbor_at }
@@ -94,8 +94,7 @@ test "a shoot over the fence is flagged, brings out the neighbor and a note, and
 test "each garden can be chosen, and its address brings back the same puzzle" {
   set_time_limit(5m)
   tab = open_tab("/?garden=nowhere&seed=-3")
-  tab.click("The Lily Pond")
-  tab.click("New game: Two Groves")
+  choose(tab, "New game: Two Groves")
   seed = tab.address().strip_prefix("/?garden=twins&seed=")?.to_int() else panic("{tab.address()}")
   canes = Game(:twins, u32(seed)).grove.network.canes.size
   expect tab.texts(css(".tally dd")) == ["{canes} of 90 wanted", "0 (the limit is 5)"]

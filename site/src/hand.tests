@@ -1,8 +1,8 @@
 import random
 import test_tabs { BrowserTab, css, open_blank_tab, open_tab }
 import ./helpers {
-  brightness, color, is_blue, is_brown, is_green, is_pale, is_red, look, open_garden, open_saved,
-  pixel_of, point_at, press_all, saved_diary, use_tool,
+  brightness, color, is_blue, is_brown, is_green, is_pale, is_red, lily_pond, look, open_garden,
+  open_saved, pixel_of, point_at, press_all, saved_diary, use_tool,
 }
 import ./rules/samples { idle_for, idle_game }
 
@@ -68,7 +68,7 @@ test "chalk goes where it's drawn, and the brush takes it off" {
 
 test "nothing is dug by a drag that's given up, or while a year is passing" {
   set_time_limit(5m)
-  tab = open_tab("/?garden=pond&seed=1")
+  tab = open_tab(lily_pond)
   point_at(tab, Point(700, 900))
   tab.pointer_down()
   point_at(tab, Point(1000, 900))
@@ -83,7 +83,7 @@ fn open_on_phone() -> BrowserTab {
   tab = open_blank_tab()
   tab.add_touch_screen()
   tab.resize(390, 760)
-  tab.visit("/?garden=pond&seed=1")
+  tab.visit(lily_pond)
   tab
 }
 
@@ -201,7 +201,7 @@ test "a finger that's lifted under the help isn't counted as still being down" {
 
 test "the hint doesn't offer to dig in the pond, or when the pointer is only resting beside it" {
   set_time_limit(5m)
-  tab = open_tab("/?garden=pond&seed=1")
+  tab = open_tab(lily_pond)
   point_at(tab, Point(398, 440))
   expect tab.texts(css(".hint")) == [Tool.barrier.hint]
   point_at(tab, Point(200, 400))
@@ -212,7 +212,7 @@ test "the hint doesn't offer to dig in the pond, or when the pointer is only res
 
 test "the hint says when the chalk has run out, until some is brushed off" {
   set_time_limit(5m)
-  tab = open_tab("/?garden=pond&seed=1")
+  tab = open_tab(lily_pond)
   for x in 0..1200 by 20 { use_tool(tab, "Chalk", Point(x, 0), Point(x, 990)) }
   expect tab.texts(css(".hint")) == ["Your chalk has run out. Brush some off to use it again."]
   use_tool(tab, "Brush", Point(500, 0), Point(500, 200))
@@ -222,7 +222,7 @@ test "the hint says when the chalk has run out, until some is brushed off" {
 
 test "the hint says to let go just when that would dig" {
   set_time_limit(5m)
-  tab = open_tab("/?garden=pond&seed=1")
+  tab = open_tab(lily_pond)
   tab.press(each("1", "2"))
 
   // These drags are in and around the pond, some are too short, and they use up the tool.
@@ -255,17 +255,14 @@ test "a well-fed runner runs on after a cut past its last shoot, as the spade's 
 }
 
 test "a barrier can be buried with the keyboard alone" {
-  tab = open_tab("/?garden=pond&seed=1")
-  for key in ["tab", "up", "enter", "shift+right", "shift+right", "right", "enter"] {
-    tab.press(key)
-  }
-
+  tab = open_tab(lily_pond)
+  press_all(tab, "tab up enter shift+right shift+right right enter")
   expect tab.texts(css(".tools small"))[0] == "12.9 m"
 }
 
 test "the keyboard does just what the pointer does, with every tool" {
   set_time_limit(5m)
-  (by_keys, by_pointer) = (open_tab("/?garden=pond&seed=1"), open_tab("/?garden=pond&seed=1"))
+  (by_keys, by_pointer) = (open_tab(lily_pond), open_tab(lily_pond))
   by_keys.press("tab")
 
   // The keyboard starts in the middle of the garden. Each stroke goes back beside the last.
@@ -275,7 +272,7 @@ test "the keyboard does just what the pointer does, with every tool" {
     (arrow, east) = if k % 2 == 0 { ("shift+right", 50) } else { ("shift+left", -50) }
     to = Point(from.x + east, from.y)
     keys = if each_tool == :trowel { "down {arrow} space" } else { "down space {arrow} enter" }
-    for key in "{k + 1} {keys}".split(' ') { by_keys.press(key) }
+    press_all(by_keys, "{k + 1} {keys}")
     use_tool(by_pointer, each_tool.label, from, to)
     expect by_keys.stored(:tab, "game") == by_pointer.stored(:tab, "game")
     expect by_keys.stored(:tab, "game") != before
@@ -283,8 +280,8 @@ test "the keyboard does just what the pointer does, with every tool" {
 }
 
 test "the keyboard's trench is given up by Escape, by leaving the garden or by passing a year" {
-  tab = open_tab("/?garden=pond&seed=1")
-  for key in ["tab", "up", "enter"] { tab.press(key) }
+  tab = open_tab(lily_pond)
+  press_all(tab, "tab up enter")
   expect tab.texts(css(".hint")) == ["Mark out at least 25 cm of soil with the arrows."]
   tab.press("shift+right")
   expect tab.texts(css(".hint")) == ["0.5 m. Press Enter to dig."]
@@ -295,8 +292,8 @@ test "the keyboard's trench is given up by Escape, by leaving the garden or by p
 }
 
 test "Enter digs no hole until the trowel is in sight, and then just one however long it's held" {
-  tab = open_tab("/?garden=pond&seed=1")
-  for key in ["tab", "3", "enter"] { tab.press(key) }
+  tab = open_tab(lily_pond)
+  press_all(tab, "tab 3 enter")
   expect tab.texts(css(".tools small"))[2] == "10 holes"
   tab.key_down("enter")
   tab.key_repeat("enter")
@@ -305,8 +302,8 @@ test "Enter digs no hole until the trowel is in sight, and then just one however
 
 test "a press of the pointer takes over from the keyboard" {
   set_time_limit(5m)
-  tab = open_tab("/?garden=pond&seed=1")
-  for key in ["tab", "up", "enter"] { tab.press(key) }
+  tab = open_tab(lily_pond)
+  press_all(tab, "tab up enter")
   point_at(tab, Point(700, 900))
   tab.pointer_down()
   point_at(tab, Point(1005, 900))
@@ -333,8 +330,8 @@ test "the keyboard's trench stops at a boulder too" {
   (key, supplies) = each(("1", "9.9 m, 6 cuts"), ("2", "11.0 m, 5 cuts"))
 
   // This goes from (650, 430) to (900, 430), and the boulder begins at 755.
-  for press in ["tab", key, "shift+up", "up", "up", "enter"] { tab.press(press) }
-  for _ in 0..5 { tab.press("shift+right") }
+  press_all(tab, "tab {key} shift+up up up enter")
+  press_all(tab, "shift+right", times: 5)
   expect tab.texts(css(".hint")) == ["1.0 m. Press Enter to dig."]
   tab.press("enter")
   expect tab.texts(css(".tools small"))[..2].join(", ") == supplies
@@ -344,11 +341,8 @@ test "a long drag with too little soil before a boulder says so, and costs nothi
   tab = open_tab("/?garden=rockery&seed=1")
 
   // This goes from (740, 430) to (890, 430).
-  for key in "tab {each(1, 2)} shift+up up up shift+right shift+right left enter".split(' ') {
-    tab.press(key)
-  }
-
-  for _ in 0..3 { tab.press("shift+right") }
+  press_all(tab, "tab {each(1, 2)} shift+up up up shift+right shift+right left enter")
+  press_all(tab, "shift+right", times: 3)
   expect tab.texts(css(".hint")) == ["Mark out at least 25 cm of soil with the arrows."]
   tab.press("enter")
   expect tab.has_text(css(".toasts"), "at least 25 cm of soil")
@@ -357,7 +351,7 @@ test "a long drag with too little soil before a boulder says so, and costs nothi
 
 test "a drag on the roof or next door is refused with the reason, and costs nothing" {
   set_time_limit(5m)
-  tab = open_tab("/?garden=pond&seed=1")
+  tab = open_tab(lily_pond)
   (label, from, to, reason) = each(
     ("Barrier", Point(620, 1080), Point(1280, 1080), "There's no digging through that."),
     ("Spade", Point(700, 1080), Point(850, 1080), "There's no digging through that."),
@@ -371,7 +365,7 @@ test "a drag on the roof or next door is refused with the reason, and costs noth
 
 test "a drag over the fence pays only as far as that, and one just past it is dug under it" {
   set_time_limit(5m)
-  tab = open_tab("/?garden=pond&seed=1")
+  tab = open_tab(lily_pond)
   (from, to, left) = each(
     (Point(300, 100), Point(1200, -200), "10.8 m"),
     (Point(-40, 100), Point(-40, 900), "6.0 m"),
@@ -399,7 +393,7 @@ fn lines_dug(tab: BrowserTab) -> List<Line> { saved_diary(tab).digs.map(dig => d
 
 test "a drag into the garden or out of it digs only the part that's inside" {
   set_time_limit(5m)
-  tab = open_tab("/?garden=pond&seed=1")
+  tab = open_tab(lily_pond)
   use_tool(tab, "Spade", Point(-200, 700), Point(300, 700))
   use_tool(tab, "Spade", Point(800, 100), Point(800, -200))
   use_tool(tab, "Barrier", Point(900, 1080), Point(900, 800))
@@ -413,7 +407,7 @@ test "a drag into the garden or out of it digs only the part that's inside" {
 
 test "the last of the barrier goes as far as it can, and then no more is buried" {
   set_time_limit(5m)
-  tab = open_tab("/?garden=pond&seed=1")
+  tab = open_tab(lily_pond)
   use_tool(tab, "Barrier", Point(10, 30), Point(1290, 30))
   use_tool(tab, "Barrier", Point(700, 800), Point(1000, 800))
   expect tab.texts(css(".tools small"))[0] == "0.0 m"
@@ -423,7 +417,7 @@ test "the last of the barrier goes as far as it can, and then no more is buried"
 }
 
 test "an arrow with Ctrl doesn't move the tool" {
-  tab = open_tab("/?garden=pond&seed=1")
+  tab = open_tab(lily_pond)
   press_all(tab, "tab up enter ctrl+right ctrl+right ctrl+right ctrl+right shift+right enter")
   expect lines_dug(tab) == [Line(Point(650, 490), Point(700, 490))]
   expect tab.texts(css(".tools small"))[0] == "13.5 m"

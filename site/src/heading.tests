@@ -1,14 +1,12 @@
 import test_tabs { BrowserTab, css, open_tab }
-import ./helpers { open_garden, pass_years, press_all, save_idle_game, use_tool }
+import ./helpers {
+  choose, give_up_for, lily_pond, open_garden, open_with_save, pass_years, press_all, use_tool,
+}
+import ./old_saves
 import ./rules/gardens { Garden }
 import ./rules/geometry { Point }
 
 with test_tabs
-
-fn choose(tab: BrowserTab, item: Str) {
-  tab.click(css("header [aria-haspopup]"))
-  tab.click(item)
-}
 
 fn is_asking(tab: BrowserTab) -> Bool { tab.count(css("dialog.confirm")) == 1 }
 
@@ -24,8 +22,7 @@ test "a new game asks before it replaces two years of play, and not before an un
   tab.reload()
   expect tab.is_visible("Year 3, spring") and tab.address() == "/?garden=pond&seed=1"
 
-  choose(tab, "New game: The Rockery")
-  tab.click("Give it up")
+  give_up_for(tab, "New game: The Rockery")
   expect tab.is_visible("Year 1, spring") and tab.is_visible("The Rockery")
   choose(tab, "New game: The Open Lawn")
   expect not is_asking(tab) and tab.is_visible("The Open Lawn")
@@ -37,7 +34,7 @@ fn any_item() -> Text {
 }
 
 test "after any one move, nothing in the menu replaces the game until the player agrees" {
-  tab = open_tab("/?garden=pond&seed=1")
+  tab = open_tab(lily_pond)
   stroke = "up enter shift+right enter"
   press_all(tab, each("tab 1 {stroke}", "tab 2 {stroke}", "tab 3 up enter", "tab 4 {stroke}", "n"))
   (item, saved) = (any_item(), tab.stored(:tab, "game"))
@@ -51,8 +48,7 @@ test "after any one move, nothing in the menu replaces the game until the player
     expect tab.stored(:tab, "game") == saved and tab.stored(:local, "last-played") == saved
   }
 
-  choose(tab, item)
-  tab.click("Give it up")
+  give_up_for(tab, item)
   expect (tab.stored(:tab, "game") else "").ends_with(
     `"year":0,"digs":[],"holes":[],"chalk":{"marks":[]}}`
   )
@@ -65,7 +61,7 @@ test "after any one move, nothing in the menu replaces the game until the player
 
 test "no shortcut acts while the question shows, even after a click beside it" {
   set_time_limit(5m)
-  tab = open_tab("/?garden=pond&seed=1")
+  tab = open_tab(lily_pond)
   press_all(tab, "tab 3 up enter")
   saved = tab.stored(:tab, "game")
   choose(tab, "Start this one over")
@@ -86,9 +82,7 @@ test "no shortcut acts while the question shows, even after a click beside it" {
 }
 
 test "an untouched or a finished game is replaced without a question" {
-  tab = test_tabs.open_blank_tab()
-  save_idle_game(tab, each(0, 10))
-  tab.visit("/")
+  tab = open_with_save(old_saves.idle(each(0, 10)))
 
   // A refused trench changes nothing.
   press_all(tab, "tab 2 up enter enter")
@@ -97,9 +91,7 @@ test "an untouched or a finished game is replaced without a question" {
 }
 
 test "a game isn't finished until its last year has been shown" {
-  tab = test_tabs.open_blank_tab()
-  save_idle_game(tab, 9)
-  tab.visit("/")
+  tab = open_with_save(old_saves.idle(9))
   tab.press("n")
   choose(tab, "Start this one over")
   expect is_asking(tab)
@@ -107,7 +99,7 @@ test "a game isn't finished until its last year has been shown" {
 
 test "chalk that has all been brushed off needs no question, but a peephole does" {
   set_time_limit(5m)
-  tab = open_tab("/?garden=pond&seed=1")
+  tab = open_tab(lily_pond)
   has_dug = each(false, true)
   if has_dug { use_tool(tab, "Trowel", Point(1040, 375), Point(1040, 375)) }
   for tool in ["Chalk", "Brush"] { use_tool(tab, tool, Point(700, 800), Point(800, 800)) }

@@ -6,8 +6,11 @@ import ./rules/diary { Diary }
 import ./rules/game { Game }
 import ./rules/geometry { Point }
 
+pub const lily_pond = "/?garden=pond&seed=1"
+pub const open_lawn = "/?garden=lawn&seed=7"
+
 // The software GPU is slow, so it only draws when a test is about to look.
-pub fn open_garden(address: Str = "/?garden=pond&seed=1") -> BrowserTab {
+pub fn open_garden(address: Str = lily_pond) -> BrowserTab {
   tab = open_blank_tab()
   tab.add_gpu()
   tab.set_frame_rate(5)
@@ -43,8 +46,10 @@ pub fn use_tool(tab: BrowserTab, tool: Str, from: Point, to: Point) {
   tab.pointer_up()
 }
 
-pub fn press_all(tab: BrowserTab, keys: Str) {
-  for key in keys.split(' ') { tab.press(key) }
+pub fn press_all(tab: BrowserTab, keys: Str, times: Int = 1) {
+  for _ in 0..times {
+    for key in keys.split(' ') { tab.press(key) }
+  }
 }
 
 pub fn color(tab: BrowserTab, at: Point) -> TestColor {
@@ -67,19 +72,47 @@ pub fn pass_years(tab: BrowserTab, years: Int) {
   }
 }
 
-// Leaves an idle game for the page to take up when it's next opened, as it was saved before there
-// was a last turn.
-pub fn save_idle_game(tab: BrowserTab, years: Int) {
-  start = `{"garden":"pond","seed":1,"digs":[],"holes":[],"chalk":{"marks":[]},"year":`
-  tab.store(:local, "last-played", "{start}{years}}")
+// With no GPU a year never finishes passing, so this reloads after each.
+pub fn skip_years(tab: BrowserTab, years: Int) {
+  for _ in 0..years {
+    tab.press("n")
+    tab.reload()
+  }
 }
 
-// Takes up a game whose soil hasn't been cleared, in a tab that has no GPU.
-pub fn open_saved(game: Game, drawn: Chalk = Chalk()) -> BrowserTab {
+pub fn chalk_a_stroke(tab: BrowserTab) {
+  tab.focus(css("canvas"))
+  press_all(tab, "4 up enter right right enter")
+}
+
+// Chooses from the menu of new games.
+pub fn choose(tab: BrowserTab, item: Str) {
+  tab.click(css("header [aria-haspopup]"))
+  tab.click(item)
+}
+
+pub fn give_up_for(tab: BrowserTab, item: Str) {
+  choose(tab, item)
+  tab.click("Give it up")
+}
+
+// A blank tab, in a browser that has this save for the page to take up.
+pub fn leave_save(text: Str) -> BrowserTab {
   tab = open_blank_tab()
-  tab.store(:local, "last-played", json.encode(Diary(game, drawn, false)))
+  tab.store(:local, "last-played", text)
+  tab
+}
+
+// Takes up a save, in a tab that has no GPU.
+pub fn open_with_save(text: Str) -> BrowserTab {
+  tab = leave_save(text)
   tab.visit("/")
   tab
+}
+
+// Takes up a game whose soil hasn't been cleared.
+pub fn open_saved(game: Game, drawn: Chalk = Chalk()) -> BrowserTab {
+  open_with_save(json.encode(Diary(game, drawn, false)))
 }
 
 // The tab's own copy of the game that it's showing.

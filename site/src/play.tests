@@ -1,6 +1,10 @@
 import random
 import test_tabs { BrowserTab, css, open_tab }
-import ./helpers { open_saved, press_all, save_idle_game, saved_diary, use_tool }
+import ./helpers {
+  chalk_a_stroke, choose, give_up_for, leave_save, lily_pond, open_lawn, open_saved, open_with_save,
+  press_all, saved_diary, skip_years, use_tool,
+}
+import ./old_saves
 import ./rules/aiming { aim }
 import ./rules/chalk { Chalk }
 import ./rules/samples { idle_game }
@@ -19,7 +23,7 @@ test "a reload keeps the puzzle and the barrier that was buried in it" {
 
 test "a game that's reloaded every year goes just as the rules say, down to its scores" {
   set_time_limit(10m)
-  tab = open_tab("/?garden=lawn&seed=7")
+  tab = open_tab(open_lawn)
   var rng = random.new(1), played = Game(:lawn, 7), drawn = Chalk()
   while not played.is_over() {
     expect tab.texts(css(".tally b"))[0] == "{Verdict(played, drawn).canes}"
@@ -65,7 +69,7 @@ test "a game that's reloaded every year goes just as the rules say, down to its 
 }
 
 test "a new tab takes up the last game, but not in place of another puzzle" {
-  first = open_tab("/?garden=lawn&seed=7")
+  first = open_tab(open_lawn)
   first.press("n")
   first.close()
   expect open_tab("/?garden=lawn&seed=8").is_visible("Year 1, spring")
@@ -76,40 +80,13 @@ test "a new tab takes up the last game, but not in place of another puzzle" {
 }
 
 test "two tabs keep their own games, even of one puzzle, and starting over is kept too" {
-  (one, other) = (open_tab("/?garden=pond&seed=1"), open_tab("/?garden=pond&seed=1"))
-  for tab in [one, one, other] {
-    tab.press("n")
-    tab.reload()
-  }
-
-  other.click("The Lily Pond")
-  other.click("Start this one over")
-  other.click("Give it up")
+  (one, other) = (open_tab(lily_pond), open_tab(lily_pond))
+  skip_years(one, 2)
+  skip_years(other, 1)
+  give_up_for(other, "Start this one over")
   one.reload()
   other.reload()
   expect one.is_visible("Year 3, spring") and other.is_visible("Year 1, spring")
-}
-
-const lily_pond = "/?garden=pond&seed=1"
-const open_lawn = "/?garden=lawn&seed=7"
-
-// With no GPU a year never finishes passing, so this reloads after each.
-fn skip_years(tab: BrowserTab, years: Int) {
-  for _ in 0..years {
-    tab.press("n")
-    tab.reload()
-  }
-}
-
-fn chalk_a_stroke(tab: BrowserTab) {
-  tab.focus(css("canvas"))
-  press_all(tab, "4 up enter right right enter")
-}
-
-fn give_up_for(tab: BrowserTab, item: Str) {
-  tab.click(css("header [aria-haspopup]"))
-  tab.click(item)
-  tab.click("Give it up")
 }
 
 test "after Back or Forward, a reload keeps the game that's on the screen" {
@@ -178,8 +155,7 @@ test "a reload keeps the screen's game after a Back that doesn't leave the page"
 
 test "the six puzzles last played are kept, with an older save among them, and looking costs none" {
   set_time_limit(5m)
-  tab = test_tabs.open_blank_tab()
-  save_idle_game(tab, 7)
+  tab = leave_save(old_saves.idle(7))
   for seed in 2..=12 {
     tab.visit("/?garden=twins&seed={seed}")
     if seed <= 6 { chalk_a_stroke(tab) }
@@ -324,32 +300,24 @@ test "the same holds in Chromium, where Back can bring a page back without loadi
 }
 
 test "a saved game that's damaged, or that breaks the rules, gives a new one" {
-  (hole, heading) = each(
-    (`{"x":500,"y":500}`, "Year 4, spring"),
-    (`{"x":-50,"y":500}`, "Year 1, spring"),
-    (`{"x":`, "Year 1, spring"),
+  (save, heading) = each<(Str, Str)>(
+    (old_saves.with_hole, "Year 4, spring"),
+    (old_saves.with_hole_next_door, "Year 1, spring"),
+    (old_saves.damaged, "Year 1, spring"),
   )
 
-  tab = test_tabs.open_blank_tab()
-  start = `{"garden":"pond","seed":1,"year":3,"digs":[],"chalk":{"marks":[]},`
-  tab.store(:local, "last-played", start + `"holes":[{"week":0,"at":` + hole + `}]}`)
-  tab.visit("/")
-  expect tab.is_visible(heading)
+  expect open_with_save(save).is_visible(heading)
 }
 
 // These figures are from the program that let a trench go through an obstacle. With a barrier that
 // stopped at the pond, there would be 98 canes at home.
 test "an old saved game keeps its barrier through the pond, and goes on being saved with it" {
-  tab = test_tabs.open_blank_tab()
-  dig = `{"kind":"barrier","line":{"from":{"x":240,"y":100},"to":{"x":240,"y":700}},"week":0}`
-  start = `{"garden":"pond","seed":1,"year":8,"holes":[],"chalk":{"marks":[]},`
-  tab.store(:local, "last-played", start + `"digs":[` + dig + `]}`)
-  tab.visit("/")
+  tab = open_with_save(old_saves.with_barrier_through_pond)
   expect tab.texts(css("h2, .tally b")) == ["Year 9, spring", "96", "37"]
   expect tab.texts(css(".tools small"))[0] == "8.0 m"
 
-  tab.press("n")
-  tab.reload()
+  skip_years(tab, 1)
+  dig = `{"kind":"barrier","line":{"from":{"x":240,"y":100},"to":{"x":240,"y":700}},"week":0}`
   expect tab.is_visible("Year 10, spring") and (tab.stored(:tab, "game") else "").contains(dig)
 }
 
@@ -373,8 +341,7 @@ test "the last turn allows no digging and no year, and is still a game in progre
   press_all(tab, each("tab 3 up enter", "tab {each(1, 2)} up enter shift+right enter"))
   expect tab.has_text(css(".toasts"), "The ten years are up.")
   tab.press("n")
-  tab.click("The Lily Pond")
-  tab.click("Start this one over")
+  choose(tab, "Start this one over")
   tab.click("Keep playing")
   tab.reload()
   expect tab.screen() == shown and tab.stored(:tab, "game") == saved
@@ -429,11 +396,8 @@ test "tracing every stem in the last turn scores 100" {
 
 test "an older save opens at its ending if it had finished, and otherwise gets its last turn" {
   (years, had_finished) = each((9, false), (10, true))
-  tab = test_tabs.open_blank_tab()
-  save_idle_game(tab, years)
-  tab.visit("/")
-  tab.press("n")
-  tab.reload()
+  tab = open_with_save(old_saves.idle(years))
+  skip_years(tab, 1)
   expect tab.is_visible("Ten years on") and tab.is_visible("Replay") == had_finished
   expect tab.is_visible("Clear the soil") != had_finished
 }

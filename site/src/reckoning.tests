@@ -2,9 +2,10 @@ import codec
 import json
 import test_tabs { BrowserTab, TestColor, css, wait }
 import ./helpers {
-  brightness, color, is_blue, is_green, is_red, look, open_garden, pass_years, open_saved,
-  save_idle_game, use_tool,
+  brightness, color, is_blue, is_green, is_red, leave_save, look, open_garden, open_saved,
+  open_with_save, pass_years, use_tool,
 }
+import ./old_saves
 import ./rules/chalk { Chalk }
 import ./rules/diary { Diary }
 import ./rules/game { Game }
@@ -106,9 +107,8 @@ test "after ten years the soil clears, and shows the network beside the guesses"
 
 test "on a phone, the next game begins unasked, with the whole title showing" {
   set_time_limit(5m)
-  tab = test_tabs.open_blank_tab()
+  tab = leave_save(old_saves.idle(10))
   tab.resize(390, 760)
-  save_idle_game(tab, 10)
   tab.visit("/")
   title = tab.bounding_box(css("h1"))
   tab.scroll_by(css("aside"), 0.0, 1000.0)
@@ -127,7 +127,6 @@ test "after the last garden's ending, the next is the first" {
 }
 
 test "the shoots next door read sensibly, under the limit and over it" {
-  tab = test_tabs.open_blank_tab()
   (years, place, words) = each(
     (0, ".tally dd", "0 (the limit is 5)"),
     (9, ".tally dd", "{escapes(idle_game(9).grove.network, 468)} (the limit is 5)"),
@@ -138,15 +137,12 @@ test "the shoots next door read sensibly, under the limit and over it" {
     ),
   )
 
-  save_idle_game(tab, years)
-  tab.visit("/")
+  tab = open_with_save(old_saves.idle(years))
   expect tab.texts(css(place)).has(words)
 }
 
 test "the legend explains each kind of ring, and the crosses" {
-  tab = test_tabs.open_blank_tab()
-  save_idle_game(tab, 10)
-  tab.visit("/")
+  tab = open_with_save(old_saves.idle(10))
   expect tab.texts(css(".legend .ring")) == ["Your cane", "Dead cane", "Shoot next door"]
   expect tab.texts(css(".legend .cross")) == ["Where you cut a runner"]
 }
@@ -154,7 +150,7 @@ test "the legend explains each kind of ring, and the crosses" {
 // The ending of this game, once the soil has cleared.
 fn open_ending(take played: Game, drawn: Chalk) -> BrowserTab {
   idle_to_the_end(edit played)
-  test_tabs.open_blank_tab().store(:local, "last-played", json.encode(Diary(played, drawn, true)))
+  _ = leave_save(json.encode(Diary(played, drawn, true)))
   tab = open_garden()
   wait(4s)
   look(tab)

@@ -1,18 +1,15 @@
-import test_tabs { BrowserTab, css, open_blank_tab, open_tab }
-import ./helpers { open_saved, press_all, save_idle_game }
+import test_tabs { BrowserTab, css, open_tab }
+import ./helpers {
+  choose, give_up_for, leave_save, lily_pond, open_lawn, open_saved, open_with_save, press_all,
+}
+import ./old_saves
 import ./rules/samples { idle_game }
 
 with test_tabs
 
-const pond_set_aside = `{"garden":"pond","seed":1,"is_cleared":false,"year":2,"digs":[{"kind":"barrier","line":{"from":{"x":700,"y":900},"to":{"x":1000,"y":900}},"week":0}],"holes":[],"chalk":{"marks":[]}}`
-
-const lawn_last_played =
-  `{"garden":"lawn","seed":7,"is_cleared":false,"year":1,"digs":[],"holes":[],"chalk":{"marks":[]}}`
-
 fn open_with_two_saves(address: Str) -> BrowserTab {
-  tab = open_blank_tab()
-  tab.store(:local, "aside/000000001/pond/1", pond_set_aside)
-  tab.store(:local, "last-played", lawn_last_played)
+  tab = leave_save(old_saves.lawn_last_played)
+  tab.store(:local, "aside/000000001/pond/1", old_saves.pond_set_aside)
   tab.visit(address)
   tab
 }
@@ -36,28 +33,27 @@ test "a game that's set aside is opened by its whole address, and not by its gar
 test "an address with only a seed begins a kept puzzle afresh, and a move replaces its game" {
   tab = open_with_two_saves("/?seed=1")
   expect tab.address() == "/?garden=pond&seed=1" and tab.is_visible("Year 1, spring")
-  expect open_tab("/?garden=pond&seed=1").is_visible("Year 3, spring")
+  expect open_tab(lily_pond).is_visible("Year 3, spring")
   tab.press("n")
-  expect open_tab("/?garden=pond&seed=1").is_visible("Year 2, spring")
+  expect open_tab(lily_pond).is_visible("Year 2, spring")
 }
 
 test "trying a puzzle again takes the place of its ending" {
   tab = open_saved(idle_game(10))
   tab.click("Clear the soil")
   tab.click("Try it again")
-  expect open_tab("/?garden=pond&seed=1").is_visible("Year 1, spring")
+  expect open_tab(lily_pond).is_visible("Year 1, spring")
 }
 
 test "a refused dig, an empty sweep or starting an untouched game over isn't playing" {
   tab = open_with_two_saves("/?garden=twins&seed=3")
   press_all(tab, "tab 2 up enter enter 5 enter right enter")
-  tab.click(css("header [aria-haspopup]"))
-  tab.click("Start this one over")
-  expect tab.stored(:local, "last-played") == lawn_last_played
+  choose(tab, "Start this one over")
+  expect tab.stored(:local, "last-played") == old_saves.lawn_last_played
 }
 
 test "brushing off the only chalk is a move, though it leaves the game as it was opened" {
-  tab = open_tab("/?garden=pond&seed=1")
+  tab = open_tab(lily_pond)
   press_all(tab, "tab 4 up enter right right enter")
   chalked = tab.stored(:local, "last-played")
   press_all(tab, "5 enter enter")
@@ -66,23 +62,19 @@ test "brushing off the only chalk is a move, though it leaves the game as it was
 }
 
 test "giving up a game from before there was a last turn drops its save" {
-  tab = open_blank_tab()
-  save_idle_game(tab, 7)
-  tab.visit("/")
-  tab.click(css("header [aria-haspopup]"))
-  tab.click("New game: The Rockery")
-  tab.click("Give it up")
-  expect open_tab("/?garden=pond&seed=1").is_visible("Year 1, spring")
+  tab = open_with_save(old_saves.idle(7))
+  give_up_for(tab, "New game: The Rockery")
+  expect open_tab(lily_pond).is_visible("Year 1, spring")
 }
 
 test "a game that another tab has just saved is set aside, even after a save has failed" {
-  tab = open_tab("/?garden=pond&seed=1")
+  tab = open_tab(lily_pond)
   press_all(tab, "tab 3 up enter")
   tab.set_storage_full(each(false, true))
   tab.press("enter")
   tab.set_storage_full(false)
-  tab.store(:local, "last-played", lawn_last_played)
+  tab.store(:local, "last-played", old_saves.lawn_last_played)
   tab.press("enter")
-  expect open_tab("/?garden=lawn&seed=7").is_visible("Year 2, spring")
+  expect open_tab(open_lawn).is_visible("Year 2, spring")
   expect open_tab("/").texts(css(".tools small"))[2] == "7 holes"
 }

@@ -1,8 +1,9 @@
-import test_tabs { BrowserTab, css, open_blank_tab, open_tab, wait }
+import test_tabs { BrowserTab, css, wait }
 import ./helpers {
-  color, is_blue, is_green, is_pale, is_red, look, open_garden, open_saved, pixel_of, point_at,
-  press_all, use_tool,
+  color, give_up_for, is_blue, is_green, is_pale, is_red, look, open_garden, open_saved,
+  open_with_save, pixel_of, point_at, press_all, skip_years, use_tool,
 }
+import ./old_saves
 import ./rules/samples { idle_for, idle_game }
 
 with test_tabs
@@ -104,11 +105,7 @@ test "a barrier that jumps to a wall is previewed along its drag, and buried as 
 
 test "an older save has its clues on the plan, and keeps them through a reload" {
   set_time_limit(5m)
-  tab = open_blank_tab()
-  dig = `{"kind":"cut","line":{"from":{"x":650,"y":325},"to":{"x":790,"y":325}},"week":104}`
-  start = `{"garden":"pond","seed":1,"year":7,"holes":[],"chalk":{"marks":[]},`
-  tab.store(:local, "last-played", start + `"digs":[` + dig + `]}`)
-  tab.visit("/")
+  tab = open_with_save(old_saves.with_cut)
   for _ in 0..2 {
     tab.press("p")
     expect is_drawn(tab, living, 720, 314) and is_drawn(tab, living, 802, 333)
@@ -247,8 +244,7 @@ test "each earlier spring is drawn just as it was when that turn ended" {
     tab.focus(css("canvas"))
     press_all(tab, "shift+up {stroke}")
     springs.push(all_shown(tab))
-    tab.press("n")
-    tab.reload()
+    skip_years(tab, 1)
     tab.press("p")
   }
 
@@ -258,7 +254,7 @@ test "each earlier spring is drawn just as it was when that turn ended" {
   }
 
   expect springs.map(spring => spring.1.count(lines => not lines.is_empty())) == [1, 3, 3]
-  for _ in 0..4 { tab.press("]") }
+  press_all(tab, "]", times: 4)
   expect tab.is_visible("Year 5, spring") and tab.count(css(".date b, .stamp")) == 0
 }
 
@@ -308,9 +304,7 @@ test "a reload or a new game returns to the present" {
     tab.reload()
     expect heading_and_tallies(tab) == ["Year 8, spring", "88", "26"]
   } else {
-    tab.click("The Lily Pond")
-    tab.click("Start this one over")
-    tab.click("Give it up")
+    give_up_for(tab, "Start this one over")
     expect heading_and_tallies(tab) == ["Year 1, spring", "12", "0"]
   }
 
@@ -377,10 +371,10 @@ test "the fullest plan can be chalked on and stepped through" {
   tab.press("p")
   expect tab.count(css(".plan .mark")) == played.grove.network.canes.size
   use_tool(tab, "Chalk", Point(700, 900), Point(1260, 900))
-  for _ in 0..10 { tab.press("[") }
+  press_all(tab, "[", times: 10)
   expect tab.is_visible("Year 1, spring") and lines_in(tab, ".chalk").size == 4000
   expect lines_in(tab, living).is_empty()
-  for _ in 0..10 { tab.press("]") }
+  press_all(tab, "]", times: 10)
   expect tab.count(css(".plan .peephole")) == 10 and not lines_in(tab, living).is_empty()
 }
 
@@ -469,11 +463,7 @@ test "a runner makes a bad guess good as it grows, and the ending agrees with th
   look(tab)
   for mark in drawn.marks { expect is_pale(color(tab, mark.middle())) }
 
-  for _ in 0..7 {
-    tab.press("n")
-    tab.reload()
-  }
-
+  skip_years(tab, 7)
   tab.press("p")
   expect tab.is_visible("Ten years on") and judged_on(tab) == (3, 2, 0)
   (good, bad) = (lines_in(tab, ".good-guess"), lines_in(tab, ".bad-guess"))
@@ -515,14 +505,7 @@ test "digging under chalk judges it at once, for nothing but the hole" {
 }
 
 test "an older save's chalk is judged, a dead runner counts, and the save is left as it was" {
-  tab = open_blank_tab()
-  dig = `{"kind":"barrier","line":{"from":{"x":750,"y":350},"to":{"x":950,"y":350}},"week":52}`
-  first = `{"from":{"x":839,"y":248},"to":{"x":846,"y":236}}`
-  second = `{"from":{"x":846,"y":236},"to":{"x":853,"y":224}}`
-  start = `{"garden":"pond","seed":1,"year":2,"holes":[{"at":{"x":846,"y":235},"week":104}],`
-  rest = `"digs":[` + dig + `],"chalk":{"marks":[` + "{first},{second}" + `]}}`
-  tab.store(:local, "last-played", start + rest)
-  tab.visit("/")
+  tab = open_with_save(old_saves.with_chalk_on_dead_runner)
   saved = tab.stored(:tab, "game")
   tab.press("p")
   expect judged_on(tab) == (2, 0, 0) and is_drawn(tab, ".lifeless .joints", 846, 235)
@@ -550,7 +533,7 @@ test "all the chalk can be judged at once" {
   expect judged_on(tab) == (0, 3960, 0)
   use_tool(tab, "Chalk", Point(700, 900), Point(1260, 900))
   expect judged_on(tab) == (0, 3960, 40)
-  for _ in 0..10 { tab.press("[") }
+  press_all(tab, "[", times: 10)
   expect tab.is_visible("Year 1, spring") and judged_on(tab) == (0, 3960, 40)
 }
 
