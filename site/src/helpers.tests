@@ -1,6 +1,7 @@
 // What the page's tests share. Places are in the garden's centimeters.
 import json
 import test_tabs { BrowserTab, TestColor, css, open_blank_tab, wait }
+import ./old_saves
 import ./rules/chalk { Chalk }
 import ./rules/diary { Diary }
 import ./rules/game { Game }
@@ -107,6 +108,14 @@ pub fn leave_save(text: Str) -> BrowserTab {
 pub fn open_with_save(text: Str) -> BrowserTab {
   tab = leave_save(text)
   tab.visit("/")
+  tab
+}
+
+// The Open Lawn was last played, and the Lily Pond is set aside.
+pub fn open_with_two_saves(address: Str) -> BrowserTab {
+  tab = leave_save(old_saves.lawn_last_played)
+  tab.store(:local, "aside/000000001/pond/1", old_saves.pond_set_aside)
+  tab.visit(address)
   tab
 }
 
