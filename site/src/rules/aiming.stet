@@ -122,10 +122,13 @@ fn lay_whole(game: Game, kind: TrenchKind, first: End, last: End, bounds: Band) 
   claim keeps_to(bounds, result)
 
   reach = game.reach_of(kind)
-  lines_between(first, last)
-    .map(choice => shorten(choice, reach))
-    .filter(choice => bounds.covers(choice.from) and bounds.covers(choice.to))
-    .first_where(choice => first.is_met_by(choice) and not game.garden.obstructs(choice))
+  for line in lines_between(first, last) {
+    trench = shorten(line, reach)
+    if not (bounds.covers(trench.from) and bounds.covers(trench.to)) { continue }
+    if first.is_met_by(trench) and not game.garden.obstructs(trench) { return trench }
+  }
+
+  none
 }
 
 // A jump has swung the trench into an obstacle, so it's cut short there, as a drag would be.
